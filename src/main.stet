@@ -1,0 +1,57 @@
+// one-repair --listen HOST:PORT --roster ROSTER
+//
+// Loads carriers' handhelds through a depot's repeater. The repeater sends one request at a time
+// and gets one datagram back, so it sets the pace, and one task can own all of the state.
+import cli
+import io
+import net
+import serving
+import tasks
+import ./roster { Carrier }
+import ./wire
+
+const max_datagram_size = 1400
+
+// Loads carriers' handhelds through a depot's repeater.
+data Options is cli.Cli {
+  listen: net.Address,  // where the repeater calls
+  roster: cli.File,     // a CSV file with the columns handheld, name and leaves
+}
+
+// Returns when the task is canceled or the socket fails.
+fn serve(socket: net.Socket, carriers: [Carrier]) {
+  loop {
+    var datagram = List<u8>()
+    sender = match Udp.receive(socket, edit datagram, max_datagram_size) {
+      :ok(_, peer) => peer
+      :refused | :timed_out => continue
+      :closed | :canceled | :malformed => return
+    }
+
+    :status = wire.parse_request(datagram) else continue
+
+    // A reply that can't be sent is like one that's lost, and the repeater asks again.
+    _ = Udp.reply(socket, sender, wire.encode_status(u16(carriers.size)))
+  }
+}
+
+// The exit code is 2 if it couldn't start, and 1 if the socket failed.
+fn main() -> u8 {
+  options = cli.read<Options>("one-repair") catch e { return cli.report(e) }
+  carriers = roster.load(options.roster.path()) catch e { return io.report(2, "--roster: {e}") }
+
+  _serving = serving.begin()
+  address = options.listen
+  socket = net.listen_udp(address.host, address.port) catch e { return io.report(2, "{e}") }
+  port = net.LocalPort.of_socket(socket) else return io.report(1, "the socket failed")
+  Console.line("listening on {address.line_with_port(port)}")
+
+  was_told_to_stop = tasks.cancel_when(
+    () => {
+      serve(socket, carriers)
+      tasks.is_canceled()
+    },
+    () => { _ = Signal.wait_for_term() },
+  )
+  if was_told_to_stop { 0 } else { io.report(1, "the socket failed") }
+}
