@@ -1,4 +1,4 @@
-// one-repair --listen HOST:PORT --roster ROSTER
+// one-repair --listen HOST:PORT --roster ROSTER --file FILE
 //
 // Loads carriers' handhelds through a depot's repeater. The repeater sends one request at a time
 // and gets one datagram back, so it sets the pace, and one task can own all of the state.
@@ -7,7 +7,10 @@ import io
 import net
 import serving
 import tasks
-import ./roster { Carrier }
+import ./delivery { Delivery }
+import ./depot { Depot }
+import ./requests
+import ./roster
 import ./wire
 
 const max_datagram_size = 1400
@@ -16,10 +19,11 @@ const max_datagram_size = 1400
 data Options is cli.Cli {
   listen: net.Address,  // where the repeater calls
   roster: cli.File,     // a CSV file with the columns handheld, name and leaves
+  file: cli.File,       // the file that every handheld needs
 }
 
 // Returns when the task is canceled or the socket fails.
-fn serve(socket: net.Socket, carriers: [Carrier]) {
+fn serve(socket: net.Socket, edit depot: Depot, file: Delivery) {
   loop {
     var datagram = List<u8>()
     sender = match Udp.receive(socket, edit datagram, max_datagram_size) {
@@ -28,10 +32,11 @@ fn serve(socket: net.Socket, carriers: [Carrier]) {
       :closed | :canceled | :malformed => return
     }
 
-    :status = wire.parse_request(datagram) else continue
+    // Two servers that replied to each other's refusals would never stop.
+    if wire.parse_request(datagram) is none { continue }
 
     // A reply that can't be sent is like one that's lost, and the repeater asks again.
-    _ = Udp.reply(socket, sender, wire.encode_status(u16(carriers.size)))
+    _ = Udp.reply(socket, sender, requests.answer(edit depot, file, datagram))
   }
 }
 
@@ -39,6 +44,8 @@ fn serve(socket: net.Socket, carriers: [Carrier]) {
 fn main() -> u8 {
   options = cli.read<Options>("one-repair") catch e { return cli.report(e) }
   carriers = roster.load(options.roster.path()) catch e { return io.report(2, "--roster: {e}") }
+  file = delivery.load(options.file.path()) catch e { return io.report(2, "--file: {e}") }
+  var depot = Depot(carriers, file.block_count())
 
   _serving = serving.begin()
   address = options.listen
@@ -48,7 +55,7 @@ fn main() -> u8 {
 
   was_told_to_stop = tasks.cancel_when(
     () => {
-      serve(socket, carriers)
+      serve(socket, edit depot, file)
       tasks.is_canceled()
     },
     () => { _ = Signal.wait_for_term() },

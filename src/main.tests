@@ -1,4 +1,5 @@
 // These tests run the real main on a simulated network and clock.
+import sha256
 import server/scenarios { checkpoint, run_command, send_sigterm, udp_connect_to, write_bytes }
 
 with scenarios
@@ -10,11 +11,15 @@ const three_carriers = """
   2,Bo,2027-01-07T04:30:00Z
   """
 
+// Three blocks, of which the last is short.
+const addresses: Text = "a".repeat(1024) + "b".repeat(1024) + "dd"
+const digest: [u8; 32] = sha256.sha256(addresses)
+
 fn with_server(scenario: fn()) {
   scenarios.run(
     main,
-    settings: ["--listen", "127.0.0.1:8090", "--roster", "roster.csv"],
-    files: [("roster.csv", three_carriers)],
+    settings: ["--listen", "127.0.0.1:8090", "--roster", "roster.csv", "--file", "addresses"],
+    files: [("roster.csv", three_carriers), ("addresses", addresses)],
     () => {
       udp_connect_to("repeater", 8090)
       scenario()
@@ -25,8 +30,26 @@ fn with_server(scenario: fn()) {
 // Returns the reply, which is empty if there's none.
 fn ask(request: [u8]) -> List<u8> { write_bytes("repeater", request, 100ms).bytes() }
 
-test "the status counts the carriers" {
-  with_server(() => { expect ask("S") == ['s', 0, 3] })
+fn report(id: u8, held: u8) -> List<u8> { concat(["R", [0, id], digest[..8], [held]]) }
+
+fn poll(asked: [u8]) -> List<u8> { concat(["p", digest, [0, 0, 8, 2], asked]) }
+
+test "a poll describes the file, and asks those who aren't loaded to report" {
+  with_server(() => {
+    expect ask("N") == poll([0b1110])
+    expect ask(report(2, 0b111)) == "k"
+    expect ask("N") == poll([0b1010])
+    expect ask("S") == ['s', 0b0100]
+  })
+}
+
+test "a report that doesn't fit the roster or the file is refused" {
+  with_server(() => {
+    expect ask(report(9, 0b111)) == ['e', 2]
+    expect ask(concat(["R", [0, 1], "tuesdays", [0b111]])) == ['e', 3]
+    expect ask(report(1, 0b1111)) == ['e', 4]
+    expect ask("N") == poll([0b1110])
+  })
 }
 
 test "a datagram that isn't a request gets no reply" {
@@ -37,7 +60,7 @@ test "a datagram that isn't a request gets no reply" {
 
 test "a bad roster stops the server from starting" {
   scenarios.run(main, autostart: false, files: [("roster.csv", "handheld,name,leaves\n")], () => {
-    result = run_command("--listen 127.0.0.1:8090 --roster roster.csv")
+    result = run_command("--listen 127.0.0.1:8090 --roster roster.csv --file addresses")
     expect result.exit_code == 2 and result.stderr.contains("it lists no carriers")
   })
 }

@@ -1,0 +1,20 @@
+test "a report names its handheld, its file and its blocks" {
+  request = parse_request(concat(["R", [3, 255], "tag-tag!", [0x81, 0, 0, 0, 0, 0, 0, 0, 2]]))
+  :report(id, tag, held) = request else panic("that's a report")
+  expect id == 1023 and tag == "tag-tag!" and held.list() == [0, 7, 65]
+}
+
+test "a request that's cut short, too long or out of range isn't read" {
+  expect parse_request(each("", "NN", "S\0", "n", "R", "R\0\0tag-tag")) is none
+  expect parse_request(concat(["R", [4, 0], "tag-tag!"])) is none
+}
+
+test "a set reads back the same, and takes no more bytes than it needs" (
+  numbers: List<HandheldId>,
+) {
+  set = BitSet.of(numbers.map(number => Size(number)))
+  var bytes: List<u8> = [0]
+  put_set(edit bytes, set)
+  expect parse_set(bytes[1..]).list() == set.list()
+  expect bytes.size == if numbers.max() is some(last) { 2 + last / 8 } else { 1 }
+}
