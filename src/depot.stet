@@ -5,6 +5,8 @@ import ./handheld { Handheld }
 import ./roster { Carrier, HandheldId }
 
 pub type Depot { pub readonly block_count: BlockCount, pub readonly handhelds: List<Handheld> }
+  claim every handheld in @handhelds { handheld.block_count == @block_count }
+
   // The handhelds are in the order that their carriers leave.
   claim every i in 0..@handhelds.size {
     every j in i..@handhelds.size { @handhelds[i].carrier.leaves <= @handhelds[j].carrier.leaves }
@@ -49,7 +51,7 @@ pub fn Depot.report(edit self, id: HandheldId, held: BitSet) fails Refusal {
 
   at = @handhelds.find_where(handheld => handheld.id() == id) else fail :unknown_handheld
   if held.first_from(@block_count) is not none { fail :no_such_block }
-  @handhelds[at].record_report(held, @block_count)
+  @handhelds[at].record_report(held)
 }
 
 pub fn Depot.next(self) -> Transmission { :poll(@ids_where(handheld => not handheld.is_loaded())) }

@@ -1,0 +1,110 @@
+// Chooses the blocks to combine in one packet.
+//
+// Two blocks go together only if no handheld is missing both. So each of them reaches everyone that
+// it would have reached in a packet of its own, and combining never costs anybody a turn.
+import bitset { BitSet }
+import ./delivery { BlockCount }
+import ./handheld { Handheld }
+
+// A repair lists its blocks, and has to fit in one packet.
+pub const max_combined = 64
+
+pub data Repair { blocks: List<Size>, meant_for: BitSet }
+
+// `ruled_out` has every block that's missing from a handheld that the draft already helps.
+type Draft { blocks: List<Size> = [], ruled_out: BitSet = BitSet.new() }
+
+spec fn Draft.suits(self, handheld: Handheld) -> Bool {
+  gaps = handheld.gaps_in(@blocks)
+  gaps == 0
+    or (gaps == 1 and every block: Int {
+      if handheld.missing.has(block) { @ruled_out.has(block) }
+    })
+}
+
+fn Draft.add(edit self, block: Size, audience: [read Handheld]) {
+  proved require not @ruled_out.has(block)
+  proved require every handheld in audience { @suits(handheld) }
+  claim @blocks == old @blocks + [block]
+  claim every handheld in audience { @suits(handheld) }
+
+  @blocks.push(block)
+  for handheld in audience {
+    if handheld.missing.has(block) { @ruled_out.add_all(handheld.missing) }
+  }
+}
+
+// Counts the handhelds that want each block.
+fn count_demand(audience: [read Handheld], block_count: BlockCount) -> List<Int> {
+  var demand = List.filled(block_count, 0)
+  for handheld in audience {
+    handheld.wanted.each_in(0, block_count, block => demand[block] += 1)
+  }
+
+  demand
+}
+
+fn most_wanted(blocks: BitSet, demand: [Int]) -> Size? {
+  claim if result is some(block) { blocks.has(block) } else { blocks.is_empty() }
+
+  blocks.list().max_by(block => demand[block])
+}
+
+fn Draft.recipients(self, audience: [read Handheld]) -> BitSet {
+  claim every id: Int {
+    result.has(id)
+      == any handheld in audience { handheld.id() == id and handheld.gaps_in(@blocks) > 0 }
+  }
+
+  var ids = BitSet.new()
+  for at, handheld in audience {
+    invariant every id: Int {
+      ids.has(id) == any done in audience[..at] { done.id() == id and done.gaps_in(@blocks) > 0 }
+    }
+
+    if @blocks.count(block => handheld.missing.has(block)) > 0 { ids.add(handheld.id()) }
+  }
+
+  ids
+}
+
+// Plans a repair for the handhelds that are waiting, which are listed in the order that they leave.
+// Returns none if the first has been sent all that it's missing, or if there aren't any.
+pub fn plan(audience: [read Handheld], block_count: BlockCount) -> Repair? {
+  claim if result is some(repair) { 1 <= repair.blocks.size <= max_combined }
+
+  // It's meant for just the handhelds that have confirmed all but one of its blocks.
+  claim if result is some(repair) {
+    every id: Int {
+      repair.meant_for.has(id)
+        == any handheld in audience { handheld.id() == id and handheld.gaps_in(repair.blocks) == 1 }
+    }
+  }
+
+  // The first is one of those, and nobody is missing more than one.
+  claim if result is some(repair) {
+    audience.size > 0 and audience[0].gaps_in(repair.blocks) == 1
+  }
+
+  claim if result is some(repair) {
+    every handheld in audience { handheld.gaps_in(repair.blocks) <= 1 }
+  }
+
+  first = try audience.first()
+  demand = count_demand(audience, block_count)
+  var draft = Draft {}
+  draft.add(try most_wanted(first.wanted, demand), audience)
+
+  // Those who leave sooner choose first, while there's more left to choose from.
+  for handheld in audience {
+    invariant 1 <= draft.blocks.size <= max_combined and first.gaps_in(draft.blocks) >= 1
+    invariant every other in audience { draft.suits(other) }
+
+    if draft.blocks.size == max_combined { break }
+    var choices = copy handheld.wanted
+    choices.remove_all(draft.ruled_out)
+    if most_wanted(choices, demand) is some(block) { draft.add(block, audience) }
+  }
+
+  Repair { blocks: draft.blocks, meant_for: draft.recipients(audience) }
+}

@@ -1,0 +1,66 @@
+import ./roster { Carrier, HandheldId }
+
+// Plans for handhelds that are missing these blocks. Their numbers count from 0.
+fn plan_for(gaps: [List<Size>], block_count: BlockCount = 8) -> Repair? {
+  var handhelds = List<Handheld>()
+  for id, missing in gaps {
+    carrier = Carrier { handheld: id, name: "carrier {id}", leaves: Moment.epoch() }
+    var handheld = Handheld(carrier, block_count)
+    handheld.record_report(BitSet.of(missing).complement(block_count))
+    handhelds.push(handheld)
+  }
+
+  var audience = List<read Handheld>()
+  for handheld in handhelds {
+    if handheld.is_waiting() { audience.push(handheld) }
+  }
+
+  plan(audience, block_count)
+}
+
+fn describe(gaps: [List<Size>]) -> Text {
+  repair = plan_for(gaps) else return "nothing"
+  "{repair.blocks} for {repair.meant_for.list()}"
+}
+
+test "one packet repairs three handhelds that are missing different blocks" {
+  expect describe([[4], [1], [6]]) == "[4, 1, 6] for [0, 1, 2]"
+}
+
+test "blocks aren't combined if anybody is missing both" {
+  expect describe([[1], [2], [1, 2]]) == "[1] for [0, 2]"
+}
+
+test "the first to leave is helped, though more of the others want another block" {
+  expect describe([[], [0], [0, 5], [5], [5]]) == "[0] for [1, 2]"
+}
+
+test "of two blocks that can't go together, the one for the earlier carrier is chosen" {
+  expect describe([[0], [1], [2], [2], [1, 2]]) == "[0, 1] for [0, 1, 4]"
+}
+
+test "a handheld gets the block that most others want too" {
+  expect describe([[1, 2, 3], [2], [2]]) == "[2] for [0, 1, 2]"
+}
+
+test "there's no repair when everyone is loaded" {
+  expect describe([]) == "nothing" and describe([[], []]) == "nothing"
+}
+
+test "a repair combines no more blocks than a packet can list" {
+  repair = plan_for(List.filled_by(100, block => [Size(block)]), block_count: 100)
+  expect repair?.blocks == List.filled_by(64, block => Size(block))
+}
+
+test "in every small depot, each repair suits all that miss any of its blocks, the first included" {
+  for world in 1..1 << 12 {
+    gaps = List.filled_by(4, id => BitSet.of_words([u64((world >> (3 * id)) & 7)]).list())
+    repair = plan_for(gaps, block_count: 3) else panic("somebody is waiting")
+    for id, missing in gaps {
+      unknown = repair.blocks.count(block => missing.has(block))
+      expect unknown == if repair.meant_for.has(id) { 1 } else { 0 }
+    }
+
+    expect repair.meant_for.first_from(0) == gaps.find_where(missing => not missing.is_empty())
+  }
+}
