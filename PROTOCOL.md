@@ -9,7 +9,7 @@ Each message begins with an ASCII letter. Sizes are in bytes.
 
 | Request | Layout | Reply |
 |-|-|-|
-| Next | `N` | A poll, to broadcast as it is |
+| Next | `N` | A poll or a repair, to broadcast as it is |
 | Report | `R`, handheld (2), tag (8), the set of all blocks that it holds | Accepted |
 | Status | `S` | Status |
 
@@ -17,8 +17,17 @@ Each message begins with an ASCII letter. Sizes are in bytes.
 | Reply | Layout |
 |-|-|
 | Poll | `p`, the file's SHA-256 (32), its size (4), the set of handhelds that should report |
-| Status | `s`, the set of loaded handhelds |
+| Repair | `x`, tag (8), a count from 1 to 64 (1), that many block numbers (2 each), the exclusive-or of those blocks (1,024), the set of handhelds that it's meant for |
+| Status | `s`, repairs sent (8), transmissions saved (8), the set of loaded handhelds |
 | Accepted | `k` |
 | Refused | `e`, a code (1): 1 for a malformed request, 2 for a handheld that isn't on the roster, 3 for another file's tag, 4 for a block past the end of the file |
 
 A refused request changes nothing.
+
+## What a handheld does
+- **On a poll,** if the SHA-256 isn't that of the file it's loading, it starts again with no blocks. If it's in the set, it reports. It may also report unasked.
+- **On a repair** with its file's tag, if it lacks exactly one of the blocks, it takes the exclusive-or of the payload and the others, which gives that block. It may do so even if it isn't in the set.
+- **Once it has every block,** it checks the SHA-256, and drops them all if that's wrong. Each report replaces the one before, so the server then sends them again.
+
+## What the repeater does
+It broadcasts each poll and repair. After a poll, it passes on the reports that it hears, in order, before it asks for the next packet. A poll that asks nobody means that everyone is loaded. It should pause before asking again after that, or after any poll that nobody answers.

@@ -2,9 +2,23 @@
 import bitset { BitSet }
 import ./delivery { BlockCount }
 import ./handheld { Handheld }
+import ./repair { Repair }
 import ./roster { Carrier, HandheldId }
 
-pub type Depot { pub readonly block_count: BlockCount, pub readonly handhelds: List<Handheld> }
+// Everyone who isn't loaded is polled at least this often. Reports take air time, but they show
+// what was lost, and a block can't be combined freely until it's confirmed.
+const repairs_per_roll_call = 64
+
+pub type Depot {
+  pub readonly block_count: BlockCount,
+  pub readonly handhelds: List<Handheld>,
+  pub readonly repairs_sent: Size = 0,
+
+  // How many more packets those repairs would have taken, at one block to a packet.
+  pub readonly transmissions_saved: Size = 0,
+
+  repairs_until_roll_call: Size = 0,
+}
   claim every handheld in @handhelds { handheld.block_count == @block_count }
 
   // The handhelds are in the order that their carriers leave.
@@ -13,7 +27,7 @@ pub type Depot { pub readonly block_count: BlockCount, pub readonly handhelds: L
   }
 
 // A poll describes the file, and asks some of the handhelds to report.
-pub type Transmission = poll(asked: BitSet)
+pub type Transmission = poll(asked: BitSet) | repair(Repair)
 
 pub table Refusal  | code: u8 {
   bad_request      | 1
@@ -54,7 +68,78 @@ pub fn Depot.report(edit self, id: HandheldId, held: BitSet) fails Refusal {
   @handhelds[at].record_report(held)
 }
 
-pub fn Depot.next(self) -> Transmission { :poll(@ids_where(handheld => not handheld.is_loaded())) }
+// Chooses what to transmit, and records that it was sent.
+pub fn Depot.next(edit self) -> Transmission {
+  // Nothing that's transmitted changes what a handheld has confirmed.
+  claim @handhelds.size == old @handhelds.size
+  claim every i, was in old @handhelds { @handhelds[i].stands_as(was) }
+
+  // Every handheld that a repair is meant for has confirmed all but one of its blocks.
+  claim if result is :repair(sent) {
+    every id: Int {
+      if sent.meant_for.has(id) {
+        any handheld in old @handhelds {
+          handheld.id() == id and handheld.gaps_in(sent.blocks) == 1
+        }
+      }
+    }
+  }
+
+  // Each repair helps a carrier who's waiting, and nobody who's waiting leaves before them.
+  claim if result is :repair(sent) {
+    any first in old @handhelds {
+      first.is_waiting()
+        and sent.meant_for.has(first.id())
+        and first.gaps_in(sent.blocks) == 1
+        and every other in old @handhelds {
+          if other.is_waiting() { first.carrier.leaves <= other.carrier.leaves }
+        }
+    }
+  }
+
+  owing = @ids_where(handheld => handheld.owes_report())
+  if not owing.is_empty() { return :poll(owing) }
+
+  if @repairs_until_roll_call > 0 and repair.plan(@audience(), @block_count) is some(planned) {
+    @record_repair(planned)
+    return :repair(planned)
+  }
+
+  @repairs_until_roll_call = repairs_per_roll_call
+  :poll(@ids_where(handheld => not handheld.is_loaded()))
+}
+
+// The handhelds that the next repair is planned for.
+fn Depot.audience(self) -> List<read Handheld> {
+  claim every member in result {
+    member.is_waiting() and any handheld in @handhelds { identical(handheld, member) }
+  }
+
+  claim every handheld in @handhelds {
+    if handheld.is_waiting() {
+      result.size > 0 and result[0].carrier.leaves <= handheld.carrier.leaves
+    }
+  }
+
+  var audience = List<read Handheld>()
+  for handheld in @handhelds {
+    if handheld.is_waiting() { audience.push(handheld) }
+  }
+
+  audience
+}
+
+fn Depot.record_repair(edit self, sent: Repair) {
+  claim @handhelds.size == old @handhelds.size
+  claim every i, was in old @handhelds { @handhelds[i].stands_as(was) }
+
+  @repairs_until_roll_call -= 1
+  @repairs_sent += 1
+  @transmissions_saved += sent.blocks.size - 1
+  for edit handheld in @handhelds {
+    if sent.meant_for.has(handheld.id()) { handheld.record_sent(sent.blocks) }
+  }
+}
 
 pub fn Depot.loaded(self) -> BitSet { @ids_where(handheld => handheld.is_loaded()) }
 

@@ -17,6 +17,20 @@ fn Depot.next_poll(edit self) -> List<Size>? {
   asked.list()
 }
 
+fn Depot.next_blocks(edit self) -> List<Size>? {
+  :repair(sent) = @next() else return none
+  sent.blocks
+}
+
+// Polls a new depot, and has handhelds 1, 2 and so on report that they're missing these blocks.
+fn depot_missing(gaps: [List<Size>], block_count: BlockCount = 8) -> Depot {
+  var depot = depot_of(gaps.size, block_count)
+  _ = depot.next()
+  for at, missing in gaps { depot.report_missing(at + 1, missing) }
+
+  depot
+}
+
 test "the first transmission asks everyone to report" {
   var depot = depot_of(3, 4)
   expect depot.next_poll() == [1, 2, 3]
@@ -42,4 +56,51 @@ test "a report from an unknown handheld, or of a block past the end, is refused"
   expect depot.report(2, BitSet.of([0])) fails :unknown_handheld
   expect depot.report(1, BitSet.of([0, 1, 2, 3, 4])) fails :no_such_block
   expect depot.loaded().is_empty()
+}
+
+test "a block that was sent isn't counted as received, and is sent again if it was lost" {
+  var depot = depot_missing([[5]])
+  expect depot.next_blocks() == [5]
+  expect depot.loaded().is_empty()
+  expect depot.next_poll() == [1]
+  depot.report_missing(1, [5])
+  expect depot.next_blocks() == [5]
+}
+
+test "a block that was sent isn't relied on until it's confirmed" {
+  var depot = depot_missing([[0], [0, 2]])
+  expect depot.next_blocks() == [0]
+  expect depot.next_poll() == [1]
+  depot.report_missing(1, [0])
+
+  // Handheld 2 may well have block 0 by now, but it hasn't said so.
+  expect depot.next_blocks() == [0]
+  expect depot.next_poll() == [1]
+  depot.report_missing(1, [0])
+  depot.report_missing(2, [2])
+  expect depot.next_blocks() == [0, 2]
+}
+
+test "an earlier carrier who checks in late goes to the front" {
+  var depot = depot_of(2, 4)
+  _ = depot.next()
+  depot.report_missing(2, [0, 1, 2, 3])
+  expect depot.next_blocks() == [0]
+  depot.report_missing(1, [3])
+  expect depot.next_blocks() == [3]
+}
+
+test "carriers who leave together go in the roster's order" {
+  carriers = [9, 4].map(id => Carrier { handheld: id, name: "", leaves: Moment.epoch() })
+  expect Depot(carriers, 1).handhelds.map(handheld => handheld.id()) == [9, 4]
+}
+
+test "everyone who isn't loaded is polled after 64 repairs" {
+  var depot = depot_of(3, 100)
+  _ = depot.next()
+  depot.report(1, BitSet.new())
+  depot.report_missing(2, [])
+  for block in 0..64 { expect depot.next_blocks() == [Size(block)] }
+
+  expect depot.next_poll() == [1, 3]
 }

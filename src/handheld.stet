@@ -32,9 +32,19 @@ pub fn Handheld.is_loaded(self) -> Bool { @missing.is_empty() }
 
 pub fn Handheld.is_waiting(self) -> Bool { @has_checked_in and not @is_loaded() }
 
+// It has been sent all that it's missing, so only a report can show what's left to do.
+pub fn Handheld.owes_report(self) -> Bool { @is_waiting() and @wanted.is_empty() }
+
 // How many of these blocks it hasn't confirmed.
 pub spec fn Handheld.gaps_in(self, blocks: [Size]) -> Int {
   blocks.count(block => @missing.has(block))
+}
+
+// Whether it's the same handheld as `was`, and has said nothing since.
+pub spec fn Handheld.stands_as(self, was: Handheld) -> Bool {
+  identical(@carrier, was.carrier)
+    and identical(@missing, was.missing)
+    and @has_checked_in == was.has_checked_in
 }
 
 // A report replaces the one before it, so a handheld that has lost blocks gets them again.
@@ -42,4 +52,12 @@ pub fn Handheld.record_report(edit self, held: BitSet) {
   @has_checked_in = true
   @missing = held.complement(@block_count)
   @wanted = @missing
+}
+
+// Sending a block confirms nothing. It only keeps that block from being chosen for this handheld
+// again before its next report.
+pub fn Handheld.record_sent(edit self, blocks: [Size]) {
+  claim identical(self, Handheld { ..old self, wanted: @wanted })
+
+  @wanted.remove_all(BitSet.of(blocks))
 }

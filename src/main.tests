@@ -34,12 +34,36 @@ fn report(id: u8, held: u8) -> List<u8> { concat(["R", [0, id], digest[..8], [he
 
 fn poll(asked: [u8]) -> List<u8> { concat(["p", digest, [0, 0, 8, 2], asked]) }
 
+fn status(repairs: u64, saved: u64, loaded: [u8]) -> List<u8> {
+  concat(["s", repairs.be_bytes(), saved.be_bytes(), loaded])
+}
+
 test "a poll describes the file, and asks those who aren't loaded to report" {
   with_server(() => {
     expect ask("N") == poll([0b1110])
     expect ask(report(2, 0b111)) == "k"
     expect ask("N") == poll([0b1010])
-    expect ask("S") == ['s', 0b0100]
+    expect ask("S") == status(repairs: 0, saved: 0, loaded: [0b0100])
+  })
+}
+
+test "one packet repairs three handhelds, which are loaded once they say so" {
+  with_server(() => {
+    expect ask("N") == poll([0b1110])
+    expect ask(report(3, 0b101)) == "k"
+    expect ask(report(1, 0b011)) == "k"
+    expect ask(report(2, 0b110)) == "k"
+
+    // In its first two bytes that's 'd' ^ 'a' ^ 'b', and after the end of the file it's 'a' ^ 'b'.
+    payload = "gg" + "\u{3}".repeat(1022)
+    expect ask("N") == concat(["x", digest[..8], [3, 0, 2, 0, 0, 0, 1], payload, [0b1110]])
+    expect ask("S") == status(repairs: 1, saved: 2, loaded: [])
+
+    expect ask("N") == poll([0b1110])
+    for id in [u8(1), 2, 3] { expect ask(report(id, 0b111)) == "k" }
+
+    expect ask("N") == poll([])
+    expect ask("S") == status(repairs: 1, saved: 2, loaded: [0b1110])
   })
 }
 

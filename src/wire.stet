@@ -45,6 +45,14 @@ pub fn encode_transmission(transmission: Transmission, file: Delivery) -> List<u
       bytes.put_be32(u32(file.bytes.size))
       put_set(edit bytes, asked)
     }
+    :repair(repair) => {
+      bytes.push('x')
+      bytes.extend(tag_of(file))
+      bytes.push(u8(repair.blocks.size))
+      for block in repair.blocks { bytes.put_be16(u16(block)) }
+      bytes.extend(file.combine(repair.blocks))
+      put_set(edit bytes, repair.meant_for)
+    }
   }
 
   bytes
@@ -52,6 +60,8 @@ pub fn encode_transmission(transmission: Transmission, file: Delivery) -> List<u
 
 pub fn encode_status(depot: Depot) -> List<u8> {
   var bytes: List<u8> = ['s']
+  bytes.put_be64(u64(depot.repairs_sent))
+  bytes.put_be64(u64(depot.transmissions_saved))
   put_set(edit bytes, depot.loaded())
   bytes
 }
