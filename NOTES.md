@@ -13,3 +13,8 @@
 5. Somebody else's dead handheld never stops mine from being loaded.
 6. Only the depot's repeater can get the file from the server or speak for a handheld, and a request that's repeated or late changes nothing.
 7. Every transmission that's reported as saved was saved.
+
+## Other rules
+- Carriers with the same time go in the roster's order.
+- Everyone who isn't loaded is polled after 64 repairs at most, and a handheld is polled at once when it has been sent all that it's missing.
+- A handheld that misses three polls in a row is quiet until it reports. No packet is sent for it alone, and repairs are meant for it only if its carrier is the first to leave.

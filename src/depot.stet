@@ -98,7 +98,7 @@ pub fn Depot.next(edit self) -> Transmission {
   }
 
   owing = @ids_where(handheld => handheld.owes_report())
-  if not owing.is_empty() { return :poll(owing) }
+  if not owing.is_empty() { return @poll(owing) }
 
   if @repairs_until_roll_call > 0 and repair.plan(@audience(), @block_count) is some(planned) {
     @record_repair(planned)
@@ -106,10 +106,22 @@ pub fn Depot.next(edit self) -> Transmission {
   }
 
   @repairs_until_roll_call = repairs_per_roll_call
-  :poll(@ids_where(handheld => not handheld.is_loaded()))
+  @poll(@ids_where(handheld => not handheld.is_loaded()))
 }
 
-// The handhelds that the next repair is planned for.
+fn Depot.poll(edit self, take asked: BitSet) -> Transmission {
+  claim result is :poll(_) and @handhelds.size == old @handhelds.size
+  claim every i, was in old @handhelds { @handhelds[i].stands_as(was) }
+
+  for edit handheld in @handhelds {
+    if asked.has(handheld.id()) { handheld.record_poll() }
+  }
+
+  :poll(asked)
+}
+
+// The handhelds that the next repair is planned for. The first to leave is there even if it's
+// quiet. Other quiet ones are left out, since their gaps would keep blocks from being combined.
 fn Depot.audience(self) -> List<read Handheld> {
   claim every member in result {
     member.is_waiting() and any handheld in @handhelds { identical(handheld, member) }
@@ -123,7 +135,9 @@ fn Depot.audience(self) -> List<read Handheld> {
 
   var audience = List<read Handheld>()
   for handheld in @handhelds {
-    if handheld.is_waiting() { audience.push(handheld) }
+    if handheld.is_waiting() and (audience.is_empty() or not handheld.is_quiet()) {
+      audience.push(handheld)
+    }
   }
 
   audience
@@ -135,7 +149,7 @@ fn Depot.record_repair(edit self, sent: Repair) {
 
   @repairs_until_roll_call -= 1
   @repairs_sent += 1
-  @transmissions_saved += sent.blocks.size - 1
+  @transmissions_saved += sent.saved
   for edit handheld in @handhelds {
     if sent.meant_for.has(handheld.id()) { handheld.record_sent(sent.blocks) }
   }

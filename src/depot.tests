@@ -104,3 +104,45 @@ test "everyone who isn't loaded is polled after 64 repairs" {
 
   expect depot.next_poll() == [1, 3]
 }
+
+test "a handheld is polled three times before it's taken to be quiet" {
+  var depot = depot_missing([[0], [1, 2, 3]])
+  expect depot.next_blocks() == [0, 1]
+  for _ in 0..3 { expect depot.next_poll() == [1] }
+
+  // Its block is still in every repair, and the other carrier is loaded all the same. A block
+  // that's only repeated saves nothing.
+  expect depot.next_blocks() == [0, 2]
+  expect depot.next_blocks() == [0, 3]
+  expect depot.transmissions_saved == 1
+  expect depot.next_poll() == [2]
+  depot.report_missing(2, [])
+
+  // Nothing more is sent for it alone until it answers.
+  for _ in 0..10 { expect depot.next_poll() == [1] }
+
+  depot.report_missing(1, [0])
+  expect depot.next_blocks() == [0]
+}
+
+test "a block that a quiet first carrier needs has to be confirmed by those who share it" {
+  var depot = depot_missing([[0], [0, 1]])
+  expect depot.next_blocks() == [0]
+  for _ in 0..3 { expect depot.next_poll() == [1] }
+
+  expect depot.next_poll() == [1, 2]
+  depot.report_missing(2, [1])
+  expect depot.next_blocks() == [0, 1]
+}
+
+test "a quiet handheld that isn't first doesn't keep blocks apart" {
+  var depot = depot_missing([[], [], [0, 1]])
+  expect depot.next_blocks() == [0]
+  expect depot.next_blocks() == [1]
+  for _ in 0..3 { expect depot.next_poll() == [3] }
+
+  depot.report_missing(1, [0])
+  depot.report_missing(2, [1])
+  :repair(sent) = depot.next() else panic("two handhelds are waiting")
+  expect sent.blocks == [0, 1] and sent.meant_for.list() == [1, 2]
+}

@@ -3,6 +3,9 @@ import bitset { BitSet }
 import ./delivery { BlockCount }
 import ./roster { Carrier }
 
+// The radio loses polls and reports too, so one that goes unanswered doesn't mean much.
+const polls_until_quiet = 3
+
 pub type Handheld {
   pub readonly carrier: Carrier,
   pub readonly block_count: BlockCount,
@@ -11,8 +14,11 @@ pub type Handheld {
   // The blocks that its latest report didn't confirm.
   pub readonly missing: BitSet,
 
-  // Those of them that haven't been sent to it since. The rest may or may not have arrived.
+  // Those of them that haven't been sent to it since. The rest may or may not have arrived. A quiet
+  // handheld wants none, so that no air time is spent on it alone.
   pub readonly wanted: BitSet,
+
+  unanswered_polls: Size = 0,
 }
   claim every block: Int {
     if @wanted.has(block) { @missing.has(block) }
@@ -32,8 +38,12 @@ pub fn Handheld.is_loaded(self) -> Bool { @missing.is_empty() }
 
 pub fn Handheld.is_waiting(self) -> Bool { @has_checked_in and not @is_loaded() }
 
+pub fn Handheld.is_quiet(self) -> Bool { @unanswered_polls >= polls_until_quiet }
+
 // It has been sent all that it's missing, so only a report can show what's left to do.
-pub fn Handheld.owes_report(self) -> Bool { @is_waiting() and @wanted.is_empty() }
+pub fn Handheld.owes_report(self) -> Bool {
+  @is_waiting() and not @is_quiet() and @wanted.is_empty()
+}
 
 // How many of these blocks it hasn't confirmed.
 pub spec fn Handheld.gaps_in(self, blocks: [Size]) -> Int {
@@ -52,6 +62,14 @@ pub fn Handheld.record_report(edit self, held: BitSet) {
   @has_checked_in = true
   @missing = held.complement(@block_count)
   @wanted = @missing
+  @unanswered_polls = 0
+}
+
+pub fn Handheld.record_poll(edit self) {
+  claim @stands_as(old self) and @block_count == old @block_count
+
+  if not @is_quiet() { @unanswered_polls += 1 }
+  if @is_quiet() { @wanted.clear() }
 }
 
 // Sending a block confirms nothing. It only keeps that block from being chosen for this handheld

@@ -9,7 +9,8 @@ import ./handheld { Handheld }
 // A repair lists its blocks, and has to fit in one packet.
 pub const max_combined = 64
 
-pub data Repair { blocks: List<Size>, meant_for: BitSet }
+// `saved` is how many more packets it would take to send the wanted blocks one at a time.
+pub data Repair { blocks: List<Size>, meant_for: BitSet, saved: Size }
 
 // `ruled_out` has every block that's missing from a handheld that the draft already helps.
 type Draft { blocks: List<Size> = [], ruled_out: BitSet = BitSet.new() }
@@ -50,6 +51,17 @@ fn most_wanted(blocks: BitSet, demand: [Int]) -> Size? {
   blocks.list().max_by(block => demand[block])
 }
 
+// Chooses the block for the first carrier to leave. If their handheld is quiet and wants nothing,
+// it still gets a block that it's missing, and where possible that's one for the next in line.
+fn opening_block(first: Handheld, audience: [read Handheld], demand: [Int]) -> Size? {
+  claim if result is some(block) { first.missing.has(block) }
+
+  next_in_line = try audience.first_where(handheld => not handheld.wanted.is_empty())
+  var shared = copy first.missing
+  shared.retain_all(next_in_line.wanted)
+  most_wanted(shared, demand) else most_wanted(first.missing, demand)
+}
+
 fn Draft.recipients(self, audience: [read Handheld]) -> BitSet {
   claim every id: Int {
     result.has(id)
@@ -69,7 +81,7 @@ fn Draft.recipients(self, audience: [read Handheld]) -> BitSet {
 }
 
 // Plans a repair for the handhelds that are waiting, which are listed in the order that they leave.
-// Returns none if the first has been sent all that it's missing, or if there aren't any.
+// Returns none if it finds nothing new to send before more reports come in.
 pub fn plan(audience: [read Handheld], block_count: BlockCount) -> Repair? {
   claim if result is some(repair) { 1 <= repair.blocks.size <= max_combined }
 
@@ -90,10 +102,16 @@ pub fn plan(audience: [read Handheld], block_count: BlockCount) -> Repair? {
     every handheld in audience { handheld.gaps_in(repair.blocks) <= 1 }
   }
 
+  // It has a block that somebody wants, and only the further ones like that count as saved.
+  claim if result is some(repair) {
+    repair.saved + 1
+      == repair.blocks.count(block => audience.any(handheld => handheld.wanted.has(block)))
+  }
+
   first = try audience.first()
   demand = count_demand(audience, block_count)
   var draft = Draft {}
-  draft.add(try most_wanted(first.wanted, demand), audience)
+  draft.add(try opening_block(first, audience, demand), audience)
 
   // Those who leave sooner choose first, while there's more left to choose from.
   for handheld in audience {
@@ -106,5 +124,7 @@ pub fn plan(audience: [read Handheld], block_count: BlockCount) -> Repair? {
     if most_wanted(choices, demand) is some(block) { draft.add(block, audience) }
   }
 
-  Repair { blocks: draft.blocks, meant_for: draft.recipients(audience) }
+  wanted_count = draft.blocks.count(block => audience.any(handheld => handheld.wanted.has(block)))
+  if wanted_count == 0 { return none }
+  Repair { blocks: draft.blocks, meant_for: draft.recipients(audience), saved: wanted_count - 1 }
 }
