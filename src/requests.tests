@@ -1,0 +1,191 @@
+// Whole mornings on a radio that loses packets. The handhelds here follow PROTOCOL.md, and use none
+// of the server's code. Every repair is checked against the reports that reached the server.
+import random
+import ./roster { Carrier }
+
+type Percent = Int where 0 <= it <= 60
+type Minute = Int where 0 <= it <= 3  // With so few, carriers often leave together.
+
+// The step is a count of transmissions.
+type Mishap = nothing | arrives_at(step: u8) | dies_at(step: u8) | is_wiped_at(step: u8)
+
+data Plan { leaves: Minute, loss: Percent, starts_without: Percent, mishap: Mishap = :nothing }
+type Plans = List<Plan> where 1 <= it.size <= 12
+
+type Device {
+  plan: Plan,
+  blocks: Map<Int, List<u8>> = Map(),
+  confirmed: Set<Int>? = none,
+  loaded_at: Int? = none,
+}
+
+type Morning {
+  file: Delivery,
+  block_count: Int,
+  depot: Depot,
+  devices: List<Device>,
+  rng: random.Rng,
+  step: Int = 0,
+  repairs: Int = 0,
+}
+
+fn has_bit(set: [u8], n: Int) -> Bool { n / 8 < set.size and ((set[n / 8] >> (n % 8)) & 1) == 1 }
+
+fn Device.is_on(self, step: Int) -> Bool {
+  match @plan.mishap {
+    :arrives_at(first) => step >= first
+    :dies_at(last) => step < last
+    :nothing | :is_wiped_at(_) => true
+  }
+}
+
+fn Device.recover(edit self, blocks: [Int], payload: [u8]) {
+  [lost] = blocks.filter(block => not @blocks.has(block))[..] else return
+  var bytes = copy payload
+  for block in blocks {
+    if @blocks.get(block) is some(known) {
+      for at, byte in known { bytes[at] ^= byte }
+    }
+  }
+
+  @blocks[lost] = bytes
+}
+
+fn Morning.new(plans: [Plan], size: Size, seed: Int) -> Morning {
+  var rng = random.new(seed), devices = List<Device>(), carriers = List<Carrier>()
+  file = Delivery(rng.bytes(size))
+  block_count = size.ceil_div(1024)
+  padded = file.bytes + List.filled(block_count * 1024 - size, u8(0))
+  for id, plan in plans {
+    var device = Device { plan }
+    for block, bytes in padded.chunks(1024) {
+      if rng.below(100) >= plan.starts_without { device.blocks[block] = copy bytes }
+    }
+
+    devices.push(device)
+    carriers.push(Carrier { handheld: id, name: "", leaves: Moment.epoch() + 1m * plan.leaves })
+  }
+
+  Morning { file, block_count, depot: Depot(carriers, block_count), devices, rng }
+}
+
+fn Morning.gets_through(edit self, id: Int) -> Bool {
+  @devices[id].is_on(@step) and @rng.below(100) >= @devices[id].plan.loss
+}
+
+fn Morning.report(edit self, id: Int) {
+  held = Set.of(@devices[id].blocks.keys())
+  var set = List.filled(@block_count.ceil_div(8), u8(0))
+  for block in held { set[block / 8] |= u8(1) << (block % 8) }
+
+  expect answer(edit @depot, @file, concat(["R", u16(id).be_bytes(), @file.digest[..8], set]))
+    == "k"
+  @devices[id].confirmed = held
+  @devices[id].loaded_at = if held.size == @block_count { @repairs } else { none }
+}
+
+fn Morning.check_repair(self, blocks: [Int], meant_for: [u8]) {
+  var waiting = List<(Minute, Int)>()
+  for id, device in @devices {
+    if has_bit(meant_for, id) {
+      confirmed = device.confirmed else panic("it's meant for a handheld that hasn't reported")
+      expect blocks.count(block => not confirmed.has(block)) == 1
+    }
+
+    if device.confirmed is some(held) and held.size < @block_count {
+      waiting.push((device.plan.leaves, id))
+    }
+  }
+
+  expect waiting.min() is some((_, first)) and has_bit(meant_for, first)
+}
+
+fn Morning.transmit(edit self) {
+  packet = answer(edit @depot, @file, "N")
+  if packet[0] == 'p' {
+    for id in 0..@devices.size {
+      if has_bit(packet[37..], id) and @gets_through(id) and @gets_through(id) { @report(id) }
+    }
+  } else {
+    payload_at = 10 + 2 * Int(packet[9])
+    blocks = packet[10..payload_at].chunks(2).map(pair => Int(pair.load_be16(0)))
+    @check_repair(blocks, packet[payload_at + 1024..])
+    @repairs += 1
+    for id in 0..@devices.size {
+      if @gets_through(id) { @devices[id].recover(blocks, packet[payload_at..][..1024]) }
+    }
+  }
+
+  // Only a handheld's own word makes it loaded.
+  status = answer(edit @depot, @file, "S")
+  expect status.be64(1) == u64(@repairs)
+  for id, device in @devices {
+    expect has_bit(status[17..], id) == (device.loaded_at is not none)
+  }
+}
+
+// Runs until every mishap has happened, and every handheld that's still on has the exact file.
+fn Morning.run(edit self) {
+  while @step <= 255 or @devices.any(device => device.is_on(@step) and device.loaded_at is none) {
+    expect @step < 5000
+    for id in 0..@devices.size {
+      if @devices[id].plan.mishap is :is_wiped_at(step) and step == @step {
+        @devices[id].blocks.clear()
+        @report(id)
+      }
+    }
+
+    @transmit()
+    @step += 1
+  }
+
+  for device in @devices {
+    if device.loaded_at is none { continue }
+    var bytes = List<u8>()
+    for block in 0..@block_count { bytes.extend(device.blocks[block]) }
+
+    expect bytes.starts_with(@file.bytes)
+  }
+}
+
+fn Morning.saved(edit self) -> Int { Int(answer(edit @depot, @file, "S").load_be64(9)) }
+
+test "every handheld that stays on gets the exact file, whatever happens to the others" (
+  plans: Plans,
+  size: u16,
+  seed: Int,
+) {
+  var morning = Morning(plans, Int(size) + 1, seed)
+  morning.run()
+}
+
+test "on a clear radio, what's sent and what's saved add up to each missing block once" (
+  gaps: [Percent; 6],
+  seed: Int,
+) {
+  plans = gaps.map(starts_without => Plan { leaves: 0, loss: 0, starts_without })
+  var morning = Morning(plans, 100 * 1024, seed), missing = 0
+  for block in 0..100 {
+    if morning.devices.any(device => not device.blocks.has(block)) { missing += 1 }
+  }
+
+  morning.run()
+  expect morning.repairs + morning.saved() == missing
+}
+
+test "a depot of twenty saves three packets in four, and the first to leave is loaded early" {
+  var plans = List.filled(20, Plan { leaves: 3, loss: 10, starts_without: 10 })
+  plans[13].leaves = 0
+  var morning = Morning(plans, 500 * 1024, seed: 1)
+  first_lacks = 500 - morning.devices[13].blocks.size
+  morning.run()
+  expect morning.saved() >= 3 * morning.repairs
+  expect morning.devices[13].loaded_at is some(repairs) and repairs <= first_lacks * 5 / 4
+}
+
+test "any bytes at all get a reply, and a refusal changes nothing" (kind: Int, rest: List<u8>) {
+  var morning = Morning([Plan { leaves: 0, loss: 0, starts_without: 0 }], 3000, seed: 1)
+  before = copy morning.depot
+  request = concat([["NRS?"[kind.floor_mod(4)]], rest])
+  if answer(edit morning.depot, morning.file, request)[0] == 'e' { expect morning.depot == before }
+}
