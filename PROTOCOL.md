@@ -11,6 +11,7 @@ Each message begins with an ASCII letter. Sizes are in bytes.
 |-|-|-|
 | Next | `N` | A poll or a repair, to broadcast as it is |
 | Report | `R`, handheld (2), tag (8), the set of all blocks that it holds | Accepted |
+| Sign off | `O`, handheld (2). It has left or been switched off, and no repair is meant for it until it reports again | Accepted |
 | Status | `S` | Status |
 
 ## Replies

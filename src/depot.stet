@@ -63,9 +63,25 @@ pub fn Depot.report(edit self, id: HandheldId, held: BitSet) fails Refusal {
     handheld.id() == id or identical(@handhelds[i], handheld)
   }
 
-  at = @handhelds.find_where(handheld => handheld.id() == id) else fail :unknown_handheld
+  at = @position_of(id)
   if held.first_from(@block_count) is not none { fail :no_such_block }
   @handhelds[at].record_report(held)
+}
+
+// Stops planning for a handheld that has left or been switched off, until it reports again.
+pub fn Depot.sign_off(edit self, id: HandheldId) fails Refusal {
+  claim if fails { identical(self, old self) }
+  claim @handhelds.size == old @handhelds.size
+  claim every i, was in old @handhelds {
+    identical(@handhelds[i].missing, was.missing)
+      and (was.id() == id or identical(@handhelds[i], was))
+  }
+
+  @handhelds[@position_of(id)].sign_off()
+}
+
+fn Depot.position_of(self, id: HandheldId) -> Size fails Refusal {
+  @handhelds.find_where(handheld => handheld.id() == id) else fail :unknown_handheld
 }
 
 // Chooses what to transmit, and records that it was sent.

@@ -146,3 +146,13 @@ test "a quiet handheld that isn't first doesn't keep blocks apart" {
   :repair(sent) = depot.next() else panic("two handhelds are waiting")
   expect sent.blocks == [0, 1] and sent.meant_for.list() == [1, 2]
 }
+
+test "a handheld that signs off gives up its place until it reports again" {
+  var depot = depot_missing([[0, 1, 2, 3], [1, 4], [2, 5]])
+  depot.sign_off(1)
+  expect depot.next_blocks() == [1, 2]
+  expect depot.loaded().is_empty()
+
+  depot.report_missing(1, [3])
+  expect depot.next_blocks() == [3, 4, 5]
+}

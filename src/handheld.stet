@@ -79,3 +79,5 @@ pub fn Handheld.record_sent(edit self, blocks: [Size]) {
 
   @wanted.remove_all(BitSet.of(blocks))
 }
+
+pub fn Handheld.sign_off(edit self) { @has_checked_in = false }

@@ -76,6 +76,15 @@ test "a report that doesn't fit the roster or the file is refused" {
   })
 }
 
+test "a handheld on the roster can be signed off" {
+  with_server(() => {
+    expect ask(report(1, 0b011)) == "k"
+    expect ask(['O', 0, 1]) == "k"
+    expect ask(['O', 0, 9]) == ['e', 2]
+    for _ in 0..2 { expect ask("N") == poll([0b1110]) }
+  })
+}
+
 test "a datagram that isn't a request gets no reply" {
   with_server(() => {
     for junk in ["s", "SS", "GET / HTTP/1.1"] { expect ask(junk).is_empty() }

@@ -11,6 +11,10 @@ fn carry_out(edit depot: Depot, file: Delivery, request: [u8]) -> List<u8> fails
   match wire.parse_request(request) else fail :bad_request {
     :next => wire.encode_transmission(depot.next(), file)
     :status => wire.encode_status(depot)
+    :sign_off(id) => {
+      depot.sign_off(id)
+      wire.encode_accepted()
+    }
     :report(id, tag, held) => {
       if tag != wire.tag_of(file) { fail :other_file }
       depot.report(id, held)

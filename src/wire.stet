@@ -7,7 +7,11 @@ import ./roster { HandheldId }
 // The start of a file's digest, which keeps one day's packets from being taken for another's.
 const tag_size = 8
 
-pub type Request = next | report(id: HandheldId, tag: List<u8>, held: BitSet) | status
+pub type Request =
+  | next
+  | report(id: HandheldId, tag: List<u8>, held: BitSet)
+  | sign_off(id: HandheldId)
+  | status
 
 pub fn tag_of(file: Delivery) -> [u8] { file.digest[..tag_size] }
 
@@ -16,6 +20,7 @@ pub fn parse_request(bytes: [u8]) -> Request? {
   match bytes {
     ['N'] => :next
     ['S'] => :status
+    ['O', _, _] => :sign_off(try HandheldId.of(try bytes.be16(1)))
     ['R', ..] => {
       id = try HandheldId.of(try bytes.be16(1))
       tag = try bytes.slice(3, 3 + tag_size)

@@ -5,7 +5,7 @@ test "a report names its handheld, its file and its blocks" {
 }
 
 test "a request that's cut short, too long or out of range isn't read" {
-  expect parse_request(each("", "NN", "S\0", "n", "R", "R\0\0tag-tag")) is none
+  expect parse_request(each("", "NN", "S\0", "n", "O\0", "O\0\0\0", "R", "R\0\0tag-tag")) is none
   expect parse_request(concat(["R", [4, 0], "tag-tag!"])) is none
 }
 
