@@ -9,6 +9,7 @@ import serving
 import tasks
 import ./delivery { Delivery }
 import ./depot { Depot }
+import ./progress
 import ./requests
 import ./roster
 import ./wire
@@ -35,8 +36,11 @@ fn serve(socket: net.Socket, edit depot: Depot, file: Delivery) {
     // Two servers that replied to each other's refusals would never stop.
     if wire.parse_request(datagram) is none { continue }
 
+    were_loaded = depot.loaded()
+
     // A reply that can't be sent is like one that's lost, and the repeater asks again.
     _ = Udp.reply(socket, sender, requests.answer(edit depot, file, datagram))
+    progress.print_changes(depot, were_loaded)
   }
 }
 
@@ -60,5 +64,6 @@ fn main() -> u8 {
     },
     () => { _ = Signal.wait_for_term() },
   )
+  progress.print_summary(depot)
   if was_told_to_stop { 0 } else { io.report(1, "the socket failed") }
 }

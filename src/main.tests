@@ -98,10 +98,26 @@ test "a bad roster stops the server from starting" {
   })
 }
 
-test "the server stops cleanly when it's told to" {
+test "the dispatcher is told who's loaded, and at the end who isn't" {
   with_server(() => {
     since = checkpoint()
+    _ = ask("N")
+    _ = ask(report(1, 0b110))
+    _ = ask(report(2, 0b101))
+    _ = ask("N")
+    for _ in 0..2 { _ = ask(report(1, 0b111)) }
+
+    _ = ask(report(2, 0b111))
+    _ = ask(report(2, 0))
     send_sigterm()
     expect since.exit_codes() == [0]
+    expect since.output().lines() == [
+      "handheld 1 (Ann) is loaded; 1 of 3 loaded, repairs sent: 1, transmissions saved: 1",
+      "handheld 2 (Bo) is loaded; 2 of 3 loaded, repairs sent: 1, transmissions saved: 1",
+      "handheld 2 (Bo) has confirmed 0 of 3 blocks; 1 of 3 loaded, repairs sent: 1, transmissions saved: 1",
+      "handheld 2 (Bo) has confirmed 0 of 3 blocks",
+      "handheld 3 (Cy) has confirmed 0 of 3 blocks",
+      "1 of 3 loaded, repairs sent: 1, transmissions saved: 1",
+    ]
   })
 }
