@@ -4,6 +4,16 @@ The repeater sends the server one request in a UDP datagram, and gets one reply.
 
 Numbers are unsigned and big-endian. The file is cut into **blocks** of 1,024 bytes, numbered from 0, and the last is filled out with zeros. A **tag** is the first 8 bytes of the file's SHA-256. A **set** takes the rest of its message: n is in it if bit n % 8 of byte n / 8 is 1, counting from the lowest bit, and zero bytes at its end may be left out.
 
+## Datagrams
+| Sender | Layout |
+|-|-|
+| Repeater | `Q`, a ticket (8), a request |
+| Server | `A`, that ticket (8), the ticket to use next (8), a reply |
+
+A request is carried out only if it has the server's current ticket. Otherwise the reply is `t`, and the repeater sends the request again with the ticket that came back. So it starts with a random ticket, and recovers in the same way if either side restarts.
+
+If no reply comes, it sends the same datagram again from the same port, and gets the same reply without the request being carried out twice. It ignores a reply that's for any other ticket.
+
 ## Requests
 Each message begins with an ASCII letter. Sizes are in bytes.
 
@@ -21,6 +31,7 @@ Each message begins with an ASCII letter. Sizes are in bytes.
 | Repair | `x`, tag (8), a count from 1 to 64 (1), that many block numbers (2 each), the exclusive-or of those blocks (1,024), the set of handhelds that it's meant for |
 | Status | `s`, repairs sent (8), transmissions saved (8), the set of loaded handhelds |
 | Accepted | `k` |
+| Wrong ticket | `t` |
 | Refused | `e`, a code (1): 1 for a malformed request, 2 for a handheld that isn't on the roster, 3 for another file's tag, 4 for a block past the end of the file |
 
 A refused request changes nothing.

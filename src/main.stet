@@ -9,10 +9,9 @@ import serving
 import tasks
 import ./delivery { Delivery }
 import ./depot { Depot }
+import ./link { Link }
 import ./progress
-import ./requests
 import ./roster
-import ./wire
 
 const max_datagram_size = 1400
 
@@ -25,6 +24,7 @@ data Options is cli.Cli {
 
 // Returns when the task is canceled or the socket fails.
 fn serve(socket: net.Socket, edit depot: Depot, file: Delivery) {
+  var link = Link(Random.bytes(8).load_be64(0))
   loop {
     var datagram = List<u8>()
     sender = match Udp.receive(socket, edit datagram, max_datagram_size) {
@@ -33,13 +33,11 @@ fn serve(socket: net.Socket, edit depot: Depot, file: Delivery) {
       :closed | :canceled | :malformed => return
     }
 
-    // Two servers that replied to each other's refusals would never stop.
-    if wire.parse_request(datagram) is none { continue }
-
     were_loaded = depot.loaded()
+    reply = link.respond(edit depot, file, sender, datagram) else continue
 
     // A reply that can't be sent is like one that's lost, and the repeater asks again.
-    _ = Udp.reply(socket, sender, requests.answer(edit depot, file, datagram))
+    _ = Udp.reply(socket, sender, reply)
     progress.print_changes(depot, were_loaded)
   }
 }

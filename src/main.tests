@@ -1,6 +1,9 @@
 // These tests run the real main on a simulated network and clock.
 import sha256
-import server/scenarios { checkpoint, run_command, send_sigterm, udp_connect_to, write_bytes }
+import tasks
+import server/scenarios {
+  checkpoint, run_command, send_sigterm, start, udp_connect_to, write_bytes,
+}
 
 with scenarios
 
@@ -27,8 +30,26 @@ fn with_server(scenario: fn()) {
   )
 }
 
-// Returns the reply, which is empty if there's none.
-fn ask(request: [u8]) -> List<u8> { write_bytes("repeater", request, 100ms).bytes() }
+data Answer { next_ticket: u64, message: List<u8> }
+
+fn request(ticket: u64, message: [u8]) -> List<u8> { concat(["Q", ticket.be_bytes(), message]) }
+
+// Returns the datagram that comes back, which is empty if there's none.
+fn send(client: Str, datagram: [u8]) -> List<u8> { write_bytes(client, datagram, 100ms).bytes() }
+
+fn ask_with(ticket: u64, message: [u8], client: Str = "repeater") -> Answer {
+  reply = send(client, request(ticket, message))
+  expect reply.starts_with(concat(["A", ticket.be_bytes()]))
+  Answer { next_ticket: reply.load_be64(9), message: reply[17..] }
+}
+
+fn current_ticket() -> u64 {
+  answer = ask_with(12345, "S")
+  expect answer.message == "t"
+  answer.next_ticket
+}
+
+fn ask(message: [u8]) -> List<u8> { ask_with(current_ticket(), message).message }
 
 fn report(id: u8, held: u8) -> List<u8> { concat(["R", [0, id], digest[..8], [held]]) }
 
@@ -87,7 +108,67 @@ test "a handheld on the roster can be signed off" {
 
 test "a datagram that isn't a request gets no reply" {
   with_server(() => {
-    for junk in ["s", "SS", "GET / HTTP/1.1"] { expect ask(junk).is_empty() }
+    for junk in ["Q", "S", "GET / HTTP/1.1"] { expect send("repeater", junk).is_empty() }
+
+    // Two servers that replied to each other's replies would never stop.
+    expect send("repeater", send("repeater", request(1, "S"))).is_empty()
+  })
+}
+
+test "a malformed request is refused" {
+  with_server(() => {
+    for message in ["", "s", "SS"] { expect ask(message) == ['e', 1] }
+  })
+}
+
+test "a request that's repeated gets the same repair, which is counted once" {
+  with_server(() => {
+    _ = ask("N")
+    _ = ask(report(1, 0))
+    ticket = current_ticket()
+    first = ask_with(ticket, "N")
+    expect first.message.starts_with("x") and ask_with(ticket, "N") == first
+
+    udp_connect_to("elsewhere", 8090)
+    expect ask_with(ticket, "N", client: "elsewhere").message == "t"
+    expect ask_with(ticket, "S").message == "t"
+    expect ask_with(first.next_ticket, "S").message == status(repairs: 1, saved: 0, loaded: [])
+  })
+}
+
+test "a late copy of an old report doesn't undo a newer one" {
+  with_server(() => {
+    ticket = current_ticket()
+    expect ask_with(ticket, report(1, 0b111)).message == "k"
+    expect ask(report(1, 0)) == "k"
+    expect ask_with(ticket, report(1, 0b111)).message == "t"
+    expect ask("S") == status(repairs: 0, saved: 0, loaded: [])
+  })
+}
+
+test "of several requests that arrive together with one ticket, just one is carried out" {
+  with_server(() => {
+    ticket = current_ticket()
+    for id in 1..=3 { udp_connect_to("caller-{id}", 8090) }
+
+    replies = simulate(only: [], () => tasks.map([u8(1), 2, 3], id => {
+      ask_with(ticket, report(id, 0b111), client: "caller-{id}").message
+    }))
+
+    expect replies.sorted() == ["k", "t", "t"]
+    winner = replies.find("k") else panic("one was accepted")
+    expect ask("S") == status(repairs: 0, saved: 0, loaded: [u8(2) << winner])
+  })
+}
+
+test "after a restart, old requests don't count and everyone is polled again" {
+  with_server(() => {
+    ticket = current_ticket()
+    expect ask_with(ticket, report(1, 0b111)).message == "k"
+    send_sigterm()
+    start([])
+    expect ask_with(ticket, report(1, 0b111)).message == "t"
+    expect ask("N") == poll([0b1110])
   })
 }
 

@@ -1,0 +1,50 @@
+// Makes each of the repeater's requests happen once, and in order, over a network that loses,
+// repeats and reorders datagrams.
+//
+// A request is carried out only if it has the current ticket, and its reply brings the next one.
+import net
+import ./delivery { Delivery }
+import ./depot { Depot }
+import ./requests
+
+// The request's letter and its ticket.
+const header_size = 9
+
+type Exchange { sender: net.Peer, request: List<u8>, reply: List<u8> }
+
+pub type Link { pub readonly ticket: u64, last: Exchange? = none }
+
+// Give each run of the server a random ticket, so that an earlier run's requests don't count.
+pub fn Link.new(ticket: u64) -> Link { Link { ticket } }
+
+// Returns the reply, or none if it isn't a request.
+pub fn Link.respond(
+  edit self,
+  edit depot: Depot,
+  file: Delivery,
+  sender: net.Peer,
+  request: [u8],
+) -> List<u8>? {
+  // Nothing changes unless the request uses up the current ticket.
+  claim (request.be64(1) == old @ticket and @ticket == old @ticket +% 1)
+    or (identical(depot, old depot) and @ticket == old @ticket)
+
+  if not request.starts_with("Q") { return none }
+  ticket = try request.be64(1)
+
+  if ticket == @ticket {
+    @ticket +%= 1
+    reply = @reply_to(ticket, requests.answer(edit depot, file, request[header_size..]))
+    @last = Exchange { sender, request, reply }
+    return reply
+  }
+
+  // The reply may have been lost. It goes only to the same sender, or a copy of the request with a
+  // forged address could aim large packets at a stranger.
+  if @last is some(last) and last.sender == sender and last.request == request { return last.reply }
+  @reply_to(ticket, "t")
+}
+
+fn Link.reply_to(self, ticket: u64, message: [u8]) -> List<u8> {
+  concat(["A", ticket.be_bytes(), @ticket.be_bytes(), message])
+}
