@@ -4,6 +4,7 @@
 - **Does a carrier count before their handheld has been heard?** Not here. Nobody knows what a handheld holds until it reports, and one that's switched off can't be helped. So "the unfinished carrier who leaves first" is chosen among those who have reported and haven't signed off.
 - **Does a carrier still go first after their time has passed, or their handheld has gone quiet?** Yes. The times only set the order, and the clock isn't read. The others still get loaded, but if the quiet handheld lacks much of the file, few blocks can be combined until it's signed off.
 - **Saved compared with what?** With broadcasting the same blocks one to a packet, and not with sending each handheld its own copy, which would look far better. Polls and reports aren't counted, since both ways need them.
+- **Is the radio trusted?** Yes. Datagrams between the repeater and the server are signed, but nothing is encrypted, and the server believes the repeater about which handheld said what. If the addresses must be kept from listeners, encrypt the file before serving it.
 
 ## Rules that must always hold
 1. A repair that's meant for my handheld is one that it can use: it has confirmed holding all but one of the repair's blocks.
@@ -11,7 +12,7 @@
 3. A block counts as received only when my handheld says so.
 4. What my handheld recovers is exactly the depot's file.
 5. Somebody else's dead handheld never stops mine from being loaded.
-6. Only the depot's repeater can get the file from the server or speak for a handheld, and a request that's repeated or late changes nothing.
+6. Nobody without the repeater's key can ask for the file or speak for a handheld, and a request that's repeated or late changes nothing.
 7. Every transmission that's reported as saved was saved.
 
 ## Other rules

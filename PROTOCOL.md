@@ -7,8 +7,10 @@ Numbers are unsigned and big-endian. The file is cut into **blocks** of 1,024 by
 ## Datagrams
 | Sender | Layout |
 |-|-|
-| Repeater | `Q`, a ticket (8), a request |
-| Server | `A`, that ticket (8), the ticket to use next (8), a reply |
+| Repeater | `Q`, a ticket (8), a request, a signature (32) |
+| Server | `A`, that ticket (8), the ticket to use next (8), a reply, a signature (32) |
+
+The signature is the HMAC-SHA-256 of all that comes before it, with the text of REPEATER_KEY as the key. Either side ignores a datagram whose signature is wrong. None is longer than 1,400 bytes.
 
 A request is carried out only if it has the server's current ticket. Otherwise the reply is `t`, and the repeater sends the request again with the ticket that came back. So it starts with a random ticket, and recovers in the same way if either side restarts.
 

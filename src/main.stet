@@ -1,9 +1,10 @@
-// one-repair --listen HOST:PORT --roster ROSTER --file FILE
+// REPEATER_KEY=SECRET one-repair --listen HOST:PORT --roster ROSTER --file FILE
 //
 // Loads carriers' handhelds through a depot's repeater. The repeater sends one request at a time
 // and gets one datagram back, so it sets the pace, and one task can own all of the state.
 import cli
 import io
+import keys { Key }
 import net
 import serving
 import tasks
@@ -12,6 +13,7 @@ import ./depot { Depot }
 import ./link { Link }
 import ./progress
 import ./roster
+import ./signing
 
 const max_datagram_size = 1400
 
@@ -23,7 +25,12 @@ data Options is cli.Cli {
 }
 
 // Returns when the task is canceled or the socket fails.
-fn serve(socket: net.Socket, edit depot: Depot, file: Delivery) {
+fn serve(socket: net.Socket, key: Key, edit depot: Depot, file: Delivery) {
+  // Only a request with a good signature is ever looked at.
+  claim before Link.respond(_, _, _, _, request) {
+    last signing.verify returned some(verified) and verified == request
+  }
+
   var link = Link(Random.bytes(8).load_be64(0))
   loop {
     var datagram = List<u8>()
@@ -33,11 +40,18 @@ fn serve(socket: net.Socket, edit depot: Depot, file: Delivery) {
       :closed | :canceled | :malformed => return
     }
 
+    // A stranger gets no reply at all, and fills no log.
+    verified = signing.verify(key, datagram) catch e {
+      Log.line("couldn't check a signature: {e}")
+      continue
+    }
+
+    request = verified else continue
     were_loaded = depot.loaded()
-    reply = link.respond(edit depot, file, sender, datagram) else continue
+    reply = link.respond(edit depot, file, sender, request) else continue
 
     // A reply that can't be sent is like one that's lost, and the repeater asks again.
-    _ = Udp.reply(socket, sender, reply)
+    if signing.sign(key, reply) is some(signed) { _ = Udp.reply(socket, sender, signed) }
     progress.print_changes(depot, were_loaded)
   }
 }
@@ -45,6 +59,7 @@ fn serve(socket: net.Socket, edit depot: Depot, file: Delivery) {
 // The exit code is 2 if it couldn't start, and 1 if the socket failed.
 fn main() -> u8 {
   options = cli.read<Options>("one-repair") catch e { return cli.report(e) }
+  key = signing.load_key() catch e { return io.report(2, "{e}") }
   carriers = roster.load(options.roster.path()) catch e { return io.report(2, "--roster: {e}") }
   file = delivery.load(options.file.path()) catch e { return io.report(2, "--file: {e}") }
   var depot = Depot(carriers, file.block_count())
@@ -57,7 +72,7 @@ fn main() -> u8 {
 
   was_told_to_stop = tasks.cancel_when(
     () => {
-      serve(socket, edit depot, file)
+      serve(socket, key, edit depot, file)
       tasks.is_canceled()
     },
     () => { _ = Signal.wait_for_term() },

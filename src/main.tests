@@ -18,10 +18,20 @@ const three_carriers = """
 const addresses: Text = "a".repeat(1024) + "b".repeat(1024) + "dd"
 const digest: [u8; 32] = sha256.sha256(addresses)
 
+const secret = "the depot's own secret"
+
 fn with_server(scenario: fn()) {
   scenarios.run(
     main,
-    settings: ["--listen", "127.0.0.1:8090", "--roster", "roster.csv", "--file", "addresses"],
+    settings: [
+      "--listen",
+      "127.0.0.1:8090",
+      "--roster",
+      "roster.csv",
+      "--file",
+      "addresses",
+      "REPEATER_KEY={secret}",
+    ],
     files: [("roster.csv", three_carriers), ("addresses", addresses)],
     () => {
       udp_connect_to("repeater", 8090)
@@ -32,7 +42,13 @@ fn with_server(scenario: fn()) {
 
 data Answer { next_ticket: u64, message: List<u8> }
 
-fn request(ticket: u64, message: [u8]) -> List<u8> { concat(["Q", ticket.be_bytes(), message]) }
+fn signed(bytes: [u8], key: Str = secret) -> List<u8> {
+  concat([bytes, sha256.hmac_bytes(key, bytes)])
+}
+
+fn request(ticket: u64, message: [u8], key: Str = secret) -> List<u8> {
+  signed(concat(["Q", ticket.be_bytes(), message]), key)
+}
 
 // Returns the datagram that comes back, which is empty if there's none.
 fn send(client: Str, datagram: [u8]) -> List<u8> { write_bytes(client, datagram, 100ms).bytes() }
@@ -40,7 +56,9 @@ fn send(client: Str, datagram: [u8]) -> List<u8> { write_bytes(client, datagram,
 fn ask_with(ticket: u64, message: [u8], client: Str = "repeater") -> Answer {
   reply = send(client, request(ticket, message))
   expect reply.starts_with(concat(["A", ticket.be_bytes()]))
-  Answer { next_ticket: reply.load_be64(9), message: reply[17..] }
+  unsigned = reply[..reply.size - 32]
+  expect reply == signed(unsigned)
+  Answer { next_ticket: reply.load_be64(9), message: unsigned[17..] }
 }
 
 fn current_ticket() -> u64 {
@@ -108,10 +126,28 @@ test "a handheld on the roster can be signed off" {
 
 test "a datagram that isn't a request gets no reply" {
   with_server(() => {
-    for junk in ["Q", "S", "GET / HTTP/1.1"] { expect send("repeater", junk).is_empty() }
+    for junk in ["Q", "S", "GET / HTTP/1.1"] {
+      expect send("repeater", junk).is_empty() and send("repeater", signed(junk)).is_empty()
+    }
 
     // Two servers that replied to each other's replies would never stop.
     expect send("repeater", send("repeater", request(1, "S"))).is_empty()
+  })
+}
+
+test "a request that's forged or altered gets no reply, and changes nothing" {
+  with_server(() => {
+    ticket = current_ticket()
+    expect send("repeater", request(ticket, "N", key: "somebody else's secret")).is_empty()
+
+    genuine = request(ticket, report(1, 0b111))
+    for at in 0..genuine.size {
+      var altered = copy genuine
+      altered[at] ^= 2
+      expect send("repeater", altered).is_empty()
+    }
+
+    expect ask_with(ticket, "S").message == status(repairs: 0, saved: 0, loaded: [])
   })
 }
 
@@ -172,11 +208,22 @@ test "after a restart, old requests don't count and everyone is polled again" {
   })
 }
 
-test "a bad roster stops the server from starting" {
-  scenarios.run(main, autostart: false, files: [("roster.csv", "handheld,name,leaves\n")], () => {
-    result = run_command("--listen 127.0.0.1:8090 --roster roster.csv --file addresses")
-    expect result.exit_code == 2 and result.stderr.contains("it lists no carriers")
-  })
+test "the server doesn't start with a bad key, roster or file" {
+  (key, carriers, file, complaint) = each(
+    ("", three_carriers, "a", "set REPEATER_KEY"),
+    (secret, "handheld,name,leaves\n", "a", "--roster: it lists no carriers"),
+    (secret, three_carriers, "", "--file: it has to have from 1 to 8388608 bytes"),
+  )
+  scenarios.run(
+    main,
+    autostart: false,
+    settings: ["REPEATER_KEY={key}"],
+    files: [("roster.csv", carriers), ("addresses", file)],
+    () => {
+      result = run_command("--listen 127.0.0.1:8090 --roster roster.csv --file addresses")
+      expect result.exit_code == 2 and result.stderr.contains(complaint)
+    },
+  )
 }
 
 test "the dispatcher is told who's loaded, and at the end who isn't" {

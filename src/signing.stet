@@ -1,0 +1,32 @@
+// Every datagram ends with an HMAC-SHA-256 of the rest, under a key that the repeater shares.
+import keys { Key, Keys }
+
+const signature_size = 32
+
+pub data BadKey {}
+
+BadKey is Shown {
+  fn text(self) -> LogLine { "set REPEATER_KEY to a secret of at least 16 bytes" }
+}
+
+pub fn load_key() -> Key {
+  key = Keys.get_signing_key("REPEATER_KEY") else fail BadKey {}
+  if sign(key, [])?.size != signature_size { fail BadKey {} }
+  key
+}
+
+// Returns the datagram to send, or none if the key can't be used or the task is canceled.
+pub fn sign(key: Key, message: [u8]) -> List<u8>? {
+  :ok(signature) = Keys.sign(key, message) else return none
+  concat([message, signature])
+}
+
+// Returns the message in a datagram, or none if its signature isn't right.
+pub fn verify(key: Key, datagram: [u8]) -> [u8]? {
+  claim if succeeds and result is some(message) { keys.verify(_, message, _) returned some(_) }
+
+  if datagram.size < signature_size { return none }
+  message = datagram[..datagram.size - signature_size]
+  _ = try keys.verify(key, message, datagram[message.size..])
+  message
+}
