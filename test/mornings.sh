@@ -1,0 +1,49 @@
+#!/bin/sh
+# Loads handhelds from the built server over real sockets, up to the largest sizes that it allows.
+set -e
+repeater="$(dirname "$0")/../demo/repeater.py"
+export REPEATER_KEY="a secret for this test"
+server=
+trap '[ -z "$server" ] || kill "$server"' EXIT
+
+# morning CARRIERS BYTES [OPTIONS FOR THE REPEATER]
+morning() {
+  carriers=$1
+  head -c "$2" /dev/urandom > addresses
+  shift 2
+  echo handheld,name,leaves > roster.csv
+  for id in $(seq 0 $((carriers - 1))); do
+    echo "$id,Carrier $id,2027-01-07T04:$((59 - id % 50)):00Z" >> roster.csv
+  done
+
+  : > output
+  "$PROGRAM" --listen "127.0.0.1:$PORT" --roster roster.csv --file addresses > output &
+  server=$!
+  for _ in $(seq 300); do grep -q listening output && break; sleep 0.1; done
+
+  # The repeater fails if any handheld puts together the wrong file.
+  timeout 300 python3 "$repeater" "127.0.0.1:$PORT" roster.csv "$@"
+  kill "$server"
+  wait "$server"
+  server=
+  tail -n 1 output | grep "^$carriers of $carriers loaded"
+}
+
+# refuses COMPLAINT
+refuses() {
+  code=0
+  timeout 30 "$PROGRAM" --listen "127.0.0.1:$PORT" --roster roster.csv --file addresses 2> errors ||
+    code=$?
+  [ "$code" = 2 ]
+  grep "$1" errors
+}
+
+morning 1 1 --loss 0.5
+morning 30 300001 --loss 0.3
+morning 5 8388608 --loss 0.05
+morning 1024 8388608 --loss 0.01 --heard addresses
+
+echo >> addresses
+refuses "from 1 to 8388608 bytes"
+REPEATER_KEY="too short"
+refuses "at least 16 bytes"
