@@ -12,10 +12,10 @@ const repairs_per_roll_call = 64
 pub type Depot {
   pub readonly block_count: BlockCount,
   pub readonly handhelds: List<Handheld>,
-  pub readonly repairs_sent: Size = 0,
+  pub readonly repairs_sent: u64 = 0,
 
   // How many more packets those repairs would have taken, at one block to a packet.
-  pub readonly transmissions_saved: Size = 0,
+  pub readonly transmissions_saved: u64 = 0,
 
   repairs_until_roll_call: Size = 0,
 }
@@ -55,6 +55,7 @@ pub fn Depot.report(edit self, id: HandheldId, held: BitSet) fails Refusal {
   claim if succeeds {
     any handheld in @handhelds {
       handheld.id() == id
+        and handheld.has_checked_in
         and every block in 0..@block_count { handheld.missing.has(block) != held.has(block) }
     }
   }
@@ -77,6 +78,10 @@ pub fn Depot.sign_off(edit self, id: HandheldId) fails Refusal {
       and (was.id() == id or identical(@handhelds[i], was))
   }
 
+  claim if succeeds {
+    any handheld in @handhelds { handheld.id() == id and not handheld.is_waiting() }
+  }
+
   @handhelds[@position_of(id)].sign_off()
 }
 
@@ -86,6 +91,10 @@ fn Depot.position_of(self, id: HandheldId) -> Size fails Refusal {
 
 // Chooses what to transmit, and records that it was sent.
 pub fn Depot.next(edit self) -> Transmission {
+  claim if result is :repair(sent) {
+    every block in sent.blocks { block < @block_count }
+  }
+
   // Nothing that's transmitted changes what a handheld has confirmed.
   claim @handhelds.size == old @handhelds.size
   claim every i, was in old @handhelds { @handhelds[i].stands_as(was) }
@@ -111,6 +120,14 @@ pub fn Depot.next(edit self) -> Transmission {
           if other.is_waiting() { first.carrier.leaves <= other.carrier.leaves }
         }
     }
+  }
+
+  // The totals count each repair once, and no poll.
+  claim if result is :repair(sent) {
+    @repairs_sent == old @repairs_sent + 1
+      and @transmissions_saved == old @transmissions_saved + sent.saved
+  } else {
+    @repairs_sent == old @repairs_sent and @transmissions_saved == old @transmissions_saved
   }
 
   owing = @ids_where(handheld => handheld.owes_report())
@@ -160,18 +177,31 @@ fn Depot.audience(self) -> List<read Handheld> {
 }
 
 fn Depot.record_repair(edit self, sent: Repair) {
+  proved require @repairs_until_roll_call > 0
+  claim @repairs_sent == old @repairs_sent + 1
+  claim @transmissions_saved == old @transmissions_saved + sent.saved
   claim @handhelds.size == old @handhelds.size
   claim every i, was in old @handhelds { @handhelds[i].stands_as(was) }
 
   @repairs_until_roll_call -= 1
   @repairs_sent += 1
-  @transmissions_saved += sent.saved
+  @transmissions_saved =
+    @transmissions_saved.checked_add(u64(sent.saved)) else panic("no radio sends 2^58 repairs")
   for edit handheld in @handhelds {
     if sent.meant_for.has(handheld.id()) { handheld.record_sent(sent.blocks) }
   }
 }
 
-pub fn Depot.loaded(self) -> BitSet { @ids_where(handheld => handheld.is_loaded()) }
+pub fn Depot.loaded(self) -> BitSet {
+  // A handheld is called loaded only when it has confirmed every block.
+  claim every id: Int {
+    if result.has(id) {
+      any handheld in @handhelds { handheld.id() == id and handheld.missing.is_empty() }
+    }
+  }
+
+  @ids_where(handheld => handheld.is_loaded())
+}
 
 fn Depot.ids_where(self, matches: fn(Handheld) -> Bool) -> BitSet {
   var ids = BitSet.new()

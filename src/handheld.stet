@@ -36,7 +36,11 @@ pub fn Handheld.id(self) -> roster.HandheldId { @carrier.handheld }
 
 pub fn Handheld.is_loaded(self) -> Bool { @missing.is_empty() }
 
-pub fn Handheld.is_waiting(self) -> Bool { @has_checked_in and not @is_loaded() }
+pub fn Handheld.is_waiting(self) -> Bool {
+  claim result == (@has_checked_in and any block: Int { @missing.has(block) })
+
+  @has_checked_in and not @is_loaded()
+}
 
 pub fn Handheld.is_quiet(self) -> Bool { @unanswered_polls >= polls_until_quiet }
 
@@ -67,6 +71,7 @@ pub fn Handheld.record_report(edit self, held: BitSet) {
 
 pub fn Handheld.record_poll(edit self) {
   claim @stands_as(old self) and @block_count == old @block_count
+  claim @is_quiet() or @unanswered_polls == old @unanswered_polls + 1
 
   if not @is_quiet() { @unanswered_polls += 1 }
   if @is_quiet() { @wanted.clear() }
@@ -76,6 +81,7 @@ pub fn Handheld.record_poll(edit self) {
 // again before its next report.
 pub fn Handheld.record_sent(edit self, blocks: [Size]) {
   claim identical(self, Handheld { ..old self, wanted: @wanted })
+  claim every block in blocks { not @wanted.has(block) }
 
   @wanted.remove_all(BitSet.of(blocks))
 }

@@ -25,9 +25,14 @@ pub fn Link.respond(
   sender: net.Peer,
   request: [u8],
 ) -> List<u8>? {
+  proved require depot.block_count == file.block_count()
+
   // Nothing changes unless the request uses up the current ticket.
   claim (request.be64(1) == old @ticket and @ticket == old @ticket +% 1)
     or (identical(depot, old depot) and @ticket == old @ticket)
+  claim if request.starts_with("Q") and request.be64(1) == old @ticket {
+    @ticket != old @ticket and result is not none
+  }
 
   if not request.starts_with("Q") { return none }
   ticket = try request.be64(1)

@@ -2,6 +2,8 @@
 //
 // Loads carriers' handhelds through a depot's repeater. The repeater sends one request at a time
 // and gets one datagram back, so it sets the pace, and one task can own all of the state.
+must only panic explicitly
+
 import cli
 import io
 import keys { Key }
@@ -26,6 +28,8 @@ data Options is cli.Cli {
 
 // Returns when the task is canceled or the socket fails.
 fn serve(socket: net.Socket, key: Key, edit depot: Depot, file: Delivery) {
+  proved require depot.block_count == file.block_count()
+
   // Only a request with a good signature is ever looked at.
   claim before Link.respond(_, _, _, _, request) {
     last signing.verify returned some(verified) and verified == request

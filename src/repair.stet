@@ -11,6 +11,7 @@ pub const max_combined = 64
 
 // `saved` is how many more packets it would take to send the wanted blocks one at a time.
 pub data Repair { blocks: List<Size>, meant_for: BitSet, saved: Size }
+  where saved < blocks.size <= max_combined
 
 // `ruled_out` has every block that's missing from a handheld that the draft already helps.
 type Draft { blocks: List<Size> = [], ruled_out: BitSet = BitSet.new() }
@@ -37,15 +38,22 @@ fn Draft.add(edit self, block: Size, audience: [read Handheld]) {
 
 // Counts the handhelds that want each block.
 fn count_demand(audience: [read Handheld], block_count: BlockCount) -> List<Int> {
+  proved require every handheld in audience { handheld.block_count == block_count }
+  claim result.size == block_count
+
   var demand = List.filled(block_count, 0)
   for handheld in audience {
-    handheld.wanted.each_in(0, block_count, block => demand[block] += 1)
+    for block in handheld.wanted.iter() { demand[block] += 1 }
   }
 
   demand
 }
 
 fn most_wanted(blocks: BitSet, demand: [Int]) -> Size? {
+  proved require every block: Int {
+    if blocks.has(block) { block < demand.size }
+  }
+
   claim if result is some(block) { blocks.has(block) } else { blocks.is_empty() }
 
   blocks.list().max_by(block => demand[block])
@@ -54,6 +62,7 @@ fn most_wanted(blocks: BitSet, demand: [Int]) -> Size? {
 // Chooses the block for the first carrier to leave. If their handheld is quiet and wants nothing,
 // it still gets a block that it's missing, and where possible that's one for the next in line.
 fn opening_block(first: Handheld, audience: [read Handheld], demand: [Int]) -> Size? {
+  proved require first.block_count == demand.size
   claim if result is some(block) { first.missing.has(block) }
 
   next_in_line = try audience.first_where(handheld => not handheld.wanted.is_empty())
@@ -83,7 +92,10 @@ fn Draft.recipients(self, audience: [read Handheld]) -> BitSet {
 // Plans a repair for the handhelds that are waiting, which are listed in the order that they leave.
 // Returns none if it finds nothing new to send before more reports come in.
 pub fn plan(audience: [read Handheld], block_count: BlockCount) -> Repair? {
-  claim if result is some(repair) { 1 <= repair.blocks.size <= max_combined }
+  proved require every handheld in audience { handheld.block_count == block_count }
+  claim if result is some(repair) {
+    every block in repair.blocks { block < block_count }
+  }
 
   // It's meant for just the handhelds that have confirmed all but one of its blocks.
   claim if result is some(repair) {
@@ -116,6 +128,7 @@ pub fn plan(audience: [read Handheld], block_count: BlockCount) -> Repair? {
   // Those who leave sooner choose first, while there's more left to choose from.
   for handheld in audience {
     invariant 1 <= draft.blocks.size <= max_combined and first.gaps_in(draft.blocks) >= 1
+    invariant every block in draft.blocks { block < block_count }
     invariant every other in audience { draft.suits(other) }
 
     if draft.blocks.size == max_combined { break }

@@ -42,6 +42,10 @@ fn put_set(edit bytes: List<u8>, set: BitSet) {
 }
 
 pub fn encode_transmission(transmission: Transmission, file: Delivery) -> List<u8> {
+  proved require if transmission is :repair(repair) {
+    every block in repair.blocks { block < file.block_count() }
+  }
+
   var bytes = List<u8>()
   match transmission {
     :poll(asked) => {
@@ -65,8 +69,8 @@ pub fn encode_transmission(transmission: Transmission, file: Delivery) -> List<u
 
 pub fn encode_status(depot: Depot) -> List<u8> {
   var bytes: List<u8> = ['s']
-  bytes.put_be64(u64(depot.repairs_sent))
-  bytes.put_be64(u64(depot.transmissions_saved))
+  bytes.put_be64(depot.repairs_sent)
+  bytes.put_be64(depot.transmissions_saved)
   put_set(edit bytes, depot.loaded())
   bytes
 }
