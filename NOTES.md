@@ -11,11 +11,13 @@
 2. If I leave first and I'm not loaded yet, every repair helps me.
 3. A block counts as received only when my handheld says so.
 4. What my handheld recovers is exactly the depot's file.
-5. Somebody else's dead handheld never stops mine from being loaded.
+5. Somebody else's dead or faulty handheld never stops mine from being loaded.
 6. Nobody without the repeater's key can ask for the file or speak for a handheld, and a request that's repeated or late changes nothing.
 7. Every transmission that's reported as saved was saved.
 
 ## Other rules
 - Carriers with the same time go in the roster's order.
-- Everyone who isn't loaded is polled after 64 repairs at most, and a handheld is polled at once when it has been sent all that it's missing.
-- A handheld that misses three polls in a row is quiet until it reports. No packet is sent for it alone, and repairs are meant for it only if its carrier is the first to leave.
+- Everyone who isn't loaded is polled after 64 repairs at most, and a handheld is polled at once when it has been sent all that it's missing. Every poll also asks those that haven't reported yet or are signed off, unless they're loaded.
+- A handheld that misses three polls in a row is quiet until it reports. Every poll still asks it, but no repair is sent for it alone, and repairs are meant for it only if its carrier is the first to leave.
+- A handheld that keeps reporting no new block after being sent repairs gives way, unless its carrier is the first to leave. No repair is meant for it while it has failed three more times in a row than another that's answering.
+- Two blocks are combined only if none of the handhelds that are being served is missing both. So little is saved while one of them has almost nothing.

@@ -9,6 +9,9 @@ import ./roster { Carrier, HandheldId }
 // what was lost, and a block can't be combined freely until it's confirmed.
 const repairs_per_roll_call = 64
 
+// A handheld gives way when it has failed this many more tries than another that's waiting.
+const tries_until_giving_way = 3
+
 pub type Depot {
   pub readonly block_count: BlockCount,
   pub readonly handhelds: List<Handheld>,
@@ -130,8 +133,9 @@ pub fn Depot.next(edit self) -> Transmission {
     @repairs_sent == old @repairs_sent and @transmissions_saved == old @transmissions_saved
   }
 
-  owing = @ids_where(handheld => handheld.owes_report())
-  if not owing.is_empty() { return @poll(owing) }
+  if @handhelds.any(handheld => handheld.owes_report()) {
+    return @poll(@ids_where(handheld => handheld.belongs_in_every_poll()))
+  }
 
   if @repairs_until_roll_call > 0 and repair.plan(@audience(), @block_count) is some(planned) {
     @record_repair(planned)
@@ -153,8 +157,9 @@ fn Depot.poll(edit self, take asked: BitSet) -> Transmission {
   :poll(asked)
 }
 
-// The handhelds that the next repair is planned for. The first to leave is there even if it's
-// quiet. Other quiet ones are left out, since their gaps would keep blocks from being combined.
+// The handhelds that the next repair is planned for. The first to leave is always there. Others are
+// left out if they're quiet or keep failing, since gaps that never close could keep the blocks that
+// the rest need out of every repair.
 fn Depot.audience(self) -> List<read Handheld> {
   claim every member in result {
     member.is_waiting() and any handheld in @handhelds { identical(handheld, member) }
@@ -167,9 +172,17 @@ fn Depot.audience(self) -> List<read Handheld> {
   }
 
   var audience = List<read Handheld>()
-  for handheld in @handhelds {
-    if handheld.is_waiting() and (audience.is_empty() or not handheld.is_quiet()) {
-      audience.push(handheld)
+  first = @handhelds.find_where(handheld => handheld.is_waiting()) else return audience
+  audience.push(@handhelds[first])
+
+  others = @handhelds[first + 1..]
+  fewest_failed = others
+      .filter_map(other => if other.is_answering() { other.failed_tries } else { none })
+      .min()
+    else return audience
+  for other in others {
+    if other.is_answering() and other.failed_tries < fewest_failed + tries_until_giving_way {
+      audience.push(other)
     }
   }
 

@@ -115,7 +115,7 @@ test "a handheld is polled three times before it's taken to be quiet" {
   expect depot.next_blocks() == [0, 2]
   expect depot.next_blocks() == [0, 3]
   expect depot.transmissions_saved == 1
-  expect depot.next_poll() == [2]
+  expect depot.next_poll() == [1, 2]
   depot.report_missing(2, [])
 
   // Nothing more is sent for it alone until it answers.
@@ -155,4 +155,21 @@ test "a handheld that signs off gives up its place until it reports again" {
 
   depot.report_missing(1, [3])
   expect depot.next_blocks() == [3, 4, 5]
+}
+
+test "a handheld that keeps failing gives way to a later one, and then gets its turn back" {
+  var depot = depot_missing([[0], [0, 1], [1]])
+  for _ in 0..3 {
+    expect depot.next_blocks() == [0]
+    depot.report_missing(1, [0])
+    depot.report_missing(2, [0, 1])
+  }
+
+  :repair(sent) = depot.next() else panic("three handhelds are waiting")
+  expect sent.blocks == [0, 1] and sent.meant_for.list() == [1, 3]
+
+  depot.report_missing(1, [0])
+  depot.report_missing(3, [])
+  :repair(again) = depot.next() else panic("two handhelds are waiting")
+  expect again.blocks == [0] and again.meant_for.list() == [1, 2]
 }

@@ -18,6 +18,10 @@ pub type Handheld {
   // handheld wants none, so that no air time is spent on it alone.
   pub readonly wanted: BitSet,
 
+  // How many times in a row it has been sent repairs, and then reported no new block.
+  pub readonly failed_tries: Size = 0,
+
+  has_been_tried: Bool = false,
   unanswered_polls: Size = 0,
 }
   claim every block: Int {
@@ -42,11 +46,16 @@ pub fn Handheld.is_waiting(self) -> Bool {
   @has_checked_in and not @is_loaded()
 }
 
-pub fn Handheld.is_quiet(self) -> Bool { @unanswered_polls >= polls_until_quiet }
+fn Handheld.is_quiet(self) -> Bool { @unanswered_polls >= polls_until_quiet }
+
+pub fn Handheld.is_answering(self) -> Bool { @is_waiting() and not @is_quiet() }
 
 // It has been sent all that it's missing, so only a report can show what's left to do.
-pub fn Handheld.owes_report(self) -> Bool {
-  @is_waiting() and not @is_quiet() and @wanted.is_empty()
+pub fn Handheld.owes_report(self) -> Bool { @is_answering() and @wanted.is_empty() }
+
+// It gets nothing more until it reports. Its signal may be weak, so it needs many chances to.
+pub fn Handheld.belongs_in_every_poll(self) -> Bool {
+  not @is_loaded() and (not @has_checked_in or @wanted.is_empty())
 }
 
 // How many of these blocks it hasn't confirmed.
@@ -63,6 +72,9 @@ pub spec fn Handheld.stands_as(self, was: Handheld) -> Bool {
 
 // A report replaces the one before it, so a handheld that has lost blocks gets them again.
 pub fn Handheld.record_report(edit self, held: BitSet) {
+  if held.has_any(@missing) { @failed_tries = 0 } else if @has_been_tried { @failed_tries += 1 }
+
+  @has_been_tried = false
   @has_checked_in = true
   @missing = held.complement(@block_count)
   @wanted = @missing
@@ -80,10 +92,11 @@ pub fn Handheld.record_poll(edit self) {
 // Sending a block confirms nothing. It only keeps that block from being chosen for this handheld
 // again before its next report.
 pub fn Handheld.record_sent(edit self, blocks: [Size]) {
-  claim identical(self, Handheld { ..old self, wanted: @wanted })
+  claim @stands_as(old self) and @block_count == old @block_count
   claim every block in blocks { not @wanted.has(block) }
 
   @wanted.remove_all(BitSet.of(blocks))
+  @has_been_tried = true
 }
 
 pub fn Handheld.sign_off(edit self) { @has_checked_in = false }

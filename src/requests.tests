@@ -7,7 +7,12 @@ type Percent = Int where 0 <= it <= 60
 type Minute = Int where 0 <= it <= 3  // With so few, carriers often leave together.
 
 // The step is a count of transmissions.
-type Mishap = nothing | arrives_at(step: u8) | dies_at(step: u8) | is_wiped_at(step: u8)
+type Mishap =
+  | nothing
+  | arrives_at(step: u8)
+  | dies_at(step: u8)
+  | is_wiped_at(step: u8)
+  | hears_only_polls
 
 data Plan { leaves: Minute, loss: Percent, starts_without: Percent, mishap: Mishap = :nothing }
 type Plans = List<Plan> where 1 <= it.size <= 12
@@ -35,11 +40,16 @@ fn Device.is_on(self, step: Int) -> Bool {
   match @plan.mishap {
     :arrives_at(first) => step >= first
     :dies_at(last) => step < last
-    :nothing | :is_wiped_at(_) => true
+    :nothing | :is_wiped_at(_) | :hears_only_polls => true
   }
 }
 
+fn Device.can_load(self, step: Int) -> Bool {
+  @is_on(step) and @plan.mishap is not :hears_only_polls
+}
+
 fn Device.recover(edit self, blocks: [Int], payload: [u8]) {
+  if @plan.mishap is :hears_only_polls { return }
   [lost] = blocks.filter(block => not @blocks.has(block))[..] else return
   var bytes = copy payload
   for block in blocks {
@@ -124,9 +134,10 @@ fn Morning.transmit(edit self) {
   }
 }
 
-// Runs until every mishap has happened, and every handheld that's still on has the exact file.
+// Runs until every mishap has happened, and every handheld that still works has the exact file.
 fn Morning.run(edit self) {
-  while @step <= 255 or @devices.any(device => device.is_on(@step) and device.loaded_at is none) {
+  while @step <= 255
+      or @devices.any(device => device.can_load(@step) and device.loaded_at is none) {
     expect @step < 5000
     for id in 0..@devices.size {
       if @devices[id].plan.mishap is :is_wiped_at(step) and step == @step {
@@ -150,12 +161,48 @@ fn Morning.run(edit self) {
 
 fn Morning.saved(edit self) -> Int { Int(answer(edit @depot, @file, "S").load_be64(9)) }
 
-test "every handheld that stays on gets the exact file, whatever happens to the others" (
+test "every handheld that works gets the exact file, whatever happens to the others" (
   plans: Plans,
   size: u16,
   seed: Int,
 ) {
   var morning = Morning(plans, Int(size) + 1, seed)
+  morning.run()
+}
+
+test "a handheld that answers polls but gets no repairs doesn't hold up those behind it" {
+  first: Mishap = each(:dies_at(1), :hears_only_polls)
+  plans = [
+    Plan { leaves: 0, loss: 0, starts_without: 10, mishap: first },
+    Plan { leaves: 1, loss: 0, starts_without: 60, mishap: :hears_only_polls },
+    Plan { leaves: 2, loss: 30, starts_without: 30 },
+  ]
+  var morning = Morning(plans, 40 * 1024, seed: 1)
+  morning.run()
+}
+
+test "a handheld with a weak signal is heard, though two faulty ones keep the radio busy" {
+  plans = [
+    Plan { leaves: 0, loss: 54, starts_without: 7, mishap: :hears_only_polls },
+    Plan { leaves: 0, loss: 0, starts_without: 5, mishap: :hears_only_polls },
+    Plan { leaves: 0, loss: 59, starts_without: 0, mishap: :is_wiped_at(0) },
+  ] + List.filled(4, Plan { leaves: 0, loss: 0, starts_without: 0 })
+  var morning = Morning(plans, 32_337, seed: 0)
+  morning.run()
+}
+
+test "a handheld with a weak signal gets to check in, though faulty ones keep the radio busy" {
+  fine = Plan { leaves: 0, loss: 0, starts_without: 0 }
+  faulty = Plan { ..fine, mishap: :hears_only_polls }
+  var plans = List.filled(11, fine)
+  plans[1] = Plan { ..faulty, loss: 11, starts_without: 8 }
+  plans[2] = Plan { ..faulty, loss: 59 }
+  plans[6] = faulty
+  plans[7] = Plan { ..faulty, loss: 22, starts_without: 20 }
+  plans[8].mishap = :is_wiped_at(0)
+  plans[9].loss = 55
+  plans[10] = faulty
+  var morning = Morning(plans, 17, seed: 23)
   morning.run()
 }
 
