@@ -1,3 +1,41 @@
 # One Repair for Many
 
-A UDP server that loads newspaper carriers' handhelds through a shared depot radio. SPEC.md describes it.
+A UDP server that loads newspaper carriers' handhelds with one file through a shared depot radio. Each handheld misses different blocks, so the server combines blocks by exclusive-or, and several handhelds each recover a different one from the same packet. Carriers who leave soonest come first, and the server reports the transmissions that it saved.
+
+The depot's repeater calls the server, broadcasts each packet that it's given, and brings back the handhelds' reports. [PROTOCOL.md](PROTOCOL.md) says how. [NOTES.md](NOTES.md) has the open questions.
+
+## Running it
+Build it with `stet build`, which writes tmp/main. This serves a made-up file to six pretend handhelds, on a radio that loses a tenth of its packets. The pretend repeater needs Python 3.
+
+    export REPEATER_KEY="a secret of 16 bytes or more"
+    seq 60000 > tmp/addresses
+    tmp/main --listen 127.0.0.1:9000 --roster demo/roster.csv --file tmp/addresses &
+    sleep 1
+    demo/repeater.py 127.0.0.1:9000 demo/roster.csv --heard tmp/addresses
+    kill $!
+
+`--heard` starts each handheld with most of the file, as after a first broadcast. Without it they start empty, and the server sends it all.
+
+- **The roster** is a CSV file with the columns `handheld` (a number from 0 to 1023), `name` and `leaves` (a date and time, such as 2027-01-07T04:30:00-05:00).
+- **The file** can have from 1 byte to 8 MiB. It and the roster are read at the start, so start the server again for each morning.
+- **The output** has a line with the totals so far as each handheld is loaded. On SIGTERM or Ctrl-C it lists those that aren't, and the final totals.
+- **Nothing is saved.** After a restart the handhelds report again and carry on from there, and the totals start at 0.
+- **The exit code** is 2 if it couldn't start, and 1 if its socket failed.
+
+Datagrams are signed, but not encrypted.
+
+## What's proved
+- Every handheld that a repair is meant for has confirmed holding all but one of its blocks.
+- Each repair is meant for the unfinished carrier who leaves first, among those whose handhelds have reported and aren't signed off.
+- A handheld starts with no block confirmed. Only a report changes that, to just the blocks that it names, and for that handheld alone. It's listed as loaded only when it has confirmed them all.
+- Combining blocks gives their exclusive-or, and the exclusive-or of that with all of them but one gives exactly that one.
+- A repair with n blocks that are wanted adds n - 1 to the transmissions saved. A block is wanted if a handheld that's being served is missing it, and hasn't been sent it since its last report.
+- A request is carried out only if its signature passed the check, and changes nothing unless it uses up the current ticket.
+- No index, conversion or sum in the server's own code can go out of range, apart from counters that would take centuries to overflow. Those are checked as it runs.
+
+## What's only tested
+- That every working handheld does get loaded, whatever happens to the others. The tests run whole mornings with lost packets, and handhelds that die, arrive late, are wiped or hear only polls.
+- Reading the roster and requests, and writing packets and output, which carry all of the above to and from the radio. So is keeping track of which blocks are wanted.
+- That the savings are real: on a clear radio, repairs sent plus transmissions saved equals the number of different blocks that were missing.
+- Forged, repeated, late and simultaneous requests, and restarts.
+- The built server with 1,024 handhelds and an 8 MiB file, against the pretend repeater. It hasn't been tried with a real radio.
