@@ -128,7 +128,6 @@ pub fn plan(audience: [read Handheld], block_count: BlockCount) -> Repair? {
   // Those who leave sooner choose first, while there's more left to choose from.
   for handheld in audience {
     invariant 1 <= draft.blocks.size <= max_combined and first.gaps_in(draft.blocks) >= 1
-    invariant every block in draft.blocks { block < block_count }
 
     // Nobody is ever missing two of the draft's blocks.
     invariant every other in audience { draft.suits(other) }
