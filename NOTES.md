@@ -21,3 +21,4 @@
 - A handheld that misses three polls in a row is quiet until it reports. Every poll still asks it, but no repair is sent for it alone, and repairs are meant for it only if its carrier is the first to leave.
 - A handheld that keeps reporting no new block after being sent repairs gives way, unless its carrier is the first to leave. No repair is meant for it while it has failed three more times in a row than another that's answering.
 - Two blocks are combined only if none of the handhelds that are being served is missing both. So little is saved while one of them has almost nothing.
+- The first carrier to leave is helped by every repair, but isn't always the first to be loaded, since others may be missing fewer blocks.
