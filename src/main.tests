@@ -115,6 +115,28 @@ test "a report that doesn't fit the roster or the file is refused" {
   })
 }
 
+test "a report is refused if any one byte of its tag is wrong" {
+  with_server(() => {
+    for at in 3..11 {
+      var altered = report(1, 0b111)
+      altered[at] ^= 1
+      expect ask(altered) == ['e', 3]
+    }
+
+    expect ask("S") == status(repairs: 0, saved: 0, loaded: [])
+  })
+}
+
+test "handheld 257 isn't taken for handheld 1" {
+  with_server(() => {
+    _ = ask("N")
+    expect ask(report(1, 0b011)) == "k"
+    expect ask(['O', 1, 1]) == ['e', 2]
+    expect ask(concat(["R", [1, 1], digest[..8], [0b111]])) == ['e', 2]
+    expect ask("N").starts_with("x")
+  })
+}
+
 test "a handheld on the roster can be signed off" {
   with_server(() => {
     expect ask(report(1, 0b011)) == "k"

@@ -4,6 +4,16 @@ test "a report names its handheld, its file and its blocks" {
   expect id == 1023 and tag == "tag-tag!" and held.list() == [0, 7, 65]
 }
 
+test "a report or a sign-off names its handheld by both bytes, and none past 1023" {
+  for number in 0..1 << 16 {
+    id = HandheldId.of(number)
+    bytes = u16(number).be_bytes()
+    expect parse_request(concat(["O", bytes])) == id.map(known => Request.sign_off(known))
+    expect parse_request(concat(["R", bytes, "tag-tag!"]))
+      == id.map(known => Request.report(known, "tag-tag!", BitSet.new()))
+  }
+}
+
 test "a request that's cut short, too long or out of range isn't read" {
   expect parse_request(each("", "NN", "S\0", "n", "O\0", "O\0\0\0", "R", "R\0\0tag-tag")) is none
   expect parse_request(concat(["R", [4, 0], "tag-tag!"])) is none
