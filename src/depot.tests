@@ -157,6 +157,16 @@ test "a handheld that signs off gives up its place until it reports again" {
   expect depot.next_blocks() == [3, 4, 5]
 }
 
+test "a signed-off handheld is asked in every poll, unless it's loaded" {
+  var depot = depot_missing([[0], [1, 2], [], [3, 4]])
+  depot.sign_off(2)
+  depot.sign_off(3)
+  expect depot.next_blocks() == [0, 3]
+
+  // This isn't a roll call, so it leaves out handheld 4, which has more to come.
+  expect depot.next_poll() == [1, 2]
+}
+
 test "a handheld that keeps failing gives way to a later one, and then gets its turn back" {
   var depot = depot_missing([[0], [0, 1], [1]])
   for _ in 0..3 {
@@ -172,4 +182,43 @@ test "a handheld that keeps failing gives way to a later one, and then gets its 
   depot.report_missing(3, [])
   :repair(again) = depot.next() else panic("two handhelds are waiting")
   expect again.blocks == [0] and again.meant_for.list() == [1, 2]
+}
+
+// Handhelds 2 and 3 both need block 1. But handheld 1 never gets block 0, so that's in every
+// repair, and block 1 can't go with it while handheld 2 is being served and is missing both.
+fn depot_with_rivals() -> Depot { depot_missing([[0], [0, 1, 2, 3], [1]]) }
+
+// Sends a repair that handheld 1 doesn't get, and returns the handhelds that it's meant for.
+fn Depot.try_repair(edit self) -> List<Size> {
+  :repair(sent) = @next() else panic("handheld 1 is waiting")
+  @report_missing(1, [0])
+  sent.meant_for.list()
+}
+
+test "a new block sets a handheld's failed tries back to none" {
+  var depot = depot_with_rivals()
+  for _ in 0..2 {
+    expect depot.try_repair() == [1, 2]
+    depot.report_missing(2, [0, 1, 2, 3])
+  }
+
+  depot.report_missing(2, [0, 1, 2])
+  for _ in 0..3 {
+    expect depot.try_repair() == [1, 2]
+    depot.report_missing(2, [0, 1, 2])
+  }
+
+  expect depot.try_repair() == [1, 3]
+}
+
+test "a report is a failed try only if a repair was meant for it since the report before" {
+  var depot = depot_with_rivals()
+  for _ in 0..3 {
+    for _ in 0..5 { depot.report_missing(2, [0, 1, 2, 3]) }
+
+    expect depot.try_repair() == [1, 2]
+  }
+
+  depot.report_missing(2, [0, 1, 2, 3])
+  expect depot.try_repair() == [1, 3]
 }
