@@ -13,6 +13,7 @@ type Mishap =
   | dies_at(step: u8)
   | is_wiped_at(step: u8)
   | hears_only_polls
+  | takes_a_break(step: u8, steps: u8)  // It's signed off, and comes back without a word.
 
 data Plan { leaves: Minute, loss: Percent, starts_without: Percent, mishap: Mishap = :nothing }
 type Plans = List<Plan> where 1 <= it.size <= 12
@@ -22,6 +23,7 @@ type Device {
   blocks: Map<Int, List<u8>> = Map(),
   confirmed: Set<Int>? = none,
   loaded_at: Int? = none,
+  is_signed_off: Bool = false,
 }
 
 type Morning {
@@ -40,6 +42,7 @@ fn Device.is_on(self, step: Int) -> Bool {
   match @plan.mishap {
     :arrives_at(first) => step >= first
     :dies_at(last) => step < last
+    :takes_a_break(first, steps) => not first <= step < Int(first) + steps
     :nothing | :is_wiped_at(_) | :hears_only_polls => true
   }
 }
@@ -91,7 +94,24 @@ fn Morning.report(edit self, id: Int) {
   expect answer(edit @depot, @file, concat(["R", u16(id).be_bytes(), @file.digest[..8], set]))
     == "k"
   @devices[id].confirmed = held
+  @devices[id].is_signed_off = false
   @devices[id].loaded_at = if held.size == @block_count { @repairs } else { none }
+}
+
+fn Morning.sign_off(edit self, id: Int) {
+  expect answer(edit @depot, @file, concat(["O", u16(id).be_bytes()])) == "k"
+  @devices[id].is_signed_off = true
+}
+
+// No poll asks a loaded handheld, or leaves out one that can't be helped until it reports.
+fn Morning.check_poll(self, asked: [u8]) {
+  for id, device in @devices {
+    if device.loaded_at is not none {
+      expect not has_bit(asked, id)
+    } else if device.confirmed is none or device.is_signed_off {
+      expect has_bit(asked, id)
+    }
+  }
 }
 
 fn Morning.check_repair(self, blocks: [Int], meant_for: [u8]) {
@@ -99,10 +119,10 @@ fn Morning.check_repair(self, blocks: [Int], meant_for: [u8]) {
   for id, device in @devices {
     if has_bit(meant_for, id) {
       confirmed = device.confirmed else panic("it's meant for a handheld that hasn't reported")
-      expect blocks.count(block => not confirmed.has(block)) == 1
+      expect blocks.count(block => not confirmed.has(block)) == 1 and not device.is_signed_off
     }
 
-    if device.confirmed is some(held) and held.size < @block_count {
+    if device.confirmed is some(held) and held.size < @block_count and not device.is_signed_off {
       waiting.push((device.plan.leaves, id))
     }
   }
@@ -113,6 +133,7 @@ fn Morning.check_repair(self, blocks: [Int], meant_for: [u8]) {
 fn Morning.transmit(edit self) {
   packet = answer(edit @depot, @file, "N")
   if packet[0] == 'p' {
+    @check_poll(packet[37..])
     for id in 0..@devices.size {
       if has_bit(packet[37..], id) and @gets_through(id) and @gets_through(id) { @report(id) }
     }
@@ -136,13 +157,17 @@ fn Morning.transmit(edit self) {
 
 // Runs until every mishap has happened, and every handheld that still works has the exact file.
 fn Morning.run(edit self) {
-  while @step <= 255
+  while @step <= 2 * 255
       or @devices.any(device => device.can_load(@step) and device.loaded_at is none) {
     expect @step < 5000
     for id in 0..@devices.size {
-      if @devices[id].plan.mishap is :is_wiped_at(step) and step == @step {
-        @devices[id].blocks.clear()
-        @report(id)
+      match @devices[id].plan.mishap {
+        :is_wiped_at(step) if step == @step => {
+          @devices[id].blocks.clear()
+          @report(id)
+        }
+        :takes_a_break(step, _) if step == @step => @sign_off(id)
+        else => {}
       }
     }
 
@@ -204,6 +229,17 @@ test "a handheld with a weak signal gets to check in, though faulty ones keep th
   plans[10] = faulty
   var morning = Morning(plans, 17, seed: 23)
   morning.run()
+}
+
+test "a carrier who signs off partly loaded is passed over, and is loaded after coming back" {
+  plans = [
+    Plan { leaves: 0, loss: 0, starts_without: 60, mishap: :takes_a_break(step: 10, steps: 30) },
+    Plan { leaves: 1, loss: 0, starts_without: 5 },
+    Plan { leaves: 2, loss: 0, starts_without: 60 },
+  ]
+  var morning = Morning(plans, 100 * 1024, seed: 1)
+  morning.run()
+  expect morning.devices[1].loaded_at is some(repairs) and repairs < 30
 }
 
 test "on a clear radio, what's sent and what's saved add up to each missing block once" (
