@@ -9,8 +9,8 @@ import ./roster { Carrier, HandheldId }
 // what was lost, and a block can't be combined freely until it's confirmed.
 const repairs_per_roll_call = 64
 
-// A handheld gives way when it has failed this many more tries than another that's waiting.
-const tries_until_giving_way = 3
+// A handheld gives way when it has had this many more setbacks than another that's waiting.
+const setbacks_until_giving_way = 3
 
 pub type Depot {
   pub readonly block_count: BlockCount,
@@ -176,12 +176,12 @@ fn Depot.audience(self) -> List<read Handheld> {
   audience.push(@handhelds[first])
 
   others = @handhelds[first + 1..]
-  fewest_failed = others
-      .filter_map(other => if other.is_answering() { other.failed_tries } else { none })
+  fewest_setbacks = others
+      .filter_map(other => if other.is_answering() { other.setbacks() } else { none })
       .min()
     else return audience
   for other in others {
-    if other.is_answering() and other.failed_tries < fewest_failed + tries_until_giving_way {
+    if other.is_answering() and other.setbacks() < fewest_setbacks + setbacks_until_giving_way {
       audience.push(other)
     }
   }

@@ -222,3 +222,16 @@ test "a report is a failed try only if a repair was meant for it since the repor
   depot.report_missing(2, [0, 1, 2, 3])
   expect depot.try_repair() == [1, 3]
 }
+
+test "a handheld that loses a block for the third time gives way, though it found it each time" {
+  var depot = depot_with_rivals()
+  for _ in 0..3 {
+    expect depot.try_repair() == [1, 2]
+    depot.report_missing(2, [0, 1, 2, 3, 4])
+    depot.report_missing(2, [0, 1, 2, 3])
+  }
+
+  expect depot.try_repair() == [1, 3]
+  depot.report_missing(3, [])
+  expect depot.try_repair() == [1, 2]
+}

@@ -19,7 +19,11 @@ pub type Handheld {
   pub readonly wanted: BitSet,
 
   // How many times in a row it has been sent repairs, and then reported no new block.
-  pub readonly failed_tries: Size = 0,
+  failed_tries: Size = 0,
+
+  // How many of its reports have left out a block that it had confirmed. A new block doesn't clear
+  // these, or a handheld that keeps losing and finding one would never give way.
+  relapses: Size = 0,
 
   has_been_tried: Bool = false,
   unanswered_polls: Size = 0,
@@ -50,6 +54,8 @@ fn Handheld.is_quiet(self) -> Bool { @unanswered_polls >= polls_until_quiet }
 
 pub fn Handheld.is_answering(self) -> Bool { @is_waiting() and not @is_quiet() }
 
+pub fn Handheld.setbacks(self) -> Int { @failed_tries + @relapses }
+
 // It has been sent all that it's missing, so only a report can show what's left to do.
 pub fn Handheld.owes_report(self) -> Bool { @is_answering() and @wanted.is_empty() }
 
@@ -72,11 +78,13 @@ pub spec fn Handheld.stands_as(self, was: Handheld) -> Bool {
 
 // A report replaces the one before it, so a handheld that has lost blocks gets them again.
 pub fn Handheld.record_report(edit self, held: BitSet) {
+  missing = held.complement(@block_count)
   if held.has_any(@missing) { @failed_tries = 0 } else if @has_been_tried { @failed_tries += 1 }
+  if not @missing.has_all(missing) { @relapses += 1 }
 
   @has_been_tried = false
   @has_checked_in = true
-  @missing = held.complement(@block_count)
+  @missing = missing
   @wanted = @missing
   @unanswered_polls = 0
 }

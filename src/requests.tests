@@ -13,6 +13,9 @@ type Mishap =
   | dies_at(step: u8)
   | is_wiped_at(step: u8)
   | hears_only_polls
+  | flickers  // It hears only polls, and a block that it holds is left out of every other report.
+  | has_bad_memory  // Its SHA-256 is never right, so it drops the file each time that it's whole.
+  | chatters  // It hears only polls, and also reports after every packet.
   | takes_a_break(step: u8, steps: u8)  // It's signed off, and comes back without a word.
 
 data Plan { leaves: Minute, loss: Percent, starts_without: Percent, mishap: Mishap = :nothing }
@@ -43,16 +46,31 @@ fn Device.is_on(self, step: Int) -> Bool {
     :arrives_at(first) => step >= first
     :dies_at(last) => step < last
     :takes_a_break(first, steps) => not first <= step < Int(first) + steps
-    :nothing | :is_wiped_at(_) | :hears_only_polls => true
+    :nothing | :is_wiped_at(_) | :hears_only_polls | :flickers | :has_bad_memory | :chatters => true
   }
 }
 
+fn Device.hears_repairs(self) -> Bool {
+  @plan.mishap is not (:hears_only_polls | :flickers | :chatters)
+}
+
 fn Device.can_load(self, step: Int) -> Bool {
-  @is_on(step) and @plan.mishap is not :hears_only_polls
+  @is_on(step) and @hears_repairs() and @plan.mishap is not :has_bad_memory
+}
+
+// The blocks that it names in its next report.
+fn Device.take_stock(edit self, block_count: Int) -> Set<Int> {
+  if @plan.mishap is :has_bad_memory and @blocks.size == block_count { @blocks.clear() }
+  var held = Set.of(@blocks.keys())
+  if @plan.mishap is :flickers and @confirmed == held and @blocks.keys().first() is some(block) {
+    held.swap_remove(block)
+  }
+
+  held
 }
 
 fn Device.recover(edit self, blocks: [Int], payload: [u8]) {
-  if @plan.mishap is :hears_only_polls { return }
+  if not @hears_repairs() { return }
   [lost] = blocks.filter(block => not @blocks.has(block))[..] else return
   var bytes = copy payload
   for block in blocks {
@@ -87,7 +105,7 @@ fn Morning.gets_through(edit self, id: Int) -> Bool {
 }
 
 fn Morning.report(edit self, id: Int) {
-  held = Set.of(@devices[id].blocks.keys())
+  held = @devices[id].take_stock(@block_count)
   var set = List.filled(@block_count.ceil_div(8), u8(0))
   for block in held { set[block / 8] |= u8(1) << (block % 8) }
 
@@ -157,9 +175,11 @@ fn Morning.transmit(edit self) {
 
 // Runs until every mishap has happened, and every handheld that still works has the exact file.
 fn Morning.run(edit self) {
+  // A handheld that chatters never needs a poll, so the others may be asked only at roll calls.
+  max_steps = if @devices.any(device => device.plan.mishap is :chatters) { 50_000 } else { 5000 }
   while @step <= 2 * 255
       or @devices.any(device => device.can_load(@step) and device.loaded_at is none) {
-    expect @step < 5000
+    expect @step < max_steps
     for id in 0..@devices.size {
       match @devices[id].plan.mishap {
         :is_wiped_at(step) if step == @step => {
@@ -167,6 +187,7 @@ fn Morning.run(edit self) {
           @report(id)
         }
         :takes_a_break(step, _) if step == @step => @sign_off(id)
+        :chatters => @report(id)
         else => {}
       }
     }
@@ -203,6 +224,44 @@ test "a handheld that answers polls but gets no repairs doesn't hold up those be
     Plan { leaves: 2, loss: 30, starts_without: 30 },
   ]
   var morning = Morning(plans, 40 * 1024, seed: 1)
+  morning.run()
+}
+
+test "a handheld that keeps losing and finding a block doesn't hold up those behind it" {
+  first: Mishap = each(:dies_at(1), :hears_only_polls)
+  plans = [
+    Plan { leaves: 0, loss: 0, starts_without: 10, mishap: first },
+    Plan { leaves: 1, loss: 0, starts_without: 60, mishap: :flickers },
+    Plan { leaves: 2, loss: 0, starts_without: 30 },
+  ]
+  var morning = Morning(plans, 40 * 1024, seed: 1)
+  morning.run()
+}
+
+test "a handheld with a weak signal is loaded, though two ahead of it keep losing a block" {
+  fine = Plan { leaves: 0, loss: 0, starts_without: 0 }
+  plans = [
+    Plan { ..fine, starts_without: 1 },
+    Plan { ..fine, starts_without: 19, mishap: :flickers },
+    Plan { ..fine, starts_without: 7, mishap: :flickers },
+    Plan { ..fine, mishap: :hears_only_polls },
+    Plan { ..fine, loss: 57, starts_without: 1 },
+    Plan { ..fine, mishap: :dies_at(0) },
+    Plan { ..fine, mishap: :dies_at(0) },
+    Plan { ..fine, starts_without: 3 },
+  ]
+  var morning = Morning(plans, 50_001, seed: 5)
+  morning.run()
+}
+
+test "handhelds with weak signals are loaded, though only the roll calls ask them" {
+  plans = [
+    Plan { leaves: 0, loss: 57, starts_without: 39, mishap: :chatters },
+    Plan { leaves: 0, loss: 59, starts_without: 46 },
+    Plan { leaves: 0, loss: 6, starts_without: 16, mishap: :chatters },
+    Plan { leaves: 0, loss: 60, starts_without: 58, mishap: :arrives_at(141) },
+  ]
+  var morning = Morning(plans, 19_089, seed: 16)
   morning.run()
 }
 
