@@ -24,6 +24,14 @@ pub type Depot {
 }
   claim every handheld in @handhelds { handheld.block_count == @block_count }
 
+  // A number names one handheld at most, and nobody joins, leaves or changes places.
+  claim @handhelds.all_distinct(handheld => handheld.id())
+  claim every method {
+    @block_count == old @block_count
+      and @handhelds.size == old @handhelds.size
+      and every i, was in old @handhelds { identical(@handhelds[i].carrier, was.carrier) }
+  }
+
   // The handhelds are in the order that their carriers leave.
   claim every i in 0..@handhelds.size {
     every j in i..@handhelds.size { @handhelds[i].carrier.leaves <= @handhelds[j].carrier.leaves }
@@ -39,13 +47,24 @@ pub table Refusal  | code: u8 {
   no_such_block    | 4
 }
 
+// Whether it has a handheld for each of these carriers, and no other.
+pub spec fn Depot.serves(self, carriers: [Carrier]) -> Bool {
+  is_permutation(@handhelds.map(handheld => handheld.carrier), carriers)
+}
+
 pub fn Depot.new(carriers: [Carrier], block_count: BlockCount) -> Depot {
+  proved require roster.has_each_number_once(carriers)
+  claim result.serves(carriers)
+  claim result.repairs_sent == 0 and result.transmissions_saved == 0
   claim every handheld in result.handhelds {
-    every block in 0..block_count { handheld.missing.has(block) }
+    not handheld.has_checked_in and every block in 0..block_count { handheld.missing.has(block) }
   }
 
   var handhelds = carriers.map(carrier => Handheld(carrier, block_count))
+  spec unsorted = handhelds
+  prove identical(unsorted.map(handheld => handheld.carrier), carriers)
   handhelds.sort_by(handheld => handheld.carrier.leaves)
+  proof permutation_map(handhelds, unsorted, handheld => handheld.carrier)
   Depot { block_count, handhelds }
 }
 

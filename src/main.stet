@@ -62,6 +62,9 @@ fn serve(socket: net.Socket, key: Key, edit depot: Depot, file: Delivery) {
 
 // The exit code is 2 if it couldn't start, and 1 if the socket failed.
 fn main() -> u8 {
+  // The handhelds that are served are just those of the roster's carriers.
+  claim before serve(_, _, served, _) { last roster.load returned listed and served.serves(listed) }
+
   options = cli.read<Options>("one-repair") catch e { return cli.report(e) }
   key = signing.load_key() catch e { return io.report(2, "{e}") }
   carriers = roster.load(options.roster.path()) catch e { return io.report(2, "--roster: {e}") }

@@ -20,12 +20,21 @@ RosterError is Shown {
   }
 }
 
+pub spec fn has_each_number_once(carriers: [Carrier]) -> Bool {
+  carriers.all_distinct(carrier => carrier.handheld)
+}
+
 pub fn parse(text: Str) -> List<Carrier> {
+  claim if succeeds { has_each_number_once(result) }
+
   carriers = csv.decode<Carrier>(text, ',')
   if carriers.is_empty() { fail RosterError.empty }
 
   var seen = Set<Int>()
-  for carrier in carriers {
+  for at, carrier in carriers {
+    invariant has_each_number_once(carriers[..at])
+    invariant every done in carriers[..at] { seen.has(done.handheld) }
+
     if not seen.add(carrier.handheld) { fail RosterError.repeated_handheld(carrier.handheld) }
   }
 
