@@ -68,22 +68,43 @@ pub fn Depot.new(carriers: [Carrier], block_count: BlockCount) -> Depot {
   Depot { block_count, handhelds }
 }
 
+pub spec fn Depot.lists(self, id: Int) -> Bool {
+  any handheld in @handhelds { handheld.id() == id }
+}
+
+// Whether all is as it `was`, apart from the handheld with this number.
+pub spec fn Depot.differs_only_at(self, was: Depot, id: Int) -> Bool {
+  @block_count == was.block_count
+    and @repairs_sent == was.repairs_sent
+    and @transmissions_saved == was.transmissions_saved
+    and @repairs_until_roll_call == was.repairs_until_roll_call
+    and @handhelds.size == was.handhelds.size
+    and every i, before in was.handhelds {
+      identical(@handhelds[i].carrier, before.carrier)
+        and (before.id() == id or identical(@handhelds[i], before))
+    }
+}
+
 // Records all that a handheld says it holds.
 pub fn Depot.report(edit self, id: HandheldId, held: BitSet) fails Refusal {
+  // It's accepted unless the handheld or one of the blocks doesn't exist.
+  claim if not (old self).lists(id) {
+    fails :unknown_handheld
+  } else if any block: Int { held.has(block) and block >= @block_count } {
+    fails :no_such_block
+  } else {
+    succeeds
+  }
+
   claim if fails { identical(self, old self) }
 
   // That handheld's confirmed blocks are just those that it names, and no other's change.
-  claim @handhelds.size == old @handhelds.size
-  claim if succeeds {
-    any handheld in @handhelds {
-      handheld.id() == id
-        and handheld.has_checked_in
+  claim @differs_only_at(old self, id)
+  claim every handheld in @handhelds {
+    if succeeds and handheld.id() == id {
+      handheld.has_just_reported()
         and every block in 0..@block_count { handheld.missing.has(block) != held.has(block) }
     }
-  }
-
-  claim every i, handheld in old @handhelds {
-    handheld.id() == id or identical(@handhelds[i], handheld)
   }
 
   at = @position_of(id)
@@ -93,15 +114,11 @@ pub fn Depot.report(edit self, id: HandheldId, held: BitSet) fails Refusal {
 
 // Stops planning for a handheld that has left or been switched off, until it reports again.
 pub fn Depot.sign_off(edit self, id: HandheldId) fails Refusal {
+  claim if (old self).lists(id) { succeeds } else { fails :unknown_handheld }
   claim if fails { identical(self, old self) }
-  claim @handhelds.size == old @handhelds.size
+  claim @differs_only_at(old self, id)
   claim every i, was in old @handhelds {
-    identical(@handhelds[i].missing, was.missing)
-      and (was.id() == id or identical(@handhelds[i], was))
-  }
-
-  claim if succeeds {
-    any handheld in @handhelds { handheld.id() == id and not handheld.is_waiting() }
+    if was.id() == id { @handhelds[i].is_signed_off_from(was) }
   }
 
   @handhelds[@position_of(id)].sign_off()
@@ -224,13 +241,15 @@ fn Depot.record_repair(edit self, sent: Repair) {
   }
 }
 
-pub fn Depot.loaded(self) -> BitSet {
-  // A handheld is called loaded only when it has confirmed every block.
-  claim every id: Int {
-    if result.has(id) {
-      any handheld in @handhelds { handheld.id() == id and handheld.missing.is_empty() }
-    }
+// A handheld is loaded when it has confirmed every block.
+pub spec fn Depot.has_loaded(self, id: Int) -> Bool {
+  any handheld in @handhelds {
+    handheld.id() == id and every block in 0..@block_count { not handheld.missing.has(block) }
   }
+}
+
+pub fn Depot.loaded(self) -> BitSet {
+  claim every id: Int { result.has(id) == @has_loaded(id) }
 
   @ids_where(handheld => handheld.is_loaded())
 }

@@ -76,6 +76,20 @@ pub spec fn Handheld.stands_as(self, was: Handheld) -> Bool {
     and @has_checked_in == was.has_checked_in
 }
 
+// Whether it wants every block that it's missing.
+pub spec fn Handheld.is_up_to_date(self) -> Bool {
+  every block: Int { @wanted.has(block) == @missing.has(block) }
+}
+
+pub spec fn Handheld.has_just_reported(self) -> Bool {
+  @has_checked_in and @is_up_to_date() and @unanswered_polls == 0
+}
+
+// Whether it's the handheld that it `was`, with the same blocks, but signed off.
+pub spec fn Handheld.is_signed_off_from(self, was: Handheld) -> Bool {
+  not @has_checked_in and identical(@missing, was.missing) and identical(@wanted, was.wanted)
+}
+
 // A report replaces the one before it, so a handheld that has lost blocks gets them again.
 pub fn Handheld.record_report(edit self, held: BitSet) {
   missing = held.complement(@block_count)
