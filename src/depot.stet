@@ -128,6 +128,13 @@ fn Depot.position_of(self, id: HandheldId) -> Size fails Refusal {
   @handhelds.find_where(handheld => handheld.id() == id) else fail :unknown_handheld
 }
 
+// How many of these blocks are wanted by any of the handhelds with these numbers.
+pub spec fn Depot.wanted_among(self, blocks: [Size], ids: BitSet) -> Int {
+  blocks.count(block => any handheld in @handhelds {
+    ids.has(handheld.id()) and handheld.wanted.has(block)
+  })
+}
+
 // Chooses what to transmit, and records that it was sent.
 pub fn Depot.next(edit self) -> Transmission {
   claim if result is :repair(sent) {
@@ -143,7 +150,7 @@ pub fn Depot.next(edit self) -> Transmission {
     every id: Int {
       if sent.meant_for.has(id) {
         any handheld in old @handhelds {
-          handheld.id() == id and handheld.gaps_in(sent.blocks) == 1
+          handheld.id() == id and handheld.is_waiting() and handheld.gaps_in(sent.blocks) == 1
         }
       }
     }
@@ -161,12 +168,23 @@ pub fn Depot.next(edit self) -> Transmission {
     }
   }
 
-  // The totals count each repair once, and no poll.
+  // The totals count each repair once, and no poll. A repair with n wanted blocks saves n - 1.
   claim if result is :repair(sent) {
     @repairs_sent == old @repairs_sent + 1
-      and @transmissions_saved == old @transmissions_saved + sent.saved
+      and @transmissions_saved
+        == old @transmissions_saved + (old self).wanted_among(sent.blocks, sent.meant_for) - 1
   } else {
     @repairs_sent == old @repairs_sent and @transmissions_saved == old @transmissions_saved
+  }
+
+  // A block that's been sent to a handheld isn't wanted again until it reports, so no saving is
+  // counted twice. Every other block stays wanted, unless the handheld goes quiet.
+  claim every i, was in old @handhelds {
+    match result {
+      :repair(sent) if sent.meant_for.has(was.id()) => @handhelds[i].was_sent(sent.blocks, was)
+      :poll(asked) if asked.has(was.id()) => @handhelds[i].was_polled(was)
+      else => identical(@handhelds[i], was)
+    }
   }
 
   if @handhelds.any(handheld => handheld.owes_report()) {
@@ -174,6 +192,7 @@ pub fn Depot.next(edit self) -> Transmission {
   }
 
   if @repairs_until_roll_call > 0 and repair.plan(@audience(), @block_count) is some(planned) {
+    proof @counts_wanted(@audience(), planned)
     @record_repair(planned)
     return :repair(planned)
   }
@@ -182,9 +201,40 @@ pub fn Depot.next(edit self) -> Transmission {
   @poll(@ids_where(handheld => not handheld.is_loaded()))
 }
 
+// The planner looks only at its audience, and counts the same blocks as the whole depot would.
+proof fn Depot.counts_wanted(self, audience: [read Handheld], sent: Repair) {
+  require every member in audience {
+    member.gaps_in(sent.blocks) <= 1 and any handheld in @handhelds { identical(handheld, member) }
+  }
+
+  require every id: Int {
+    sent.meant_for.has(id)
+      == any member in audience { member.id() == id and member.gaps_in(sent.blocks) == 1 }
+  }
+
+  claim @wanted_among(sent.blocks, sent.meant_for)
+    == sent.blocks.count(block => audience.any(member => member.wanted.has(block)))
+
+  prove every member in audience {
+    every block in sent.blocks {
+      if member.wanted.has(block) {
+        member.gaps_in(sent.blocks) == 1 and sent.meant_for.has(member.id())
+      }
+    }
+  }
+
+  prove every handheld in @handhelds {
+    if sent.meant_for.has(handheld.id()) {
+      any member in audience { identical(handheld, member) }
+    }
+  }
+}
+
 fn Depot.poll(edit self, take asked: BitSet) -> Transmission {
-  claim result is :poll(_) and @handhelds.size == old @handhelds.size
-  claim every i, was in old @handhelds { @handhelds[i].stands_as(was) }
+  claim result is :poll(polled) and identical(polled, asked)
+  claim every i, was in old @handhelds {
+    if asked.has(was.id()) { @handhelds[i].was_polled(was) } else { identical(@handhelds[i], was) }
+  }
 
   for edit handheld in @handhelds {
     if asked.has(handheld.id()) { handheld.record_poll() }
@@ -229,8 +279,13 @@ fn Depot.record_repair(edit self, sent: Repair) {
   proved require @repairs_until_roll_call > 0
   claim @repairs_sent == old @repairs_sent + 1
   claim @transmissions_saved == old @transmissions_saved + sent.saved
-  claim @handhelds.size == old @handhelds.size
-  claim every i, was in old @handhelds { @handhelds[i].stands_as(was) }
+  claim every i, was in old @handhelds {
+    if sent.meant_for.has(was.id()) {
+      @handhelds[i].was_sent(sent.blocks, was)
+    } else {
+      identical(@handhelds[i], was)
+    }
+  }
 
   @repairs_until_roll_call -= 1
   @repairs_sent += 1

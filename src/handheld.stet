@@ -90,6 +90,23 @@ pub spec fn Handheld.is_signed_off_from(self, was: Handheld) -> Bool {
   not @has_checked_in and identical(@missing, was.missing) and identical(@wanted, was.wanted)
 }
 
+// Whether it's the handheld that it `was`, after one more poll that it hasn't answered.
+pub spec fn Handheld.was_polled(self, was: Handheld) -> Bool {
+  @stands_as(was)
+    and @unanswered_polls
+      == if was.is_quiet() { was.unanswered_polls } else { was.unanswered_polls + 1 }
+    and every block: Int {
+      @wanted.has(block) == (was.wanted.has(block) and not @is_quiet())
+    }
+}
+
+// Whether it's the handheld that it `was`, after these blocks were sent to it.
+pub spec fn Handheld.was_sent(self, blocks: [Size], was: Handheld) -> Bool {
+  @stands_as(was) and @unanswered_polls == was.unanswered_polls and every block: Int {
+    @wanted.has(block) == (was.wanted.has(block) and every sent in blocks { sent != block })
+  }
+}
+
 // A report replaces the one before it, so a handheld that has lost blocks gets them again.
 pub fn Handheld.record_report(edit self, held: BitSet) {
   missing = held.complement(@block_count)
@@ -104,8 +121,7 @@ pub fn Handheld.record_report(edit self, held: BitSet) {
 }
 
 pub fn Handheld.record_poll(edit self) {
-  claim @stands_as(old self) and @block_count == old @block_count
-  claim @is_quiet() or @unanswered_polls == old @unanswered_polls + 1
+  claim @was_polled(old self) and @block_count == old @block_count
 
   if not @is_quiet() { @unanswered_polls += 1 }
   if @is_quiet() { @wanted.clear() }
@@ -114,8 +130,7 @@ pub fn Handheld.record_poll(edit self) {
 // Sending a block confirms nothing. It only keeps that block from being chosen for this handheld
 // again before its next report.
 pub fn Handheld.record_sent(edit self, blocks: [Size]) {
-  claim @stands_as(old self) and @block_count == old @block_count
-  claim every block in blocks { not @wanted.has(block) }
+  claim @was_sent(blocks, old self) and @block_count == old @block_count
 
   @wanted.remove_all(BitSet.of(blocks))
   @has_been_tried = true
