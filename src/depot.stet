@@ -23,6 +23,7 @@ pub type Depot {
   repairs_until_roll_call: Size = 0,
 }
   claim every handheld in @handhelds { handheld.block_count == @block_count }
+  claim @repairs_until_roll_call <= 64
 
   // A number names one handheld at most, and nobody joins, leaves or changes places.
   claim @handhelds.all_distinct(handheld => handheld.id())
@@ -135,6 +136,31 @@ pub spec fn Depot.wanted_among(self, blocks: [Size], ids: BitSet) -> Int {
   })
 }
 
+// Whether a handheld that's answering has been sent all that it's missing.
+pub spec fn Depot.awaits_report(self) -> Bool {
+  any handheld in @handhelds { handheld.is_answering() and handheld.wanted.is_empty() }
+}
+
+// Whether no poll is due, and either the first to leave is answering, or somebody else is and none
+// of those has been sent anything since it reported.
+pub spec fn Depot.is_ready_for_repair(self) -> Bool {
+  @repairs_until_roll_call > 0
+    and not @awaits_report()
+    and (@is_first_answering() or @are_others_ready())
+}
+
+spec fn Depot.is_first_answering(self) -> Bool {
+  any at, first in @handhelds {
+    first.is_answering() and every earlier in @handhelds[..at] { not earlier.is_waiting() }
+  }
+}
+
+spec fn Depot.are_others_ready(self) -> Bool {
+  (any handheld in @handhelds { handheld.is_answering() }) and every handheld in @handhelds {
+    if handheld.is_answering() { handheld.is_up_to_date() }
+  }
+}
+
 // Chooses what to transmit, and records that it was sent.
 pub fn Depot.next(edit self) -> Transmission {
   claim if result is :repair(sent) {
@@ -185,6 +211,35 @@ pub fn Depot.next(edit self) -> Transmission {
       :poll(asked) if asked.has(was.id()) => @handhelds[i].was_polled(was)
       else => identical(@handhelds[i], was)
     }
+  }
+
+  // It does send a repair whenever nothing calls for a poll, even if the first to leave is quiet.
+  claim if (old self).is_ready_for_repair() { result is :repair(_) }
+
+  // A poll asks only handhelds that aren't loaded. A roll call asks them all, and a poll that's
+  // sent for an awaited report asks those that will get nothing more until they're heard.
+  claim if result is :poll(asked) {
+    every id: Int {
+      asked.has(id) == any handheld in old @handhelds {
+        handheld.id() == id
+          and not handheld.is_loaded()
+          and (not (old self).awaits_report()
+            or not handheld.has_checked_in
+            or handheld.wanted.is_empty())
+      }
+    }
+  }
+
+  // The repeater is never told that everyone is loaded when somebody isn't.
+  claim if result is :poll(asked) and asked.is_empty() {
+    every handheld in old @handhelds { handheld.missing.is_empty() }
+  }
+
+  // A roll call comes after 64 repairs at most, and nothing but a roll call puts it off.
+  claim if (old self).awaits_report() { result is :poll(_) }
+  claim @repairs_until_roll_call == match result {
+    :repair(_) => old @repairs_until_roll_call - 1
+    :poll(_) => if (old self).awaits_report() { old @repairs_until_roll_call } else { 64 }
   }
 
   if @handhelds.any(handheld => handheld.owes_report()) {
@@ -257,6 +312,12 @@ fn Depot.audience(self) -> List<read Handheld> {
     }
   }
 
+  claim if @is_first_answering() { result.size > 0 and result[0].is_answering() }
+  claim every at in 1..result.size { result[at].is_answering() }
+  claim if any handheld in @handhelds { handheld.is_answering() } {
+    result.size > 1 or (result.size == 1 and result[0].is_answering())
+  }
+
   var audience = List<read Handheld>()
   first = @handhelds.find_where(handheld => handheld.is_waiting()) else return audience
   audience.push(@handhelds[first])
@@ -266,7 +327,11 @@ fn Depot.audience(self) -> List<read Handheld> {
       .filter_map(other => if other.is_answering() { other.setbacks() } else { none })
       .min()
     else return audience
-  for other in others {
+  prove any other in others { other.is_answering() and other.setbacks() == fewest_setbacks }
+  for at, other in others {
+    invariant audience.size > 1
+      or every done in others[..at] { not done.is_answering() or done.setbacks() > fewest_setbacks }
+
     if other.is_answering() and other.setbacks() < fewest_setbacks + setbacks_until_giving_way {
       audience.push(other)
     }
@@ -277,6 +342,7 @@ fn Depot.audience(self) -> List<read Handheld> {
 
 fn Depot.record_repair(edit self, sent: Repair) {
   proved require @repairs_until_roll_call > 0
+  claim @repairs_until_roll_call == old @repairs_until_roll_call - 1
   claim @repairs_sent == old @repairs_sent + 1
   claim @transmissions_saved == old @transmissions_saved + sent.saved
   claim every i, was in old @handhelds {
@@ -310,6 +376,10 @@ pub fn Depot.loaded(self) -> BitSet {
 }
 
 fn Depot.ids_where(self, matches: fn(Handheld) -> Bool) -> BitSet {
+  claim every id: Int {
+    result.has(id) == any handheld in @handhelds { handheld.id() == id and matches(handheld) }
+  }
+
   var ids = BitSet.new()
   for handheld in @handhelds {
     if matches(handheld) { ids.add(handheld.id()) }

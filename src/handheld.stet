@@ -52,7 +52,11 @@ pub fn Handheld.is_waiting(self) -> Bool {
 
 fn Handheld.is_quiet(self) -> Bool { @unanswered_polls >= polls_until_quiet }
 
-pub fn Handheld.is_answering(self) -> Bool { @is_waiting() and not @is_quiet() }
+pub fn Handheld.is_answering(self) -> Bool {
+  claim result == (@is_waiting() and @unanswered_polls < 3)
+
+  @is_waiting() and not @is_quiet()
+}
 
 pub fn Handheld.setbacks(self) -> Int { @failed_tries + @relapses }
 

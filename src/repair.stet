@@ -29,6 +29,11 @@ fn Draft.add(edit self, block: Size, audience: [read Handheld]) {
   proved require every handheld in audience { @suits(handheld) }
   claim @blocks == old @blocks + [block]
   claim every handheld in audience { @suits(handheld) }
+  claim every other: Int {
+    if @ruled_out.has(other) and not (old @ruled_out).has(other) {
+      any handheld in audience { handheld.missing.has(block) and handheld.missing.has(other) }
+    }
+  }
 
   @blocks.push(block)
   for handheld in audience {
@@ -63,7 +68,16 @@ fn most_wanted(blocks: BitSet, demand: [Int]) -> Size? {
 // it still gets a block that it's missing, and where possible that's one for the next in line.
 fn opening_block(first: Handheld, audience: [read Handheld], demand: [Int]) -> Size? {
   proved require first.block_count == demand.size
+  proved require audience.size > 0 and identical(audience[0], first)
   claim if result is some(block) { first.missing.has(block) }
+  claim if not first.wanted.is_empty() { result is some(block) and first.wanted.has(block) }
+  claim if first.is_waiting()
+      and first.wanted.is_empty()
+      and audience.size > 1
+      and not audience[1].wanted.is_empty() {
+    result is some(block)
+      and (audience[1].wanted.has(block) or not first.missing.has_any(audience[1].wanted))
+  }
 
   next_in_line = try audience.first_where(handheld => not handheld.wanted.is_empty())
   var shared = copy first.missing
@@ -87,6 +101,19 @@ fn Draft.recipients(self, audience: [read Handheld]) -> BitSet {
   }
 
   ids
+}
+
+// Whether the first is waiting, and has others behind it who want all that they're missing.
+pub spec fn are_ready_behind_first(audience: [read Handheld]) -> Bool {
+  audience.size > 1
+    and audience[0].is_waiting()
+    and every at in 1..audience.size { audience[at].is_waiting() and audience[at].is_up_to_date() }
+}
+
+spec fn Draft.has_wanted_block(self, audience: [read Handheld]) -> Bool {
+  any block in @blocks {
+    any handheld in audience { handheld.wanted.has(block) }
+  }
 }
 
 // Plans a repair for the handhelds that are waiting, which are listed in the order that they leave.
@@ -120,17 +147,28 @@ pub fn plan(audience: [read Handheld], block_count: BlockCount) -> Repair? {
       == repair.blocks.count(block => audience.any(handheld => handheld.wanted.has(block)))
   }
 
+  // There is a repair if the first wants anything, or is waiting ahead of others who are ready.
+  claim if audience.size > 0 and not audience[0].wanted.is_empty() { result is not none }
+  claim if are_ready_behind_first(audience) { result is not none }
+
   first = try audience.first()
   demand = count_demand(audience, block_count)
   var draft = Draft {}
   draft.add(try opening_block(first, audience, demand), audience)
 
   // Those who leave sooner choose first, while there's more left to choose from.
-  for handheld in audience {
+  for at, handheld in audience {
     invariant 1 <= draft.blocks.size <= max_combined and first.gaps_in(draft.blocks) >= 1
 
     // Nobody is ever missing two of the draft's blocks.
     invariant every other in audience { draft.suits(other) }
+
+    // Until it has a block that's wanted, nothing keeps the second in line from choosing one.
+    invariant if not first.wanted.is_empty() { draft.has_wanted_block(audience) }
+    invariant if are_ready_behind_first(audience) {
+      draft.has_wanted_block(audience)
+        or (at <= 1 and draft.blocks.size == 1 and not draft.ruled_out.has_any(audience[1].wanted))
+    }
 
     if draft.blocks.size == max_combined { break }
     var choices = copy handheld.wanted
