@@ -1,7 +1,23 @@
 // Carries out the repeater's requests.
 import ./delivery { Delivery }
 import ./depot { Depot, Refusal }
+import ./protocol
 import ./wire
+
+// The code that a request has to be refused with, if any.
+pub spec fn refusal_for(depot: Depot, file: Delivery, request: [u8]) -> u8? {
+  if not protocol.is_request(request) { return 1 }
+  if request == "N" or request == "S" { return none }
+  if protocol.is_report(request) and not protocol.is_report_on(request, file) { return 3 }
+  if not depot.lists(protocol.handheld_in(request)) { return 2 }
+  if protocol.is_report(request) and any block: Int {
+    block >= depot.block_count and protocol.says_it_holds(request, block)
+  } {
+    return 4
+  }
+
+  none
+}
 
 pub fn answer(edit depot: Depot, file: Delivery, request: [u8]) -> List<u8> {
   proved require depot.block_count == file.block_count()
@@ -10,6 +26,30 @@ pub fn answer(edit depot: Depot, file: Delivery, request: [u8]) -> List<u8> {
   claim depot.handhelds.size == old depot.handhelds.size
   claim request.starts_with("R")
     or every i, was in old depot.handhelds { identical(depot.handhelds[i].missing, was.missing) }
+
+  // A request is refused just when it has to be, and then changes nothing.
+  spec refused_with = refusal_for(old depot, file, request)
+  claim if refused_with is some(code) { result == ['e', code] and identical(depot, old depot) }
+  claim if refused_with is none and (protocol.is_report(request) or protocol.is_sign_off(request)) {
+    result == "k" and depot.differs_only_at(old depot, protocol.handheld_in(request))
+  }
+
+  // A report gives the handheld that it names just the blocks that it names.
+  claim every handheld in depot.handhelds {
+    if refused_with is none
+        and protocol.is_report(request)
+        and handheld.id() == protocol.handheld_in(request) {
+      handheld.has_just_reported() and every block in 0..depot.block_count {
+        handheld.missing.has(block) != protocol.says_it_holds(request, block)
+      }
+    }
+  }
+
+  claim every i, was in old depot.handhelds {
+    if protocol.is_sign_off(request) and was.id() == protocol.handheld_in(request) {
+      depot.handhelds[i].is_signed_off_from(was)
+    }
+  }
 
   carry_out(edit depot, file, request) catch refusal { wire.encode_refusal(refusal) }
 }

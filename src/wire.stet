@@ -2,6 +2,7 @@
 import bitset { BitSet }
 import ./delivery { Delivery }
 import ./depot { Depot, Refusal, Transmission }
+import ./protocol
 import ./roster { HandheldId }
 
 // The start of a file's digest, which keeps one day's packets from being taken for another's.
@@ -17,6 +18,19 @@ pub fn tag_of(file: Delivery) -> [u8] { file.digest[..tag_size] }
 
 // Returns none for anything that isn't exactly one request.
 pub fn parse_request(bytes: [u8]) -> Request? {
+  claim (result is not none) == protocol.is_request(bytes)
+  claim if result is some(request) {
+    match request {
+      :next => bytes == "N"
+      :status => bytes == "S"
+      :sign_off(id) => protocol.is_sign_off(bytes) and id == protocol.handheld_in(bytes)
+      :report(id, tag, held) => protocol.is_report(bytes)
+        and id == protocol.handheld_in(bytes)
+        and tag == bytes[3..11]
+        and every block: Int { held.has(block) == protocol.says_it_holds(bytes, block) }
+    }
+  }
+
   match bytes {
     ['N'] => :next
     ['S'] => :status
@@ -32,7 +46,43 @@ pub fn parse_request(bytes: [u8]) -> Request? {
 
 // Number n is bit n % 8 of byte n / 8. Zero bytes at the end may be left out.
 fn parse_set(bytes: [u8]) -> BitSet {
-  BitSet.of_words(bytes.chunks(8).map(chunk => chunk.load_le64_padded()))
+  claim every n: Int { result.has(n) == protocol.set_has(bytes, n) }
+
+  words = bytes.chunks(8).map(chunk => chunk.load_le64_padded())
+  prove words.size == (bytes.size + 7) / 8
+  prove every k in 0..words.size {
+    words[k] == bytes[8 * k..min(8 * k + 8, bytes.size)].load_le64_padded()
+  }
+
+  prove every at in 0..8 * words.size { byte_of_words(words, at) == (bytes.get(at) else 0) }
+  proof same_bits(words, bytes)
+  BitSet.of_words(words)
+}
+
+spec fn byte_of_words(words: [u64], at: Int) -> u8 {
+  u8.wrap((words.get(at / 8) else 0) >> (8 * at.floor_mod(8)))
+}
+
+spec fn words_have(words: [u64], n: Int) -> Bool {
+  0 <= n < 64 * words.size and has_bit(words[n / 64], n % 64)
+}
+
+// Words hold the same set as their bytes, lowest first, with or without the zeros at the end.
+proof fn same_bits(words: [u64], bytes: [u8]) {
+  require bytes.size <= 8 * words.size
+  require every at in 0..8 * words.size { byte_of_words(words, at) == (bytes.get(at) else 0) }
+  claim every n: Int { words_have(words, n) == protocol.set_has(bytes, n) }
+
+  prove every n in 0..64 * words.size { words_have(words, n) == protocol.set_has(bytes, n) } by {
+    bit_of_byte(words[n / 64], n / 8 % 8, n % 8)
+    prove n % 64 == 8 * (n / 8 % 8) + n % 8 and n / 8 / 8 == n / 64
+    prove byte_of_words(words, n / 8) == (bytes.get(n / 8) else 0)
+  }
+}
+
+proof fn bit_of_byte(word: u64, byte: Int, bit: Int) {
+  require 0 <= byte < 8, 0 <= bit < 8
+  claim has_bit(word, 8 * byte + bit) == (((u8.wrap(word >> (8 * byte)) >> bit) & 1) == 1)
 }
 
 fn put_set(edit bytes: List<u8>, set: BitSet) {
