@@ -31,7 +31,11 @@ pub fn load(path: Path) -> Delivery {
   })
 }
 
-pub fn Delivery.block_count(self) -> BlockCount { @bytes.size.ceil_div(block_size) }
+pub fn Delivery.block_count(self) -> BlockCount {
+  claim (result - 1) * 1024 < @bytes.size <= result * 1024
+
+  @bytes.size.ceil_div(block_size)
+}
 
 // One byte of a block. The file is followed by zeros, which fill out its last block.
 spec fn Delivery.byte_of(self, block: Int, at: Int) -> u8 {
@@ -39,7 +43,7 @@ spec fn Delivery.byte_of(self, block: Int, at: Int) -> u8 {
 }
 
 // The exclusive-or of the blocks' bytes at one position.
-spec fn Delivery.mixed(self, blocks: [Size], at: Int) -> u8 {
+pub spec fn Delivery.mixed(self, blocks: [Size], at: Int) -> u8 {
   last = blocks.last() else return 0
   @mixed(blocks[..blocks.size - 1], at) ^ @byte_of(last, at)
 }

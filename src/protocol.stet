@@ -6,7 +6,7 @@ pub spec fn set_has(set: [u8], n: Int) -> Bool {
   0 <= n < 8 * set.size and ((set[n / 8] >> (n % 8)) & 1) == 1
 }
 
-spec fn u16_at(message: [u8], at: Int) -> Int {
+pub spec fn u16_at(message: [u8], at: Int) -> Int {
   256 * Int(message.get(at) else 0) + Int(message.get(at + 1) else 0)
 }
 
@@ -34,3 +34,39 @@ pub spec fn says_it_holds(report: [u8], block: Int) -> Bool {
 pub spec fn is_request(request: [u8]) -> Bool {
   request == "N" or request == "S" or is_sign_off(request) or is_report(request)
 }
+
+pub spec fn is_poll_on(packet: [u8], file: Delivery) -> Bool {
+  packet.size >= 37
+    and packet[0] == 'p'
+    and packet[1..33] == file.digest[..]
+    and packet.be32(33) is some(size)
+    and size == file.bytes.size
+}
+
+pub spec fn asks(poll: [u8], id: Int) -> Bool { set_has(rest_from(poll, 37), id) }
+
+spec fn count_in(repair: [u8]) -> Size { Size(repair.get(9) else 0) }
+
+pub spec fn blocks_in(repair: [u8]) -> [Size] {
+  range_list(0, count_in(repair)).map(k => Size(u16_at(repair, 10 + 2 * k)))
+}
+
+// Whether it has the file's tag, and its payload is the exclusive-or of the blocks that it lists.
+pub spec fn is_repair_of(packet: [u8], file: Delivery) -> Bool {
+  payload_at = 10 + 2 * count_in(packet)
+  packet.size >= payload_at + 1024
+    and packet[0] == 'x'
+    and packet[1..9] == file.digest[..8]
+    and 1 <= count_in(packet) <= 64
+    and every at in 0..1024 { packet[payload_at + at] == file.mixed(blocks_in(packet), at) }
+}
+
+pub spec fn is_meant_for(repair: [u8], id: Int) -> Bool {
+  set_has(rest_from(repair, 10 + 2 * count_in(repair) + 1024), id)
+}
+
+pub spec fn is_status(reply: [u8], repairs_sent: u64, transmissions_saved: u64) -> Bool {
+  reply.get(0) == 's' and reply.be64(1) == repairs_sent and reply.be64(9) == transmissions_saved
+}
+
+pub spec fn says_is_loaded(status: [u8], id: Int) -> Bool { set_has(rest_from(status, 17), id) }

@@ -51,6 +51,44 @@ pub fn answer(edit depot: Depot, file: Delivery, request: [u8]) -> List<u8> {
     }
   }
 
+  // The reply to Next is the one transmission that the depot chose, and nothing else chooses one.
+  claim if request == "N" {
+    Depot.next.calls.size == 1
+      and (any Depot.next returned chosen { wire.carries(result, chosen, file) })
+      and Depot.report never called
+      and Depot.sign_off never called
+  } else {
+    Depot.next never called
+  }
+
+  // Whoever a repair's bytes say that it's for can use the blocks that they list, and that includes
+  // the first to leave.
+  claim if result.starts_with("x") {
+    protocol.is_repair_of(result, file) and every id: Int {
+      if protocol.is_meant_for(result, id) {
+        any handheld in old depot.handhelds {
+          handheld.id() == id and handheld.gaps_in(protocol.blocks_in(result)) == 1
+        }
+      }
+    }
+  }
+
+  claim if result.starts_with("x") {
+    any first in old depot.handhelds {
+      first.is_waiting()
+        and protocol.is_meant_for(result, first.id())
+        and every other in old depot.handhelds {
+          if other.is_waiting() { first.carrier.leaves <= other.carrier.leaves }
+        }
+    }
+  }
+
+  claim if request == "S" {
+    identical(depot, old depot)
+      and protocol.is_status(result, depot.repairs_sent, depot.transmissions_saved)
+      and every id: Int { protocol.says_is_loaded(result, id) == depot.has_loaded(id) }
+  }
+
   carry_out(edit depot, file, request) catch refusal { wire.encode_refusal(refusal) }
 }
 

@@ -86,15 +86,50 @@ proof fn bit_of_byte(word: u64, byte: Int, bit: Int) {
 }
 
 fn put_set(edit bytes: List<u8>, set: BitSet) {
+  claim bytes.size >= old bytes.size and bytes[..old bytes.size] == old bytes
+  claim every n: Int { protocol.set_has(bytes[old bytes.size..], n) == set.has(n) }
+
   start = bytes.size
-  for word in set.key() { bytes.put_le64(word) }
-  while bytes.size > start and bytes.last() == 0 { _ = bytes.pop() }
+  words = set.key()
+  for done, word in words {
+    invariant bytes.size == start + 8 * done and bytes[..start] == old bytes
+    invariant every at in 0..8 * done { bytes[start + at] == byte_of_words(words, at) }
+
+    bytes.put_le64(word)
+  }
+
+  while bytes.size > start and bytes.last() == 0 {
+    invariant start <= bytes.size <= start + 8 * words.size and bytes[..start] == old bytes
+    invariant every at in 0..8 * words.size {
+      byte_of_words(words, at) == (bytes.get(start + at) else 0)
+    }
+
+    _ = bytes.pop()
+  }
+
+  proof same_bits(words, bytes[start..])
+  prove every n: Int { set.has(n) == words_have(words, n) }
+}
+
+// Whether a handheld would read the packet as this transmission.
+pub spec fn carries(packet: [u8], transmission: Transmission, file: Delivery) -> Bool {
+  match transmission {
+    :poll(asked) => protocol.is_poll_on(packet, file)
+      and every id: Int { protocol.asks(packet, id) == asked.has(id) }
+    :repair(repair) => protocol.is_repair_of(packet, file)
+      and protocol.blocks_in(packet) == repair.blocks
+      and every id: Int {
+        protocol.is_meant_for(packet, id) == repair.meant_for.has(id)
+      }
+  }
 }
 
 pub fn encode_transmission(transmission: Transmission, file: Delivery) -> List<u8> {
   proved require if transmission is :repair(repair) {
     every block in repair.blocks { block < file.block_count() }
   }
+
+  claim carries(result, transmission, file)
 
   var bytes = List<u8>()
   match transmission {
@@ -108,9 +143,23 @@ pub fn encode_transmission(transmission: Transmission, file: Delivery) -> List<u
       bytes.push('x')
       bytes.extend(tag_of(file))
       bytes.push(u8(repair.blocks.size))
-      for block in repair.blocks { bytes.put_be16(u16(block)) }
+      for done, block in repair.blocks {
+        invariant bytes.size == 10 + 2 * done
+        invariant bytes[0] == 'x'
+          and bytes[1..9] == file.digest[..8]
+          and bytes[9] == repair.blocks.size
+        invariant every k in 0..done { protocol.u16_at(bytes, 10 + 2 * k) == repair.blocks[k] }
+
+        bytes.put_be16(u16(block))
+      }
+
       bytes.extend(file.combine(repair.blocks))
       put_set(edit bytes, repair.meant_for)
+      prove every k in 0..repair.blocks.size {
+        protocol.u16_at(bytes, 10 + 2 * k) == repair.blocks[k]
+      }
+
+      prove protocol.blocks_in(bytes) == repair.blocks
     }
   }
 
@@ -118,6 +167,9 @@ pub fn encode_transmission(transmission: Transmission, file: Delivery) -> List<u
 }
 
 pub fn encode_status(depot: Depot) -> List<u8> {
+  claim protocol.is_status(result, depot.repairs_sent, depot.transmissions_saved)
+  claim every id: Int { protocol.says_is_loaded(result, id) == depot.has_loaded(id) }
+
   var bytes: List<u8> = ['s']
   bytes.put_be64(depot.repairs_sent)
   bytes.put_be64(depot.transmissions_saved)
