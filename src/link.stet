@@ -6,11 +6,16 @@ import net
 import ./delivery { Delivery }
 import ./depot { Depot }
 import ./requests
+import ./wire
 
 // The request's letter and its ticket.
 const header_size = 9
 
+// A reply comes after a letter and two tickets.
+const max_reply_size = 17 + wire.max_reply_size
+
 type Exchange { sender: net.Peer, request: List<u8>, reply: List<u8> }
+  claim @reply.size <= max_reply_size
 
 pub type Link { pub readonly ticket: u64, last: Exchange? = none }
 
@@ -26,6 +31,7 @@ pub fn Link.respond(
   request: [u8],
 ) -> List<u8>? {
   proved require depot.block_count == file.block_count()
+  claim if result is some(reply) { reply.size <= max_reply_size }
 
   // Nothing changes unless the request uses up the current ticket.
   claim (request.be64(1) == old @ticket and @ticket == old @ticket +% 1)

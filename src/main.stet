@@ -19,6 +19,10 @@ import ./signing
 
 const max_datagram_size = 1400
 
+// No datagram that's sent is longer than PROTOCOL.md allows.
+claim before Udp.reply(_, _, datagram) { datagram.size <= 1400 }
+claim never uses Udp except [net.listen_udp, net.LocalPort.of_socket, Udp.receive, Udp.reply]
+
 // Loads carriers' handhelds through a depot's repeater.
 data Options is cli.Cli {
   listen: net.Address,  // where the repeater calls

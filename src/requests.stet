@@ -21,6 +21,7 @@ pub spec fn refusal_for(depot: Depot, file: Delivery, request: [u8]) -> u8? {
 
 pub fn answer(edit depot: Depot, file: Delivery, request: [u8]) -> List<u8> {
   proved require depot.block_count == file.block_count()
+  claim result.size <= wire.max_reply_size
 
   // No request but a report changes what any handheld has confirmed.
   claim depot.handhelds.size == old depot.handhelds.size

@@ -17,6 +17,9 @@ pub fn load_key() -> Key {
 
 // Returns the datagram to send, or none if the key can't be used or the task is canceled.
 pub fn sign(key: Key, message: [u8]) -> List<u8>? {
+  // Keys.sign may give the 48 bytes of another hash, though load_key refuses such a key.
+  claim if result is some(datagram) { datagram.size <= message.size + 48 }
+
   :ok(signature) = Keys.sign(key, message) else return none
   concat([message, signature])
 }

@@ -8,6 +8,9 @@ import ./roster { HandheldId }
 // The start of a file's digest, which keeps one day's packets from being taken for another's.
 const tag_size = 8
 
+// The size of a repair that lists 64 blocks and is meant for handheld 1023.
+pub const max_reply_size = 1290
+
 pub type Request =
   | next
   | report(id: HandheldId, tag: List<u8>, held: BitSet)
@@ -85,7 +88,14 @@ proof fn bit_of_byte(word: u64, byte: Int, bit: Int) {
   claim has_bit(word, 8 * byte + bit) == (((u8.wrap(word >> (8 * byte)) >> bit) & 1) == 1)
 }
 
+spec fn has_only_handhelds(set: BitSet) -> Bool {
+  every n: Int {
+    if set.has(n) { n <= 1023 }
+  }
+}
+
 fn put_set(edit bytes: List<u8>, set: BitSet) {
+  claim if has_only_handhelds(set) { bytes.size <= old bytes.size + 128 }
   claim bytes.size >= old bytes.size and bytes[..old bytes.size] == old bytes
   claim every n: Int { protocol.set_has(bytes[old bytes.size..], n) == set.has(n) }
 
@@ -109,6 +119,21 @@ fn put_set(edit bytes: List<u8>, set: BitSet) {
 
   proof same_bits(words, bytes[start..])
   prove every n: Int { set.has(n) == words_have(words, n) }
+  proof ends_with_a_member(bytes[start..], set)
+}
+
+proof fn ends_with_a_member(bytes: [u8], set: BitSet) {
+  require bytes.last() != 0,
+    bytes.size <= 1 << 56,
+    every n: Int { protocol.set_has(bytes, n) == set.has(n) }
+  claim if has_only_handhelds(set) { bytes.size <= 128 }
+
+  if bytes.last() is some(last) {
+    prove any bit in 0..8 { ((last >> bit) & 1) == 1 }
+    prove every bit in 0..8 {
+      protocol.set_has(bytes, 8 * (bytes.size - 1) + bit) == (((last >> bit) & 1) == 1)
+    }
+  }
 }
 
 // Whether a handheld would read the packet as this transmission.
@@ -129,7 +154,13 @@ pub fn encode_transmission(transmission: Transmission, file: Delivery) -> List<u
     every block in repair.blocks { block < file.block_count() }
   }
 
+  proved require match transmission {
+    :poll(asked) => has_only_handhelds(asked)
+    :repair(repair) => has_only_handhelds(repair.meant_for)
+  }
+
   claim carries(result, transmission, file)
+  claim result.size <= max_reply_size
 
   var bytes = List<u8>()
   match transmission {
@@ -169,6 +200,7 @@ pub fn encode_transmission(transmission: Transmission, file: Delivery) -> List<u
 pub fn encode_status(depot: Depot) -> List<u8> {
   claim protocol.is_status(result, depot.repairs_sent, depot.transmissions_saved)
   claim every id: Int { protocol.says_is_loaded(result, id) == depot.has_loaded(id) }
+  claim result.size <= max_reply_size
 
   var bytes: List<u8> = ['s']
   bytes.put_be64(depot.repairs_sent)

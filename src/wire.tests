@@ -1,3 +1,5 @@
+import ./repair { Repair }
+
 test "a report names its handheld, its file and its blocks" {
   request = parse_request(concat(["R", [3, 255], "tag-tag!", [0x81, 0, 0, 0, 0, 0, 0, 0, 2]]))
   :report(id, tag, held) = request else panic("that's a report")
@@ -27,4 +29,11 @@ test "a set reads back the same, and takes no more bytes than it needs" (
   put_set(edit bytes, set)
   expect parse_set(bytes[1..]).list() == set.list()
   expect bytes.size == if numbers.max() is some(last) { 2 + last / 8 } else { 1 }
+}
+
+test "the longest repair lists 64 blocks and is meant for handheld 1023" {
+  file = Delivery(List.filled(64 * 1024, u8(1)))
+  blocks = List.filled_by(64, block => Size(block))
+  longest = Repair { blocks, meant_for: BitSet.of([1023]), saved: 0 }
+  expect encode_transmission(:repair(longest), file).size == max_reply_size
 }
