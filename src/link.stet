@@ -5,6 +5,7 @@
 import net
 import ./delivery { Delivery }
 import ./depot { Depot }
+import ./protocol
 import ./requests
 import ./wire
 
@@ -33,11 +34,31 @@ pub fn Link.respond(
   proved require depot.block_count == file.block_count()
   claim if result is some(reply) { reply.size <= max_reply_size }
 
-  // Nothing changes unless the request uses up the current ticket.
-  claim (request.be64(1) == old @ticket and @ticket == old @ticket +% 1)
-    or (identical(depot, old depot) and @ticket == old @ticket)
-  claim if request.starts_with("Q") and request.be64(1) == old @ticket {
-    @ticket != old @ticket and result is not none
+  // A request with the current ticket is carried out once, and uses up that ticket.
+  spec is_current = request.starts_with("Q") and request.be64(1) == old @ticket
+  claim before requests.answer(_, _, message) { is_current and message == request[9..] }
+  claim if is_current {
+    @ticket == old @ticket +% 1
+      and requests.answer.calls.size == 1
+      and result is some(reply)
+      and (any requests.answer returned message {
+        protocol.is_reply(reply, request, @ticket, message)
+      })
+      and @last is some(last)
+      and last.sender == sender
+      and last.request == request
+      and last.reply == reply
+  }
+
+  // Any other changes nothing. Its reply has none of the file, unless it's a repeat of the last
+  // request from the same sender.
+  claim if not is_current { identical(depot, old depot) and identical(self, old self) }
+  claim if not request.starts_with("Q") or request.size < 9 {
+    result is none
+  } else if @last is some(last) and last.sender == sender and last.request == request {
+    result == last.reply
+  } else {
+    result is some(reply) and protocol.is_reply(reply, request, @ticket, "t")
   }
 
   if not request.starts_with("Q") { return none }
@@ -57,5 +78,8 @@ pub fn Link.respond(
 }
 
 fn Link.reply_to(self, ticket: u64, message: [u8]) -> List<u8> {
+  claim result.size == 17 + message.size and result[0] == 'A' and result[17..] == message
+  claim result.be64(1) == ticket and result.be64(9) == @ticket
+
   concat(["A", ticket.be_bytes(), @ticket.be_bytes(), message])
 }

@@ -14,6 +14,7 @@ import ./delivery { Delivery }
 import ./depot { Depot }
 import ./link { Link }
 import ./progress
+import ./requests
 import ./roster
 import ./signing
 
@@ -22,6 +23,14 @@ const max_datagram_size = 1400
 // No datagram that's sent is longer than PROTOCOL.md allows.
 claim before Udp.reply(_, _, datagram) { datagram.size <= 1400 }
 claim never uses Udp except [net.listen_udp, net.LocalPort.of_socket, Udp.receive, Udp.reply]
+
+// There's one way from a datagram to the depot, so none can skip the signature or the ticket.
+claim never uses Udp.reply except [serve]
+claim never uses Link.respond except [serve]
+claim never uses requests.answer except [Link.respond]
+claim never uses Depot.next except [requests.answer]
+claim never uses Depot.report except [requests.answer]
+claim never uses Depot.sign_off except [requests.answer]
 
 // Loads carriers' handhelds through a depot's repeater.
 data Options is cli.Cli {
@@ -37,6 +46,19 @@ fn serve(socket: net.Socket, key: Key, edit depot: Depot, file: Delivery) {
   // Only a request with a good signature is ever looked at.
   claim before Link.respond(_, _, _, _, request) {
     last signing.verify returned some(verified) and verified == request
+  }
+
+  // All that's ever sent is the signed reply to the latest request, to whoever sent that.
+  claim before Link.respond(_, _, _, sender, _) {
+    last Udp.receive returned :ok(_, peer) and peer == sender
+  }
+
+  claim before Udp.reply(_, to, datagram) {
+    last Link.respond(_, _, _, sender, _) returned some(reply)
+      and to == sender
+      and last signing.sign(_, message) returned some(signed)
+      and message == reply
+      and datagram == signed
   }
 
   var link = Link(Random.bytes(8).load_be64(0))

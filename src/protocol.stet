@@ -70,3 +70,12 @@ pub spec fn is_status(reply: [u8], repairs_sent: u64, transmissions_saved: u64) 
 }
 
 pub spec fn says_is_loaded(status: [u8], id: Int) -> Bool { set_has(rest_from(status, 17), id) }
+
+// Whether a datagram, less its signature, answers that request with this message.
+pub spec fn is_reply(reply: [u8], request: [u8], next_ticket: u64, message: [u8]) -> Bool {
+  reply.size >= 17
+    and reply[0] == 'A'
+    and reply.be64(1) == request.be64(1)
+    and reply.be64(9) == next_ticket
+    and reply[17..] == message
+}

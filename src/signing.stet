@@ -19,6 +19,11 @@ pub fn load_key() -> Key {
 pub fn sign(key: Key, message: [u8]) -> List<u8>? {
   // Keys.sign may give the 48 bytes of another hash, though load_key refuses such a key.
   claim if result is some(datagram) { datagram.size <= message.size + 48 }
+  claim if result is some(datagram) {
+    any Keys.sign(_, signed) returned answer {
+      signed == message and answer is :ok(signature) and datagram == message + signature
+    }
+  }
 
   :ok(signature) = Keys.sign(key, message) else return none
   concat([message, signature])
@@ -26,7 +31,11 @@ pub fn sign(key: Key, message: [u8]) -> List<u8>? {
 
 // Returns the message in a datagram, or none if its signature isn't right.
 pub fn verify(key: Key, datagram: [u8]) -> [u8]? {
-  claim if succeeds and result is some(message) { keys.verify(_, message, _) returned some(_) }
+  claim if succeeds and result is some(message) {
+    datagram.size == message.size + 32
+      and datagram.starts_with(message)
+      and keys.verify(key, message, datagram[message.size..]) returned some(_)
+  }
 
   if datagram.size < signature_size { return none }
   message = datagram[..datagram.size - signature_size]
