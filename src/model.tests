@@ -1,0 +1,162 @@
+// A slow, plain depot, for the choices that no claim settles: who gives way, and which blocks are
+// picked. It uses none of the real one's code.
+import bitset { BitSet }
+import random
+import ./depot { Depot, Transmission }
+import ./roster { Carrier }
+
+type Unit {
+  id: Int,
+  missing: List<Int>,
+  sent: List<Int> = [],  // to it, since its last report
+  is_present: Bool = false,
+  missed_polls: Int = 0,
+  failed_tries: Int = 0,
+  relapses: Int = 0,
+}
+
+// The units are in the order that their carriers leave.
+type Model { units: List<Unit>, repairs_since_roll_call: Int = 64, saved: Int = 0 }
+
+type Packet = poll(asked: List<Int>) | repair(blocks: List<Int>, meant_for: List<Int>)
+
+fn Unit.is_waiting(self) -> Bool { @is_present and not @missing.is_empty() }
+
+fn Unit.is_answering(self) -> Bool { @is_waiting() and @missed_polls < 3 }
+
+fn Unit.wanted(self) -> List<Int> {
+  @missing.filter(block => @missed_polls < 3 and not @sent.has(block))
+}
+
+fn Unit.report(edit self, missing: [Int]) {
+  if @missing.any(block => not missing.has(block)) {
+    @failed_tries = 0
+  } else if not @sent.is_empty() {
+    @failed_tries += 1
+  }
+
+  if missing.any(block => not @missing.has(block)) { @relapses += 1 }
+  self = Unit { ..self, missing, sent: [], is_present: true, missed_polls: 0 }
+}
+
+fn Model.served(self) -> List<Unit> {
+  waiting = @units.filter(unit => unit.is_waiting())
+  first = waiting.first() else return []
+  others = waiting[1..].filter(unit => unit.is_answering())
+  [first] + others.filter(unit => others.all(rival => {
+    unit.failed_tries + unit.relapses < rival.failed_tries + rival.relapses + 3
+  }))
+}
+
+fn demand_for(block: Int, served: [Unit]) -> Int { served.count(unit => unit.wanted().has(block)) }
+
+// Of the blocks that most handhelds want, the lowest.
+fn favorite(blocks: [Int], served: [Unit]) -> Int? {
+  blocks.min_by(block => (-demand_for(block, served), block))
+}
+
+fn choose_blocks(served: [Unit]) -> List<Int> {
+  next_in_line = served.first_where(unit => not unit.wanted().is_empty()) else return []
+  in_common = served[0].missing.filter(block => next_in_line.wanted().has(block))
+  opening = favorite(in_common, served) else favorite(served[0].missing, served)
+  var blocks: List<Int> = [opening else panic("the first is waiting")]
+  for unit in served {
+    choices = unit.wanted().filter(choice => served.all(other => {
+      not other.missing.has(choice) or not blocks.any(block => other.missing.has(block))
+    }))
+
+    if favorite(choices, served) is some(block) { blocks.push(block) }
+  }
+
+  blocks
+}
+
+fn Model.poll(edit self, asks: fn(Unit) -> Bool) -> Packet {
+  var asked = List<Int>()
+  for edit unit in @units {
+    if unit.missing.is_empty() or not asks(unit) { continue }
+    unit.missed_polls += 1
+    asked.push(unit.id)
+  }
+
+  :poll(asked.sorted())
+}
+
+fn Model.next(edit self) -> Packet {
+  if @units.any(unit => unit.is_answering() and unit.wanted().is_empty()) {
+    return @poll(unit => not unit.is_present or unit.wanted().is_empty())
+  }
+
+  served = @served()
+  blocks = choose_blocks(served)
+  useful = blocks.count(block => demand_for(block, served) > 0)
+  if useful == 0 or @repairs_since_roll_call == 64 {
+    @repairs_since_roll_call = 0
+    return @poll(_ => true)
+  }
+
+  helped = served.filter(unit => blocks.any(block => unit.missing.has(block))).map(unit => unit.id)
+  for edit unit in @units {
+    if helped.has(unit.id) { unit.sent.extend(blocks) }
+  }
+
+  @repairs_since_roll_call += 1
+  @saved += useful - 1
+  :repair(blocks, helped.sorted())
+}
+
+fn numbers(sizes: [Size]) -> List<Int> { sizes.map(size => Int(size)) }
+
+fn packet_of(transmission: Transmission) -> Packet {
+  match transmission {
+    :poll(asked) => :poll(numbers(asked.list()))
+    :repair(sent) => :repair(numbers(sent.blocks), numbers(sent.meant_for.list()))
+  }
+}
+
+type CarrierCount = Int where 1 <= it <= 16
+type FewBlocks = Int where 1 <= it <= 12
+
+test "the depot sends what a plain model does" (
+  carrier_count: CarrierCount,
+  block_count: FewBlocks,
+  seed: Int,
+) {
+  var rng = random.new(seed)
+  all_blocks = List.filled_by(block_count, block => Int(block))
+  var carriers = List.filled_by(carrier_count, at => {
+    Carrier { handheld: 1023 - 65 * at, name: "", leaves: Moment.epoch() + 1m * rng.below(4) }
+  })
+
+  rng.shuffle(edit carriers)
+
+  var depot = Depot(carriers, block_count)
+  var model = Model {
+    units: carriers
+      .sorted_by(carrier => carrier.leaves)
+      .map(carrier => Unit { id: carrier.handheld, missing: all_blocks }),
+  }
+
+  for _ in 0..100 {
+    expect packet_of(depot.next()) == model.next()
+    expect depot.transmissions_saved == model.saved
+
+    // Most reports say what the last one did, so that failures add up.
+    for edit unit in model.units {
+      missing = match rng.below(24) {
+        0..=7 => copy unit.missing
+        8 | 9 => unit.missing.filter(_ => rng.below(2) == 0)
+        10 => all_blocks.filter(_ => rng.below(3) == 0)
+        11 => {
+          depot.sign_off(unit.id)
+          unit.is_present = false
+          continue
+        }
+        else => continue
+      }
+
+      depot.report(unit.id, BitSet.of(missing.map(block => Size(block))).complement(block_count))
+      unit.report(missing)
+    }
+  }
+}
