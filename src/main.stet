@@ -61,6 +61,9 @@ fn serve(socket: net.Socket, key: Key, edit depot: Depot, file: Delivery) {
       and datagram == signed
   }
 
+  // The first ticket is 64 random bits, so a request from an earlier run is unlikely to have it.
+  claim before Link.new(ticket) { last Random.bytes returned bytes and bytes.be64(0) == ticket }
+
   var link = Link(Random.bytes(8).load_be64(0))
   loop {
     var datagram = List<u8>()
