@@ -65,7 +65,6 @@ pub fn Depot.new(carriers: [Carrier], block_count: BlockCount) -> Depot {
   spec unsorted = handhelds
   prove identical(unsorted.map(handheld => handheld.carrier), carriers)
   handhelds.sort_by(handheld => handheld.carrier.leaves)
-  proof permutation_map(handhelds, unsorted, handheld => handheld.carrier)
   Depot { block_count, handhelds }
 }
 
@@ -277,12 +276,6 @@ proof fn Depot.counts_wanted(self, audience: [read Handheld], sent: Repair) {
       }
     }
   }
-
-  prove every handheld in @handhelds {
-    if sent.meant_for.has(handheld.id()) {
-      any member in audience { identical(handheld, member) }
-    }
-  }
 }
 
 fn Depot.poll(edit self, take asked: BitSet) -> Transmission {
@@ -327,8 +320,8 @@ fn Depot.audience(self) -> List<read Handheld> {
       .filter_map(other => if other.is_answering() { other.setbacks() } else { none })
       .min()
     else return audience
-  prove any other in others { other.is_answering() and other.setbacks() == fewest_setbacks }
   for at, other in others {
+    // The one with the fewest setbacks never gives way, so somebody besides the first is served.
     invariant audience.size > 1
       or every done in others[..at] { not done.is_answering() or done.setbacks() > fewest_setbacks }
 

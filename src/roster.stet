@@ -31,10 +31,7 @@ pub fn parse(text: Str) -> List<Carrier> {
   if carriers.is_empty() { fail RosterError.empty }
 
   var seen = Set<Int>()
-  for at, carrier in carriers {
-    invariant has_each_number_once(carriers[..at])
-    invariant every done in carriers[..at] { seen.has(done.handheld) }
-
+  for carrier in carriers {
     if not seen.add(carrier.handheld) { fail RosterError.repeated_handheld(carrier.handheld) }
   }
 

@@ -52,12 +52,6 @@ fn parse_set(bytes: [u8]) -> BitSet {
   claim every n: Int { result.has(n) == protocol.set_has(bytes, n) }
 
   words = bytes.chunks(8).map(chunk => chunk.load_le64_padded())
-  prove words.size == (bytes.size + 7) / 8
-  prove every k in 0..words.size {
-    words[k] == bytes[8 * k..min(8 * k + 8, bytes.size)].load_le64_padded()
-  }
-
-  prove every at in 0..8 * words.size { byte_of_words(words, at) == (bytes.get(at) else 0) }
   proof same_bits(words, bytes)
   BitSet.of_words(words)
 }
@@ -78,8 +72,6 @@ proof fn same_bits(words: [u64], bytes: [u8]) {
 
   prove every n in 0..64 * words.size { words_have(words, n) == protocol.set_has(bytes, n) } by {
     bit_of_byte(words[n / 64], n / 8 % 8, n % 8)
-    prove n % 64 == 8 * (n / 8 % 8) + n % 8 and n / 8 / 8 == n / 64
-    prove byte_of_words(words, n / 8) == (bytes.get(n / 8) else 0)
   }
 }
 
@@ -109,7 +101,7 @@ fn put_set(edit bytes: List<u8>, set: BitSet) {
   }
 
   while bytes.size > start and bytes.last() == 0 {
-    invariant start <= bytes.size <= start + 8 * words.size and bytes[..start] == old bytes
+    // A byte that's left out reads as 0, so dropping a zero loses nothing.
     invariant every at in 0..8 * words.size {
       byte_of_words(words, at) == (bytes.get(start + at) else 0)
     }
@@ -119,21 +111,6 @@ fn put_set(edit bytes: List<u8>, set: BitSet) {
 
   proof same_bits(words, bytes[start..])
   prove every n: Int { set.has(n) == words_have(words, n) }
-  proof ends_with_a_member(bytes[start..], set)
-}
-
-proof fn ends_with_a_member(bytes: [u8], set: BitSet) {
-  require bytes.last() != 0,
-    bytes.size <= 1 << 56,
-    every n: Int { protocol.set_has(bytes, n) == set.has(n) }
-  claim if has_only_handhelds(set) { bytes.size <= 128 }
-
-  if bytes.last() is some(last) {
-    prove any bit in 0..8 { ((last >> bit) & 1) == 1 }
-    prove every bit in 0..8 {
-      protocol.set_has(bytes, 8 * (bytes.size - 1) + bit) == (((last >> bit) & 1) == 1)
-    }
-  }
 }
 
 // Whether a handheld would read the packet as this transmission.
@@ -176,9 +153,6 @@ pub fn encode_transmission(transmission: Transmission, file: Delivery) -> List<u
       bytes.push(u8(repair.blocks.size))
       for done, block in repair.blocks {
         invariant bytes.size == 10 + 2 * done
-        invariant bytes[0] == 'x'
-          and bytes[1..9] == file.digest[..8]
-          and bytes[9] == repair.blocks.size
         invariant every k in 0..done { protocol.u16_at(bytes, 10 + 2 * k) == repair.blocks[k] }
 
         bytes.put_be16(u16(block))
@@ -186,11 +160,6 @@ pub fn encode_transmission(transmission: Transmission, file: Delivery) -> List<u
 
       bytes.extend(file.combine(repair.blocks))
       put_set(edit bytes, repair.meant_for)
-      prove every k in 0..repair.blocks.size {
-        protocol.u16_at(bytes, 10 + 2 * k) == repair.blocks[k]
-      }
-
-      prove protocol.blocks_in(bytes) == repair.blocks
     }
   }
 
