@@ -25,17 +25,32 @@ Build it with `stet build`, which writes tmp/main. This serves a made-up file to
 Datagrams are signed, but not encrypted.
 
 ## What's proved
+**Repairs**
 - Every handheld that a repair is meant for has confirmed holding all but one of its blocks.
 - Each repair is meant for the unfinished carrier who leaves first, among those whose handhelds have reported and aren't signed off.
-- A handheld starts with no block confirmed. Only a report changes that, to just the blocks that it names, and for that handheld alone. It's listed as loaded only when it has confirmed them all.
-- Combining blocks gives their exclusive-or, and the exclusive-or of that with all of them but one gives exactly that one.
-- A repair with n blocks that are wanted adds n - 1 to the transmissions saved. A block is wanted if a handheld that's being served is missing it, and hasn't been sent it since its last report.
-- A request is carried out only if its signature passed the check, and changes nothing unless it uses up the current ticket.
+- A repair's payload is the exclusive-or of the blocks that it lists, and the exclusive-or of that with all of them but one gives exactly that one.
+- A repair with n blocks that are wanted adds n - 1 to the transmissions saved. A block is wanted if a handheld that the repair is meant for is missing it, hasn't been sent it since its last report, and hasn't gone quiet.
+- A repair is sent whenever no poll is due and the first to leave is answering. If that one is quiet, a repair is still sent if others are answering, and those have all reported since they were last sent one. A poll is due at the start, after 64 repairs, and when a handheld that's answering has been sent all that it's missing.
+
+**Handhelds**
+- The handhelds are just those of the carriers that were read from the roster, each number once, and that never changes.
+- A handheld starts with no block confirmed. Only a report changes that, to just the blocks that it names, and for the handheld that it names alone. A sign-off changes only the handheld that it names.
+- A status lists a handheld as loaded exactly when it has confirmed every block.
+- Everyone who isn't loaded is polled after 64 repairs at most, and every poll asks those of them that haven't reported or are signed off. A poll asks nobody only if everyone is loaded.
+
+**Datagrams**
+- The bytes of requests, polls, repairs and statuses carry all of the above as PROTOCOL.md lays them out. src/protocol.stet is that page in the form that the claims use.
+- A request is refused just for the four reasons in PROTOCOL.md, with that reason's code, and then changes nothing.
+- A request is carried out only if its signature passed the check and it has the current ticket, which it uses up. Any other changes nothing. Each run's first ticket is 64 random bits.
+- The server sends nothing but the signed reply to the latest request, to that request's sender, and none is longer than 1,400 bytes.
 - No index, conversion or sum in the server's own code can go out of range, apart from counters that would take centuries to overflow. Those are checked as it runs.
 
+The proofs start from the carriers that the CSV reader returns, the file's bytes and its digest, and they trust Stet's libraries for HMAC and random numbers. They say what a reply holds, but not that it's sent or arrives.
+
 ## What's only tested
-- That every working handheld does get loaded, whatever happens to the others. The tests run whole mornings with lost packets, and handhelds that die, arrive late, are wiped or hear only polls.
-- Reading the roster and requests, and writing packets and output, which carry all of the above to and from the radio. So is keeping track of which blocks are wanted.
+- That every working handheld does get loaded, whatever happens to the others. The tests run whole mornings with lost packets, and handhelds that die, arrive late, sign off and come back, are wiped, hear only polls, keep losing blocks or report unasked.
+- Who gives way, which blocks a repair picks and the order of carriers with the same time. These are compared with a plain model, in src/model.tests.
 - That the savings are real: on a clear radio, repairs sent plus transmissions saved equals the number of different blocks that were missing.
-- Forged, repeated, late and simultaneous requests, and restarts.
+- Reading the roster, the file and the key, that the digest is the file's SHA-256, and the dispatcher's output.
+- That a good request does get its reply, and what the running server does with forged, repeated, late and simultaneous requests, and restarts.
 - The built server with 1,024 handhelds and an 8 MiB file, against the pretend repeater. It hasn't been tried with a real radio.
