@@ -235,3 +235,28 @@ test "a handheld that loses a block for the third time gives way, though it foun
   depot.report_missing(3, [])
   expect depot.try_repair() == [1, 2]
 }
+
+fn blocks_from(first: Size, count: Size) -> List<Size> {
+  List.filled_by(count, at => Size(first + at))
+}
+
+// Sends this many packets, which nobody answers, and counts the repairs that have the block.
+fn Depot.times_sent(edit self, block: Size, packets: Size) -> Int {
+  var times = 0
+  for _ in 0..packets {
+    if @next_blocks() is some(blocks) and blocks.has(block) { times += 1 }
+  }
+
+  times
+}
+
+test "a handheld that loses three repairs in a row doesn't wait for later carriers to be loaded" {
+  var depot = depot_missing([blocks_from(1, 200), [0], blocks_from(201, 200)], block_count: 401)
+  for _ in 0..3 {
+    expect depot.times_sent(block: 0, packets: 1) == 1
+    expect depot.next_poll() == [2]
+    depot.report_missing(2, [0])
+  }
+
+  expect depot.times_sent(block: 0, packets: 64) == 1
+}
