@@ -135,6 +135,15 @@ pub spec fn Depot.wanted_among(self, blocks: [Size], ids: BitSet) -> Int {
   })
 }
 
+// Whether the repair is full, or any block for this handheld would spoil it for somebody else.
+pub spec fn Depot.has_no_room_for(self, handheld: Handheld, sent: Repair) -> Bool {
+  sent.blocks.size == 64 or every block: Int {
+    if handheld.missing.has(block) {
+      any other in @handhelds { sent.meant_for.has(other.id()) and other.missing.has(block) }
+    }
+  }
+}
+
 // Whether a handheld that's answering has been sent all that it's missing.
 pub spec fn Depot.awaits_report(self) -> Bool {
   any handheld in @handhelds { handheld.is_answering() and handheld.wanted.is_empty() }
@@ -190,6 +199,16 @@ pub fn Depot.next(edit self) -> Transmission {
         and every other in old @handhelds {
           if other.is_waiting() { first.carrier.leaves <= other.carrier.leaves }
         }
+    }
+  }
+
+  // However it has fared, a handheld that answers a roll call is left out of the next repair only
+  // if there's no room for it.
+  claim if result is :repair(sent) and old @repairs_until_roll_call == 64 {
+    every handheld in old @handhelds {
+      if handheld.is_answering() and handheld.is_up_to_date() {
+        sent.meant_for.has(handheld.id()) or (old self).has_no_room_for(handheld, sent)
+      }
     }
   }
 
