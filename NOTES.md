@@ -19,6 +19,7 @@
 - Carriers with the same time go in the roster's order.
 - Everyone who isn't loaded is polled after 64 repairs at most, and a handheld is polled at once when it has been sent all that it's missing. Every poll also asks those that haven't reported yet or are signed off, unless they're loaded.
 - A handheld that misses three polls in a row is quiet until it reports. Every poll still asks it, but no repair is sent for it alone, and repairs are meant for it only if its carrier is the first to leave.
-- A handheld that keeps failing gives way, unless its carrier is the first to leave. No repair is meant for it while it has three more setbacks than another that's answering, apart from the first. Reporting no new block after being sent repairs is a setback, until it does report a new one. Reporting that it has lost blocks is a setback for the rest of the morning.
+- A handheld that keeps failing gives way, unless its carrier is the first to leave. That lasts while it has three more setbacks than another that's answering, apart from the first. Reporting no new block after being sent repairs is a setback, until it does report a new one. Reporting that it has lost blocks is a setback for the rest of the morning.
+- A handheld that gives way still gets a turn after each roll call, which is the poll of everyone who isn't loaded. One of the next 32 repairs is meant for it, if it has reported since its last one and any of them has room.
 - Two blocks are combined only if none of the handhelds that are being served is missing both. So little is saved while one of them has almost nothing.
 - The first carrier to leave is helped by every repair, but isn't always the first to be loaded, since others may be missing fewer blocks.

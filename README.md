@@ -28,6 +28,7 @@ Datagrams are signed, but not encrypted.
 **Repairs**
 - Every handheld that a repair is meant for has confirmed holding all but one of its blocks.
 - Each repair is meant for the unfinished carrier who leaves first, among those whose handhelds have reported and aren't signed off.
+- However badly it has fared, a handheld that answers a roll call (the poll of everyone who isn't loaded) is helped by the next repair, unless that's full or has no block for it that wouldn't spoil it for somebody else.
 - A repair's payload is the exclusive-or of the blocks that it lists, and the exclusive-or of that with all of them but one gives exactly that one.
 - A repair with n blocks that are wanted adds n - 1 to the transmissions saved. A block is wanted if a handheld that the repair is meant for is missing it, hasn't been sent it since its last report, and hasn't gone quiet.
 - A repair is sent whenever no poll is due and the first to leave is answering. If that one is quiet, a repair is still sent if others are answering, and those have all reported since they were last sent one. A poll is due at the start, after 64 repairs, and when a handheld that's answering has been sent all that it's missing.
@@ -49,6 +50,7 @@ The proofs start from the carriers that the CSV reader returns, the file's bytes
 
 ## What's only tested
 - That every working handheld does get loaded, whatever happens to the others. The tests run whole mornings with lost packets, and handhelds that die, arrive late, sign off and come back, are wiped, hear only polls, keep losing blocks or report unasked.
+- That a handheld which answers its polls is never left out of more than 64 repairs in a row that had room for it.
 - Who gives way, which blocks a repair picks and the order of carriers with the same time. These are compared with a plain model, in src/model.tests.
 - That the savings are real: on a clear radio, repairs sent plus transmissions saved equals the number of different blocks that were missing.
 - Reading the roster, the file and the key, that the digest is the file's SHA-256, and the dispatcher's output.

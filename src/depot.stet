@@ -12,6 +12,10 @@ const repairs_per_roll_call = 64
 // A handheld gives way when it has had this many more setbacks than another that's waiting.
 const setbacks_until_giving_way = 3
 
+// It still gets one turn among the first repairs after a roll call, since it may only have been
+// unlucky. The rest are kept clear, or a crowd of faulty handhelds could take every one.
+const repairs_kept_clear = 32
+
 pub type Depot {
   pub readonly block_count: BlockCount,
   pub readonly handhelds: List<Handheld>,
@@ -21,9 +25,11 @@ pub type Depot {
   pub readonly transmissions_saved: u64 = 0,
 
   repairs_until_roll_call: Size = 0,
+  served_since_roll_call: BitSet = BitSet.new(),
 }
   claim every handheld in @handhelds { handheld.block_count == @block_count }
   claim @repairs_until_roll_call <= 64
+  claim if @repairs_until_roll_call == 64 { @served_since_roll_call.is_empty() }
 
   // A number names one handheld at most, and nobody joins, leaves or changes places.
   claim @handhelds.all_distinct(handheld => handheld.id())
@@ -78,6 +84,7 @@ pub spec fn Depot.differs_only_at(self, was: Depot, id: Int) -> Bool {
     and @repairs_sent == was.repairs_sent
     and @transmissions_saved == was.transmissions_saved
     and @repairs_until_roll_call == was.repairs_until_roll_call
+    and identical(@served_since_roll_call, was.served_since_roll_call)
     and @handhelds.size == was.handhelds.size
     and every i, before in was.handhelds {
       identical(@handhelds[i].carrier, before.carrier)
@@ -270,6 +277,7 @@ pub fn Depot.next(edit self) -> Transmission {
     return :repair(planned)
   }
 
+  @served_since_roll_call.clear()
   @repairs_until_roll_call = repairs_per_roll_call
   @poll(@ids_where(handheld => not handheld.is_loaded()))
 }
@@ -311,8 +319,8 @@ fn Depot.poll(edit self, take asked: BitSet) -> Transmission {
 }
 
 // The handhelds that the next repair is planned for. The first to leave is always there. Others are
-// left out if they're quiet or keep failing, since gaps that never close could keep the blocks that
-// the rest need out of every repair.
+// left out if they're quiet, or keep failing and aren't owed a turn, since gaps that never close
+// could keep the blocks that the rest need out of every repair.
 fn Depot.audience(self) -> List<read Handheld> {
   claim every member in result {
     member.is_waiting() and any handheld in @handhelds { identical(handheld, member) }
@@ -326,6 +334,12 @@ fn Depot.audience(self) -> List<read Handheld> {
 
   claim if @is_first_answering() { result.size > 0 and result[0].is_answering() }
   claim every at in 1..result.size { result[at].is_answering() }
+  claim every handheld in @handhelds {
+    if handheld.is_answering() and @owes_turn_to(handheld) {
+      any member in result { identical(member, handheld) }
+    }
+  }
+
   claim if any handheld in @handhelds { handheld.is_answering() } {
     result.size > 1 or (result.size == 1 and result[0].is_answering())
   }
@@ -344,12 +358,19 @@ fn Depot.audience(self) -> List<read Handheld> {
     invariant audience.size > 1
       or every done in others[..at] { not done.is_answering() or done.setbacks() > fewest_setbacks }
 
-    if other.is_answering() and other.setbacks() < fewest_setbacks + setbacks_until_giving_way {
-      audience.push(other)
-    }
+    keeps_failing = other.setbacks() >= fewest_setbacks + setbacks_until_giving_way
+    if other.is_answering() and (not keeps_failing or @owes_turn_to(other)) { audience.push(other) }
   }
 
   audience
+}
+
+// It has to have reported since its last repair, or it could keep blocks out of one that it has no
+// use for.
+fn Depot.owes_turn_to(self, handheld: Handheld) -> Bool {
+  @repairs_until_roll_call > repairs_kept_clear
+    and not @served_since_roll_call.has(handheld.id())
+    and handheld.wanted.has_all(handheld.missing)
 }
 
 fn Depot.record_repair(edit self, sent: Repair) {
@@ -366,6 +387,7 @@ fn Depot.record_repair(edit self, sent: Repair) {
   }
 
   @repairs_until_roll_call -= 1
+  @served_since_roll_call.add_all(sent.meant_for)
   @repairs_sent += 1
   @transmissions_saved =
     @transmissions_saved.checked_add(u64(sent.saved)) else panic("no radio sends 2^58 repairs")

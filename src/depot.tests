@@ -260,3 +260,48 @@ test "a handheld that loses three repairs in a row doesn't wait for later carrie
 
   expect depot.times_sent(block: 0, packets: 64) == 1
 }
+
+// Like depot_missing, but every handheld between the first and the last has three setbacks.
+fn depot_with_setbacks(gaps: [List<Size>], block_count: BlockCount) -> Depot {
+  var depot = depot_missing(gaps, block_count)
+  for at in 1..gaps.size - 1 {
+    for _ in 0..3 {
+      depot.report_missing(at + 1, [])
+      depot.report_missing(at + 1, gaps[at])
+    }
+  }
+
+  depot
+}
+
+fn Depot.next_helped(edit self) -> List<Size>? {
+  :repair(sent) = @next() else return none
+  sent.meant_for.list()
+}
+
+test "of two handhelds that give way, the earlier can't take the later one's turn" {
+  gaps: List<List<Size>> = [blocks_from(0, 5), [0, 1, 5], [5, 6], blocks_from(7, 5)]
+  var depot = depot_with_setbacks(gaps, block_count: 12)
+  depot.report_missing(3, [5])
+  expect depot.next_helped() == [1, 2, 4]
+  expect depot.next_helped() == [1, 3, 4]
+}
+
+test "a crowd of faulty handhelds gets turns in just half of the repairs between roll calls" {
+  // Each of them shares a block with the first, and keeps block 100 from going with that.
+  faulty: List<List<Size>> = List.filled_by(70, block => [Size(block), 100])
+  var depot = depot_with_setbacks([blocks_from(0, 70)] + faulty + [[100]], block_count: 101)
+  expect depot.times_sent(block: 100, packets: 32) == 0
+  expect depot.next_helped() == [1, 72]
+}
+
+test "a handheld that gives way gets no turn until it has reported on its last one" {
+  var depot = depot_with_setbacks([blocks_from(2, 99), [0, 1], blocks_from(101, 99)], 200)
+  expect depot.next_helped() == [1, 2, 3]
+  for _ in 1..64 { expect depot.next_helped() == [1, 3] }
+
+  expect depot.next_poll() == [1, 2, 3]
+  expect depot.next_helped() == [1, 3]
+  depot.report_missing(2, [1])
+  expect depot.next_helped() == [1, 2, 3]
+}

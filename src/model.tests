@@ -13,6 +13,7 @@ type Unit {
   missed_polls: Int = 0,
   failed_tries: Int = 0,
   relapses: Int = 0,
+  has_had_turn: Bool = false,  // since the last roll call
 }
 
 // The units are in the order that their carriers leave.
@@ -43,9 +44,12 @@ fn Model.served(self) -> List<Unit> {
   waiting = @units.filter(unit => unit.is_waiting())
   first = waiting.first() else return []
   others = waiting[1..].filter(unit => unit.is_answering())
-  [first] + others.filter(unit => others.all(rival => {
-    unit.failed_tries + unit.relapses < rival.failed_tries + rival.relapses + 3
-  }))
+  [first] + others.filter(unit => {
+    is_owed_turn = @repairs_since_roll_call < 32 and not unit.has_had_turn and unit.sent.is_empty()
+    is_owed_turn or others.all(rival => {
+      unit.failed_tries + unit.relapses < rival.failed_tries + rival.relapses + 3
+    })
+  })
 }
 
 fn demand_for(block: Int, served: [Unit]) -> Int { served.count(unit => unit.wanted().has(block)) }
@@ -92,12 +96,16 @@ fn Model.next(edit self) -> Packet {
   useful = blocks.count(block => demand_for(block, served) > 0)
   if useful == 0 or @repairs_since_roll_call == 64 {
     @repairs_since_roll_call = 0
+    for edit unit in @units { unit.has_had_turn = false }
+
     return @poll(_ => true)
   }
 
   helped = served.filter(unit => blocks.any(block => unit.missing.has(block))).map(unit => unit.id)
   for edit unit in @units {
-    if helped.has(unit.id) { unit.sent.extend(blocks) }
+    if not helped.has(unit.id) { continue }
+    unit.sent.extend(blocks)
+    unit.has_had_turn = true
   }
 
   @repairs_since_roll_call += 1

@@ -116,6 +116,11 @@ spec fn Draft.has_wanted_block(self, audience: [read Handheld]) -> Bool {
   }
 }
 
+// Whether a handheld that these blocks help is missing that block too.
+pub spec fn is_in_the_way(block: Int, blocks: [Size], audience: [read Handheld]) -> Bool {
+  any handheld in audience { handheld.gaps_in(blocks) > 0 and handheld.missing.has(block) }
+}
+
 // Plans a repair for the handhelds that are waiting, which are listed in the order that they leave.
 // Returns none if it finds nothing new to send before more reports come in.
 pub fn plan(audience: [read Handheld], block_count: BlockCount) -> Repair? {
@@ -147,6 +152,15 @@ pub fn plan(audience: [read Handheld], block_count: BlockCount) -> Repair? {
       == repair.blocks.count(block => audience.any(handheld => handheld.wanted.has(block)))
   }
 
+  // Unless it's full, no wanted block could be added without spoiling it for somebody.
+  claim if result is some(repair) and repair.blocks.size < max_combined {
+    every handheld in audience {
+      every block: Int {
+        if handheld.wanted.has(block) { is_in_the_way(block, repair.blocks, audience) }
+      }
+    }
+  }
+
   // There is a repair if the first wants anything, or is waiting ahead of others who are ready.
   claim if audience.size > 0 and not audience[0].wanted.is_empty() { result is not none }
   claim if are_ready_behind_first(audience) { result is not none }
@@ -168,6 +182,17 @@ pub fn plan(audience: [read Handheld], block_count: BlockCount) -> Repair? {
     invariant if are_ready_behind_first(audience) {
       draft.has_wanted_block(audience)
         or (at <= 1 and draft.blocks.size == 1 and not draft.ruled_out.has_any(audience[1].wanted))
+    }
+
+    // Nothing is ruled out without a reason, and whoever has had a turn has nothing left to choose.
+    invariant every block: Int {
+      if draft.ruled_out.has(block) { is_in_the_way(block, draft.blocks, audience) }
+    }
+
+    invariant every done in audience[..at] {
+      every block: Int {
+        if done.wanted.has(block) { is_in_the_way(block, draft.blocks, audience) }
+      }
     }
 
     if draft.blocks.size == max_combined { break }
