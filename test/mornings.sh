@@ -47,3 +47,7 @@ echo >> addresses
 refuses "from 1 to 8388608 bytes"
 REPEATER_KEY="too short"
 refuses "at least 16 bytes"
+
+# A key is its text, even if that looks like an encoding.
+REPEATER_KEY="base64:QUJDREVGR0hJSktMTU5PUFFSU1RVVldY"
+morning 1 1
