@@ -1,5 +1,6 @@
 // Every datagram ends with an HMAC-SHA-256 of the rest, under a key that the repeater shares.
 import keys { Key, Keys }
+import settings
 
 const signature_size = 32
 
@@ -9,8 +10,10 @@ BadKey is Shown {
   fn text(self) -> LogLine { "set REPEATER_KEY to a secret of at least 16 bytes" }
 }
 
+// The key is the setting's exact bytes. Keys.get_signing_key would decode some, such as "hex:…".
 pub fn load_key() -> Key {
-  key = Keys.get_signing_key("REPEATER_KEY") else fail BadKey {}
+  secret = settings.secret("REPEATER_KEY") else fail BadKey {}
+  key = Keys.from_bytes(secret.expose().exact_bytes())
   if sign(key, [])?.size != signature_size { fail BadKey {} }
   key
 }

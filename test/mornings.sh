@@ -46,8 +46,10 @@ morning 1024 8388608 --loss 0.01 --heard addresses
 echo >> addresses
 refuses "from 1 to 8388608 bytes"
 REPEATER_KEY="too short"
-refuses "at least 16 bytes"
+refuses "set REPEATER_KEY to a secret of at least 16 bytes"
 
-# A key is its text, even if that looks like an encoding.
-REPEATER_KEY="base64:QUJDREVGR0hJSktMTU5PUFFSU1RVVldY"
-morning 1 1
+# A key is used as it's written, even if it looks like an encoding or isn't UTF-8.
+for REPEATER_KEY in "base64:QUJDREVGR0hJSktMTU5PUFFSU1RVVldY" \
+    "hex:000102030405060708090a0b0c0d0e0f" "$(printf 'caf\351 au lait, in Latin-1')"; do
+  morning 1 1
+done
