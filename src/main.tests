@@ -271,3 +271,18 @@ test "the dispatcher is told who's loaded, and at the end who isn't" {
     ]
   })
 }
+
+test "the server exits with 1 if its socket fails, and still prints the totals" {
+  scenarios.run(
+    main,
+    autostart: false,
+    settings: ["REPEATER_KEY={secret}"],
+    files: [("roster.csv", three_carriers), ("addresses", addresses)],
+    () => {
+      Udp.receive.answer_next(:closed)
+      result = run_command("--listen 127.0.0.1:8090 --roster roster.csv --file addresses")
+      expect result.exit_code == 1 and result.stderr.contains("the socket failed")
+      expect result.stdout.ends_with("0 of 3 loaded, repairs sent: 0, transmissions saved: 0\n")
+    },
+  )
+}
