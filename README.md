@@ -20,7 +20,7 @@ Build it with `stet build`, which writes tmp/main. This serves a made-up file to
 - **The file** can have from 1 byte to 8 MiB. It and the roster are read at the start, so start the server again for each morning.
 - **The output** has a line with the totals so far as each handheld is loaded. On SIGTERM or Ctrl-C it lists those that aren't, and the final totals.
 - **Nothing is saved.** After a restart the handhelds report again and carry on from there, and the totals start at 0.
-- **The exit code** is 2 if it couldn't start, and 1 if its socket failed.
+- **The exit code** is 2 if it couldn't start, and 1 if its socket failed. If nothing reads its output, it waits up to 5 seconds a minute, drops lines, and exits with 101 when it's stopped.
 
 Datagrams are signed, but not encrypted.
 
@@ -49,10 +49,10 @@ Datagrams are signed, but not encrypted.
 The proofs start from the carriers that the CSV reader returns, the file's bytes and its digest, and they trust Stet's libraries for HMAC and random numbers. They say what a reply holds, but not that it's sent or arrives.
 
 ## What's only tested
-- That every working handheld does get loaded, whatever happens to the others. The tests run whole mornings with lost packets, and handhelds that die, arrive late, sign off and come back, are wiped, hear only polls, keep losing blocks or report unasked.
+- That every working handheld does get loaded, whatever happens to the others. The tests run whole mornings with lost packets, and handhelds that die, arrive late, sign off and come back, are wiped and say so, hear only polls, keep losing blocks or report unasked.
 - That a handheld which answers its polls is never left out of more than 64 repairs in a row that had room for it.
 - Who gives way, which blocks a repair picks and the order of carriers with the same time. These are compared with a plain model, in src/model.tests.
 - That the savings are real: on a clear radio, repairs sent plus transmissions saved equals the number of different blocks that were missing.
-- Reading the roster, the file and the key, that the digest is the file's SHA-256, and the dispatcher's output.
+- Reading the roster, the file and the key, that the digest is the file's SHA-256, the dispatcher's output and the exit codes.
 - That a good request does get its reply, and what the running server does with forged, repeated, late and simultaneous requests, and restarts.
 - The built server with 1,024 handhelds and an 8 MiB file, against the pretend repeater. It hasn't been tried with a real radio.
