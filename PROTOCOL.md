@@ -39,9 +39,10 @@ Each message begins with an ASCII letter. Sizes are in bytes.
 A refused request changes nothing.
 
 ## What a handheld does
-- **On a poll,** if the SHA-256 isn't that of the file it's loading, it starts again with no blocks. If it's in the set, it reports. It may also report unasked.
+- **On a poll,** if the SHA-256 isn't that of the file it's loading, it starts again with no blocks. If it's in the set, it reports.
 - **On a repair** with its file's tag, if it lacks exactly one of the blocks, it takes the exclusive-or of the payload and the others, which gives that block. It may do so even if it isn't in the set.
 - **Once it has every block,** it checks the SHA-256, and drops them all if that's wrong. Each report replaces the one before, so the server then sends them again.
+- **It must report unasked** when it starts again with no blocks, for whatever reason, and when it lacks any block and a poll asks nobody. The server doesn't poll a handheld that it takes to be loaded. It may report unasked at other times too.
 
 ## What the repeater does
-It broadcasts each poll and repair. After a poll, it passes on the reports that it hears, in order, before it asks for the next packet. A poll that asks nobody means that everyone is loaded. It should pause before asking again after that, or after any poll that nobody answers.
+It broadcasts each poll and repair. It passes on every report that it hears, asked for or not, in order, and those that follow a poll before it asks for the next packet. A poll that asks nobody means that everyone has reported being loaded. It should pause before asking again after that, or after any poll that nobody answers.

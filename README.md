@@ -22,7 +22,12 @@ Build it with `stet build`, which writes tmp/main. This serves a made-up file to
 - **Nothing is saved.** After a restart the handhelds report again and carry on from there, and the totals start at 0.
 - **The exit code** is 2 if it couldn't start, and 1 if its socket failed. If nothing reads its output, it waits up to 5 seconds a minute, drops lines, and exits with 101 when it's stopped.
 
-Datagrams are signed, but not encrypted.
+## Limits
+- **A carrier counts only once their handheld has reported.** Until then, repairs are planned without them.
+- **The times only set the order.** The clock isn't read, so a first carrier stays first after their time has passed, or their handheld has gone quiet. The others still get loaded, but if that handheld lacks much of the file, few blocks can be combined until it's signed off.
+- **Savings are against one block to a packet, and are counted as sent, not as heard.** Polls and reports aren't counted. A first handheld that answers polls but hears no repairs raises the figure, and a repair counts even if it's never broadcast.
+- **A loaded handheld isn't polled again.** One that's wiped or swapped stays listed as loaded until it reports unasked, as PROTOCOL.md requires. If that report is lost, its next chance is a poll that asks nobody, which comes only once all the others are loaded.
+- **Datagrams are signed and not encrypted, and the repeater is trusted** about which handheld said what. To keep the addresses from listeners, encrypt the file before serving it.
 
 ## What's proved
 **Repairs**

@@ -97,11 +97,12 @@ def run(server, handhelds, gets_through):
 
         digest, size = struct.unpack_from(">32sI", packet, 1)
         asked = int.from_bytes(packet[37:], "little")
-        if not asked:
+        if not asked and not any(handheld.missing for handheld in handhelds):
             return
         for handheld in handhelds:
+            should_report = asked >> handheld.number & 1 if asked else handheld.missing
             # The poll has to reach the handheld, and its report has to come back.
-            if asked >> handheld.number & 1 and gets_through() and gets_through():
+            if should_report and gets_through() and gets_through():
                 server.ask(handheld.report(digest, size))
 
 

@@ -51,6 +51,13 @@ test "a handheld that has lost blocks is no longer loaded" {
   expect depot.handhelds[0].missing.list() == [0, 3]
 }
 
+test "a handheld that lacks a block when a poll asks nobody reports unasked, and is sent it" {
+  var depot = depot_missing([[], []])
+  expect depot.next_poll() == []
+  depot.report_missing(2, [3])
+  expect depot.next_blocks() == [3]
+}
+
 test "a report from an unknown handheld, or of a block past the end, is refused" {
   var depot = depot_of(1, 4)
   expect depot.report(2, BitSet.of([0])) fails :unknown_handheld
