@@ -12,6 +12,7 @@
 5. Somebody else's dead or faulty handheld never stops mine from being loaded.
 6. Nobody without the repeater's key can ask for the file or speak for a handheld, and a request that's repeated or late changes nothing.
 7. Every transmission that's reported as saved was saved, against sending one block to a packet. Repairs are counted as they're sent, and not as they're heard.
+8. On a clear radio, transmissions saved ends as the number of different blocks that were missing, less the repairs sent, or 0 if that's negative.
 
 ## Other rules
 - Carriers with the same time go in the roster's order.

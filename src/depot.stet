@@ -4,6 +4,7 @@ import ./delivery { BlockCount }
 import ./handheld { Handheld }
 import ./repair { Repair }
 import ./roster { Carrier, HandheldId }
+import ./savings { Ledger }
 
 // Everyone who isn't loaded is polled at least this often. Reports take air time, but they show
 // what was lost, and a block can't be combined freely until it's confirmed.
@@ -20,14 +21,13 @@ pub type Depot {
   pub readonly block_count: BlockCount,
   pub readonly handhelds: List<Handheld>,
   pub readonly repairs_sent: u64 = 0,
-
-  // How many more packets those repairs would have taken, at one block to a packet.
-  pub readonly transmissions_saved: u64 = 0,
+  pub readonly ledger: Ledger,
 
   repairs_until_roll_call: Size = 0,
   served_since_roll_call: BitSet = BitSet.new(),
 }
   claim every handheld in @handhelds { handheld.block_count == @block_count }
+  claim @ledger.block_count == @block_count and @ledger.handheld_count == @handhelds.size
   claim @repairs_until_roll_call <= 64
   claim if @repairs_until_roll_call == 64 { @served_since_roll_call.is_empty() }
 
@@ -62,7 +62,8 @@ pub spec fn Depot.serves(self, carriers: [Carrier]) -> Bool {
 pub fn Depot.new(carriers: [Carrier], block_count: BlockCount) -> Depot {
   proved require roster.has_each_number_once(carriers)
   claim result.serves(carriers)
-  claim result.repairs_sent == 0 and result.transmissions_saved == 0
+  claim result.repairs_sent == 0 and result.ledger.plain_packets == 0
+  claim every block: Int, place: Int { result.ledger.times_sent(block, place) == 0 }
   claim every handheld in result.handhelds {
     not handheld.has_checked_in and every block in 0..block_count { handheld.missing.has(block) }
   }
@@ -71,7 +72,14 @@ pub fn Depot.new(carriers: [Carrier], block_count: BlockCount) -> Depot {
   spec unsorted = handhelds
   prove identical(unsorted.map(handheld => handheld.carrier), carriers)
   handhelds.sort_by(handheld => handheld.carrier.leaves)
-  Depot { block_count, handhelds }
+  Depot { block_count, handhelds, ledger: Ledger(block_count, carriers.size) }
+}
+
+// How many more packets the repairs would have taken, at one block to a packet.
+pub fn Depot.transmissions_saved(self) -> u64 {
+  claim result == max(Int(0), @ledger.plain_packets - @repairs_sent)
+
+  @ledger.plain_packets.saturating_sub(@repairs_sent)
 }
 
 pub spec fn Depot.lists(self, id: Int) -> Bool {
@@ -82,7 +90,7 @@ pub spec fn Depot.lists(self, id: Int) -> Bool {
 pub spec fn Depot.differs_only_at(self, was: Depot, id: Int) -> Bool {
   @block_count == was.block_count
     and @repairs_sent == was.repairs_sent
-    and @transmissions_saved == was.transmissions_saved
+    and identical(@ledger, was.ledger)
     and @repairs_until_roll_call == was.repairs_until_roll_call
     and identical(@served_since_roll_call, was.served_since_roll_call)
     and @handhelds.size == was.handhelds.size
@@ -133,13 +141,6 @@ pub fn Depot.sign_off(edit self, id: HandheldId) fails Refusal {
 
 fn Depot.position_of(self, id: HandheldId) -> Size fails Refusal {
   @handhelds.find_where(handheld => handheld.id() == id) else fail :unknown_handheld
-}
-
-// How many of these blocks are wanted by any of the handhelds with these numbers.
-pub spec fn Depot.wanted_among(self, blocks: [Size], ids: BitSet) -> Int {
-  blocks.count(block => any handheld in @handhelds {
-    ids.has(handheld.id()) and handheld.wanted.has(block)
-  })
 }
 
 // Whether the repair is full, or any block for this handheld would spoil it for somebody else.
@@ -219,13 +220,18 @@ pub fn Depot.next(edit self) -> Transmission {
     }
   }
 
-  // The totals count each repair once, and no poll. A repair with n wanted blocks saves n - 1.
+  // Each repair has a block that's wanted by a handheld that it's meant for.
   claim if result is :repair(sent) {
-    @repairs_sent == old @repairs_sent + 1
-      and @transmissions_saved
-        == old @transmissions_saved + (old self).wanted_among(sent.blocks, sent.meant_for) - 1
+    any handheld in old @handhelds {
+      sent.meant_for.has(handheld.id()) and any block in sent.blocks { handheld.wanted.has(block) }
+    }
+  }
+
+  // The totals count each repair once, and no poll.
+  claim if result is :repair(sent) {
+    @repairs_sent == old @repairs_sent + 1 and @ledger.has_added(sent, old @handhelds, old @ledger)
   } else {
-    @repairs_sent == old @repairs_sent and @transmissions_saved == old @transmissions_saved
+    @repairs_sent == old @repairs_sent and identical(@ledger, old @ledger)
   }
 
   // A block that's been sent to a handheld isn't wanted again until it reports, so no saving is
@@ -272,7 +278,6 @@ pub fn Depot.next(edit self) -> Transmission {
   }
 
   if @repairs_until_roll_call > 0 and repair.plan(@audience(), @block_count) is some(planned) {
-    proof @counts_wanted(@audience(), planned)
     @record_repair(planned)
     return :repair(planned)
   }
@@ -280,29 +285,6 @@ pub fn Depot.next(edit self) -> Transmission {
   @served_since_roll_call.clear()
   @repairs_until_roll_call = repairs_per_roll_call
   @poll(@ids_where(handheld => not handheld.is_loaded()))
-}
-
-// The planner looks only at its audience, and counts the same blocks as the whole depot would.
-proof fn Depot.counts_wanted(self, audience: [read Handheld], sent: Repair) {
-  require every member in audience {
-    member.gaps_in(sent.blocks) <= 1 and any handheld in @handhelds { identical(handheld, member) }
-  }
-
-  require every id: Int {
-    sent.meant_for.has(id)
-      == any member in audience { member.id() == id and member.gaps_in(sent.blocks) == 1 }
-  }
-
-  claim @wanted_among(sent.blocks, sent.meant_for)
-    == sent.blocks.count(block => audience.any(member => member.wanted.has(block)))
-
-  prove every member in audience {
-    every block in sent.blocks {
-      if member.wanted.has(block) {
-        member.gaps_in(sent.blocks) == 1 and sent.meant_for.has(member.id())
-      }
-    }
-  }
 }
 
 fn Depot.poll(edit self, take asked: BitSet) -> Transmission {
@@ -375,9 +357,13 @@ fn Depot.owes_turn_to(self, handheld: Handheld) -> Bool {
 
 fn Depot.record_repair(edit self, sent: Repair) {
   proved require @repairs_until_roll_call > 0
+  proved require every handheld in @handhelds {
+    if sent.meant_for.has(handheld.id()) { handheld.gaps_in(sent.blocks) == 1 }
+  }
+
   claim @repairs_until_roll_call == old @repairs_until_roll_call - 1
   claim @repairs_sent == old @repairs_sent + 1
-  claim @transmissions_saved == old @transmissions_saved + sent.saved
+  claim @ledger.has_added(sent, old @handhelds, old @ledger)
   claim every i, was in old @handhelds {
     if sent.meant_for.has(was.id()) {
       @handhelds[i].was_sent(sent.blocks, was)
@@ -389,8 +375,7 @@ fn Depot.record_repair(edit self, sent: Repair) {
   @repairs_until_roll_call -= 1
   @served_since_roll_call.add_all(sent.meant_for)
   @repairs_sent += 1
-  @transmissions_saved =
-    @transmissions_saved.checked_add(u64(sent.saved)) else panic("no radio sends 2^58 repairs")
+  @ledger.record(sent, @handhelds)
   for edit handheld in @handhelds {
     if sent.meant_for.has(handheld.id()) { handheld.record_sent(sent.blocks) }
   }

@@ -88,6 +88,40 @@ test "a block that was sent isn't relied on until it's confirmed" {
   expect depot.next_blocks() == [0, 2]
 }
 
+test "a block that goes to two handhelds in separate repairs is worth one plain packet" {
+  var depot = depot_missing([[0], [1], [2], []])
+  expect depot.next_blocks() == [0, 1, 2] and depot.transmissions_saved() == 2
+  for id in 1..=3 { depot.report_missing(id, []) }
+
+  depot.report_missing(4, [0])
+  expect depot.next_blocks() == [0] and depot.transmissions_saved() == 1
+}
+
+test "a block is worth another plain packet each time that one handheld needs it again" {
+  var depot = depot_missing([[0], [1]])
+  for times in 1..=3 {
+    expect depot.next_blocks() == [0, 1] and depot.transmissions_saved() == times
+    depot.report_missing(1, [0])
+    depot.report_missing(2, [1])
+  }
+}
+
+test "a shortfall in the savings is made up before they rise above 0" {
+  var depot = depot_missing([[0], [], []])
+  for id in 1..=3 {
+    depot.report_missing(id, [0])
+    expect depot.next_blocks() == [0] and depot.transmissions_saved() == 0
+    depot.report_missing(id, [])
+  }
+
+  // That was three repairs for one plain packet, and each of these saves one.
+  for pair, saved in [0, 0, 1] {
+    depot.report_missing(1, [2 * pair + 1])
+    depot.report_missing(2, [2 * pair + 2])
+    expect depot.next_blocks()?.size == 2 and depot.transmissions_saved() == saved
+  }
+}
+
 test "an earlier carrier who checks in late goes to the front" {
   var depot = depot_of(2, 4)
   _ = depot.next()
@@ -121,7 +155,7 @@ test "a handheld is polled three times before it's taken to be quiet" {
   // that's only repeated saves nothing.
   expect depot.next_blocks() == [0, 2]
   expect depot.next_blocks() == [0, 3]
-  expect depot.transmissions_saved == 1
+  expect depot.transmissions_saved() == 1
   expect depot.next_poll() == [1, 2]
   depot.report_missing(2, [])
 

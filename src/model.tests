@@ -8,7 +8,8 @@ import ./roster { Carrier }
 type Unit {
   id: Int,
   missing: List<Int>,
-  sent: List<Int> = [],  // to it, since its last report
+  sent: List<Int> = [],              // to it, since its last report
+  sent_when_wanted: List<Int> = [],  // all morning, with repeats
   is_present: Bool = false,
   missed_polls: Int = 0,
   failed_tries: Int = 0,
@@ -17,7 +18,7 @@ type Unit {
 }
 
 // The units are in the order that their carriers leave.
-type Model { units: List<Unit>, repairs_since_roll_call: Int = 64, saved: Int = 0 }
+type Model { units: List<Unit>, repairs_since_roll_call: Int = 64, repairs: Int = 0 }
 
 type Packet = poll(asked: List<Int>) | repair(blocks: List<Int>, meant_for: List<Int>)
 
@@ -93,8 +94,7 @@ fn Model.next(edit self) -> Packet {
 
   served = @served()
   blocks = choose_blocks(served)
-  useful = blocks.count(block => demand_for(block, served) > 0)
-  if useful == 0 or @repairs_since_roll_call == 64 {
+  if blocks.all(block => demand_for(block, served) == 0) or @repairs_since_roll_call == 64 {
     @repairs_since_roll_call = 0
     for edit unit in @units { unit.has_had_turn = false }
 
@@ -104,13 +104,22 @@ fn Model.next(edit self) -> Packet {
   helped = served.filter(unit => blocks.any(block => unit.missing.has(block))).map(unit => unit.id)
   for edit unit in @units {
     if not helped.has(unit.id) { continue }
+    unit.sent_when_wanted.extend(unit.wanted().filter(block => blocks.has(block)))
     unit.sent.extend(blocks)
     unit.has_had_turn = true
   }
 
   @repairs_since_roll_call += 1
-  @saved += useful - 1
+  @repairs += 1
   :repair(blocks, helped.sorted())
+}
+
+fn Model.saved(self, all_blocks: [Int]) -> Int {
+  worths = all_blocks.filter_map(block => {
+    @units.map(unit => unit.sent_when_wanted.count(sent => sent == block)).max()
+  })
+
+  max(worths.sum() - @repairs, 0)
 }
 
 fn numbers(sizes: [Size]) -> List<Int> { sizes.map(size => Int(size)) }
@@ -147,7 +156,7 @@ test "the depot sends what a plain model does" (
 
   for _ in 0..100 {
     expect packet_of(depot.next()) == model.next()
-    expect depot.transmissions_saved == model.saved
+    expect depot.transmissions_saved() == model.saved(all_blocks)
 
     // Most reports say what the last one did, so that failures add up.
     for edit unit in model.units {

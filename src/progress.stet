@@ -29,5 +29,5 @@ fn describe(handheld: Handheld) -> LogLine {
 
 fn totals(depot: Depot) -> LogLine {
   loaded: LogLine = "{depot.loaded().count()} of {depot.handhelds.size} loaded"
-  "{loaded}, repairs sent: {depot.repairs_sent}, transmissions saved: {depot.transmissions_saved}"
+  "{loaded}, repairs sent: {depot.repairs_sent}, transmissions saved: {depot.transmissions_saved()}"
 }

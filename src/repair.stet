@@ -9,9 +9,7 @@ import ./handheld { Handheld }
 // A repair lists its blocks, and has to fit in one packet.
 pub const max_combined = 64
 
-// `saved` is how many more packets it would take to send the wanted blocks one at a time.
-pub data Repair { blocks: List<Size>, meant_for: BitSet, saved: Size }
-  where saved < blocks.size <= max_combined
+pub data Repair { blocks: List<Size>, meant_for: BitSet } where 1 <= blocks.size <= max_combined
 
 // `ruled_out` has every block that's missing from a handheld that the draft already helps.
 type Draft { blocks: List<Size> = [], ruled_out: BitSet = BitSet.new() }
@@ -146,10 +144,12 @@ pub fn plan(audience: [read Handheld], block_count: BlockCount) -> Repair? {
     every handheld in audience { handheld.gaps_in(repair.blocks) <= 1 }
   }
 
-  // It has a block that somebody wants, and only the further ones like that count as saved.
+  // It has a block that's wanted by a handheld that it's meant for.
   claim if result is some(repair) {
-    repair.saved + 1
-      == repair.blocks.count(block => audience.any(handheld => handheld.wanted.has(block)))
+    any handheld in audience {
+      handheld.gaps_in(repair.blocks) == 1
+        and any block in repair.blocks { handheld.wanted.has(block) }
+    }
   }
 
   // Unless it's full, no wanted block could be added without spoiling it for somebody.
@@ -201,7 +201,9 @@ pub fn plan(audience: [read Handheld], block_count: BlockCount) -> Repair? {
     if most_wanted(choices, demand) is some(block) { draft.add(block, audience) }
   }
 
-  wanted_count = draft.blocks.count(block => audience.any(handheld => handheld.wanted.has(block)))
-  if wanted_count == 0 { return none }
-  Repair { blocks: draft.blocks, meant_for: draft.recipients(audience), saved: wanted_count - 1 }
+  if not draft.blocks.any(block => audience.any(handheld => handheld.wanted.has(block))) {
+    return none
+  }
+
+  Repair { blocks: draft.blocks, meant_for: draft.recipients(audience) }
 }

@@ -86,7 +86,7 @@ pub fn answer(edit depot: Depot, file: Delivery, request: [u8]) -> List<u8> {
 
   claim if request == "S" {
     identical(depot, old depot)
-      and protocol.is_status(result, depot.repairs_sent, depot.transmissions_saved)
+      and protocol.is_status(result, depot.repairs_sent, depot.transmissions_saved())
       and every id: Int { protocol.says_is_loaded(result, id) == depot.has_loaded(id) }
   }
 

@@ -4,6 +4,7 @@ import random
 import ./roster { Carrier }
 
 type Percent = Int where 0 <= it <= 60
+type Share = Int where 0 <= it <= 100
 type Minute = Int where 0 <= it <= 3  // With so few, carriers often leave together.
 
 // The step is a count of transmissions.
@@ -18,7 +19,7 @@ type Mishap =
   | chatters  // It hears only polls, and also reports after every packet.
   | takes_a_break(step: u8, steps: u8)  // It's signed off, and comes back without a word.
 
-data Plan { leaves: Minute, loss: Percent, starts_without: Percent, mishap: Mishap = :nothing }
+data Plan { leaves: Minute, loss: Percent, starts_without: Share, mishap: Mishap = :nothing }
 type Plans = List<Plan> where 1 <= it.size <= 12
 
 type Device {
@@ -301,8 +302,8 @@ test "a carrier who signs off partly loaded is passed over, and is loaded after 
   expect morning.devices[1].loaded_at is some(repairs) and repairs < 30
 }
 
-test "on a clear radio, what's sent and what's saved add up to each missing block once" (
-  gaps: [Percent; 6],
+test "on a clear radio, what's saved is each missing block once, less the repairs sent" (
+  gaps: [Share; 6],
   seed: Int,
 ) {
   plans = gaps.map(starts_without => Plan { leaves: 0, loss: 0, starts_without })
@@ -312,7 +313,7 @@ test "on a clear radio, what's sent and what's saved add up to each missing bloc
   }
 
   morning.run()
-  expect morning.repairs + morning.saved() == missing
+  expect morning.saved() == max(missing - morning.repairs, 0)
 }
 
 test "a depot of twenty saves three packets in four, and the first to leave is loaded early" {

@@ -167,13 +167,13 @@ pub fn encode_transmission(transmission: Transmission, file: Delivery) -> List<u
 }
 
 pub fn encode_status(depot: Depot) -> List<u8> {
-  claim protocol.is_status(result, depot.repairs_sent, depot.transmissions_saved)
+  claim protocol.is_status(result, depot.repairs_sent, depot.transmissions_saved())
   claim every id: Int { protocol.says_is_loaded(result, id) == depot.has_loaded(id) }
   claim result.size <= max_reply_size
 
   var bytes: List<u8> = ['s']
   bytes.put_be64(depot.repairs_sent)
-  bytes.put_be64(depot.transmissions_saved)
+  bytes.put_be64(depot.transmissions_saved())
   put_set(edit bytes, depot.loaded())
   bytes
 }

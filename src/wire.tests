@@ -34,6 +34,6 @@ test "a set reads back the same, and takes no more bytes than it needs" (
 test "the longest repair lists 64 blocks and is meant for handheld 1023" {
   file = Delivery(List.filled(64 * 1024, u8(1)))
   blocks = List.filled_by(64, block => Size(block))
-  longest = Repair { blocks, meant_for: BitSet.of([1023]), saved: 0 }
+  longest = Repair { blocks, meant_for: BitSet.of([1023]) }
   expect encode_transmission(:repair(longest), file).size == max_reply_size
 }
