@@ -346,3 +346,46 @@ test "a handheld that gives way gets no turn until it has reported on its last o
   depot.report_missing(2, [1])
   expect depot.next_helped() == [1, 2, 3]
 }
+
+// Sends a repair, and returns its blocks and the handhelds that it's meant for.
+fn Depot.next_repair(edit self) -> Text {
+  :repair(sent) = @next() else return "a poll"
+  "{sent.blocks} for {sent.meant_for.list()}"
+}
+
+test "a later handheld that lacks both blocks doesn't keep them apart, and is loaded afterwards" {
+  var depot = depot_missing([[0], [1], [0, 1]], block_count: 2)
+  expect depot.next_repair() == "[0, 1] for [1, 2]"
+  expect depot.repairs_sent == 1 and depot.transmissions_saved() == 1
+  expect depot.next_poll() == [1, 2]
+  for id in 1..=2 { depot.report_missing(id, []) }
+
+  expect depot.next_repair() == "[0] for [3]"
+  expect depot.next_repair() == "[1] for [3]"
+  expect depot.next_poll() == [3]
+  depot.report_missing(3, [])
+  expect depot.next_poll() == [] and depot.loaded().list() == [1, 2, 3]
+  expect depot.repairs_sent == 3 and depot.transmissions_saved() == 0
+}
+
+test "the savings fall as a handheld that was left out is sent the same blocks" {
+  var depot = depot_missing([[0], [1], [2], [3], [0, 1]], block_count: 4)
+  expect depot.next_repair() == "[0, 1, 2, 3] for [1, 2, 3, 4]"
+  expect depot.transmissions_saved() == 3
+  expect depot.next_poll() == [1, 2, 3, 4]
+  for id in 1..=4 { depot.report_missing(id, []) }
+
+  expect depot.next_repair() == "[0] for [5]" and depot.transmissions_saved() == 2
+  expect depot.next_repair() == "[1] for [5]" and depot.transmissions_saved() == 1
+  expect depot.next_poll() == [5]
+}
+
+test "a block that leaves nobody out is chosen where there is one" {
+  var depot = depot_missing([[0], [1, 2], [0, 1]], block_count: 3)
+  expect depot.next_repair() == "[0, 2] for [1, 2, 3]"
+  expect depot.next_poll() == [1]
+  depot.report_missing(1, [])
+  expect depot.next_repair() == "[1] for [2, 3]"
+  expect depot.next_poll() == [2, 3]
+  expect depot.repairs_sent == 2 and depot.transmissions_saved() == 1
+}

@@ -228,6 +228,17 @@ test "a handheld that answers polls but gets no repairs doesn't hold up those be
   morning.run()
 }
 
+test "a handheld that lacks the blocks of all the faulty ones ahead of it is still loaded" {
+  (faulty_count, max_repairs) = each((2, 200), (70, 400))
+  faulty = Plan { leaves: 0, loss: 0, starts_without: 0, mishap: :hears_only_polls }
+  plans = List.filled(faulty_count, faulty) + [Plan { leaves: 1, loss: 0, starts_without: 100 }]
+  var morning = Morning(plans, faulty_count * 1024, seed: 1)
+  for id in 0..faulty_count { morning.devices[id].blocks.swap_remove(id) }
+
+  morning.run()
+  expect morning.devices[faulty_count].loaded_at is some(repairs) and repairs <= max_repairs
+}
+
 test "a handheld that keeps losing and finding a block doesn't hold up those behind it" {
   first: Mishap = each(:dies_at(1), :hears_only_polls)
   plans = [
