@@ -143,12 +143,35 @@ fn Depot.position_of(self, id: HandheldId) -> Size fails Refusal {
   @handhelds.find_where(handheld => handheld.id() == id) else fail :unknown_handheld
 }
 
-// Whether the repair is full, or any block for this handheld would spoil it for somebody else.
+// Whether the repair is meant for a handheld that's missing this block, and whose carrier leaves no
+// later than this one's.
+spec fn Depot.is_needed_ahead_of(self, handheld: Handheld, block: Int, sent: Repair) -> Bool {
+  any other in @handhelds {
+    other.carrier.leaves <= handheld.carrier.leaves
+      and sent.meant_for.has(other.id())
+      and other.missing.has(block)
+  }
+}
+
+// Whether those who leave no later are reason enough to leave this handheld out. Either any block
+// that it wants would spoil the repair for one of them, or their own blocks fill it, or it's
+// missing two of those.
 pub spec fn Depot.has_no_room_for(self, handheld: Handheld, sent: Repair) -> Bool {
-  sent.blocks.size == 64 or every block: Int {
-    if handheld.missing.has(block) {
-      any other in @handhelds { sent.meant_for.has(other.id()) and other.missing.has(block) }
+  (every block: Int {
+    if handheld.wanted.has(block) { @is_needed_ahead_of(handheld, block, sent) }
+  })
+    or any count in 0..=sent.blocks.size {
+      (count == 64 or handheld.gaps_in(sent.blocks[..count]) >= 2)
+        and every block in sent.blocks[..count] { @is_needed_ahead_of(handheld, block, sent) }
     }
+}
+
+// Whether it has three more setbacks than another that's answering, apart from the first to leave.
+pub spec fn Depot.finds_failing(self, handheld: Handheld) -> Bool {
+  any at, other in @handhelds {
+    other.is_answering()
+      and other.setbacks() + 3 <= handheld.setbacks()
+      and any earlier in @handhelds[..at] { earlier.is_waiting() }
   }
 }
 
@@ -207,6 +230,15 @@ pub fn Depot.next(edit self) -> Transmission {
         and every other in old @handhelds {
           if other.is_waiting() { first.carrier.leaves <= other.carrier.leaves }
         }
+    }
+  }
+
+  // A later carrier never keeps a handheld out of a repair, unless it's quiet or keeps failing.
+  claim if result is :repair(sent) {
+    every handheld in old @handhelds {
+      if handheld.is_answering() and not (old self).finds_failing(handheld) {
+        sent.meant_for.has(handheld.id()) or (old self).has_no_room_for(handheld, sent)
+      }
     }
   }
 

@@ -64,3 +64,20 @@ test "in every small depot, each repair suits all that miss any of its blocks, t
     expect repair.meant_for.first_from(0) == gaps.find_where(missing => not missing.is_empty())
   }
 }
+
+test "in every small depot, a handheld is left out only for the sake of earlier ones" {
+  for world in 1..1 << 16 {
+    gaps = List.filled_by(4, id => BitSet.of_words([u64((world >> (4 * id)) & 15)]).list())
+    repair = plan_for(gaps, block_count: 4) else panic("somebody is waiting")
+    var needed_earlier = List<Size>()
+    for id, missing in gaps {
+      if repair.meant_for.has(id) {
+        needed_earlier.extend(missing)
+        continue
+      }
+
+      theirs = missing.filter(block => needed_earlier.has(block))
+      expect theirs == missing or theirs.count(block => repair.blocks.has(block)) >= 2
+    }
+  }
+}
