@@ -1,7 +1,7 @@
 # Notes
 
 ## Open questions
-- **Should a late carrier with an empty handheld slow down earlier ones?** Here it does, since blocks aren't combined if it's missing both. That keeps the whole morning short. But with nine handhelds lacking a tenth of the file and an empty one last, the ninth took 1,372 packets rather than about 210. The alternative is to leave the empty one out until the others are loaded, and it would then finish later.
+- **May a later handheld steer an earlier one's choice of block?** It does where a block would leave nobody out, as the owner asked, and that can cost a carrier between them a place in that repair. Say Ann lacks block 0, Bo 1 and 2, Cy 1, and Dee 0 and 1. Bo adds 2, since 1 would leave Dee out, and then Cy's block would spoil it for Bo. Rule 9 is read as allowing that, since it's Bo who is in Cy's way. The alternative is to add 1, and leave Dee out.
 - **Are polls frequent enough for a weak signal?** While others keep the radio busy, a handheld that misses its polls is asked only every 64 repairs. One that loses 60% of its packets then took about 1,700 packets to get ten blocks, against 70 on an idle radio. More polls would help it, and slow the rest.
 
 ## Rules that must always hold
@@ -9,10 +9,11 @@
 2. If I leave first of those who have reported and aren't loaded or signed off, every repair helps me.
 3. A block counts as received only when my handheld says so.
 4. What my handheld recovers is exactly the depot's file.
-5. Somebody else's dead or faulty handheld never stops mine from being loaded.
+5. Other people's dead or faulty handhelds never stop mine from being loaded, however many of them leave earlier.
 6. Nobody without the repeater's key can ask for the file or speak for a handheld, and a request that's repeated or late changes nothing.
 7. Every transmission that's reported as saved was saved, against sending one block to a packet. Repairs are counted as they're sent, and not as they're heard.
 8. On a clear radio, transmissions saved ends as the number of different blocks that were missing, less the repairs sent, or 0 if that's negative.
+9. A handheld whose carrier leaves after me never keeps mine out of a repair, unless mine is quiet or is giving way.
 
 ## Other rules
 - Carriers with the same time go in the roster's order.
@@ -20,5 +21,6 @@
 - A handheld that misses three polls in a row is quiet until it reports. Every poll still asks it, but no repair is sent for it alone, and repairs are meant for it only if its carrier is the first to leave.
 - A handheld that keeps failing gives way, unless its carrier is the first to leave. That lasts while it has three more setbacks than another that's answering, apart from the first. Reporting no new block after being sent repairs is a setback, until it does report a new one. Reporting that it has lost blocks is a setback for the rest of the morning.
 - A handheld that gives way still gets a turn after each roll call, which is the poll of everyone who isn't loaded. One of the next 32 repairs is meant for it, if it has reported since its last one and any of them has room.
-- Two blocks are combined only if none of the handhelds that are being served is missing both. So little is saved while one of them has almost nothing.
+- The handhelds that are being served take turns in leaving order, until the repair has 64 blocks. Each that lacks none of its blocks adds one that it wants, if any spoils it for nobody earlier. A later one that's then missing two or more is left out, which is no setback. So an empty handheld gets little until those before it are loaded.
+- Of the blocks that would do, one that leaves nobody out is chosen if there is one. After that comes whichever keeps the sooner of the later handhelds in the repair, then the one that most want, and then the lowest.
 - The first carrier to leave is helped by every repair, but isn't always the first to be loaded, since others may be missing fewer blocks.

@@ -25,6 +25,7 @@ Build it with `stet build`, which writes tmp/main. This serves a made-up file to
 ## Limits
 - **A carrier counts only once their handheld has reported.** Until then, repairs are planned without them.
 - **The times only set the order.** The clock isn't read, so a first carrier stays first after their time has passed, or their handheld has gone quiet. The others still get loaded, but if that handheld lacks much of the file, few blocks can be combined until it's signed off.
+- **An empty handheld finishes late,** unless it's early in line, since it's left out of the repairs that combine blocks for earlier carriers.
 - **Savings are against one block to a packet, and are counted as sent, not as heard.** Polls and reports aren't counted. A first handheld that answers polls but hears no repairs raises the figure, and a repair counts even if it's never broadcast. The figure falls when a block goes out twice where one plain packet would have reached everyone, and a shortfall is made up before it rises above 0 again.
 - **A loaded handheld isn't polled again.** One that's wiped or swapped stays listed as loaded until it reports unasked, as PROTOCOL.md requires. If that report is lost, its next chance is a poll that asks nobody, which comes only once all the others are loaded.
 - **Datagrams are signed and not encrypted, and the repeater is trusted** about which handheld said what. To keep the addresses from listeners, encrypt the file before serving it.
@@ -33,7 +34,8 @@ Build it with `stet build`, which writes tmp/main. This serves a made-up file to
 **Repairs**
 - Every handheld that a repair is meant for has confirmed holding all but one of its blocks.
 - Each repair is meant for the unfinished carrier who leaves first, among those whose handhelds have reported and aren't signed off.
-- However badly it has fared, a handheld that answers a roll call (the poll of everyone who isn't loaded) is helped by the next repair, unless that's full or has no block for it that wouldn't spoil it for somebody else.
+- A handheld that's answering, and doesn't keep failing, is left out of a repair only for the sake of carriers who leave no later. Either their blocks fill the repair, or it lacks two of those, or every block that it wants would spoil the repair for one of them. Being left out changes nothing in its record.
+- However badly it has fared, the same goes for a handheld that answers a roll call (the poll of everyone who isn't loaded), in the next repair.
 - A repair's payload is the exclusive-or of the blocks that it lists, and the exclusive-or of that with all of them but one gives exactly that one.
 - Transmissions saved is what the blocks are worth, less the repairs sent, or 0 if that's negative. A block is worth the most times that it has been sent to any one handheld that wanted it. A handheld wants a block if it's missing it, hasn't been sent it since its last report, and hasn't gone quiet.
 - Every repair has a block that's wanted by a handheld that it's meant for.
@@ -57,7 +59,8 @@ The proofs start from the carriers that the CSV reader returns, the file's bytes
 ## What's only tested
 - That every working handheld does get loaded, whatever happens to the others. The tests run whole mornings with lost packets, and handhelds that die, arrive late, sign off and come back, are wiped and say so, hear only polls, keep losing blocks or report unasked.
 - That a handheld which answers its polls is never left out of more than 64 repairs in a row that had room for it.
-- Who gives way, which blocks a repair picks and the order of carriers with the same time. These are compared with a plain model, in src/model.tests.
+- Who gives way, which of the blocks that would do a repair picks, and the order of carriers with the same time. These are compared with a plain model, in src/model.tests.
+- How long loading takes. With 40 carriers, 2,000 blocks and a tenth lost, an empty last handheld is loaded within 2,800 repairs, and the others within 450.
 - That the savings are real: on a clear radio, transmissions saved ends as the number of different blocks that were missing, less the repairs sent, or 0 if that's negative.
 - Reading the roster, the file and the key, that the digest is the file's SHA-256, the dispatcher's output and the exit codes.
 - That a good request does get its reply, and what the running server does with forged, repeated, late and simultaneous requests, and restarts.

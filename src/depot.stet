@@ -310,6 +310,7 @@ pub fn Depot.next(edit self) -> Transmission {
   }
 
   if @repairs_until_roll_call > 0 and repair.plan(@audience(), @block_count) is some(planned) {
+    proof @blames_earlier(@audience(), planned)
     @record_repair(planned)
     return :repair(planned)
   }
@@ -317,6 +318,37 @@ pub fn Depot.next(edit self) -> Transmission {
   @served_since_roll_call.clear()
   @repairs_until_roll_call = repairs_per_roll_call
   @poll(@ids_where(handheld => not handheld.is_loaded()))
+}
+
+// The planner sees only its audience, in which those who are earlier leave no later.
+proof fn Depot.blames_earlier(self, audience: [read Handheld], sent: Repair) {
+  require every member in audience {
+    any handheld in @handhelds { identical(handheld, member) }
+  }
+
+  require every i in 0..audience.size {
+    every j in i..audience.size { audience[i].carrier.leaves <= audience[j].carrier.leaves }
+  }
+
+  require every at, member in audience {
+    if member.gaps_in(sent.blocks) == 1 {
+      sent.meant_for.has(member.id())
+    } else {
+      repair.is_crowded_out(member, sent.blocks, audience[..at])
+    }
+  }
+
+  claim every member in audience {
+    sent.meant_for.has(member.id()) or @has_no_room_for(member, sent)
+  }
+
+  prove every at, member in audience {
+    every block: Int {
+      if repair.is_in_the_way(block, sent.blocks, audience[..at]) {
+        @is_needed_ahead_of(member, block, sent)
+      }
+    }
+  }
 }
 
 fn Depot.poll(edit self, take asked: BitSet) -> Transmission {
@@ -348,8 +380,12 @@ fn Depot.audience(self) -> List<read Handheld> {
 
   claim if @is_first_answering() { result.size > 0 and result[0].is_answering() }
   claim every at in 1..result.size { result[at].is_answering() }
+  claim every i in 0..result.size {
+    every j in i..result.size { result[i].carrier.leaves <= result[j].carrier.leaves }
+  }
+
   claim every handheld in @handhelds {
-    if handheld.is_answering() and @owes_turn_to(handheld) {
+    if handheld.is_answering() and (not @finds_failing(handheld) or @owes_turn_to(handheld)) {
       any member in result { identical(member, handheld) }
     }
   }

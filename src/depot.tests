@@ -389,3 +389,11 @@ test "a block that leaves nobody out is chosen where there is one" {
   expect depot.next_poll() == [2, 3]
   expect depot.repairs_sent == 2 and depot.transmissions_saved() == 1
 }
+
+test "being left out of a repair is no setback" {
+  var depot = depot_missing([[0], [1], [0, 1]])
+  expect depot.next_helped() == [1, 2]
+  depot.report_missing(2, [1])
+  depot.report_missing(3, [0, 1])
+  expect depot.handhelds.map(handheld => handheld.setbacks()) == [0, 1, 0]
+}

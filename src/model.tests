@@ -55,22 +55,45 @@ fn Model.served(self) -> List<Unit> {
 
 fn demand_for(block: Int, served: [Unit]) -> Int { served.count(unit => unit.wanted().has(block)) }
 
-// Of the blocks that most handhelds want, the lowest.
-fn favorite(blocks: [Int], served: [Unit]) -> Int? {
-  blocks.min_by(block => (-demand_for(block, served), block))
+fn Unit.gaps(self, blocks: [Int]) -> Int { blocks.count(block => @missing.has(block)) }
+
+// Whether one of these can use the blocks, but couldn't with that one added.
+fn spoils(block: Int, blocks: [Int], units: [Unit]) -> Bool {
+  units.any(unit => unit.gaps(blocks) == 1 and unit.missing.has(block))
+}
+
+// Whether a later handheld has no way in once the one whose turn it is has added this block.
+fn Unit.is_shut_out_by(self, block: Int, blocks: [Int], so_far: [Unit]) -> Bool {
+  if @gaps(blocks) > 0 { return spoils(block, blocks, [self]) }
+  chooser = so_far.last() else panic("it's somebody's turn")
+  @wanted().all(wish => {
+    wish != block and (chooser.missing.has(wish) or spoils(wish, blocks, so_far))
+  })
+}
+
+// A block that leaves nobody out comes first, then one that keeps the sooner of the later handhelds
+// in, then the one that most want, and then the lowest.
+fn favorite(choices: [Int], blocks: [Int], served: [Unit], turn: Int) -> Int? {
+  later = served[turn + 1..]
+  choices.min_by(
+    block => (
+      spoils(block, blocks, later),
+      later.map(unit => unit.is_shut_out_by(block, blocks, served[..turn + 1])),
+      -demand_for(block, served),
+      block,
+    )
+  )
 }
 
 fn choose_blocks(served: [Unit]) -> List<Int> {
   next_in_line = served.first_where(unit => not unit.wanted().is_empty()) else return []
   in_common = served[0].missing.filter(block => next_in_line.wanted().has(block))
-  opening = favorite(in_common, served) else favorite(served[0].missing, served)
+  opening = favorite(in_common, [], served, 0) else favorite(served[0].missing, [], served, 0)
   var blocks: List<Int> = [opening else panic("the first is waiting")]
-  for unit in served {
-    choices = unit.wanted().filter(choice => served.all(other => {
-      not other.missing.has(choice) or not blocks.any(block => other.missing.has(block))
-    }))
-
-    if favorite(choices, served) is some(block) { blocks.push(block) }
+  for turn, unit in served {
+    if unit.gaps(blocks) > 0 { continue }
+    choices = unit.wanted().filter(block => not spoils(block, blocks, served[..turn]))
+    if favorite(choices, blocks, served, turn) is some(block) { blocks.push(block) }
   }
 
   blocks
@@ -101,7 +124,7 @@ fn Model.next(edit self) -> Packet {
     return @poll(_ => true)
   }
 
-  helped = served.filter(unit => blocks.any(block => unit.missing.has(block))).map(unit => unit.id)
+  helped = served.filter(unit => unit.gaps(blocks) == 1).map(unit => unit.id)
   for edit unit in @units {
     if not helped.has(unit.id) { continue }
     unit.sent_when_wanted.extend(unit.wanted().filter(block => blocks.has(block)))

@@ -27,8 +27,25 @@ test "one packet repairs three handhelds that are missing different blocks" {
   expect describe([[4], [1], [6]]) == "[4, 1, 6] for [0, 1, 2]"
 }
 
-test "blocks aren't combined if anybody is missing both" {
-  expect describe([[1], [2], [1, 2]]) == "[1] for [0, 2]"
+test "blocks aren't combined if an earlier handheld is missing both, but a later one is left out" {
+  expect describe([[1], [1, 2], [2]]) == "[1] for [0, 1]"
+  expect describe([[1], [2], [1, 2]]) == "[1, 2] for [0, 1]"
+}
+
+test "a handheld that has been left out keeps no block from those behind it" {
+  expect describe([[0], [1], [0, 1, 2], [2]]) == "[0, 1, 2] for [0, 1, 3]"
+}
+
+test "if each block would leave somebody out, the one who leaves sooner stays in" {
+  expect describe([[0], [1, 2], [0, 1], [0, 2], [1], [1]]) == "[0, 2] for [0, 1, 2]"
+}
+
+test "later handhelds can't outvote one whose only way in is an earlier one's block" {
+  expect describe([[0, 1], [0], [1], [1]]) == "[0] for [0, 1]"
+}
+
+test "a block that leaves nobody out is chosen, though another would have let a handheld in" {
+  expect describe([[0], [1, 2], [1], [0, 1]]) == "[0, 2] for [0, 1, 3]"
 }
 
 test "the first to leave is helped, though more of the others want another block" {
@@ -36,11 +53,12 @@ test "the first to leave is helped, though more of the others want another block
 }
 
 test "of two blocks that can't go together, the one for the earlier carrier is chosen" {
-  expect describe([[0], [1], [2], [2], [1, 2]]) == "[0, 1] for [0, 1, 4]"
+  expect describe([[0], [1], [1, 2], [2], [2]]) == "[0, 1] for [0, 1, 2]"
 }
 
 test "a handheld gets the block that most others want too" {
   expect describe([[1, 2, 3], [2], [2]]) == "[2] for [0, 1, 2]"
+  expect describe([[1, 2], [1, 3], [2, 4], [2, 5]]) == "[2, 3] for [0, 1, 2, 3]"
 }
 
 test "there's no repair when everyone is loaded" {
@@ -52,13 +70,13 @@ test "a repair combines no more blocks than a packet can list" {
   expect repair?.blocks == List.filled_by(64, block => Size(block))
 }
 
-test "in every small depot, each repair suits all that miss any of its blocks, the first included" {
+test "in every small depot, a repair is for all that miss just one of its blocks, the first too" {
   for world in 1..1 << 12 {
     gaps = List.filled_by(4, id => BitSet.of_words([u64((world >> (3 * id)) & 7)]).list())
     repair = plan_for(gaps, block_count: 3) else panic("somebody is waiting")
     for id, missing in gaps {
       unknown = repair.blocks.count(block => missing.has(block))
-      expect unknown == if repair.meant_for.has(id) { 1 } else { 0 }
+      expect repair.meant_for.has(id) == (unknown == 1)
     }
 
     expect repair.meant_for.first_from(0) == gaps.find_where(missing => not missing.is_empty())
