@@ -397,3 +397,41 @@ test "being left out of a repair is no setback" {
   depot.report_missing(3, [0, 1])
   expect depot.handhelds.map(handheld => handheld.setbacks()) == [0, 1, 0]
 }
+
+// Handheld 2 has none of the 100 blocks, and the first poll goes unanswered by handheld 1.
+fn depot_with_first_unheard() -> Depot {
+  var depot = depot_of(2, 100)
+  expect depot.next_poll() == [1, 2]
+  depot.report(2, BitSet.new())
+  depot
+}
+
+fn Depot.send_repairs(edit self, count: Size) {
+  for _ in 0..count { expect @next() is :repair(_) }
+}
+
+test "a handheld that misses a poll is asked again every 8 repairs, and the roll call is on time" {
+  var depot = depot_with_first_unheard()
+  for _ in 0..7 {
+    depot.send_repairs(8)
+    expect depot.next_poll() == [1]
+  }
+
+  depot.send_repairs(8)
+  expect depot.next_poll() == [1, 2]
+}
+
+test "a first carrier whose first report was lost is helped after 8 repairs" {
+  var depot = depot_with_first_unheard()
+  depot.send_repairs(8)
+  expect depot.next_poll() == [1]
+  depot.report_missing(1, [50])
+  expect depot.next_repair() == "[50] for [1, 2]"
+}
+
+test "no poll is sent for a handheld that's signed off, though it has never reported" {
+  var depot = depot_with_first_unheard()
+  depot.sign_off(1)
+  depot.send_repairs(64)
+  expect depot.next_poll() == [1, 2]
+}
