@@ -28,6 +28,7 @@ type Device {
   confirmed: Set<Int>? = none,
   loaded_at: Int? = none,
   is_signed_off: Bool = false,
+  has_unanswered_poll: Bool = false,
 }
 
 type Morning {
@@ -38,6 +39,7 @@ type Morning {
   rng: random.Rng,
   step: Int = 0,
   repairs: Int = 0,
+  repairs_at_last_poll: Int = 0,
 }
 
 fn has_bit(set: [u8], n: Int) -> Bool { n / 8 < set.size and ((set[n / 8] >> (n % 8)) & 1) == 1 }
@@ -58,6 +60,8 @@ fn Device.hears_repairs(self) -> Bool {
 fn Device.can_load(self, step: Int) -> Bool {
   @is_on(step) and @hears_repairs() and @plan.mishap is not :has_bad_memory
 }
+
+fn Device.is_overdue(self) -> Bool { @has_unanswered_poll and not @is_signed_off }
 
 // The blocks that it names in its next report.
 fn Device.take_stock(edit self, block_count: Int) -> Set<Int> {
@@ -114,6 +118,7 @@ fn Morning.report(edit self, id: Int) {
     == "k"
   @devices[id].confirmed = held
   @devices[id].is_signed_off = false
+  @devices[id].has_unanswered_poll = false
   @devices[id].loaded_at = if held.size == @block_count { @repairs } else { none }
 }
 
@@ -122,18 +127,22 @@ fn Morning.sign_off(edit self, id: Int) {
   @devices[id].is_signed_off = true
 }
 
-// No poll asks a loaded handheld, or leaves out one that can't be helped until it reports.
+// No poll asks a loaded handheld, or leaves out one that's overdue or can't be helped until it
+// reports.
 fn Morning.check_poll(self, asked: [u8]) {
   for id, device in @devices {
     if device.loaded_at is not none {
       expect not has_bit(asked, id)
-    } else if device.confirmed is none or device.is_signed_off {
+    } else if device.confirmed is none or device.is_signed_off or device.is_overdue() {
       expect has_bit(asked, id)
     }
   }
 }
 
 fn Morning.check_repair(self, blocks: [Int], meant_for: [u8]) {
+  // Whoever has missed a poll is asked again before a ninth repair passes it by.
+  expect @repairs - @repairs_at_last_poll < 8 or not @devices.any(device => device.is_overdue())
+
   var waiting = List<(Minute, Int)>()
   for id, device in @devices {
     if has_bit(meant_for, id) {
@@ -153,8 +162,11 @@ fn Morning.transmit(edit self) {
   packet = answer(edit @depot, @file, "N")
   if packet[0] == 'p' {
     @check_poll(packet[37..])
+    @repairs_at_last_poll = @repairs
     for id in 0..@devices.size {
-      if has_bit(packet[37..], id) and @gets_through(id) and @gets_through(id) { @report(id) }
+      if not has_bit(packet[37..], id) { continue }
+      @devices[id].has_unanswered_poll = true
+      if @gets_through(id) and @gets_through(id) { @report(id) }
     }
   } else {
     payload_at = 10 + 2 * Int(packet[9])
