@@ -2,7 +2,6 @@
 
 ## Open questions
 - **May a later handheld steer an earlier one's choice of block?** It does where a block would leave nobody out, as the owner asked, and that can cost a carrier between them a place in that repair. Say Ann lacks block 0, Bo 1 and 2, Cy 1, and Dee 0 and 1. Bo adds 2, since 1 would leave Dee out, and then Cy's block would spoil it for Bo. Rule 9 is read as allowing that, since it's Bo who is in Cy's way. The alternative is to add 1, and leave Dee out.
-- **Are polls frequent enough for a weak signal?** While others keep the radio busy, a handheld that misses its polls is asked only every 64 repairs. One that loses 60% of its packets then took about 1,700 packets to get ten blocks, against 70 on an idle radio. More polls would help it, and slow the rest.
 
 ## Rules that must always hold
 1. A repair that's meant for my handheld is one that it can use: it has confirmed holding all but one of the repair's blocks.
@@ -17,7 +16,8 @@
 
 ## Other rules
 - Carriers with the same time go in the roster's order.
-- Everyone who isn't loaded is polled after 64 repairs at most, and a handheld is polled at once when it has been sent all that it's missing. Every poll also asks those that haven't reported yet or are signed off, unless they're loaded.
+- Everyone who isn't loaded is polled after 64 repairs at most, and a handheld is polled at once when it has been sent all that it's missing. Every poll also asks those that are overdue, haven't reported yet or are signed off, unless they're loaded.
+- A handheld is overdue if it isn't loaded or signed off, and hasn't reported since the last poll that asked it. While any is, a poll goes out once 8 repairs have gone by since the last poll. It asks only those that every poll asks, unless a roll call is due. It counts toward going quiet, and doesn't put off the roll call.
 - A handheld that misses three polls in a row is quiet until it reports. Every poll still asks it, but no repair is sent for it alone, and repairs are meant for it only if its carrier is the first to leave.
 - A handheld that keeps failing gives way, unless its carrier is the first to leave. That lasts while it has three more setbacks than another that's answering, apart from the first. Reporting no new block after being sent repairs is a setback, until it does report a new one. Reporting that it has lost blocks is a setback for the rest of the morning.
 - A handheld that gives way still gets a turn after each roll call, which is the poll of everyone who isn't loaded. One of the next 32 repairs is meant for it, if it has reported since its last one and any of them has room.

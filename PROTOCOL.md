@@ -45,4 +45,6 @@ A refused request changes nothing.
 - **It must report unasked** when it starts again with no blocks, for whatever reason, and when it lacks any block and a poll asks nobody. The server doesn't poll a handheld that it takes to be loaded. It may report unasked at other times too.
 
 ## What the repeater does
-It broadcasts each poll and repair. It passes on every report that it hears, asked for or not, in order, and those that follow a poll before it asks for the next packet. A poll that asks nobody means that everyone has reported being loaded. It should pause before asking again after that, or after any poll that nobody answers.
+It broadcasts each poll and repair. It passes on every report that it hears, asked for or not, in order, and those that follow a poll before it asks for the next packet. A poll that asks nobody means that everyone has reported being loaded.
+
+It doesn't pause just because a poll goes unanswered, since there may be repairs to send. It should pause before asking again only after a poll that asks nobody, or once six or more polls have gone by since the last repair or report. The server has no repair to send then, until somebody reports.

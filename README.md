@@ -23,7 +23,7 @@ Build it with `stet build`, which writes tmp/main. This serves a made-up file to
 - **The exit code** is 2 if it couldn't start, and 1 if its socket failed. If nothing reads its output, it waits up to 5 seconds a minute, drops lines, and exits with 101 when it's stopped.
 
 ## Limits
-- **A carrier counts only once their handheld has reported.** Until then, repairs are planned without them.
+- **A carrier counts only once their handheld has reported.** Until then, repairs are planned without them, and they're asked again every 8 repairs.
 - **The times only set the order.** The clock isn't read, so a first carrier stays first after their time has passed, or their handheld has gone quiet. The others still get loaded, but if that handheld lacks much of the file, few blocks can be combined until it's signed off.
 - **An empty handheld finishes late,** unless it's early in line, since it's left out of the repairs that combine blocks for earlier carriers.
 - **Savings are against one block to a packet, and are counted as sent, not as heard.** Polls and reports aren't counted. A first handheld that answers polls but hears no repairs raises the figure, and a repair counts even if it's never broadcast. The figure falls when a block goes out twice where one plain packet would have reached everyone, and a shortfall is made up before it rises above 0 again.
@@ -39,13 +39,14 @@ Build it with `stet build`, which writes tmp/main. This serves a made-up file to
 - A repair's payload is the exclusive-or of the blocks that it lists, and the exclusive-or of that with all of them but one gives exactly that one.
 - Transmissions saved is what the blocks are worth, less the repairs sent, or 0 if that's negative. A block is worth the most times that it has been sent to any one handheld that wanted it. A handheld wants a block if it's missing it, hasn't been sent it since its last report, and hasn't gone quiet.
 - Every repair has a block that's wanted by a handheld that it's meant for.
-- A repair is sent whenever no poll is due and the first to leave is answering. If that one is quiet, a repair is still sent if others are answering, and those have all reported since they were last sent one. A poll is due at the start, after 64 repairs, and when a handheld that's answering has been sent all that it's missing.
+- A repair is sent whenever no poll is due and the first to leave is answering. If that one is quiet, a repair is still sent if others are answering, and those have all reported since they were last sent one. A poll is due at the start, after 64 repairs, 8 repairs after the last poll while a handheld is overdue, and when a handheld that's answering has been sent all that it's missing.
 
 **Handhelds**
 - The handhelds are just those of the carriers that were read from the roster, each number once, and that never changes.
 - A handheld starts with no block confirmed. Only a report changes that, to just the blocks that it names, and for the handheld that it names alone. A sign-off changes only the handheld that it names.
 - A status lists a handheld as loaded exactly when it has confirmed every block.
-- Everyone who isn't loaded is polled after 64 repairs at most, and every poll asks those of them that haven't reported or are signed off. A poll asks nobody only if everyone is loaded.
+- Everyone who isn't loaded is polled after 64 repairs at most, and every poll asks those of them that haven't reported, are signed off or are overdue. A poll asks nobody only if everyone is loaded.
+- While a handheld is overdue, no more than 8 repairs go by between polls. It's overdue if it isn't loaded or signed off, and hasn't reported since the last poll that asked it. Those polls count toward going quiet, and don't put off the roll call.
 
 **Datagrams**
 - The bytes of requests, polls, repairs and statuses carry all of the above as PROTOCOL.md lays them out. src/protocol.stet is that page in the form that the claims use.
@@ -58,6 +59,7 @@ The proofs start from the carriers that the CSV reader returns, the file's bytes
 
 ## What's only tested
 - That every working handheld does get loaded, whatever happens to the others. The tests run whole mornings with lost packets, and handhelds that die, arrive late, sign off and come back, are wiped and say so, hear only polls, keep losing blocks or report unasked.
+- That there's no repair to send when PROTOCOL.md has the repeater pause after six polls.
 - That a handheld which answers its polls is never left out of more than 64 repairs in a row that had room for it.
 - Who gives way, which of the blocks that would do a repair picks, and the order of carriers with the same time. These are compared with a plain model, in src/model.tests.
 - How long loading takes. With 40 carriers, 2,000 blocks and a tenth lost, an empty last handheld is loaded within 2,800 repairs, and the others within 450.

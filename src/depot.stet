@@ -10,6 +10,9 @@ import ./savings { Ledger }
 // what was lost, and a block can't be combined freely until it's confirmed.
 const repairs_per_roll_call = 64
 
+// While any handheld is overdue, there's a poll this often, as the last may only have been lost.
+const repairs_per_reminder = 8
+
 // A handheld gives way when it has had this many more setbacks than another that's waiting.
 const setbacks_until_giving_way = 3
 
@@ -23,6 +26,7 @@ pub type Depot {
   pub readonly repairs_sent: u64 = 0,
   pub readonly ledger: Ledger,
 
+  repairs_since_poll: Size = 0,
   repairs_until_roll_call: Size = 0,
   served_since_roll_call: BitSet = BitSet.new(),
 }
@@ -65,7 +69,7 @@ pub fn Depot.new(carriers: [Carrier], block_count: BlockCount) -> Depot {
   claim result.repairs_sent == 0 and result.ledger.plain_packets == 0
   claim every block: Int, place: Int { result.ledger.times_sent(block, place) == 0 }
   claim every handheld in result.handhelds {
-    not handheld.has_checked_in and every block in 0..block_count { handheld.missing.has(block) }
+    handheld.presence is :unheard and every block in 0..block_count { handheld.missing.has(block) }
   }
 
   var handhelds = carriers.map(carrier => Handheld(carrier, block_count))
@@ -91,6 +95,7 @@ pub spec fn Depot.differs_only_at(self, was: Depot, id: Int) -> Bool {
   @block_count == was.block_count
     and @repairs_sent == was.repairs_sent
     and identical(@ledger, was.ledger)
+    and @repairs_since_poll == was.repairs_since_poll
     and @repairs_until_roll_call == was.repairs_until_roll_call
     and identical(@served_since_roll_call, was.served_since_roll_call)
     and @handhelds.size == was.handhelds.size
@@ -180,11 +185,22 @@ pub spec fn Depot.awaits_report(self) -> Bool {
   any handheld in @handhelds { handheld.is_answering() and handheld.wanted.is_empty() }
 }
 
+// Whether 8 repairs have gone by since the last poll, and a handheld is overdue.
+pub spec fn Depot.owes_reminder(self) -> Bool {
+  @repairs_since_poll >= 8 and any handheld in @handhelds { handheld.is_overdue() }
+}
+
+// Whether a poll is due that isn't a roll call. A reminder becomes the roll call if that's due too.
+pub spec fn Depot.needs_short_poll(self) -> Bool {
+  (@owes_reminder() and @repairs_until_roll_call > 0) or (@awaits_report() and not @owes_reminder())
+}
+
 // Whether no poll is due, and either the first to leave is answering, or somebody else is and none
 // of those has been sent anything since it reported.
 pub spec fn Depot.is_ready_for_repair(self) -> Bool {
   @repairs_until_roll_call > 0
     and not @awaits_report()
+    and not @owes_reminder()
     and (@is_first_answering() or @are_others_ready())
 }
 
@@ -279,15 +295,16 @@ pub fn Depot.next(edit self) -> Transmission {
   // It does send a repair whenever nothing calls for a poll, even if the first to leave is quiet.
   claim if (old self).is_ready_for_repair() { result is :repair(_) }
 
-  // A poll asks only handhelds that aren't loaded. A roll call asks them all, and a poll that's
-  // sent for an awaited report asks those that will get nothing more until they're heard.
+  // A poll asks only handhelds that aren't loaded. A roll call asks them all, and any other asks
+  // those that are overdue or will get nothing more until they're heard.
   claim if result is :poll(asked) {
     every id: Int {
       asked.has(id) == any handheld in old @handhelds {
         handheld.id() == id
           and not handheld.is_loaded()
-          and (not (old self).awaits_report()
-            or not handheld.has_checked_in
+          and (not (old self).needs_short_poll()
+            or handheld.is_overdue()
+            or not handheld.has_checked_in()
             or handheld.wanted.is_empty())
       }
     }
@@ -298,14 +315,17 @@ pub fn Depot.next(edit self) -> Transmission {
     every handheld in old @handhelds { handheld.missing.is_empty() }
   }
 
+  // No more than 8 repairs in a row pass an overdue handheld by.
+  claim if (old self).awaits_report() or (old self).owes_reminder() { result is :poll(_) }
+  claim @repairs_since_poll == if result is :repair(_) { old @repairs_since_poll + 1 } else { 0 }
+
   // A roll call comes after 64 repairs at most, and nothing but a roll call puts it off.
-  claim if (old self).awaits_report() { result is :poll(_) }
   claim @repairs_until_roll_call == match result {
     :repair(_) => old @repairs_until_roll_call - 1
-    :poll(_) => if (old self).awaits_report() { old @repairs_until_roll_call } else { 64 }
+    :poll(_) => if (old self).needs_short_poll() { old @repairs_until_roll_call } else { 64 }
   }
 
-  if @handhelds.any(handheld => handheld.owes_report()) {
+  if @is_short_poll_due() {
     return @poll(@ids_where(handheld => handheld.belongs_in_every_poll()))
   }
 
@@ -318,6 +338,17 @@ pub fn Depot.next(edit self) -> Transmission {
   @served_since_roll_call.clear()
   @repairs_until_roll_call = repairs_per_roll_call
   @poll(@ids_where(handheld => not handheld.is_loaded()))
+}
+
+fn Depot.is_short_poll_due(self) -> Bool {
+  claim result == @needs_short_poll()
+
+  if @repairs_since_poll >= repairs_per_reminder
+      and @handhelds.any(handheld => handheld.is_overdue()) {
+    return @repairs_until_roll_call > 0
+  }
+
+  @handhelds.any(handheld => handheld.owes_report())
 }
 
 // The planner sees only its audience, in which those who are earlier leave no later.
@@ -353,10 +384,12 @@ proof fn Depot.blames_earlier(self, audience: [read Handheld], sent: Repair) {
 
 fn Depot.poll(edit self, take asked: BitSet) -> Transmission {
   claim result is :poll(polled) and identical(polled, asked)
+  claim @repairs_since_poll == 0
   claim every i, was in old @handhelds {
     if asked.has(was.id()) { @handhelds[i].was_polled(was) } else { identical(@handhelds[i], was) }
   }
 
+  @repairs_since_poll = 0
   for edit handheld in @handhelds {
     if asked.has(handheld.id()) { handheld.record_poll() }
   }
@@ -430,6 +463,7 @@ fn Depot.record_repair(edit self, sent: Repair) {
   }
 
   claim @repairs_until_roll_call == old @repairs_until_roll_call - 1
+  claim @repairs_since_poll == old @repairs_since_poll + 1
   claim @repairs_sent == old @repairs_sent + 1
   claim @ledger.has_added(sent, old @handhelds, old @ledger)
   claim every i, was in old @handhelds {
@@ -440,6 +474,7 @@ fn Depot.record_repair(edit self, sent: Repair) {
     }
   }
 
+  @repairs_since_poll += 1
   @repairs_until_roll_call -= 1
   @served_since_roll_call.add_all(sent.meant_for)
   @repairs_sent += 1

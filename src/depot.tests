@@ -141,7 +141,10 @@ test "everyone who isn't loaded is polled after 64 repairs" {
   _ = depot.next()
   depot.report(1, BitSet.new())
   depot.report_missing(2, [])
-  for block in 0..64 { expect depot.next_blocks() == [Size(block)] }
+  for block in 0..64 {
+    if block > 0 and block % 8 == 0 { expect depot.next_poll() == [3] }
+    expect depot.next_blocks() == [Size(block)]
+  }
 
   expect depot.next_poll() == [1, 3]
 }
@@ -434,4 +437,61 @@ test "no poll is sent for a handheld that's signed off, though it has never repo
   depot.sign_off(1)
   depot.send_repairs(64)
   expect depot.next_poll() == [1, 2]
+}
+
+// Three handhelds that lack 100 blocks, of which handheld 2 misses the first roll call.
+fn depot_with_second_overdue() -> Depot {
+  var depot = depot_of(3, 100)
+  for id in 1..=3 { depot.report(id, BitSet.new()) }
+
+  expect depot.next_poll() == [1, 2, 3]
+  for id in [1, 3] { depot.report(id, BitSet.new()) }
+
+  depot
+}
+
+test "the polls for an overdue handheld count toward its going quiet" {
+  var depot = depot_with_second_overdue()
+  for _ in 0..2 {
+    for _ in 0..8 { expect depot.next_helped() == [1, 2, 3] }
+
+    expect depot.next_poll() == [2]
+  }
+
+  for _ in 0..8 { expect depot.next_helped() == [1, 3] }
+
+  expect depot.next_poll() == [2]
+}
+
+test "any poll asks an overdue handheld, and starts the count of 8 repairs again" {
+  var depot = depot_with_second_overdue()
+  depot.report_missing(1, [0, 1, 2])
+  depot.send_repairs(3)
+  expect depot.next_poll() == [1, 2]
+  depot.report_missing(1, [])
+  depot.send_repairs(8)
+  expect depot.next_poll() == [2]
+}
+
+test "the poll for an overdue handheld is the roll call if that's due, though a report is owed" {
+  var depot = depot_with_second_overdue()
+  depot.report_missing(1, blocks_from(0, 64))
+  for _ in 0..7 {
+    depot.send_repairs(8)
+    expect depot.next_poll() == [2]
+  }
+
+  depot.send_repairs(8)
+  expect depot.next_poll() == [1, 2, 3]
+}
+
+test "a repair can follow five unanswered polls in a row, so the repeater mustn't pause for those" {
+  var depot = depot_missing([[0], [0, 1], [1]])
+  expect depot.next_blocks() == [0]
+  for _ in 0..3 { expect depot.next_poll() == [1] }
+
+  for _ in 0..2 { expect depot.next_poll() == [1, 2, 3] }
+
+  depot.sign_off(2)
+  expect depot.next_blocks() == [0, 1]
 }

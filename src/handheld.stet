@@ -6,10 +6,12 @@ import ./roster { Carrier }
 // The radio loses polls and reports too, so one that goes unanswered doesn't mean much.
 const polls_until_quiet = 3
 
+pub type Presence = unheard | checked_in | signed_off
+
 pub type Handheld {
   pub readonly carrier: Carrier,
   pub readonly block_count: BlockCount,
-  pub readonly has_checked_in: Bool,
+  pub readonly presence: Presence,
 
   // The blocks that its latest report didn't confirm.
   pub readonly missing: BitSet,
@@ -37,17 +39,19 @@ pub type Handheld {
 
 pub fn Handheld.new(take carrier: Carrier, block_count: BlockCount) -> Handheld {
   missing = BitSet.new().complement(block_count)
-  Handheld { carrier, block_count, has_checked_in: false, missing, wanted: missing }
+  Handheld { carrier, block_count, presence: :unheard, missing, wanted: missing }
 }
 
 pub fn Handheld.id(self) -> roster.HandheldId { @carrier.handheld }
 
+pub fn Handheld.has_checked_in(self) -> Bool { @presence is :checked_in }
+
 pub fn Handheld.is_loaded(self) -> Bool { @missing.is_empty() }
 
 pub fn Handheld.is_waiting(self) -> Bool {
-  claim result == (@has_checked_in and any block: Int { @missing.has(block) })
+  claim result == (@has_checked_in() and any block: Int { @missing.has(block) })
 
-  @has_checked_in and not @is_loaded()
+  @has_checked_in() and not @is_loaded()
 }
 
 fn Handheld.is_quiet(self) -> Bool { @unanswered_polls >= polls_until_quiet }
@@ -63,9 +67,20 @@ pub fn Handheld.setbacks(self) -> Int { @failed_tries + @relapses }
 // It has been sent all that it's missing, so only a report can show what's left to do.
 pub fn Handheld.owes_report(self) -> Bool { @is_answering() and @wanted.is_empty() }
 
-// It gets nothing more until it reports. Its signal may be weak, so it needs many chances to.
+// It hasn't reported since the last poll that asked it, and is still expected to.
+pub fn Handheld.is_overdue(self) -> Bool {
+  claim result
+    == (@presence != :signed_off
+      and @unanswered_polls > 0
+      and any block: Int { @missing.has(block) })
+
+  not @is_loaded() and @presence is not :signed_off and @unanswered_polls > 0
+}
+
+// It's overdue, or gets nothing more until it reports. Its signal may be weak, so it needs many
+// chances to.
 pub fn Handheld.belongs_in_every_poll(self) -> Bool {
-  not @is_loaded() and (not @has_checked_in or @wanted.is_empty())
+  not @is_loaded() and (not @has_checked_in() or @wanted.is_empty() or @is_overdue())
 }
 
 // How many of these blocks it hasn't confirmed.
@@ -77,7 +92,7 @@ pub spec fn Handheld.gaps_in(self, blocks: [Size]) -> Int {
 pub spec fn Handheld.stands_as(self, was: Handheld) -> Bool {
   identical(@carrier, was.carrier)
     and identical(@missing, was.missing)
-    and @has_checked_in == was.has_checked_in
+    and @presence == was.presence
 }
 
 // Whether it wants every block that it's missing.
@@ -86,12 +101,12 @@ pub spec fn Handheld.is_up_to_date(self) -> Bool {
 }
 
 pub spec fn Handheld.has_just_reported(self) -> Bool {
-  @has_checked_in and @is_up_to_date() and @unanswered_polls == 0
+  @has_checked_in() and @is_up_to_date() and @unanswered_polls == 0
 }
 
 // Whether it's the handheld that it `was`, with the same blocks, but signed off.
 pub spec fn Handheld.is_signed_off_from(self, was: Handheld) -> Bool {
-  not @has_checked_in and identical(@missing, was.missing) and identical(@wanted, was.wanted)
+  @presence is :signed_off and identical(@missing, was.missing) and identical(@wanted, was.wanted)
 }
 
 // Whether it's the handheld that it `was`, after one more poll that it hasn't answered.
@@ -118,7 +133,7 @@ pub fn Handheld.record_report(edit self, held: BitSet) {
   if not @missing.has_all(missing) { @relapses += 1 }
 
   @has_been_tried = false
-  @has_checked_in = true
+  @presence = :checked_in
   @missing = missing
   @wanted = @missing
   @unanswered_polls = 0
@@ -140,4 +155,4 @@ pub fn Handheld.record_sent(edit self, blocks: [Size]) {
   @has_been_tried = true
 }
 
-pub fn Handheld.sign_off(edit self) { @has_checked_in = false }
+pub fn Handheld.sign_off(edit self) { @presence = :signed_off }

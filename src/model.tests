@@ -2,6 +2,7 @@
 // picked. It uses none of the real one's code.
 import bitset { BitSet }
 import random
+import ./delivery { BlockCount }
 import ./depot { Depot, Transmission }
 import ./roster { Carrier }
 
@@ -11,6 +12,7 @@ type Unit {
   sent: List<Int> = [],              // to it, since its last report
   sent_when_wanted: List<Int> = [],  // all morning, with repeats
   is_present: Bool = false,
+  is_signed_off: Bool = false,
   missed_polls: Int = 0,
   failed_tries: Int = 0,
   relapses: Int = 0,
@@ -18,13 +20,22 @@ type Unit {
 }
 
 // The units are in the order that their carriers leave.
-type Model { units: List<Unit>, repairs_since_roll_call: Int = 64, repairs: Int = 0 }
+type Model {
+  units: List<Unit>,
+  repairs_since_poll: Int = 0,
+  repairs_since_roll_call: Int = 64,
+  repairs: Int = 0,
+}
 
 type Packet = poll(asked: List<Int>) | repair(blocks: List<Int>, meant_for: List<Int>)
 
 fn Unit.is_waiting(self) -> Bool { @is_present and not @missing.is_empty() }
 
 fn Unit.is_answering(self) -> Bool { @is_waiting() and @missed_polls < 3 }
+
+fn Unit.is_overdue(self) -> Bool {
+  not @missing.is_empty() and not @is_signed_off and @missed_polls > 0
+}
 
 fn Unit.wanted(self) -> List<Int> {
   @missing.filter(block => @missed_polls < 3 and not @sent.has(block))
@@ -38,7 +49,7 @@ fn Unit.report(edit self, missing: [Int]) {
   }
 
   if missing.any(block => not @missing.has(block)) { @relapses += 1 }
-  self = Unit { ..self, missing, sent: [], is_present: true, missed_polls: 0 }
+  self = Unit { ..self, missing, sent: [], is_present: true, is_signed_off: false, missed_polls: 0 }
 }
 
 fn Model.served(self) -> List<Unit> {
@@ -100,6 +111,7 @@ fn choose_blocks(served: [Unit]) -> List<Int> {
 }
 
 fn Model.poll(edit self, asks: fn(Unit) -> Bool) -> Packet {
+  @repairs_since_poll = 0
   var asked = List<Int>()
   for edit unit in @units {
     if unit.missing.is_empty() or not asks(unit) { continue }
@@ -110,18 +122,24 @@ fn Model.poll(edit self, asks: fn(Unit) -> Bool) -> Packet {
   :poll(asked.sorted())
 }
 
+fn Model.roll_call(edit self) -> Packet {
+  @repairs_since_roll_call = 0
+  for edit unit in @units { unit.has_had_turn = false }
+
+  @poll(_ => true)
+}
+
 fn Model.next(edit self) -> Packet {
-  if @units.any(unit => unit.is_answering() and unit.wanted().is_empty()) {
-    return @poll(unit => not unit.is_present or unit.wanted().is_empty())
+  reminds = @repairs_since_poll >= 8 and @units.any(unit => unit.is_overdue())
+  if reminds and @repairs_since_roll_call == 64 { return @roll_call() }
+  if reminds or @units.any(unit => unit.is_answering() and unit.wanted().is_empty()) {
+    return @poll(unit => not unit.is_present or unit.wanted().is_empty() or unit.is_overdue())
   }
 
   served = @served()
   blocks = choose_blocks(served)
   if blocks.all(block => demand_for(block, served) == 0) or @repairs_since_roll_call == 64 {
-    @repairs_since_roll_call = 0
-    for edit unit in @units { unit.has_had_turn = false }
-
-    return @poll(_ => true)
+    return @roll_call()
   }
 
   helped = served.filter(unit => unit.gaps(blocks) == 1).map(unit => unit.id)
@@ -133,6 +151,7 @@ fn Model.next(edit self) -> Packet {
   }
 
   @repairs_since_roll_call += 1
+  @repairs_since_poll += 1
   @repairs += 1
   :repair(blocks, helped.sorted())
 }
@@ -154,14 +173,8 @@ fn packet_of(transmission: Transmission) -> Packet {
   }
 }
 
-type CarrierCount = Int where 1 <= it <= 16
-type FewBlocks = Int where 1 <= it <= 12
-
-test "the depot sends what a plain model does" (
-  carrier_count: CarrierCount,
-  block_count: FewBlocks,
-  seed: Int,
-) {
+// Of every 24 * `calm` packets, about 12 are followed by a report or a sign-off from each handheld.
+fn compare(carrier_count: Size, block_count: BlockCount, calm: Int, seed: Int) {
   var rng = random.new(seed)
   all_blocks = List.filled_by(block_count, block => Int(block))
   var carriers = List.filled_by(carrier_count, at => {
@@ -177,19 +190,20 @@ test "the depot sends what a plain model does" (
       .map(carrier => Unit { id: carrier.handheld, missing: all_blocks }),
   }
 
-  for _ in 0..100 {
+  for _ in 0..100 + 10 * calm {
     expect packet_of(depot.next()) == model.next()
     expect depot.transmissions_saved() == model.saved(all_blocks)
 
     // Most reports say what the last one did, so that failures add up.
     for edit unit in model.units {
-      missing = match rng.below(24) {
+      missing = match rng.below(24 * calm) {
         0..=7 => copy unit.missing
         8 | 9 => unit.missing.filter(_ => rng.below(2) == 0)
         10 => all_blocks.filter(_ => rng.below(3) == 0)
         11 => {
           depot.sign_off(unit.id)
           unit.is_present = false
+          unit.is_signed_off = true
           continue
         }
         else => continue
@@ -199,4 +213,19 @@ test "the depot sends what a plain model does" (
       unit.report(missing)
     }
   }
+}
+
+type CarrierCount = Int where 1 <= it <= 16
+type FewBlocks = Int where 1 <= it <= 12
+
+test "the depot sends what a plain model does" (
+  carrier_count: CarrierCount,
+  block_count: FewBlocks,
+  seed: Int,
+) {
+  compare(carrier_count, block_count, calm: 1, seed)
+}
+
+test "it also does through long runs of repairs, in which handhelds are overdue" (seed: Int) {
+  compare(carrier_count: 4, block_count: 60, calm: 10, seed)
 }

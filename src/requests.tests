@@ -40,6 +40,7 @@ type Morning {
   step: Int = 0,
   repairs: Int = 0,
   repairs_at_last_poll: Int = 0,
+  idle_polls: Int = 0,  // since the last repair or report
 }
 
 fn has_bit(set: [u8], n: Int) -> Bool { n / 8 < set.size and ((set[n / 8] >> (n % 8)) & 1) == 1 }
@@ -116,6 +117,7 @@ fn Morning.report(edit self, id: Int) {
 
   expect answer(edit @depot, @file, concat(["R", u16(id).be_bytes(), @file.digest[..8], set]))
     == "k"
+  @idle_polls = 0
   @devices[id].confirmed = held
   @devices[id].is_signed_off = false
   @devices[id].has_unanswered_poll = false
@@ -143,6 +145,9 @@ fn Morning.check_repair(self, blocks: [Int], meant_for: [u8]) {
   // Whoever has missed a poll is asked again before a ninth repair passes it by.
   expect @repairs - @repairs_at_last_poll < 8 or not @devices.any(device => device.is_overdue())
 
+  // PROTOCOL.md has the repeater pause after six, as there's nothing to send by then.
+  expect @idle_polls < 6
+
   var waiting = List<(Minute, Int)>()
   for id, device in @devices {
     if has_bit(meant_for, id) {
@@ -163,6 +168,7 @@ fn Morning.transmit(edit self) {
   if packet[0] == 'p' {
     @check_poll(packet[37..])
     @repairs_at_last_poll = @repairs
+    @idle_polls += 1
     for id in 0..@devices.size {
       if not has_bit(packet[37..], id) { continue }
       @devices[id].has_unanswered_poll = true
@@ -173,6 +179,7 @@ fn Morning.transmit(edit self) {
     blocks = packet[10..payload_at].chunks(2).map(pair => Int(pair.load_be16(0)))
     @check_repair(blocks, packet[payload_at + 1024..])
     @repairs += 1
+    @idle_polls = 0
     for id in 0..@devices.size {
       if @gets_through(id) { @devices[id].recover(blocks, packet[payload_at..][..1024]) }
     }
