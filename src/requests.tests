@@ -258,6 +258,28 @@ test "a handheld that lacks the blocks of all the faulty ones ahead of it is sti
   expect morning.devices[faulty_count].loaded_at is some(repairs) and repairs <= max_repairs
 }
 
+type Crowd = Int where 30 <= it <= 80
+
+test "the last to leave is loaded behind a crowd of faulty handhelds of every kind" (
+  crowd: Crowd,
+  last_starts_without: Share,
+  seed: Int,
+) {
+  set_time_limit(120s)
+  faults: List<Mishap> = [:dies_at(3), :hears_only_polls, :flickers, :has_bad_memory, :chatters]
+  var rng = random.new(seed)
+  faulty = List.filled_by(crowd, _ => Plan {
+    leaves: 0,
+    loss: rng.below(30),
+    starts_without: rng.below(30),
+    mishap: faults[rng.below(faults.size)],
+  })
+
+  last = Plan { leaves: 1, loss: 10, starts_without: last_starts_without }
+  var morning = Morning(faulty + [last], 12 * 1024, seed)
+  morning.run()
+}
+
 test "a handheld that keeps losing and finding a block doesn't hold up those behind it" {
   first: Mishap = each(:dies_at(1), :hears_only_polls)
   plans = [
