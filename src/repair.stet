@@ -214,10 +214,6 @@ fn Draft.recipients(self, audience: [read Handheld]) -> BitSet {
 
   var ids = BitSet.new()
   for at, handheld in audience {
-    invariant every id: Int {
-      ids.has(id) == any done in audience[..at] { done.id() == id and done.gaps_in(@blocks) == 1 }
-    }
-
     if @gaps[at] == 1 { ids.add(handheld.id()) }
   }
 
@@ -264,12 +260,8 @@ proof fn passing_is_fair(blocks: [Size], audience: [read Handheld], turn: Size) 
   require not has_room(audience[turn], blocks, audience[..turn])
   claim is_fair(blocks, audience[..turn + 1])
 
-  prove blocks[..blocks.size] == blocks
   prove audience[turn].gaps_in(blocks) == 1
     or is_crowded_out(audience[turn], blocks, audience[..turn])
-  prove every at in 0..=turn {
-    identical(audience[..turn + 1][..at], audience[..turn][..at])
-  }
 }
 
 // A block that spoils the repair for nobody earlier takes away nobody's reason for being left out.
@@ -285,8 +277,6 @@ proof fn stays_crowded_out(
   prove every other: Int {
     if is_in_the_way(other, blocks, earlier) { is_in_the_way(other, blocks + [block], earlier) }
   }
-
-  prove every count in 0..=blocks.size { (blocks + [block])[..count] == blocks[..count] }
 }
 
 proof fn adding_is_fair(blocks: [Size], block: Size, audience: [read Handheld], turn: Size) {
@@ -295,7 +285,6 @@ proof fn adding_is_fair(blocks: [Size], block: Size, audience: [read Handheld], 
   require not is_in_the_way(block, blocks, audience[..turn])
   claim is_fair(blocks + [block], audience[..turn + 1])
 
-  prove audience[turn].gaps_in(blocks + [block]) == 1
   prove every at in 0..turn {
     if audience[at].gaps_in(blocks) != 1 {
       is_crowded_out(audience[at], blocks + [block], audience[..at])
