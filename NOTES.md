@@ -20,7 +20,7 @@
 - A handheld is overdue if it isn't loaded or signed off, and hasn't reported since the last poll that asked it. While any is, a poll goes out once 8 repairs have gone by since the last poll. It asks only those that every poll asks, unless a roll call is due. It counts toward going quiet, and doesn't put off the roll call.
 - A handheld that misses three polls in a row is quiet until it reports. Every poll still asks it, but no repair is sent for it alone, and repairs are meant for it only if its carrier is the first to leave.
 - A handheld that keeps failing gives way, unless its carrier is the first to leave. That lasts while it has three more setbacks than another that's answering, apart from the first. Reporting no new block after being sent repairs is a setback, until it does report a new one. Reporting that it has lost blocks is a setback for the rest of the morning.
-- A handheld that gives way still gets a turn after each roll call, which is the poll of everyone who isn't loaded. One of the next 32 repairs is meant for it, if it has reported since its last one and any of them has room.
+- A handheld that gives way still gets a turn after each roll call, which is the poll of everyone who isn't loaded. One of the next 32 repairs is meant for it, if it has reported since its last one and the earlier handhelds leave room in any of them.
 - The handhelds that are being served take turns in leaving order, until the repair has 64 blocks. Each that lacks none of its blocks adds one that it wants, if any spoils it for nobody earlier. A later one that's then missing two or more is left out, which is no setback. So an empty handheld gets little until those before it are loaded.
 - Of the blocks that would do, one that leaves nobody out is chosen if there is one. After that comes whichever keeps the sooner of the later handhelds in the repair, then the one that most want, and then the lowest.
 - The first carrier to leave is helped by every repair, but isn't always the first to be loaded, since others may be missing fewer blocks.

@@ -17,7 +17,7 @@ Build it with `stet build`, which writes tmp/main. This serves a made-up file to
 `--heard` starts each handheld with most of the file, as after a first broadcast. Without it they start empty, and the server sends it all.
 
 - **The roster** is a CSV file with the columns `handheld` (a number from 0 to 1023), `name` and `leaves` (a date and time, such as 2027-01-07T04:30:00-05:00).
-- **The file** can have from 1 byte to 8 MiB. It and the roster are read at the start, so start the server again for each morning.
+- **The file** can have from 1 byte to 8 MiB. It and the roster are read at the start, so start the server again for each morning. With 8 MiB and 1,024 handhelds, the server takes about 90 MB.
 - **The output** has a line with the totals so far as each handheld is loaded. On SIGTERM or Ctrl-C it lists those that aren't, and the final totals.
 - **Nothing is saved.** After a restart the handhelds report again and carry on from there, and the totals start at 0.
 - **The exit code** is 2 if it couldn't start, and 1 if its socket failed. If nothing reads its output, it waits up to 5 seconds a minute, drops lines, and exits with 101 when it's stopped.
@@ -34,7 +34,7 @@ Build it with `stet build`, which writes tmp/main. This serves a made-up file to
 **Repairs**
 - Every handheld that a repair is meant for has confirmed holding all but one of its blocks.
 - Each repair is meant for the unfinished carrier who leaves first, among those whose handhelds have reported and aren't signed off.
-- A handheld that's answering, and doesn't keep failing, is left out of a repair only for the sake of carriers who leave no later. Either their blocks fill the repair, or it lacks two of those, or every block that it wants would spoil the repair for one of them. Being left out changes nothing in its record.
+- A handheld that's answering, and doesn't keep failing, is left out of a repair only for the sake of carriers who leave no later. Either their blocks fill the repair, or it lacks two of those, or every block that it wants would spoil the repair for one of them. Being left out changes nothing in its record. Later carriers can still sway which blocks the earlier ones pick, as NOTES.md says.
 - However badly it has fared, the same goes for a handheld that answers a roll call (the poll of everyone who isn't loaded), in the next repair.
 - A repair's payload is the exclusive-or of the blocks that it lists, and the exclusive-or of that with all of them but one gives exactly that one.
 - Transmissions saved is what the blocks are worth, less the repairs sent, or 0 if that's negative. A block is worth the most times that it has been sent to any one handheld that wanted it. A handheld wants a block if it's missing it, hasn't been sent it since its last report, and hasn't gone quiet.
@@ -58,10 +58,10 @@ Build it with `stet build`, which writes tmp/main. This serves a made-up file to
 The proofs start from the carriers that the CSV reader returns, the file's bytes and its digest, and they trust Stet's libraries for HMAC and random numbers. They say what a reply holds, but not that it's sent or arrives.
 
 ## What's only tested
-- That every working handheld does get loaded, whatever happens to the others. The tests run whole mornings with lost packets, and handhelds that die, arrive late, sign off and come back, are wiped and say so, hear only polls, keep losing blocks or report unasked.
+- That every working handheld does get loaded, whatever happens to the others. The tests run whole mornings with lost packets, crowds of up to 80 faulty handhelds, and ones that die, arrive late, sign off and come back, are wiped and say so, hear only polls, keep losing blocks or report unasked.
 - That there's no repair to send when PROTOCOL.md has the repeater pause after six polls.
 - That a handheld which answers its polls is never left out of more than 64 repairs in a row that had room for it.
-- Who gives way, which of the blocks that would do a repair picks, and the order of carriers with the same time. These are compared with a plain model, in src/model.tests.
+- Who keeps failing and gives way, which block is picked when several would do, and the order of carriers with the same time. These are compared with a plain model, in src/model.tests.
 - How long loading takes. With 40 carriers, 2,000 blocks and a tenth lost, an empty last handheld is loaded within 2,800 repairs, and the others within 450.
 - That the savings are real: on a clear radio, transmissions saved ends as the number of different blocks that were missing, less the repairs sent, or 0 if that's negative.
 - Reading the roster, the file and the key, that the digest is the file's SHA-256, the dispatcher's output and the exit codes.

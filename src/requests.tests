@@ -307,7 +307,7 @@ test "a handheld with a weak signal is loaded, though two ahead of it keep losin
   morning.run()
 }
 
-test "handhelds with weak signals are loaded, though only the roll calls ask them" {
+test "handhelds with weak signals are loaded, though chattering ones never call for a poll" {
   plans = [
     Plan { leaves: 0, loss: 57, starts_without: 39, mishap: :chatters },
     Plan { leaves: 0, loss: 59, starts_without: 46 },
