@@ -1,21 +1,29 @@
 # Notes
 
 ## Open questions
-- **May a later handheld steer an earlier one's choice of block?** It does where a block would leave nobody out, as the owner asked, and that can cost a carrier between them a place in that repair. Say Ann lacks block 0, Bo 1 and 2, Cy 1, and Dee 0 and 1. Bo adds 2, since 1 would leave Dee out, and then Cy's block would spoil it for Bo. Rule 9 is read as allowing that, since it's Bo who is in Cy's way. The alternative is to add 1, and leave Dee out.
+- **Is a second warning due when a handheld that's at risk passes to another carrier who's at risk too?** There's none, since the owner has a handheld warned of once, and a new name may only be a spelling put right. Rule 12 is read as allowing that, since the list that SIGHUP prints has the new name. The alternative is to warn again whenever the name changes.
 
 ## Rules that must always hold
 1. A repair that's meant for my handheld is one that it can use: it has confirmed holding all but one of the repair's blocks.
-2. If I leave first of those who have reported and aren't loaded or signed off, every repair helps me.
+2. If I leave first of those who have reported and aren't loaded, signed off or gone, every repair helps me.
 3. A block counts as received only when my handheld says so.
 4. What my handheld recovers is exactly the depot's file.
 5. Other people's dead or faulty handhelds never stop mine from being loaded, however many of them leave earlier.
 6. Nobody without the repeater's key can ask for the file or speak for a handheld, and a request that's repeated or late changes nothing.
 7. Every transmission that's reported as saved was saved, against sending one block to a packet. Repairs are counted as they're sent, and not as they're heard.
-8. On a clear radio, transmissions saved ends as the number of different blocks that were missing, less the repairs sent, or 0 if that's negative.
-9. A handheld whose carrier leaves after me never keeps mine out of a repair, unless mine is quiet or is giving way.
+8. On a clear radio, transmissions saved ends as the number of different blocks that were missing, less the repairs sent, or 0 if that's negative. A block that was never sent, because those who lacked it left or were dropped, doesn't count.
+9. A handheld whose carrier leaves after me never keeps mine out of a repair, unless mine is quiet or is giving way. It may steer an earlier handheld's choice of block, though, and that block may keep mine out.
+10. Reading the roster again never changes the totals, or what's known of a handheld that stays on it. A refused roster changes nothing.
+11. While my handheld is answering, the clock never costs me my place.
+12. The dispatcher is warned of every carrier who's at risk, even if the repeater has stopped.
 
 ## Other rules
-- Carriers with the same time go in the roster's order.
+- Carriers with the same time go in the latest roster's order.
+- A new roster takes effect whole, between two requests, and the repeater's ticket and its last reply stay good. A number that stays keeps its blocks, sign-off, missed polls and setbacks, and takes its new name and time. One that's dropped isn't polled, served or listed, and requests for it are refused with code 2.
+- A number that's added, or comes back, starts as it would at the start of the morning. The next new packet is then a roll call, whatever other poll is due. Savings count what was sent to each number all morning, even before it was dropped.
+- A carrier has gone while the clock has reached their time and their handheld is quiet. No repair is meant for them, and the next in line counts as the first to leave, in every rule. Their handheld is polled just as before. A report gives them their place back, and so does a time that's moved into the future.
+- A carrier is at risk while their handheld isn't loaded, and their time is at most `--warn` minutes away or has passed, even if they're signed off or gone. The warning comes within two seconds, and those that are due together come in leaving order. A handheld is warned of once, and again only if it has stopped being at risk in between, however briefly.
+- The warnings that a new roster brings on come after its list and its totals.
 - Everyone who isn't loaded is polled after 64 repairs at most, and a handheld is polled at once when it has been sent all that it's missing. Every poll also asks those that are overdue, haven't reported yet or are signed off, unless they're loaded.
 - A handheld is overdue if it isn't loaded or signed off, and hasn't reported since the last poll that asked it. While any is, a poll goes out once 8 repairs have gone by since the last poll. It asks only those that every poll asks, unless a roll call is due. It counts toward going quiet, and doesn't put off the roll call.
 - A handheld that misses three polls in a row is quiet until it reports. Every poll still asks it, but no repair is sent for it alone, and repairs are meant for it only if its carrier is the first to leave.

@@ -25,6 +25,7 @@ Build it with `stet build`, which writes tmp/main. This serves a made-up file to
 ## Limits
 - **A carrier counts only once their handheld has reported.** Until then, repairs are planned without them, and they're asked again every 8 repairs.
 - **The times only set the order.** The clock isn't read, so a first carrier stays first after their time has passed, or their handheld has gone quiet. The others still get loaded, but if that handheld lacks much of the file, few blocks can be combined until it's signed off.
+- **A later handheld can steer an earlier one's choice of block,** and so cost a carrier between them a place in that repair. Say Ann lacks block 0, Bo 1 and 2, Cy 1, and Dee 0 and 1. Bo adds 2, since 1 would leave Dee out, and then Cy's block would spoil it for Bo.
 - **An empty handheld finishes late,** unless it's early in line, since it's left out of the repairs that combine blocks for earlier carriers.
 - **Savings are against one block to a packet, and are counted as sent, not as heard.** Polls and reports aren't counted. A first handheld that answers polls but hears no repairs raises the figure, and a repair counts even if it's never broadcast. The figure falls when a block goes out twice where one plain packet would have reached everyone, and a shortfall is made up before it rises above 0 again.
 - **A loaded handheld isn't polled again.** One that's wiped or swapped stays listed as loaded until it reports unasked, as PROTOCOL.md requires. If that report is lost, its next chance is a poll that asks nobody, which comes only once all the others are loaded.
@@ -34,7 +35,7 @@ Build it with `stet build`, which writes tmp/main. This serves a made-up file to
 **Repairs**
 - Every handheld that a repair is meant for has confirmed holding all but one of its blocks.
 - Each repair is meant for the unfinished carrier who leaves first, among those whose handhelds have reported and aren't signed off.
-- A handheld that's answering, and doesn't keep failing, is left out of a repair only for the sake of carriers who leave no later. Either their blocks fill the repair, or it lacks two of those, or every block that it wants would spoil the repair for one of them. Being left out changes nothing in its record. Later carriers can still sway which blocks the earlier ones pick, as NOTES.md says.
+- A handheld that's answering, and doesn't keep failing, is left out of a repair only for the sake of carriers who leave no later. Either their blocks fill the repair, or it lacks two of those, or every block that it wants would spoil the repair for one of them. Being left out changes nothing in its record. Later carriers can still sway which blocks the earlier ones pick, as the limits say.
 - However badly it has fared, the same goes for a handheld that answers a roll call (the poll of everyone who isn't loaded), in the next repair.
 - A repair's payload is the exclusive-or of the blocks that it lists, and the exclusive-or of that with all of them but one gives exactly that one.
 - Transmissions saved is what the blocks are worth, less the repairs sent, or 0 if that's negative. A block is worth the most times that it has been sent to any one handheld that wanted it. A handheld wants a block if it's missing it, hasn't been sent it since its last report, and hasn't gone quiet.
