@@ -172,11 +172,11 @@ pub spec fn Depot.has_no_room_for(self, handheld: Handheld, sent: Repair) -> Boo
 }
 
 // Whether it has three more setbacks than another that's answering, apart from the first to leave.
-pub spec fn Depot.finds_failing(self, handheld: Handheld) -> Bool {
+pub spec fn Depot.finds_failing(self, handheld: Handheld, now: Moment) -> Bool {
   any at, other in @handhelds {
     other.is_answering()
       and other.setbacks() + 3 <= handheld.setbacks()
-      and any earlier in @handhelds[..at] { earlier.is_waiting() }
+      and any earlier in @handhelds[..at] { earlier.is_in_line(now) }
   }
 }
 
@@ -197,16 +197,16 @@ pub spec fn Depot.needs_short_poll(self) -> Bool {
 
 // Whether no poll is due, and either the first to leave is answering, or somebody else is and none
 // of those has been sent anything since it reported.
-pub spec fn Depot.is_ready_for_repair(self) -> Bool {
+pub spec fn Depot.is_ready_for_repair(self, now: Moment) -> Bool {
   @repairs_until_roll_call > 0
     and not @awaits_report()
     and not @owes_reminder()
-    and (@is_first_answering() or @are_others_ready())
+    and (@is_first_answering(now) or @are_others_ready())
 }
 
-spec fn Depot.is_first_answering(self) -> Bool {
+spec fn Depot.is_first_answering(self, now: Moment) -> Bool {
   any at, first in @handhelds {
-    first.is_answering() and every earlier in @handhelds[..at] { not earlier.is_waiting() }
+    first.is_answering() and every earlier in @handhelds[..at] { not earlier.is_in_line(now) }
   }
 }
 
@@ -217,7 +217,7 @@ spec fn Depot.are_others_ready(self) -> Bool {
 }
 
 // Chooses what to transmit, and records that it was sent.
-pub fn Depot.next(edit self) -> Transmission {
+pub fn Depot.next(edit self, now: Moment) -> Transmission {
   claim if result is :repair(sent) {
     every block in sent.blocks { block < @block_count }
   }
@@ -226,25 +226,26 @@ pub fn Depot.next(edit self) -> Transmission {
   claim @handhelds.size == old @handhelds.size
   claim every i, was in old @handhelds { @handhelds[i].stands_as(was) }
 
-  // Every handheld that a repair is meant for has confirmed all but one of its blocks.
+  // Every handheld that a repair is meant for has confirmed all but one of its blocks, and its
+  // carrier hasn't gone.
   claim if result is :repair(sent) {
     every id: Int {
       if sent.meant_for.has(id) {
         any handheld in old @handhelds {
-          handheld.id() == id and handheld.is_waiting() and handheld.gaps_in(sent.blocks) == 1
+          handheld.id() == id and handheld.is_in_line(now) and handheld.gaps_in(sent.blocks) == 1
         }
       }
     }
   }
 
-  // Each repair helps a carrier who's waiting, and nobody who's waiting leaves before them.
+  // Each repair helps a carrier who's in line, and nobody who's in line leaves before them.
   claim if result is :repair(sent) {
     any first in old @handhelds {
-      first.is_waiting()
+      first.is_in_line(now)
         and sent.meant_for.has(first.id())
         and first.gaps_in(sent.blocks) == 1
         and every other in old @handhelds {
-          if other.is_waiting() { first.carrier.leaves <= other.carrier.leaves }
+          if other.is_in_line(now) { first.carrier.leaves <= other.carrier.leaves }
         }
     }
   }
@@ -252,7 +253,7 @@ pub fn Depot.next(edit self) -> Transmission {
   // A later carrier never keeps a handheld out of a repair, unless it's quiet or keeps failing.
   claim if result is :repair(sent) {
     every handheld in old @handhelds {
-      if handheld.is_answering() and not (old self).finds_failing(handheld) {
+      if handheld.is_answering() and not (old self).finds_failing(handheld, now) {
         sent.meant_for.has(handheld.id()) or (old self).has_no_room_for(handheld, sent)
       }
     }
@@ -293,7 +294,7 @@ pub fn Depot.next(edit self) -> Transmission {
   }
 
   // It does send a repair whenever nothing calls for a poll, even if the first to leave is quiet.
-  claim if (old self).is_ready_for_repair() { result is :repair(_) }
+  claim if (old self).is_ready_for_repair(now) { result is :repair(_) }
 
   // A poll asks only handhelds that aren't loaded. A roll call asks them all, and any other asks
   // those that are overdue or will get nothing more until they're heard.
@@ -329,8 +330,8 @@ pub fn Depot.next(edit self) -> Transmission {
     return @poll(@ids_where(handheld => handheld.belongs_in_every_poll()))
   }
 
-  if @repairs_until_roll_call > 0 and repair.plan(@audience(), @block_count) is some(planned) {
-    proof @blames_earlier(@audience(), planned)
+  if @repairs_until_roll_call > 0 and repair.plan(@audience(now), @block_count) is some(planned) {
+    proof @blames_earlier(@audience(now), planned)
     @record_repair(planned)
     return :repair(planned)
   }
@@ -397,28 +398,28 @@ fn Depot.poll(edit self, take asked: BitSet) -> Transmission {
   :poll(asked)
 }
 
-// The handhelds that the next repair is planned for. The first to leave is always there. Others are
+// The handhelds that the next repair is planned for. The first in line is always there. Others are
 // left out if they're quiet, or keep failing and aren't owed a turn, since gaps that never close
 // could keep the blocks that the rest need out of every repair.
-fn Depot.audience(self) -> List<read Handheld> {
+fn Depot.audience(self, now: Moment) -> List<read Handheld> {
   claim every member in result {
-    member.is_waiting() and any handheld in @handhelds { identical(handheld, member) }
+    member.is_in_line(now) and any handheld in @handhelds { identical(handheld, member) }
   }
 
   claim every handheld in @handhelds {
-    if handheld.is_waiting() {
+    if handheld.is_in_line(now) {
       result.size > 0 and result[0].carrier.leaves <= handheld.carrier.leaves
     }
   }
 
-  claim if @is_first_answering() { result.size > 0 and result[0].is_answering() }
+  claim if @is_first_answering(now) { result.size > 0 and result[0].is_answering() }
   claim every at in 1..result.size { result[at].is_answering() }
   claim every i in 0..result.size {
     every j in i..result.size { result[i].carrier.leaves <= result[j].carrier.leaves }
   }
 
   claim every handheld in @handhelds {
-    if handheld.is_answering() and (not @finds_failing(handheld) or @owes_turn_to(handheld)) {
+    if handheld.is_answering() and (not @finds_failing(handheld, now) or @owes_turn_to(handheld)) {
       any member in result { identical(member, handheld) }
     }
   }
@@ -428,7 +429,7 @@ fn Depot.audience(self) -> List<read Handheld> {
   }
 
   var audience = List<read Handheld>()
-  first = @handhelds.find_where(handheld => handheld.is_waiting()) else return audience
+  first = @handhelds.find_where(handheld => handheld.is_in_line(now)) else return audience
   audience.push(@handhelds[first])
 
   others = @handhelds[first + 1..]

@@ -1,3 +1,6 @@
+// Nobody's time has come yet.
+const start = Moment.epoch()
+
 // Handheld 1's carrier leaves first, then 2's, and so on. The roster has them the other way round.
 fn depot_of(carrier_count: HandheldId, block_count: BlockCount) -> Depot {
   var carriers = List<Carrier>()
@@ -13,19 +16,19 @@ fn Depot.report_missing(edit self, id: HandheldId, missing: [Size]) {
 }
 
 fn Depot.next_poll(edit self) -> List<Size>? {
-  :poll(asked) = @next() else return none
+  :poll(asked) = @next(start) else return none
   asked.list()
 }
 
 fn Depot.next_blocks(edit self) -> List<Size>? {
-  :repair(sent) = @next() else return none
+  :repair(sent) = @next(start) else return none
   sent.blocks
 }
 
 // Polls a new depot, and has handhelds 1, 2 and so on report that they're missing these blocks.
 fn depot_missing(gaps: [List<Size>], block_count: BlockCount = 8) -> Depot {
   var depot = depot_of(gaps.size, block_count)
-  _ = depot.next()
+  _ = depot.next(start)
   for at, missing in gaps { depot.report_missing(at + 1, missing) }
 
   depot
@@ -124,7 +127,7 @@ test "a shortfall in the savings is made up before they rise above 0" {
 
 test "an earlier carrier who checks in late goes to the front" {
   var depot = depot_of(2, 4)
-  _ = depot.next()
+  _ = depot.next(start)
   depot.report_missing(2, [0, 1, 2, 3])
   expect depot.next_blocks() == [0]
   depot.report_missing(1, [3])
@@ -138,7 +141,7 @@ test "carriers who leave together go in the roster's order" {
 
 test "everyone who isn't loaded is polled after 64 repairs" {
   var depot = depot_of(3, 100)
-  _ = depot.next()
+  _ = depot.next(start)
   depot.report(1, BitSet.new())
   depot.report_missing(2, [])
   for block in 0..64 {
@@ -187,7 +190,7 @@ test "a quiet handheld that isn't first doesn't keep blocks apart" {
 
   depot.report_missing(1, [0])
   depot.report_missing(2, [1])
-  :repair(sent) = depot.next() else panic("two handhelds are waiting")
+  :repair(sent) = depot.next(start) else panic("two handhelds are waiting")
   expect sent.blocks == [0, 1] and sent.meant_for.list() == [1, 2]
 }
 
@@ -219,12 +222,12 @@ test "a handheld that keeps failing gives way to a later one, and then gets its 
     depot.report_missing(2, [0, 1])
   }
 
-  :repair(sent) = depot.next() else panic("three handhelds are waiting")
+  :repair(sent) = depot.next(start) else panic("three handhelds are waiting")
   expect sent.blocks == [0, 1] and sent.meant_for.list() == [1, 3]
 
   depot.report_missing(1, [0])
   depot.report_missing(3, [])
-  :repair(again) = depot.next() else panic("two handhelds are waiting")
+  :repair(again) = depot.next(start) else panic("two handhelds are waiting")
   expect again.blocks == [0] and again.meant_for.list() == [1, 2]
 }
 
@@ -234,7 +237,7 @@ fn depot_with_rivals() -> Depot { depot_missing([[0], [0, 1, 2, 3], [1]]) }
 
 // Sends a repair that handheld 1 doesn't get, and returns the handhelds that it's meant for.
 fn Depot.try_repair(edit self) -> List<Size> {
-  :repair(sent) = @next() else panic("handheld 1 is waiting")
+  :repair(sent) = @next(start) else panic("handheld 1 is waiting")
   @report_missing(1, [0])
   sent.meant_for.list()
 }
@@ -319,7 +322,7 @@ fn depot_with_setbacks(gaps: [List<Size>], block_count: BlockCount) -> Depot {
 }
 
 fn Depot.next_helped(edit self) -> List<Size>? {
-  :repair(sent) = @next() else return none
+  :repair(sent) = @next(start) else return none
   sent.meant_for.list()
 }
 
@@ -352,7 +355,7 @@ test "a handheld that gives way gets no turn until it has reported on its last o
 
 // Sends a repair, and returns its blocks and the handhelds that it's meant for.
 fn Depot.next_repair(edit self) -> Text {
-  :repair(sent) = @next() else return "a poll"
+  :repair(sent) = @next(start) else return "a poll"
   "{sent.blocks} for {sent.meant_for.list()}"
 }
 
@@ -410,7 +413,7 @@ fn depot_with_first_unheard() -> Depot {
 }
 
 fn Depot.send_repairs(edit self, count: Size) {
-  for _ in 0..count { expect @next() is :repair(_) }
+  for _ in 0..count { expect @next(start) is :repair(_) }
 }
 
 test "a handheld that misses a poll is asked again every 8 repairs, and the roll call is on time" {
@@ -494,4 +497,62 @@ test "a repair can follow five unanswered polls in a row, so the repeater mustn'
 
   depot.sign_off(2)
   expect depot.next_blocks() == [0, 1]
+}
+
+// Sends packets until there's a repair, and returns the handhelds that it's meant for.
+fn Depot.helped_at(edit self, now: Moment) -> List<Size> {
+  for _ in 0..6 {
+    if @next(now) is :repair(sent) { return sent.meant_for.list() }
+  }
+
+  []
+}
+
+// Handheld 1 has been sent its one block, and has missed three polls since.
+fn depot_with_first_quiet() -> Depot {
+  var depot = depot_missing([[0], [1, 2, 3]])
+  expect depot.next_blocks() == [0, 1]
+  for _ in 0..3 { expect depot.next_poll() == [1] }
+
+  depot
+}
+
+test "a quiet carrier has gone from the moment that their time comes, until they report" {
+  var depot = depot_with_first_quiet()
+  expect depot.helped_at(start + 1m - 1us) == [1, 2]
+  expect depot.helped_at(start + 1m) == [2]
+  depot.report_missing(1, [0])
+  expect depot.helped_at(start + 1m) == [1]
+}
+
+test "a carrier who had gone has their place back if the clock is set back" {
+  var depot = depot_with_first_quiet()
+  expect depot.helped_at(start + 1m) == [2]
+  expect depot.helped_at(start) == [1, 2]
+}
+
+test "a carrier who has gone is still polled, though nobody else is left" {
+  var depot = depot_with_first_quiet()
+  depot.report_missing(2, [])
+  for _ in 0..10 {
+    expect depot.next(start + 1h) is :poll(asked) and asked.list() == [1]
+  }
+}
+
+test "behind a carrier who has gone, the next in line is helped though they're quiet too" {
+  var depot = depot_missing([[0], [1], [2, 3, 4]])
+  expect depot.next_blocks() == [0, 1, 2]
+  for _ in 0..3 { expect depot.next_poll() == [1, 2] }
+
+  expect depot.helped_at(start + 1m) == [2, 3]
+  expect depot.helped_at(start + 2m) == [3]
+}
+
+test "behind a carrier who has gone, the next in line doesn't give way" {
+  var depot = depot_with_setbacks([[0], [1, 2, 3], [4, 5, 6]], block_count: 8)
+  expect depot.next_helped() == [1, 2, 3]
+  for _ in 0..3 { expect depot.next_poll() == [1] }
+
+  expect depot.helped_at(start) == [1, 3]
+  expect depot.helped_at(start + 1m) == [2, 3]
 }

@@ -62,6 +62,22 @@ pub fn Handheld.is_answering(self) -> Bool {
   @is_waiting() and not @is_quiet()
 }
 
+// Its carrier's time has come, and it's quiet. One who's late but answering is still at the depot.
+pub fn Handheld.has_gone(self, now: Moment) -> Bool {
+  claim result == (@carrier.leaves <= now and @unanswered_polls >= 3)
+
+  now >= @carrier.leaves and @is_quiet()
+}
+
+pub fn Handheld.is_in_line(self, now: Moment) -> Bool {
+  claim result == (@is_waiting() and not @has_gone(now))
+
+  // While a handheld is answering, the clock never costs its carrier their place.
+  claim if @is_answering() { result }
+
+  @is_waiting() and not @has_gone(now)
+}
+
 pub fn Handheld.setbacks(self) -> Int { @failed_tries + @relapses }
 
 // It has been sent all that it's missing, so only a report can show what's left to do.

@@ -30,13 +30,17 @@ pub fn Link.respond(
   file: Delivery,
   sender: net.Peer,
   request: [u8],
+  now: Moment,
 ) -> List<u8>? {
   proved require depot.block_count == file.block_count()
   claim if result is some(reply) { reply.size <= max_reply_size }
 
   // A request with the current ticket is carried out once, and uses up that ticket.
   spec is_current = request.starts_with("Q") and request.be64(1) == old @ticket
-  claim before requests.answer(_, _, message) { is_current and message == request[9..] }
+  claim before requests.answer(_, _, message, at) {
+    is_current and message == request[9..] and at == now
+  }
+
   claim if is_current {
     @ticket == old @ticket +% 1
       and requests.answer.calls.size == 1
@@ -66,7 +70,7 @@ pub fn Link.respond(
 
   if ticket == @ticket {
     @ticket +%= 1
-    reply = @reply_to(ticket, requests.answer(edit depot, file, request[header_size..]))
+    reply = @reply_to(ticket, requests.answer(edit depot, file, request[header_size..], now))
     @last = Exchange { sender, request, reply }
     return reply
   }

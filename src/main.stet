@@ -44,22 +44,25 @@ fn serve(socket: net.Socket, key: Key, edit depot: Depot, file: Delivery) {
   proved require depot.block_count == file.block_count()
 
   // Only a request with a good signature is ever looked at.
-  claim before Link.respond(_, _, _, _, request) {
+  claim before Link.respond(_, _, _, _, request, _) {
     last signing.verify returned some(verified) and verified == request
   }
 
   // All that's ever sent is the signed reply to the latest request, to whoever sent that.
-  claim before Link.respond(_, _, _, sender, _) {
+  claim before Link.respond(_, _, _, sender, _, _) {
     last Udp.receive returned :ok(_, peer) and peer == sender
   }
 
   claim before Udp.reply(_, to, datagram) {
-    last Link.respond(_, _, _, sender, _) returned some(reply)
+    last Link.respond(_, _, _, sender, _, _) returned some(reply)
       and to == sender
       and last signing.sign(_, message) returned some(signed)
       and message == reply
       and datagram == signed
   }
+
+  // Who has gone is judged by the clock.
+  claim before Link.respond(_, _, _, _, _, now) { last Clock.now returned time and time == now }
 
   // The first ticket is 64 random bits, so a request from an earlier run is unlikely to have it.
   claim before Link.new(ticket) { last Random.bytes returned bytes and bytes.be64(0) == ticket }
@@ -81,7 +84,7 @@ fn serve(socket: net.Socket, key: Key, edit depot: Depot, file: Delivery) {
 
     request = verified else continue
     were_loaded = depot.loaded()
-    reply = link.respond(edit depot, file, sender, request) else continue
+    reply = link.respond(edit depot, file, sender, request, Clock.now()) else continue
 
     // A reply that can't be sent is like one that's lost, and the repeater asks again.
     if signing.sign(key, reply) is some(signed) { _ = Udp.reply(socket, sender, signed) }

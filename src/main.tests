@@ -1,8 +1,9 @@
 // These tests run the real main on a simulated network and clock.
+import bitset { BitSet }
 import sha256
 import tasks
 import server/scenarios {
-  checkpoint, run_command, send_sigterm, start, udp_connect_to, write_bytes,
+  checkpoint, move_clock, run_command, send_sigterm, start, udp_connect_to, write_bytes, write_file,
 }
 
 with scenarios
@@ -285,4 +286,101 @@ test "the server exits with 1 if its socket fails, and still prints the totals" 
       expect result.stdout.ends_with("0 of 3 loaded, repairs sent: 0, transmissions saved: 0\n")
     },
   )
+}
+
+// A handheld's number, its carrier's name, and how long after the start they leave.
+type Route = (Int, Text, Duration)
+
+const ann: Route = (1, "Ann", 1h)
+const bo: Route = (2, "Bo", 2h)
+
+type Morning { start: Moment, block_count: Size, tag: List<u8> }
+
+fn Morning.roster_of(self, routes: [Route]) -> Text {
+  rows = routes.map(((id, name, wait)) => "{id},{name},{@start + wait}\n")
+  "handheld,name,leaves\n" + rows.join("")
+}
+
+// Starts a server whose carriers' times count from now.
+fn with_morning(routes: [Route], block_count: Size = 2, scenario: fn(Morning)) {
+  file = List.filled(1024 * block_count, u8(7))
+  scenarios.run(
+    main,
+    autostart: false,
+    settings: ["REPEATER_KEY={secret}"],
+    files: [("addresses", file)],
+    () => {
+      morning = Morning {
+        start: Moment.from_ms(checkpoint().at),
+        block_count,
+        tag: sha256.sha256(file)[..8],
+      }
+
+      write_file("roster.csv", morning.roster_of(routes))
+      start(["--listen", "127.0.0.1:8090", "--roster", "roster.csv", "--file", "addresses"])
+      udp_connect_to("repeater", 8090)
+      scenario(morning)
+    },
+  )
+}
+
+fn Morning.report_of(self, id: u8, missing: [Size]) -> List<u8> {
+  held = BitSet.of(missing).complement(@block_count)
+  concat(["R", [0, id], @tag, held.key().flat_map(word => copy word.le_bytes()[..])])
+}
+
+fn Morning.report_missing(self, id: u8, missing: [Size]) {
+  expect ask(@report_of(id, missing)) == "k"
+}
+
+fn numbers_in(set: [u8]) -> List<Size> {
+  BitSet.of_words(set.chunks(8).map(chunk => chunk.load_le64_padded())).list()
+}
+
+// Says who a poll asks, or which blocks a repair has and who it's meant for.
+fn describe(packet: [u8]) -> Text {
+  if packet[0] == 'p' { return "poll {numbers_in(packet[37..])}" }
+  payload_at = 10 + 2 * Int(packet[9])
+  blocks = packet[10..payload_at].chunks(2).map(pair => pair.load_be16(0))
+  "{blocks} for {numbers_in(packet[payload_at + 1024..])}"
+}
+
+fn next_packet() -> Text { describe(ask("N")) }
+
+fn blocks_from(first: Size) -> List<Size> { List.filled_by(100 - first, at => Size(first + at)) }
+
+// Of 100 blocks, Ann and Bo report having none. Then Ann stops answering, and after 80 repairs
+// she has missed three polls.
+fn Morning.let_ann_go_quiet(self) {
+  expect next_packet() == "poll [1, 2]"
+  for id in [u8(1), 2] { @report_missing(id, blocks_from(0)) }
+
+  for block in 0..64 { expect next_packet() == "[{block}] for [1, 2]" }
+
+  expect next_packet() == "poll [1, 2]"
+  @report_missing(2, blocks_from(64))
+  for block in 64..80 {
+    expect next_packet() == "[{block}] for [1, 2]"
+    if block % 8 == 7 { expect next_packet() == "poll [1]" }
+  }
+}
+
+test "a late carrier keeps their place until they're quiet, and has it back when they report" {
+  with_morning([(1, "Ann", -1m), bo], block_count: 100, morning => {
+    morning.let_ann_go_quiet()
+    for block in 80..88 { expect next_packet() == "[{block}] for [2]" }
+
+    expect next_packet() == "poll [1]"
+    morning.report_missing(1, blocks_from(0))
+    expect next_packet() == "[88] for [1, 2]"
+  })
+}
+
+test "a quiet carrier keeps their place until the clock reaches their time" {
+  with_morning([ann, bo], block_count: 100, morning => {
+    morning.let_ann_go_quiet()
+    expect next_packet() == "[80] for [1, 2]"
+    move_clock(1h)
+    expect next_packet() == "[81] for [2]"
+  })
 }

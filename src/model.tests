@@ -8,6 +8,7 @@ import ./roster { Carrier }
 
 type Unit {
   id: Int,
+  leaves: Moment,
   missing: List<Int>,
   sent: List<Int> = [],              // to it, since its last report
   sent_when_wanted: List<Int> = [],  // all morning, with repeats
@@ -33,6 +34,8 @@ fn Unit.is_waiting(self) -> Bool { @is_present and not @missing.is_empty() }
 
 fn Unit.is_answering(self) -> Bool { @is_waiting() and @missed_polls < 3 }
 
+fn Unit.has_gone(self, now: Moment) -> Bool { @leaves <= now and @missed_polls >= 3 }
+
 fn Unit.is_overdue(self) -> Bool {
   not @missing.is_empty() and not @is_signed_off and @missed_polls > 0
 }
@@ -52,8 +55,8 @@ fn Unit.report(edit self, missing: [Int]) {
   self = Unit { ..self, missing, sent: [], is_present: true, is_signed_off: false, missed_polls: 0 }
 }
 
-fn Model.served(self) -> List<Unit> {
-  waiting = @units.filter(unit => unit.is_waiting())
+fn Model.served(self, now: Moment) -> List<Unit> {
+  waiting = @units.filter(unit => unit.is_waiting() and not unit.has_gone(now))
   first = waiting.first() else return []
   others = waiting[1..].filter(unit => unit.is_answering())
   [first] + others.filter(unit => {
@@ -129,14 +132,14 @@ fn Model.roll_call(edit self) -> Packet {
   @poll(_ => true)
 }
 
-fn Model.next(edit self) -> Packet {
+fn Model.next(edit self, now: Moment) -> Packet {
   reminds = @repairs_since_poll >= 8 and @units.any(unit => unit.is_overdue())
   if reminds and @repairs_since_roll_call == 64 { return @roll_call() }
   if reminds or @units.any(unit => unit.is_answering() and unit.wanted().is_empty()) {
     return @poll(unit => not unit.is_present or unit.wanted().is_empty() or unit.is_overdue())
   }
 
-  served = @served()
+  served = @served(now)
   blocks = choose_blocks(served)
   if blocks.all(block => demand_for(block, served) == 0) or @repairs_since_roll_call == 64 {
     return @roll_call()
@@ -187,11 +190,13 @@ fn compare(carrier_count: Size, block_count: BlockCount, calm: Int, seed: Int) {
   var model = Model {
     units: carriers
       .sorted_by(carrier => carrier.leaves)
-      .map(carrier => Unit { id: carrier.handheld, missing: all_blocks }),
+      .map(carrier => Unit { id: carrier.handheld, leaves: carrier.leaves, missing: all_blocks }),
   }
 
+  var now = Moment.epoch() - 1m
   for _ in 0..100 + 10 * calm {
-    expect packet_of(depot.next()) == model.next()
+    if rng.below(20) == 0 { now = Moment.epoch() + 1m * (rng.below(5) - 1) }
+    expect packet_of(depot.next(now)) == model.next(now)
     expect depot.transmissions_saved() == model.saved(all_blocks)
 
     // Most reports say what the last one did, so that failures add up.

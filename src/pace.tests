@@ -9,8 +9,12 @@ const block_count = 2000
 
 // Returns how many repairs had been sent when each handheld was loaded, in leaving order. Each
 // starts without a tenth of the blocks, apart from an empty one, and the radio loses a tenth of the
-// packets each way.
-fn repairs_until_loaded(seed: Int, empty: Size? = none) -> List<Int> {
+// packets each way. If the first drives off, their time has passed, and they report just once.
+fn repairs_until_loaded(
+  seed: Int,
+  empty: Size? = none,
+  first_drives_off: Bool = false,
+) -> List<Int> {
   var rng = random.new(seed), carriers = List<Carrier>(), gaps = List<BitSet>()
   for id in 0..carrier_count {
     carriers.push(Carrier { handheld: id, name: "", leaves: Moment.epoch() + 1m * id })
@@ -23,11 +27,17 @@ fn repairs_until_loaded(seed: Int, empty: Size? = none) -> List<Int> {
   }
 
   var depot = Depot(carriers, block_count), repairs = List.filled(carrier_count, 0)
+  now = if first_drives_off { Moment.epoch() + 1s } else { Moment.epoch() - 1h }
+  if first_drives_off { depot.report(0, gaps[0].complement(block_count)) }
   for _ in 0..10_000 {
-    match depot.next() {
+    match depot.next(now) {
       :poll(asked) => {
-        if asked.is_empty() { return repairs }
+        if depot.loaded().count() == carrier_count - if first_drives_off { 1 } else { 0 } {
+          return repairs
+        }
+
         for id in asked.list() {
+          if first_drives_off and id == 0 { continue }
           if rng.below(10) == 0 or rng.below(10) == 0 { continue }
           depot.report(id, gaps[id].complement(block_count))
           repairs[id] = Int(depot.repairs_sent)
@@ -51,6 +61,12 @@ test "an empty handheld that leaves last doesn't hold up the other 39" {
   repairs = repairs_until_loaded(seed: each(1..=3), empty: 39)
   expect repairs[..39].max() is some(most) and most <= 450
   expect repairs[39] <= 2800
+}
+
+test "a first carrier who drives off with an empty handheld doesn't hold up the other 39" {
+  set_time_limit(120s)
+  repairs = repairs_until_loaded(seed: each(1..=3), empty: 0, first_drives_off: true)
+  expect repairs.max() is some(most) and most <= 450
 }
 
 test "behind an empty handheld, the second to leave doesn't wait for what later ones want" {

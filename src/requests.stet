@@ -19,7 +19,7 @@ pub spec fn refusal_for(depot: Depot, file: Delivery, request: [u8]) -> u8? {
   none
 }
 
-pub fn answer(edit depot: Depot, file: Delivery, request: [u8]) -> List<u8> {
+pub fn answer(edit depot: Depot, file: Delivery, request: [u8], now: Moment) -> List<u8> {
   proved require depot.block_count == file.block_count()
   claim result.size <= wire.max_reply_size
 
@@ -63,12 +63,14 @@ pub fn answer(edit depot: Depot, file: Delivery, request: [u8]) -> List<u8> {
   }
 
   // Whoever a repair's bytes say that it's for can use the blocks that they list, and that includes
-  // the first to leave.
+  // the first to leave. Nobody who has gone counts.
   claim if result.starts_with("x") {
     protocol.is_repair_of(result, file) and every id: Int {
       if protocol.is_meant_for(result, id) {
         any handheld in old depot.handhelds {
-          handheld.id() == id and handheld.gaps_in(protocol.blocks_in(result)) == 1
+          handheld.id() == id
+            and handheld.is_in_line(now)
+            and handheld.gaps_in(protocol.blocks_in(result)) == 1
         }
       }
     }
@@ -76,10 +78,10 @@ pub fn answer(edit depot: Depot, file: Delivery, request: [u8]) -> List<u8> {
 
   claim if result.starts_with("x") {
     any first in old depot.handhelds {
-      first.is_waiting()
+      first.is_in_line(now)
         and protocol.is_meant_for(result, first.id())
         and every other in old depot.handhelds {
-          if other.is_waiting() { first.carrier.leaves <= other.carrier.leaves }
+          if other.is_in_line(now) { first.carrier.leaves <= other.carrier.leaves }
         }
     }
   }
@@ -90,14 +92,15 @@ pub fn answer(edit depot: Depot, file: Delivery, request: [u8]) -> List<u8> {
       and every id: Int { protocol.says_is_loaded(result, id) == depot.has_loaded(id) }
   }
 
-  carry_out(edit depot, file, request) catch refusal { wire.encode_refusal(refusal) }
+  carry_out(edit depot, file, request, now) catch refusal { wire.encode_refusal(refusal) }
 }
 
-fn carry_out(edit depot: Depot, file: Delivery, request: [u8]) -> List<u8> fails Refusal {
+fn carry_out(edit depot: Depot, file: Delivery, request: [u8], now: Moment) -> List<u8>
+    fails Refusal {
   proved require depot.block_count == file.block_count()
 
   match wire.parse_request(request) else fail :bad_request {
-    :next => wire.encode_transmission(depot.next(), file)
+    :next => wire.encode_transmission(depot.next(now), file)
     :status => wire.encode_status(depot)
     :sign_off(id) => {
       depot.sign_off(id)

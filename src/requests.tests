@@ -28,7 +28,7 @@ type Device {
   confirmed: Set<Int>? = none,
   loaded_at: Int? = none,
   is_signed_off: Bool = false,
-  has_unanswered_poll: Bool = false,
+  unanswered_polls: Int = 0,
 }
 
 type Morning {
@@ -37,6 +37,7 @@ type Morning {
   depot: Depot,
   devices: List<Device>,
   rng: random.Rng,
+  minute: Int = -1,  // The clock stands still, by default before anybody's time.
   step: Int = 0,
   repairs: Int = 0,
   repairs_at_last_poll: Int = 0,
@@ -62,7 +63,9 @@ fn Device.can_load(self, step: Int) -> Bool {
   @is_on(step) and @hears_repairs() and @plan.mishap is not :has_bad_memory
 }
 
-fn Device.is_overdue(self) -> Bool { @has_unanswered_poll and not @is_signed_off }
+fn Device.is_overdue(self) -> Bool { @unanswered_polls > 0 and not @is_signed_off }
+
+fn Device.has_gone(self, minute: Int) -> Bool { @plan.leaves <= minute and @unanswered_polls >= 3 }
 
 // The blocks that it names in its next report.
 fn Device.take_stock(edit self, block_count: Int) -> Set<Int> {
@@ -106,6 +109,10 @@ fn Morning.new(plans: [Plan], size: Size, seed: Int) -> Morning {
   Morning { file, block_count, depot: Depot(carriers, block_count), devices, rng }
 }
 
+fn Morning.ask(edit self, request: [u8]) -> List<u8> {
+  answer(edit @depot, @file, request, Moment.epoch() + 1m * @minute)
+}
+
 fn Morning.gets_through(edit self, id: Int) -> Bool {
   @devices[id].is_on(@step) and @rng.below(100) >= @devices[id].plan.loss
 }
@@ -115,17 +122,16 @@ fn Morning.report(edit self, id: Int) {
   var set = List.filled(@block_count.ceil_div(8), u8(0))
   for block in held { set[block / 8] |= u8(1) << (block % 8) }
 
-  expect answer(edit @depot, @file, concat(["R", u16(id).be_bytes(), @file.digest[..8], set]))
-    == "k"
+  expect @ask(concat(["R", u16(id).be_bytes(), @file.digest[..8], set])) == "k"
   @idle_polls = 0
   @devices[id].confirmed = held
   @devices[id].is_signed_off = false
-  @devices[id].has_unanswered_poll = false
+  @devices[id].unanswered_polls = 0
   @devices[id].loaded_at = if held.size == @block_count { @repairs } else { none }
 }
 
 fn Morning.sign_off(edit self, id: Int) {
-  expect answer(edit @depot, @file, concat(["O", u16(id).be_bytes()])) == "k"
+  expect @ask(concat(["O", u16(id).be_bytes()])) == "k"
   @devices[id].is_signed_off = true
 }
 
@@ -153,9 +159,13 @@ fn Morning.check_repair(self, blocks: [Int], meant_for: [u8]) {
     if has_bit(meant_for, id) {
       confirmed = device.confirmed else panic("it's meant for a handheld that hasn't reported")
       expect blocks.count(block => not confirmed.has(block)) == 1 and not device.is_signed_off
+      expect not device.has_gone(@minute)
     }
 
-    if device.confirmed is some(held) and held.size < @block_count and not device.is_signed_off {
+    if device.confirmed is some(held)
+        and held.size < @block_count
+        and not device.is_signed_off
+        and not device.has_gone(@minute) {
       waiting.push((device.plan.leaves, id))
     }
   }
@@ -164,14 +174,14 @@ fn Morning.check_repair(self, blocks: [Int], meant_for: [u8]) {
 }
 
 fn Morning.transmit(edit self) {
-  packet = answer(edit @depot, @file, "N")
+  packet = @ask("N")
   if packet[0] == 'p' {
     @check_poll(packet[37..])
     @repairs_at_last_poll = @repairs
     @idle_polls += 1
     for id in 0..@devices.size {
       if not has_bit(packet[37..], id) { continue }
-      @devices[id].has_unanswered_poll = true
+      @devices[id].unanswered_polls += 1
       if @gets_through(id) and @gets_through(id) { @report(id) }
     }
   } else {
@@ -186,7 +196,7 @@ fn Morning.transmit(edit self) {
   }
 
   // Only a handheld's own word makes it loaded.
-  status = answer(edit @depot, @file, "S")
+  status = @ask("S")
   expect status.be64(1) == u64(@repairs)
   for id, device in @devices {
     expect has_bit(status[17..], id) == (device.loaded_at is not none)
@@ -225,7 +235,7 @@ fn Morning.run(edit self) {
   }
 }
 
-fn Morning.saved(edit self) -> Int { Int(answer(edit @depot, @file, "S").load_be64(9)) }
+fn Morning.saved(edit self) -> Int { Int(@ask("S").load_be64(9)) }
 
 test "every handheld that works gets the exact file, whatever happens to the others" (
   plans: Plans,
@@ -233,6 +243,17 @@ test "every handheld that works gets the exact file, whatever happens to the oth
   seed: Int,
 ) {
   var morning = Morning(plans, Int(size) + 1, seed)
+  morning.run()
+}
+
+test "it also does once the time has come for some carriers, or for all" (
+  plans: Plans,
+  minute: Minute,
+  size: u16,
+  seed: Int,
+) {
+  var morning = Morning(plans, Int(size) + 1, seed)
+  morning.minute = minute
   morning.run()
 }
 
@@ -382,5 +403,5 @@ test "any bytes at all get a reply, and a refusal changes nothing" (kind: Int, r
   var morning = Morning([Plan { leaves: 0, loss: 0, starts_without: 0 }], 3000, seed: 1)
   before = copy morning.depot
   request = concat([["NROS?"[kind.floor_mod(5)]], rest])
-  if answer(edit morning.depot, morning.file, request)[0] == 'e' { expect morning.depot == before }
+  if morning.ask(request)[0] == 'e' { expect morning.depot == before }
 }

@@ -60,7 +60,7 @@ test "nobody is left out of more than 64 repairs in a row that could have helped
 
   var depot = Depot(carriers, block_count)
   for _ in 0..500 {
-    match depot.next() {
+    match depot.next(Moment.epoch()) {
       :poll(asked) => {
         for id in asked.list() { depot.report(id, listeners[id].report()) }
       }
