@@ -31,7 +31,7 @@ pub type Depot {
   served_since_roll_call: BitSet = BitSet.new(),
 }
   claim every handheld in @handhelds { handheld.block_count == @block_count }
-  claim @ledger.block_count == @block_count and @ledger.handheld_count == @handhelds.size
+  claim @ledger.block_count == @block_count
   claim @repairs_until_roll_call <= 64
   claim if @repairs_until_roll_call == 64 { @served_since_roll_call.is_empty() }
 
@@ -67,7 +67,7 @@ pub fn Depot.new(carriers: [Carrier], block_count: BlockCount) -> Depot {
   proved require roster.has_each_number_once(carriers)
   claim result.serves(carriers)
   claim result.repairs_sent == 0 and result.ledger.plain_packets == 0
-  claim every block: Int, place: Int { result.ledger.times_sent(block, place) == 0 }
+  claim every block: Int, id: Int { result.ledger.times_sent(block, id) == 0 }
   claim every handheld in result.handhelds {
     handheld.presence is :unheard and every block in 0..block_count { handheld.missing.has(block) }
   }
@@ -76,7 +76,7 @@ pub fn Depot.new(carriers: [Carrier], block_count: BlockCount) -> Depot {
   spec unsorted = handhelds
   prove identical(unsorted.map(handheld => handheld.carrier), carriers)
   handhelds.sort_by(handheld => handheld.carrier.leaves)
-  Depot { block_count, handhelds, ledger: Ledger(block_count, carriers.size) }
+  Depot { block_count, handhelds, ledger: Ledger(block_count) }
 }
 
 // How many more packets the repairs would have taken, at one block to a packet.

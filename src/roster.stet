@@ -4,7 +4,8 @@ import io
 
 // The number that a handheld goes by on the radio. A set of them has to fit in a packet beside a
 // block.
-pub type HandheldId = Int where 0 <= it <= 1023
+pub type HandheldId = Int where 0 <= it < number_count
+pub const number_count = 1024
 
 pub data Carrier { handheld: HandheldId, name: Text, leaves: Moment }
 Carrier is csv.Csv
