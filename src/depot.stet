@@ -29,19 +29,19 @@ pub type Depot {
   repairs_since_poll: Size = 0,
   repairs_until_roll_call: Size = 0,
   served_since_roll_call: BitSet = BitSet.new(),
+
+  // A number has joined the roster since the last roll call.
+  has_newcomer: Bool = false,
 }
   claim every handheld in @handhelds { handheld.block_count == @block_count }
   claim @ledger.block_count == @block_count
   claim @repairs_until_roll_call <= 64
   claim if @repairs_until_roll_call == 64 { @served_since_roll_call.is_empty() }
+  claim if @has_newcomer { @repairs_until_roll_call == 0 }
+  claim every method { @block_count == old @block_count }
 
-  // A number names one handheld at most, and nobody joins, leaves or changes places.
+  // A number names one handheld at most.
   claim @handhelds.all_distinct(handheld => handheld.id())
-  claim every method {
-    @block_count == old @block_count
-      and @handhelds.size == old @handhelds.size
-      and every i, was in old @handhelds { identical(@handhelds[i].carrier, was.carrier) }
-  }
 
   // The handhelds are in the order that their carriers leave.
   claim every i in 0..@handhelds.size {
@@ -68,15 +68,57 @@ pub fn Depot.new(carriers: [Carrier], block_count: BlockCount) -> Depot {
   claim result.serves(carriers)
   claim result.repairs_sent == 0 and result.ledger.plain_packets == 0
   claim every block: Int, id: Int { result.ledger.times_sent(block, id) == 0 }
-  claim every handheld in result.handhelds {
-    handheld.presence is :unheard and every block in 0..block_count { handheld.missing.has(block) }
+  claim result.block_count == block_count
+  claim every handheld in result.handhelds { handheld.is_new() }
+
+  var depot = Depot { block_count, handhelds: [], ledger: Ledger(block_count) }
+  depot.change_roster(carriers)
+  depot
+}
+
+// Serves just these carriers from now on.
+pub fn Depot.change_roster(edit self, carriers: [Carrier]) {
+  proved require roster.has_each_number_once(carriers)
+  claim @serves(carriers)
+
+  // It never changes the totals, or what's known of a handheld that stays.
+  claim @repairs_sent == old @repairs_sent and identical(@ledger, old @ledger)
+  claim identical(@served_since_roll_call, old @served_since_roll_call)
+  claim every handheld in @handhelds {
+    every was in old @handhelds {
+      if was.id() == handheld.id() { handheld.has_record_of(was) }
+    }
   }
 
-  var handhelds = carriers.map(carrier => Handheld(carrier, block_count))
+  // Any other starts afresh, and calls for a roll call. Otherwise the polls come as they would
+  // have.
+  claim every handheld in @handhelds { (old self).lists(handheld.id()) or handheld.is_new() }
+  claim @repairs_since_poll == old @repairs_since_poll
+  claim if every carrier in carriers { (old self).lists(carrier.handheld) } {
+    @has_newcomer == old @has_newcomer and @repairs_until_roll_call == old @repairs_until_roll_call
+  } else {
+    @has_newcomer
+  }
+
+  if carriers.any(carrier => @handheld_with(carrier.handheld) is none) {
+    @repairs_until_roll_call = 0
+    @has_newcomer = true
+  }
+
+  var handhelds = carriers.map(carrier => @handheld_for(carrier))
   spec unsorted = handhelds
   prove identical(unsorted.map(handheld => handheld.carrier), carriers)
   handhelds.sort_by(handheld => handheld.carrier.leaves)
-  Depot { block_count, handhelds, ledger: Ledger(block_count) }
+  @handhelds = handhelds
+}
+
+fn Depot.handheld_with(self, id: HandheldId) -> read Handheld? {
+  @handhelds.first_where(handheld => handheld.id() == id)
+}
+
+fn Depot.handheld_for(self, carrier: Carrier) -> Handheld {
+  known = @handheld_with(carrier.handheld) else return Handheld(carrier, @block_count)
+  known.reassigned_to(carrier)
 }
 
 // How many more packets the repairs would have taken, at one block to a packet.
@@ -98,6 +140,7 @@ pub spec fn Depot.differs_only_at(self, was: Depot, id: Int) -> Bool {
     and @repairs_since_poll == was.repairs_since_poll
     and @repairs_until_roll_call == was.repairs_until_roll_call
     and identical(@served_since_roll_call, was.served_since_roll_call)
+    and @has_newcomer == was.has_newcomer
     and @handhelds.size == was.handhelds.size
     and every i, before in was.handhelds {
       identical(@handhelds[i].carrier, before.carrier)
@@ -190,9 +233,11 @@ pub spec fn Depot.owes_reminder(self) -> Bool {
   @repairs_since_poll >= 8 and any handheld in @handhelds { handheld.is_overdue() }
 }
 
-// Whether a poll is due that isn't a roll call. A reminder becomes the roll call if that's due too.
+// Whether a poll is due that isn't a roll call. A reminder becomes the roll call if that's due too,
+// and nothing goes ahead of a newcomer's.
 pub spec fn Depot.needs_short_poll(self) -> Bool {
-  (@owes_reminder() and @repairs_until_roll_call > 0) or (@awaits_report() and not @owes_reminder())
+  not @has_newcomer
+    and if @owes_reminder() { @repairs_until_roll_call > 0 } else { @awaits_report() }
 }
 
 // Whether no poll is due, and either the first to leave is answering, or somebody else is and none
@@ -320,6 +365,14 @@ pub fn Depot.next(edit self, now: Moment) -> Transmission {
   claim if (old self).awaits_report() or (old self).owes_reminder() { result is :poll(_) }
   claim @repairs_since_poll == if result is :repair(_) { old @repairs_since_poll + 1 } else { 0 }
 
+  // The first packet after a number has been added is a roll call.
+  claim if old @has_newcomer {
+    result is :poll(asked)
+      and every handheld in old @handhelds { asked.has(handheld.id()) != handheld.is_loaded() }
+  }
+
+  claim not @has_newcomer
+
   // A roll call comes after 64 repairs at most, and nothing but a roll call puts it off.
   claim @repairs_until_roll_call == match result {
     :repair(_) => old @repairs_until_roll_call - 1
@@ -336,6 +389,7 @@ pub fn Depot.next(edit self, now: Moment) -> Transmission {
     return :repair(planned)
   }
 
+  @has_newcomer = false
   @served_since_roll_call.clear()
   @repairs_until_roll_call = repairs_per_roll_call
   @poll(@ids_where(handheld => not handheld.is_loaded()))
@@ -344,6 +398,7 @@ pub fn Depot.next(edit self, now: Moment) -> Transmission {
 fn Depot.is_short_poll_due(self) -> Bool {
   claim result == @needs_short_poll()
 
+  if @has_newcomer { return false }
   if @repairs_since_poll >= repairs_per_reminder
       and @handhelds.any(handheld => handheld.is_overdue()) {
     return @repairs_until_roll_call > 0

@@ -556,3 +556,73 @@ test "behind a carrier who has gone, the next in line doesn't give way" {
   expect depot.helped_at(start) == [1, 3]
   expect depot.helped_at(start + 1m) == [2, 3]
 }
+
+// The carriers leave in this order, a minute apart.
+fn Depot.line_up(edit self, ids: [HandheldId]) {
+  @change_roster(List.filled_by(ids.size, at => {
+    Carrier { handheld: ids[at], name: "carrier {ids[at]}", leaves: start + 1m * (at + 1) }
+  }))
+}
+
+test "a roster that hasn't changed changes nothing, and nor does one that's changed back" {
+  var depot = each(depot_with_first_quiet(), depot_with_setbacks([[0], [1, 2], [3]], 8))
+  depot.sign_off(2)
+  before = copy depot
+  ids = depot.handhelds.map(handheld => handheld.id())
+  if each(false, true) { depot.line_up(ids.reversed()) }
+  depot.line_up(ids)
+  expect depot == before
+}
+
+test "carriers who leave together go in the new roster's order" {
+  var depot = depot_of(3, 1)
+  depot.change_roster([2, 3, 1].map(id => Carrier { handheld: id, name: "", leaves: start }))
+  expect depot.handhelds.map(handheld => handheld.id()) == [2, 3, 1]
+}
+
+test "a number that's dropped isn't polled, served or listed, and its requests are refused" {
+  var depot = depot_missing([[0], [1], []])
+  depot.line_up([2])
+  expect depot.loaded().is_empty()
+  expect depot.report(1, BitSet.new()) fails :unknown_handheld
+  expect depot.sign_off(3) fails :unknown_handheld
+  expect depot.next_repair() == "[1] for [2]"
+  expect depot.next_poll() == [2]
+}
+
+test "a number that's added brings a roll call, even if a repair or a shorter poll was due" {
+  var depot = depot_missing([[0], [1, 2]])
+  if each(false, true) { expect depot.next_blocks() == [0, 1] }
+
+  // A second reading of the roster doesn't call it off.
+  for _ in 0..each(1, 2) { depot.line_up([1, 2, 9]) }
+
+  expect depot.next_poll() == [1, 2, 9]
+  depot.report_missing(1, [0])
+  expect depot.next(start) is :repair(_)
+}
+
+test "a number that comes back starts afresh, but what it was sent still counts" {
+  var depot = depot_missing([[0], [1]])
+  expect depot.next_blocks() == [0, 1] and depot.transmissions_saved() == 1
+  depot.sign_off(1)
+  depot.line_up([2])
+  expect depot.repairs_sent == 1 and depot.transmissions_saved() == 1
+
+  depot.line_up([2, 1])
+  expect depot.handhelds[1] == Handheld(depot.handhelds[1].carrier, 8)
+  expect depot.next_poll() == [1, 2]
+  depot.report_missing(1, [0])
+  depot.report_missing(2, [1])
+  expect depot.next_blocks() == [1, 0] and depot.transmissions_saved() == 2
+}
+
+test "a spare isn't taken to have been sent what the handheld in its place was" {
+  var depot = depot_missing([[0], [1]])
+  expect depot.next_blocks() == [0, 1]
+  depot.line_up([9, 2])
+  expect depot.next_poll() == [2, 9]
+  depot.report_missing(9, [0])
+  depot.report_missing(2, [2])
+  expect depot.next_blocks() == [0, 2] and depot.transmissions_saved() == 1
+}

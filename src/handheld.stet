@@ -42,6 +42,11 @@ pub fn Handheld.new(take carrier: Carrier, block_count: BlockCount) -> Handheld 
   Handheld { carrier, block_count, presence: :unheard, missing, wanted: missing }
 }
 
+// The same handheld, under a new roster's name and time.
+pub fn Handheld.reassigned_to(self, take carrier: Carrier) -> Handheld {
+  Handheld { ..self, carrier }
+}
+
 pub fn Handheld.id(self) -> roster.HandheldId { @carrier.handheld }
 
 pub fn Handheld.has_checked_in(self) -> Bool { @presence is :checked_in }
@@ -109,6 +114,20 @@ pub spec fn Handheld.stands_as(self, was: Handheld) -> Bool {
   identical(@carrier, was.carrier)
     and identical(@missing, was.missing)
     and @presence == was.presence
+}
+
+// Whether nothing is known of it, as at the start of the morning.
+pub spec fn Handheld.is_new(self) -> Bool {
+  @presence is :unheard
+    and @setbacks() == 0
+    and not @has_been_tried
+    and @unanswered_polls == 0
+    and every block in 0..@block_count { @missing.has(block) and @wanted.has(block) }
+}
+
+// Whether all that's known of it is as it `was`, apart from its carrier.
+pub spec fn Handheld.has_record_of(self, was: Handheld) -> Bool {
+  identical(self, Handheld { ..was, carrier: @carrier })
 }
 
 // Whether it wants every block that it's missing.

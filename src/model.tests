@@ -10,8 +10,7 @@ type Unit {
   id: Int,
   leaves: Moment,
   missing: List<Int>,
-  sent: List<Int> = [],              // to it, since its last report
-  sent_when_wanted: List<Int> = [],  // all morning, with repeats
+  sent: List<Int> = [],  // to it, since its last report
   is_present: Bool = false,
   is_signed_off: Bool = false,
   missed_polls: Int = 0,
@@ -22,7 +21,9 @@ type Unit {
 
 // The units are in the order that their carriers leave.
 type Model {
-  units: List<Unit>,
+  units: List<Unit> = [],
+  sent_when_wanted: Map<Int, List<Int>> = Map(),  // to each number, all morning, with repeats
+  has_new_number: Bool = false,
   repairs_since_poll: Int = 0,
   repairs_since_roll_call: Int = 64,
   repairs: Int = 0,
@@ -53,6 +54,20 @@ fn Unit.report(edit self, missing: [Int]) {
 
   if missing.any(block => not @missing.has(block)) { @relapses += 1 }
   self = Unit { ..self, missing, sent: [], is_present: true, is_signed_off: false, missed_polls: 0 }
+}
+
+fn Model.change_roster(edit self, carriers: [Carrier], all_blocks: [Int]) {
+  var units = List<Unit>()
+  for carrier in carriers.sorted_by(carrier => carrier.leaves) {
+    if @units.first_where(unit => unit.id == carrier.handheld) is some(known) {
+      units.push(Unit { ..known, leaves: carrier.leaves })
+    } else {
+      units.push(Unit { id: carrier.handheld, leaves: carrier.leaves, missing: all_blocks })
+      @has_new_number = true
+    }
+  }
+
+  @units = units
 }
 
 fn Model.served(self, now: Moment) -> List<Unit> {
@@ -127,12 +142,14 @@ fn Model.poll(edit self, asks: fn(Unit) -> Bool) -> Packet {
 
 fn Model.roll_call(edit self) -> Packet {
   @repairs_since_roll_call = 0
+  @has_new_number = false
   for edit unit in @units { unit.has_had_turn = false }
 
   @poll(_ => true)
 }
 
 fn Model.next(edit self, now: Moment) -> Packet {
+  if @has_new_number { return @roll_call() }
   reminds = @repairs_since_poll >= 8 and @units.any(unit => unit.is_overdue())
   if reminds and @repairs_since_roll_call == 64 { return @roll_call() }
   if reminds or @units.any(unit => unit.is_answering() and unit.wanted().is_empty()) {
@@ -148,7 +165,8 @@ fn Model.next(edit self, now: Moment) -> Packet {
   helped = served.filter(unit => unit.gaps(blocks) == 1).map(unit => unit.id)
   for edit unit in @units {
     if not helped.has(unit.id) { continue }
-    unit.sent_when_wanted.extend(unit.wanted().filter(block => blocks.has(block)))
+    @sent_when_wanted.get_or_insert(unit.id, [])
+      .extend(unit.wanted().filter(block => blocks.has(block)))
     unit.sent.extend(blocks)
     unit.has_had_turn = true
   }
@@ -161,7 +179,7 @@ fn Model.next(edit self, now: Moment) -> Packet {
 
 fn Model.saved(self, all_blocks: [Int]) -> Int {
   worths = all_blocks.filter_map(block => {
-    @units.map(unit => unit.sent_when_wanted.count(sent => sent == block)).max()
+    @sent_when_wanted.map((_, blocks) => blocks.count(sent => sent == block)).max()
   })
 
   max(worths.sum() - @repairs, 0)
@@ -176,26 +194,39 @@ fn packet_of(transmission: Transmission) -> Packet {
   }
 }
 
-// Of every 24 * `calm` packets, about 12 are followed by a report or a sign-off from each handheld.
-fn compare(carrier_count: Size, block_count: BlockCount, calm: Int, seed: Int) {
-  var rng = random.new(seed)
-  all_blocks = List.filled_by(block_count, block => Int(block))
+fn draw_roster(carrier_count: Size, edit rng: random.Rng) -> List<Carrier> {
   var carriers = List.filled_by(carrier_count, at => {
     Carrier { handheld: 1023 - 65 * at, name: "", leaves: Moment.epoch() + 1m * rng.below(4) }
   })
 
   rng.shuffle(edit carriers)
+  carriers
+}
 
-  var depot = Depot(carriers, block_count)
-  var model = Model {
-    units: carriers
-      .sorted_by(carrier => carrier.leaves)
-      .map(carrier => Unit { id: carrier.handheld, leaves: carrier.leaves, missing: all_blocks }),
-  }
+// Of every 24 * `calm` packets, about 12 are followed by a report or a sign-off from each handheld.
+fn compare(
+  carrier_count: Size,
+  block_count: BlockCount,
+  calm: Int,
+  seed: Int,
+  roster_changes: Bool = false,
+) {
+  var rng = random.new(seed)
+  all_blocks = List.filled_by(block_count, block => Int(block))
+  carriers = draw_roster(carrier_count, edit rng)
+  var depot = Depot(carriers, block_count), model = Model {}
+  model.change_roster(carriers, all_blocks)
 
   var now = Moment.epoch() - 1m
   for _ in 0..100 + 10 * calm {
     if rng.below(20) == 0 { now = Moment.epoch() + 1m * (rng.below(5) - 1) }
+    if roster_changes and rng.below(10 * calm) == 0 {
+      changed =
+        draw_roster(carrier_count, edit rng).first_items(max(carrier_count - rng.below(3), 1))
+      depot.change_roster(changed)
+      model.change_roster(changed, all_blocks)
+    }
+
     expect packet_of(depot.next(now)) == model.next(now)
     expect depot.transmissions_saved() == model.saved(all_blocks)
 
@@ -233,4 +264,16 @@ test "the depot sends what a plain model does" (
 
 test "it also does through long runs of repairs, in which handhelds are overdue" (seed: Int) {
   compare(carrier_count: 4, block_count: 60, calm: 10, seed)
+}
+
+test "it also does as times are moved, and numbers are dropped and come back" (
+  carrier_count: CarrierCount,
+  block_count: FewBlocks,
+  seed: Int,
+) {
+  compare(carrier_count, block_count, calm: 1, seed, roster_changes: true)
+}
+
+test "it also does if the roster changes in a long run of repairs" (seed: Int) {
+  compare(carrier_count: 4, block_count: 60, calm: 5, seed, roster_changes: true)
 }

@@ -23,8 +23,9 @@ pub fn answer(edit depot: Depot, file: Delivery, request: [u8], now: Moment) -> 
   proved require depot.block_count == file.block_count()
   claim result.size <= wire.max_reply_size
 
-  // No request but a report changes what any handheld has confirmed.
+  // No request changes the roster, and none but a report changes what any handheld has confirmed.
   claim depot.handhelds.size == old depot.handhelds.size
+  claim every i, was in old depot.handhelds { identical(depot.handhelds[i].carrier, was.carrier) }
   claim request.starts_with("R")
     or every i, was in old depot.handhelds { identical(depot.handhelds[i].missing, was.missing) }
 
