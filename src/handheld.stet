@@ -59,7 +59,7 @@ pub fn Handheld.is_waiting(self) -> Bool {
   @has_checked_in() and not @is_loaded()
 }
 
-fn Handheld.is_quiet(self) -> Bool { @unanswered_polls >= polls_until_quiet }
+pub fn Handheld.is_quiet(self) -> Bool { @unanswered_polls >= polls_until_quiet }
 
 pub fn Handheld.is_answering(self) -> Bool {
   claim result == (@is_waiting() and @unanswered_polls < 3)

@@ -1,4 +1,4 @@
-// REPEATER_KEY=SECRET one-repair --listen HOST:PORT --roster ROSTER --file FILE
+// REPEATER_KEY=SECRET one-repair --listen HOST:PORT --roster ROSTER --file FILE [--warn MINUTES]
 //
 // Loads carriers' handhelds through a depot's repeater. The repeater sends one request at a time
 // and gets one datagram back, so it sets the pace, and one task can own all of the state.
@@ -17,8 +17,12 @@ import ./progress
 import ./requests
 import ./roster
 import ./signing
+import ./warnings { Notice, Warnings }
 
 const max_datagram_size = 1400
+
+// A warning has to come within two seconds, even if no datagram does.
+const max_idle_time = 1s
 
 // No datagram that's sent is longer than PROTOCOL.md allows.
 claim before Udp.reply(_, _, datagram) { datagram.size <= 1400 }
@@ -33,14 +37,17 @@ claim never uses Depot.report except [requests.answer]
 claim never uses Depot.sign_off except [requests.answer]
 
 // Loads carriers' handhelds through a depot's repeater.
-data Options is cli.Cli {
+data Options {
   listen: net.Address,  // where the repeater calls
   roster: cli.File,     // a CSV file with the columns handheld, name and leaves
   file: cli.File,       // the file that every handheld needs
+  warn: Notice = 10,    // how long before a carrier's time to warn that they aren't loaded
 }
 
+Options is cli.Cli { warn as "--warn MINUTES" }
+
 // Returns when the task is canceled or the socket fails.
-fn serve(socket: net.Socket, key: Key, edit depot: Depot, file: Delivery) {
+fn serve(socket: net.Socket, key: Key, edit depot: Depot, file: Delivery, options: Options) {
   proved require depot.block_count == file.block_count()
 
   // Only a request with a good signature is ever looked at.
@@ -68,12 +75,19 @@ fn serve(socket: net.Socket, key: Key, edit depot: Depot, file: Delivery) {
   claim before Link.new(ticket) { last Random.bytes returned bytes and bytes.be64(0) == ticket }
 
   var link = Link(Random.bytes(8).load_be64(0))
+  var warnings = Warnings(options.warn)
   loop {
+    progress.print_warnings(depot, edit warnings, Clock.now())
+
     var datagram = List<u8>()
-    sender = match Udp.receive(socket, edit datagram, max_datagram_size) {
+    sender = match tasks.limit_waits(
+      max_idle_time,
+      () => Udp.receive(socket, edit datagram, max_datagram_size),
+    ) {
       :ok(_, peer) => peer
-      :refused | :timed_out => continue
-      :closed | :canceled | :malformed => return
+      :canceled if tasks.is_canceled() => return
+      :refused | :timed_out | :canceled => continue
+      :closed | :malformed => return
     }
 
     // A stranger gets no reply at all, and fills no log.
@@ -95,7 +109,9 @@ fn serve(socket: net.Socket, key: Key, edit depot: Depot, file: Delivery) {
 // The exit code is 2 if it couldn't start, and 1 if the socket failed.
 fn main() -> u8 {
   // The handhelds that are served are just those of the roster's carriers.
-  claim before serve(_, _, served, _) { last roster.load returned listed and served.serves(listed) }
+  claim before serve(_, _, served, _, _) {
+    last roster.load returned listed and served.serves(listed)
+  }
 
   options = cli.read<Options>("one-repair") catch e { return cli.report(e) }
   key = signing.load_key() catch e { return io.report(2, "{e}") }
@@ -111,7 +127,7 @@ fn main() -> u8 {
 
   was_told_to_stop = tasks.cancel_when(
     () => {
-      serve(socket, key, edit depot, file)
+      serve(socket, key, edit depot, file, options)
       tasks.is_canceled()
     },
     () => { _ = Signal.wait_for_term() },

@@ -2,8 +2,10 @@
 import bitset { BitSet }
 import sha256
 import tasks
+import time
 import server/scenarios {
-  checkpoint, move_clock, run_command, send_sigterm, start, udp_connect_to, write_bytes, write_file,
+  Checkpoint, checkpoint, move_clock, run_command, send_sigterm, start, udp_connect_to, wait,
+  write_bytes, write_file,
 }
 
 with scenarios
@@ -251,6 +253,9 @@ test "the server doesn't start with a bad key, roster or file" {
 
 test "the dispatcher is told who's loaded, and at the end who isn't" {
   with_server(() => {
+    // It's an hour before Ann leaves, so nobody is at risk.
+    before_dawn = time.parse("2027-01-07T03:00:00Z") else panic("that's a time")
+    move_clock(before_dawn - Moment.from_ms(checkpoint().at))
     since = checkpoint()
     _ = ask("N")
     _ = ask(report(1, 0b110))
@@ -293,16 +298,22 @@ type Route = (Int, Text, Duration)
 
 const ann: Route = (1, "Ann", 1h)
 const bo: Route = (2, "Bo", 2h)
+const cy: Route = (3, "Cy", 3h)
 
-type Morning { start: Moment, block_count: Size, tag: List<u8> }
+type Morning { start: Moment, block_count: Size, tag: List<u8>, since: Checkpoint }
 
 fn Morning.roster_of(self, routes: [Route]) -> Text {
-  rows = routes.map(((id, name, wait)) => "{id},{name},{@start + wait}\n")
+  rows = routes.map(((id, name, after)) => "{id},{name},{@start + after}\n")
   "handheld,name,leaves\n" + rows.join("")
 }
 
 // Starts a server whose carriers' times count from now.
-fn with_morning(routes: [Route], block_count: Size = 2, scenario: fn(Morning)) {
+fn with_morning(
+  routes: [Route],
+  block_count: Size = 2,
+  options: [Text] = [],
+  scenario: fn(Morning),
+) {
   file = List.filled(1024 * block_count, u8(7))
   scenarios.run(
     main,
@@ -314,10 +325,13 @@ fn with_morning(routes: [Route], block_count: Size = 2, scenario: fn(Morning)) {
         start: Moment.from_ms(checkpoint().at),
         block_count,
         tag: sha256.sha256(file)[..8],
+        since: checkpoint(),
       }
 
       write_file("roster.csv", morning.roster_of(routes))
-      start(["--listen", "127.0.0.1:8090", "--roster", "roster.csv", "--file", "addresses"])
+      start(
+        ["--listen", "127.0.0.1:8090", "--roster", "roster.csv", "--file", "addresses"] + options
+      )
       udp_connect_to("repeater", 8090)
       scenario(morning)
     },
@@ -382,5 +396,85 @@ test "a quiet carrier keeps their place until the clock reaches their time" {
     expect next_packet() == "[80] for [1, 2]"
     move_clock(1h)
     expect next_packet() == "[81] for [2]"
+  })
+}
+
+fn Morning.warnings(self) -> List<Text> {
+  @since.output().lines().filter_map(line => copy line.strip_prefix("at risk: "))
+}
+
+test "a carrier is warned of once, though no request ever comes" {
+  with_morning([(1, "Ann", 63s), bo], options: ["--warn", "1"], morning => {
+    wait(2s)
+    expect morning.warnings().is_empty()
+    for pause in [3s, 5m] {
+      wait(pause)
+      expect morning.warnings()
+        == ["handheld 1 (Ann) has confirmed 0 of 2 blocks, 1 min left, unheard"]
+    }
+
+    expect not morning.since.output().contains("Bo")
+  })
+}
+
+test "the notice is 10 minutes unless it's given, and can be from 0 to 1440" {
+  (options, minutes): (List<Text>, Int) =
+    each(([], 10), (["--warn", "0"], 0), (["--warn", "1440"], 1440))
+  with_morning([(1, "Ann", 1m * minutes + 5s)], options: options, morning => {
+    wait(4s)
+    expect morning.warnings().is_empty()
+    wait(3s)
+    expect morning.warnings()
+      == ["handheld 1 (Ann) has confirmed 0 of 2 blocks, {minutes} min left, unheard"]
+  })
+}
+
+test "the server doesn't start with any other notice" {
+  minutes = each("1441", "soon", "-1", "1.5", "10m")
+  scenarios.run(
+    main,
+    autostart: false,
+    settings: ["REPEATER_KEY={secret}"],
+    files: [("roster.csv", three_carriers), ("addresses", addresses)],
+    () => {
+      result =
+        run_command("--listen 127.0.0.1:8090 --roster roster.csv --file addresses --warn {minutes}")
+      expect result.exit_code == 2 and result.stderr.contains("--warn")
+    },
+  )
+}
+
+test "warnings that are due together come in leaving order, and pass over who's loaded" {
+  with_morning([cy, (4, "Dee", 1h), ann, bo], morning => {
+    morning.report_missing(1, [0])
+    morning.report_missing(2, [])
+    move_clock(3h - 5m)
+    wait(2s)
+    expect morning.warnings() == [
+      "handheld 4 (Dee) has confirmed 0 of 2 blocks, 0 min left, unheard",
+      "handheld 1 (Ann) has confirmed 1 of 2 blocks, 0 min left, answering",
+      "handheld 3 (Cy) has confirmed 0 of 2 blocks, 5 min left, unheard",
+    ]
+  })
+}
+
+test "a handheld that's loaded for just a moment is warned of again" {
+  with_morning([(1, "Ann", 5m)], morning => {
+    morning.report_missing(1, [0])
+    morning.report_missing(1, [])
+    morning.report_missing(1, [1])
+    expect morning.warnings() == [
+      "handheld 1 (Ann) has confirmed 0 of 2 blocks, 5 min left, unheard",
+      "handheld 1 (Ann) has confirmed 1 of 2 blocks, 5 min left, answering",
+    ]
+  })
+}
+
+test "a stream of requests, or of junk, doesn't put a warning off" {
+  datagram = each(request(1, "S"), copy "junk".bytes, List.filled(2000, u8(0)))
+  with_morning([(1, "Ann", 10m + 1s)], morning => {
+    while checkpoint().at < (morning.start + 3s).ms() { _ = send("repeater", datagram) }
+
+    expect morning.warnings().size == 1
   })
 }
