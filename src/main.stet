@@ -2,12 +2,13 @@
 //
 // Loads carriers' handhelds through a depot's repeater. The repeater sends one request at a time
 // and gets one datagram back, so it sets the pace, and one task can own all of the state.
+// SIGHUP has it read the roster again.
 must only panic explicitly
 
 import cli
 import io
 import keys { Key }
-import net
+import net { Reload }
 import serving
 import tasks
 import ./delivery { Delivery }
@@ -35,6 +36,7 @@ claim never uses requests.answer except [Link.respond]
 claim never uses Depot.next except [requests.answer]
 claim never uses Depot.report except [requests.answer]
 claim never uses Depot.sign_off except [requests.answer]
+claim never uses Depot.change_roster except [Depot.new, reread_roster]
 
 // Loads carriers' handhelds through a depot's repeater.
 data Options {
@@ -45,6 +47,17 @@ data Options {
 }
 
 Options is cli.Cli { warn as "--warn MINUTES" }
+
+fn reread_roster(edit depot: Depot, path: Path) {
+  // A good roster is taken as it was read, and a refused one changes nothing.
+  claim roster.load.calls.size == 1
+  claim (any roster.load returned listed { depot.serves(listed) })
+    or (not roster.load returned _ and identical(depot, old depot))
+
+  carriers = roster.load(path) catch e { return Log.line("--roster: {e}") }
+  depot.change_roster(carriers)
+  progress.print_outlook(depot, Clock.now())
+}
 
 // Returns when the task is canceled or the socket fails.
 fn serve(socket: net.Socket, key: Key, edit depot: Depot, file: Delivery, options: Options) {
@@ -75,15 +88,23 @@ fn serve(socket: net.Socket, key: Key, edit depot: Depot, file: Delivery, option
   claim before Link.new(ticket) { last Random.bytes returned bytes and bytes.be64(0) == ticket }
 
   var link = Link(Random.bytes(8).load_be64(0))
-  var warnings = Warnings(options.warn)
+  var warnings = Warnings(options.warn), hangups_seen = 0
   loop {
     progress.print_warnings(depot, edit warnings, Clock.now())
 
     var datagram = List<u8>()
-    sender = match tasks.limit_waits(
-      max_idle_time,
+    (received, hangup) = tasks.race(
       () => Udp.receive(socket, edit datagram, max_datagram_size),
-    ) {
+      () => tasks.limit_waits(max_idle_time, () => Reload.wait(hangups_seen)),
+    )
+
+    if hangup is :again(count) {
+      hangups_seen = count
+      reread_roster(edit depot, options.roster.path())
+      progress.print_warnings(depot, edit warnings, Clock.now())
+    }
+
+    sender = match received {
       :ok(_, peer) => peer
       :canceled if tasks.is_canceled() => return
       :refused | :timed_out | :canceled => continue
@@ -112,6 +133,9 @@ fn main() -> u8 {
   claim before serve(_, _, served, _, _) {
     last roster.load returned listed and served.serves(listed)
   }
+
+  // From here on, a SIGHUP waits until the server is ready, and doesn't end it.
+  _ = Reload.wait(-1)
 
   options = cli.read<Options>("one-repair") catch e { return cli.report(e) }
   key = signing.load_key() catch e { return io.report(2, "{e}") }

@@ -4,8 +4,8 @@ import sha256
 import tasks
 import time
 import server/scenarios {
-  Checkpoint, checkpoint, move_clock, run_command, send_sigterm, start, udp_connect_to, wait,
-  write_bytes, write_file,
+  Checkpoint, checkpoint, move_clock, reload_config, remove_file, run_command, send_sigterm, start,
+  udp_connect_to, wait, write_bytes, write_file,
 }
 
 with scenarios
@@ -54,10 +54,17 @@ fn request(ticket: u64, message: [u8], key: Str = secret) -> List<u8> {
 }
 
 // Returns the datagram that comes back, which is empty if there's none.
-fn send(client: Str, datagram: [u8]) -> List<u8> { write_bytes(client, datagram, 100ms).bytes() }
+fn send(client: Str, datagram: [u8], patience: Duration = 100ms) -> List<u8> {
+  write_bytes(client, datagram, patience).bytes()
+}
 
-fn ask_with(ticket: u64, message: [u8], client: Str = "repeater") -> Answer {
-  reply = send(client, request(ticket, message))
+fn ask_with(
+  ticket: u64,
+  message: [u8],
+  client: Str = "repeater",
+  patience: Duration = 100ms,
+) -> Answer {
+  reply = send(client, request(ticket, message), patience)
   expect reply.starts_with(concat(["A", ticket.be_bytes()]))
   unsigned = reply[..reply.size - 32]
   expect reply == signed(unsigned)
@@ -476,5 +483,170 @@ test "a stream of requests, or of junk, doesn't put a warning off" {
     while checkpoint().at < (morning.start + 3s).ms() { _ = send("repeater", datagram) }
 
     expect morning.warnings().size == 1
+  })
+}
+
+// Rewrites the roster and sends SIGHUP. Returns what the server prints.
+fn Morning.change_roster(self, routes: [Route]) -> List<Text> {
+  since = checkpoint()
+  reload_config([("roster.csv", @roster_of(routes))])
+  wait(10ms)
+  since.output().lines().map(line => copy line)
+}
+
+const early_cy: Route = (3, "Cy", 30m)
+
+// Of two blocks, Ann lacks 0, Bo lacks 1, and Cy lacks both.
+fn with_three_waiting(scenario: fn(Morning)) {
+  with_morning([ann, bo, cy], morning => {
+    expect next_packet() == "poll [1, 2, 3]"
+    morning.report_missing(1, [0])
+    morning.report_missing(2, [1])
+    morning.report_missing(3, [0, 1])
+    scenario(morning)
+  })
+}
+
+test "a carrier whose route is moved up goes to the front" {
+  with_three_waiting(morning => {
+    expect morning.change_roster([ann, bo, early_cy]) == [
+      "handheld 3 (Cy) has confirmed 0 of 2 blocks, 30 min left, answering",
+      "handheld 1 (Ann) has confirmed 1 of 2 blocks, 60 min left, answering",
+      "handheld 2 (Bo) has confirmed 1 of 2 blocks, 120 min left, answering",
+      "0 of 3 loaded, repairs sent: 0, transmissions saved: 0",
+    ]
+    expect next_packet() == "[0] for [1, 3]" and next_packet() == "poll [1]"
+    morning.report_missing(1, [])
+    expect next_packet() == "[1] for [2, 3]" and next_packet() == "poll [2, 3]"
+    for id in [u8(2), 3] { morning.report_missing(id, []) }
+
+    expect ask("S") == status(repairs: 2, saved: 0, loaded: [0b1110])
+  })
+}
+
+test "the repeater's ticket, its last reply and the totals outlast a change of roster" {
+  with_three_waiting(morning => {
+    ticket = current_ticket()
+    first = ask_with(ticket, "N")
+    expect describe(first.message) == "[0, 1] for [1, 2]"
+    _ = morning.change_roster([ann, bo, early_cy])
+    expect ask_with(ticket, "N") == first
+    expect ask_with(first.next_ticket, "S").message == status(repairs: 1, saved: 1, loaded: [])
+
+    expect next_packet() == "poll [1, 2]"
+    for id in [u8(1), 2] { morning.report_missing(id, []) }
+
+    for packet in ["[0] for [3]", "[1] for [3]", "poll [3]"] { expect next_packet() == packet }
+
+    morning.report_missing(3, [])
+    expect ask("S") == status(repairs: 3, saved: 0, loaded: [0b1110])
+  })
+}
+
+test "a spare is swapped in, and a handheld that's swapped back starts afresh" {
+  with_morning([ann, bo], morning => {
+    expect next_packet() == "poll [1, 2]"
+    morning.report_missing(1, [0])
+    morning.report_missing(2, [])
+    _ = morning.change_roster([(9, "Ann", 1h), bo])
+    expect next_packet() == "poll [9]"
+    expect ask(morning.report_of(1, [0])) == ['e', 2]
+    expect ask("S") == status(repairs: 0, saved: 0, loaded: [0b0100])
+    expect morning.change_roster([ann, bo]) == [
+      "handheld 1 (Ann) has confirmed 0 of 2 blocks, 60 min left, unheard",
+      "1 of 2 loaded, repairs sent: 0, transmissions saved: 0",
+    ]
+  })
+}
+
+test "a roster that's refused gets the complaint that the start would give, and changes nothing" {
+  with_three_waiting(morning => {
+    since = checkpoint()
+    complaint = match each(0..3) {
+      0 => {
+        write_file("roster.csv", morning.roster_of([ann, bo, early_cy, bo]))
+        "handheld 2 is listed twice"
+      }
+      1 => {
+        write_file("roster.csv", morning.roster_of([]))
+        "it lists no carriers"
+      }
+      else => {
+        remove_file("roster.csv")
+        "roster.csv"
+      }
+    }
+
+    reload_config([])
+    expect next_packet() == "[0, 1] for [1, 2]" and since.output().is_empty()
+    [logged] = since.log_lines()[..] else panic("there's one complaint")
+    expect logged.contains(complaint)
+    at_start = run_command("--listen 127.0.0.1:8091 --roster roster.csv --file addresses")
+    expect at_start.exit_code == 2 and at_start.stderr.trim() == logged
+
+    expect morning.change_roster([ann, bo, early_cy])[0].starts_with("handheld 3 (Cy)")
+  })
+}
+
+test "the file isn't read again" {
+  with_three_waiting(morning => {
+    remove_file("addresses")
+    expect morning.change_roster([ann, bo, cy]).size == 4
+    expect ask("N").starts_with(concat(["x", morning.tag]))
+  })
+}
+
+test "a carrier who has gone has their place back if their time is moved into the future" {
+  with_morning([(1, "Ann", -1m), bo], block_count: 100, morning => {
+    morning.let_ann_go_quiet()
+    expect morning.change_roster([(1, "Ann", -1m), bo])[0].ends_with("0 min left, gone")
+    expect morning.change_roster([ann, bo])[0].ends_with("60 min left, quiet")
+    expect next_packet() == "[80] for [1, 2]"
+  })
+}
+
+test "a new roster brings a second warning only if the carrier was out of risk in between" {
+  soon: Route = (1, "Ann", 5m)
+  with_morning([soon], morning => {
+    morning.report_missing(1, [0])
+    expect ask(['O', 0, 1]) == "k"
+    line = "handheld 1 (Ann) has confirmed 1 of 2 blocks, 5 min left, signed off"
+    totals = "0 of 1 loaded, repairs sent: 0, transmissions saved: 0"
+    expect morning.change_roster([soon]) == [line, totals]
+
+    _ = morning.change_roster([(1, "Ann", 30m)])
+    wait(each(3s, 0s))
+    expect morning.change_roster([soon]) == [line, totals, "at risk: {line}"]
+    wait(5s)
+    expect morning.warnings().size == 2
+  })
+}
+
+test "a handheld that takes a new name isn't warned of again, but one that comes back is" {
+  with_morning([(1, "Ann", 5m), bo], morning => {
+    expect morning.change_roster([(1, "Anne", 4m), bo])[0].starts_with("handheld 1 (Anne)")
+    expect morning.warnings().size == 1
+    _ = morning.change_roster([bo])
+    _ = morning.change_roster([(1, "Anne", 4m), bo])
+    expect morning.warnings().size == 2
+  })
+}
+
+test "a request that arrives together with SIGHUP is answered, by one roster or the other" {
+  with_three_waiting(morning => {
+    ticket = current_ticket()
+
+    // The simulation slows the reading of the roster, and the reply may have to wait for that.
+    (answer, _) = simulate(
+      only: [],
+      () => tasks.all(
+        () => ask_with(ticket, "N", patience: 5s),
+        () => reload_config([("roster.csv", morning.roster_of([ann, bo, early_cy]))]),
+      ),
+    )
+
+    expect describe(answer.message) is "[0, 1] for [1, 2]" | "[0] for [1, 3]"
+    expect ask_with(answer.next_ticket, "S", patience: 5s).message.be64(1) == 1
+    expect morning.since.output().contains("handheld 3 (Cy) has confirmed 0 of 2 blocks, 30 min")
   })
 }

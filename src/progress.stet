@@ -21,6 +21,15 @@ pub fn print_warnings(depot: Depot, edit warnings: Warnings, now: Moment) {
   }
 }
 
+// Prints how everyone who isn't loaded stands, in leaving order, and then the totals.
+pub fn print_outlook(depot: Depot, now: Moment) {
+  for handheld in depot.handhelds {
+    if not handheld.is_loaded() { Console.line(outlook(handheld, now)) }
+  }
+
+  Console.line(totals(depot))
+}
+
 // Prints who isn't loaded, and then the totals.
 pub fn print_summary(depot: Depot) {
   for handheld in depot.handhelds {
