@@ -76,23 +76,25 @@ pub fn Depot.new(carriers: [Carrier], block_count: BlockCount) -> Depot {
   depot
 }
 
+// Whether the totals are as they were `before`, and so is all that's known of each handheld that
+// stayed on the roster, and any other has started afresh.
+pub spec fn Depot.carries_on_from(self, before: Depot) -> Bool {
+  @repairs_sent == before.repairs_sent
+    and identical(@ledger, before.ledger)
+    and identical(@served_since_roll_call, before.served_since_roll_call)
+    and every handheld in @handhelds {
+      (before.lists(handheld.id()) or handheld.is_new()) and every was in before.handhelds {
+        if was.id() == handheld.id() { handheld.has_record_of(was) }
+      }
+    }
+}
+
 // Serves just these carriers from now on.
 pub fn Depot.change_roster(edit self, carriers: [Carrier]) {
   proved require roster.has_each_number_once(carriers)
-  claim @serves(carriers)
+  claim @serves(carriers) and @carries_on_from(old self)
 
-  // It never changes the totals, or what's known of a handheld that stays.
-  claim @repairs_sent == old @repairs_sent and identical(@ledger, old @ledger)
-  claim identical(@served_since_roll_call, old @served_since_roll_call)
-  claim every handheld in @handhelds {
-    every was in old @handhelds {
-      if was.id() == handheld.id() { handheld.has_record_of(was) }
-    }
-  }
-
-  // Any other starts afresh, and calls for a roll call. Otherwise the polls come as they would
-  // have.
-  claim every handheld in @handhelds { (old self).lists(handheld.id()) or handheld.is_new() }
+  // A number that's added calls for a roll call. Otherwise the polls come as they would have.
   claim @repairs_since_poll == old @repairs_since_poll
   claim if every carrier in carriers { (old self).lists(carrier.handheld) } {
     @has_newcomer == old @has_newcomer and @repairs_until_roll_call == old @repairs_until_roll_call

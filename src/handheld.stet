@@ -75,7 +75,7 @@ pub fn Handheld.has_gone(self, now: Moment) -> Bool {
 }
 
 pub fn Handheld.is_in_line(self, now: Moment) -> Bool {
-  claim result == (@is_waiting() and not @has_gone(now))
+  claim result == (@is_waiting() and (now < @carrier.leaves or @unanswered_polls < 3))
 
   // While a handheld is answering, the clock never costs its carrier their place.
   claim if @is_answering() { result }

@@ -51,8 +51,9 @@ Options is cli.Cli { warn as "--warn MINUTES" }
 fn reread_roster(edit depot: Depot, path: Path) {
   // A good roster is taken as it was read, and a refused one changes nothing.
   claim roster.load.calls.size == 1
-  claim (any roster.load returned listed { depot.serves(listed) })
-    or (not roster.load returned _ and identical(depot, old depot))
+  claim (any roster.load returned listed {
+    depot.serves(listed) and depot.carries_on_from(old depot)
+  }) or (not roster.load returned _ and identical(depot, old depot))
 
   carriers = roster.load(path) catch e { return Log.line("--roster: {e}") }
   depot.change_roster(carriers)
