@@ -18,12 +18,15 @@ type Mishap =
   | has_bad_memory  // Its SHA-256 is never right, so it drops the file each time that it's whole.
   | chatters  // It hears only polls, and also reports after every packet.
   | takes_a_break(step: u8, steps: u8)  // It's signed off, and comes back without a word.
+  | is_moved_at(step: u8, leaves: Minute)
+  | is_swapped_at(step: u8)  // It's dropped from the roster, and an empty spare is added.
 
 data Plan { leaves: Minute, loss: Percent, starts_without: Share, mishap: Mishap = :nothing }
 type Plans = List<Plan> where 1 <= it.size <= 12
 
 type Device {
   plan: Plan,
+  is_dropped: Bool = false,
   blocks: Map<Int, List<u8>> = Map(),
   confirmed: Set<Int>? = none,
   loaded_at: Int? = none,
@@ -49,9 +52,15 @@ fn has_bit(set: [u8], n: Int) -> Bool { n / 8 < set.size and ((set[n / 8] >> (n 
 fn Device.is_on(self, step: Int) -> Bool {
   match @plan.mishap {
     :arrives_at(first) => step >= first
-    :dies_at(last) => step < last
+    :dies_at(last) | :is_swapped_at(last) => step < last
     :takes_a_break(first, steps) => not first <= step < Int(first) + steps
-    :nothing | :is_wiped_at(_) | :hears_only_polls | :flickers | :has_bad_memory | :chatters => true
+    :nothing
+      | :is_wiped_at(_)
+      | :is_moved_at(_, _)
+      | :hears_only_polls
+      | :flickers
+      | :has_bad_memory
+      | :chatters => true
   }
 }
 
@@ -91,22 +100,35 @@ fn Device.recover(edit self, blocks: [Int], payload: [u8]) {
   @blocks[lost] = bytes
 }
 
+fn roster_of(devices: [Device]) -> List<Carrier> {
+  var carriers = List<Carrier>()
+  for id, device in devices {
+    if device.is_dropped { continue }
+    carriers.push(Carrier {
+      handheld: id,
+      name: "",
+      leaves: Moment.epoch() + 1m * device.plan.leaves,
+    })
+  }
+
+  carriers
+}
+
 fn Morning.new(plans: [Plan], size: Size, seed: Int) -> Morning {
-  var rng = random.new(seed), devices = List<Device>(), carriers = List<Carrier>()
+  var rng = random.new(seed), devices = List<Device>()
   file = Delivery(rng.bytes(size))
   block_count = size.ceil_div(1024)
   padded = file.bytes + List.filled(block_count * 1024 - size, u8(0))
-  for id, plan in plans {
+  for plan in plans {
     var device = Device { plan }
     for block, bytes in padded.chunks(1024) {
       if rng.below(100) >= plan.starts_without { device.blocks[block] = copy bytes }
     }
 
     devices.push(device)
-    carriers.push(Carrier { handheld: id, name: "", leaves: Moment.epoch() + 1m * plan.leaves })
   }
 
-  Morning { file, block_count, depot: Depot(carriers, block_count), devices, rng }
+  Morning { file, block_count, depot: Depot(roster_of(devices), block_count), devices, rng }
 }
 
 fn Morning.ask(edit self, request: [u8]) -> List<u8> {
@@ -135,11 +157,18 @@ fn Morning.sign_off(edit self, id: Int) {
   @devices[id].is_signed_off = true
 }
 
-// No poll asks a loaded handheld, or leaves out one that's overdue or can't be helped until it
-// reports.
+fn Morning.swap_for_spare(edit self, id: Int) {
+  plan = copy @devices[id].plan
+  @devices[id] = Device { plan, is_dropped: true }
+  @devices.push(Device { plan: Plan { ..plan, mishap: :nothing } })
+  @depot.change_roster(roster_of(@devices))
+}
+
+// No poll asks a loaded or dropped handheld, or leaves out one that's overdue or can't be helped
+// until it reports.
 fn Morning.check_poll(self, asked: [u8]) {
   for id, device in @devices {
-    if device.loaded_at is not none {
+    if device.loaded_at is not none or device.is_dropped {
       expect not has_bit(asked, id)
     } else if device.confirmed is none or device.is_signed_off or device.is_overdue() {
       expect has_bit(asked, id)
@@ -217,6 +246,11 @@ fn Morning.run(edit self) {
           @report(id)
         }
         :takes_a_break(step, _) if step == @step => @sign_off(id)
+        :is_moved_at(step, leaves) if step == @step => {
+          @devices[id].plan.leaves = leaves
+          @depot.change_roster(roster_of(@devices))
+        }
+        :is_swapped_at(step) if step == @step => @swap_for_spare(id)
         :chatters => @report(id)
         else => {}
       }
