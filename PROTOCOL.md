@@ -36,7 +36,7 @@ Each message begins with an ASCII letter. Sizes are in bytes.
 | Wrong ticket | `t` |
 | Refused | `e`, a code (1): 1 for a malformed request, 2 for a handheld that isn't on the roster, 3 for another file's tag, 4 for a block past the end of the file |
 
-A refused request changes nothing.
+A refused request changes nothing. The roster can change between any two requests, so even a handheld that was just polled may be refused with code 2. The ticket stays good, and a repeated request still gets the same reply.
 
 ## What a handheld does
 - **On a poll,** if the SHA-256 isn't that of the file it's loading, it starts again with no blocks. If it's in the set, it reports.

@@ -1,6 +1,6 @@
 # One Repair for Many
 
-A UDP server that loads newspaper carriers' handhelds with one file through a shared depot radio. Each handheld misses different blocks, so the server combines blocks by exclusive-or, and several handhelds each recover a different one from the same packet. Carriers who leave soonest come first, and the server reports the transmissions that it saved.
+A UDP server that loads newspaper carriers' handhelds with one file through a shared depot radio. Each handheld misses different blocks, so the server combines blocks by exclusive-or, and several handhelds each recover a different one from the same packet. Carriers who leave soonest come first, and the server reports the transmissions that it saved. It warns of carriers who are about to leave unloaded, and the roster can be changed as it runs.
 
 The depot's repeater calls the server, broadcasts each packet that it's given, and brings back the handhelds' reports. [PROTOCOL.md](PROTOCOL.md) says how. [NOTES.md](NOTES.md) has the open questions.
 
@@ -17,37 +17,62 @@ Build it with `stet build`, which writes tmp/main. This serves a made-up file to
 `--heard` starts each handheld with most of the file, as after a first broadcast. Without it they start empty, and the server sends it all.
 
 - **The roster** is a CSV file with the columns `handheld` (a number from 0 to 1023), `name` and `leaves` (a date and time, such as 2027-01-07T04:30:00-05:00).
-- **The file** can have from 1 byte to 8 MiB. It and the roster are read at the start, so start the server again for each morning. With 8 MiB and 1,024 handhelds, the server takes about 90 MB.
+- **The file** can have from 1 byte to 8 MiB. It's read only at the start, so start the server again for each morning. With 8 MiB and 1,024 handhelds, the server takes up to about 90 MB.
 - **The output** has a line with the totals so far as each handheld is loaded. On SIGTERM or Ctrl-C it lists those that aren't, and the final totals.
+- **A warning** is printed within two seconds once a handheld isn't loaded and its carrier's time is at most `--warn MINUTES` away, or has passed. That's from 0 to 1440, and is 10 by default. It's repeated only if the handheld has stopped being at risk in between. The minutes are rounded up, and the last word is the first that fits of `signed off`, `unheard`, `gone`, `quiet` and `answering`.
+
+      at risk: handheld 7 (Gil) has confirmed 1800 of 2000 blocks, 9 min left, quiet
+
+- **A carrier has gone** while their time has come and their handheld is quiet, which means that it has missed three polls in a row. It's still polled, but no repair is meant for it until it reports or the time is moved into the future.
 - **Nothing is saved.** After a restart the handhelds report again and carry on from there, and the totals start at 0.
 - **The exit code** is 2 if it couldn't start, and 1 if its socket failed. If nothing reads its output, it waits up to 5 seconds a minute, drops lines, and exits with 101 when it's stopped.
 
+## Changing the roster
+Edit the roster, and send the server SIGHUP. It prints a line like a warning's for everyone who isn't loaded, in leaving order, and then the totals. So SIGHUP by itself shows how the morning stands. If the roster is refused, the complaint goes to standard error and nothing changes.
+
+The totals carry on, and so does all that's known of each number that stays. The repeater needn't be told.
+
+**To swap in a spare,** put its number in place of the broken handheld's. Here Ann gets handheld 9 for handheld 1, and `$server` is the server's process id.
+
+    sed 's/^1,Ann,/9,Ann,/' roster.csv > roster.new
+    mv roster.new roster.csv
+    kill -HUP $server
+
+The next packet is a poll that asks the spare to report, and handheld 1 is refused from then on. If the spare has the broken one's number, take that line out and send SIGHUP, and once the server has answered, put it back and send another. Otherwise the server takes it to hold the old one's blocks until it reports.
+
 ## Limits
 - **A carrier counts only once their handheld has reported.** Until then, repairs are planned without them, and they're asked again every 8 repairs.
-- **The times only set the order.** The clock isn't read, so a first carrier stays first after their time has passed, or their handheld has gone quiet. The others still get loaded, but if that handheld lacks much of the file, few blocks can be combined until it's signed off.
+- **A first carrier who drives off early stays first until their time,** by the server's clock. So does one who's late, for as long as their handheld answers. The others still get loaded, but if that handheld lacks much of the file, few blocks can be combined until it's signed off.
+- **The roster is read as it stands when SIGHUP comes.** One that's half written may be taken for a shorter one, and what was known of the missing numbers is then lost. So finish saving it first.
 - **A later handheld can steer an earlier one's choice of block,** and so cost a carrier between them a place in that repair. Say Ann lacks block 0, Bo 1 and 2, Cy 1, and Dee 0 and 1. Bo adds 2, since 1 would leave Dee out, and then Cy's block would spoil it for Bo.
 - **An empty handheld finishes late,** unless it's early in line, since it's left out of the repairs that combine blocks for earlier carriers.
 - **Savings are against one block to a packet, and are counted as sent, not as heard.** Polls and reports aren't counted. A first handheld that answers polls but hears no repairs raises the figure, and a repair counts even if it's never broadcast. The figure falls when a block goes out twice where one plain packet would have reached everyone, and a shortfall is made up before it rises above 0 again.
-- **A loaded handheld isn't polled again.** One that's wiped or swapped stays listed as loaded until it reports unasked, as PROTOCOL.md requires. If that report is lost, its next chance is a poll that asks nobody, which comes only once all the others are loaded.
+- **A loaded handheld isn't polled again.** One that's wiped, or swapped for another with the same number, stays listed as loaded until it reports unasked, as PROTOCOL.md requires. If that report is lost, its next chance is a poll that asks nobody, which comes only once all the others are loaded.
 - **Datagrams are signed and not encrypted, and the repeater is trusted** about which handheld said what. To keep the addresses from listeners, encrypt the file before serving it.
 
 ## What's proved
 **Repairs**
 - Every handheld that a repair is meant for has confirmed holding all but one of its blocks.
-- Each repair is meant for the unfinished carrier who leaves first, among those whose handhelds have reported and aren't signed off.
+- Each repair is meant for the unfinished carrier who leaves first, among those whose handhelds have reported and aren't signed off, and who haven't gone.
+- No repair is meant for a carrier who has gone. While a handheld is answering, the clock never costs its carrier their place.
 - A handheld that's answering, and doesn't keep failing, is left out of a repair only for the sake of carriers who leave no later. Either their blocks fill the repair, or it lacks two of those, or every block that it wants would spoil the repair for one of them. Being left out changes nothing in its record. Later carriers can still sway which blocks the earlier ones pick, as the limits say.
 - However badly it has fared, the same goes for a handheld that answers a roll call (the poll of everyone who isn't loaded), in the next repair.
 - A repair's payload is the exclusive-or of the blocks that it lists, and the exclusive-or of that with all of them but one gives exactly that one.
-- Transmissions saved is what the blocks are worth, less the repairs sent, or 0 if that's negative. A block is worth the most times that it has been sent to any one handheld that wanted it. A handheld wants a block if it's missing it, hasn't been sent it since its last report, and hasn't gone quiet.
+- Transmissions saved is what the blocks are worth, less the repairs sent, or 0 if that's negative. A block is worth the most times that it has been sent to any one number that wanted it, even one that has since been dropped. A handheld wants a block if it's missing it, hasn't been sent it since its last report, and hasn't gone quiet.
 - Every repair has a block that's wanted by a handheld that it's meant for.
-- A repair is sent whenever no poll is due and the first to leave is answering. If that one is quiet, a repair is still sent if others are answering, and those have all reported since they were last sent one. A poll is due at the start, after 64 repairs, 8 repairs after the last poll while a handheld is overdue, and when a handheld that's answering has been sent all that it's missing.
+- A repair is sent whenever no poll is due and the first to leave is answering. If that one is quiet, a repair is still sent if others are answering, and those have all reported since they were last sent one. A poll is due at the start, when a number has been added, after 64 repairs, 8 repairs after the last poll while a handheld is overdue, and when a handheld that's answering has been sent all that it's missing.
 
 **Handhelds**
-- The handhelds are just those of the carriers that were read from the roster, each number once, and that never changes.
-- A handheld starts with no block confirmed. Only a report changes that, to just the blocks that it names, and for the handheld that it names alone. A sign-off changes only the handheld that it names.
+- The handhelds are just those of the carriers that were read from the roster, each number once, and no request changes that.
+- Reading the roster again gives just the new one's carriers, in the order of their times. It never changes the totals, or what's known of a handheld that stays on it. A refused roster changes nothing.
+- A number that's added or comes back starts with nothing known of it, and the next new packet is a roll call.
+- A handheld starts with no block confirmed. While it's on the roster, only a report changes that, to just the blocks that it names, and for the handheld that it names alone. A sign-off changes only the handheld that it names.
 - A status lists a handheld as loaded exactly when it has confirmed every block.
 - Everyone who isn't loaded is polled after 64 repairs at most, and every poll asks those of them that haven't reported, are signed off or are overdue. A poll asks nobody only if everyone is loaded.
 - While a handheld is overdue, no more than 8 repairs go by between polls. It's overdue if it isn't loaded or signed off, and hasn't reported since the last poll that asked it. Those polls count toward going quiet, and don't put off the roll call.
+
+**Warnings**
+- Each check picks out just the handhelds that are at risk, and weren't at the check before. That the checks are made in time, and their lines printed, is only tested.
 
 **Datagrams**
 - The bytes of requests, polls, repairs and statuses carry all of the above as PROTOCOL.md lays them out. src/protocol.stet is that page in the form that the claims use.
@@ -56,15 +81,16 @@ Build it with `stet build`, which writes tmp/main. This serves a made-up file to
 - The server sends nothing but the signed reply to the latest request, to that request's sender, and none is longer than 1,400 bytes.
 - No index, conversion or sum in the server's own code can go out of range, apart from counters that would take centuries to overflow. Those are checked as it runs.
 
-The proofs start from the carriers that the CSV reader returns, the file's bytes and its digest, and they trust Stet's libraries for HMAC and random numbers. They say what a reply holds, but not that it's sent or arrives.
+The proofs start from the carriers that the CSV reader returns, the file's bytes, its digest and the clock's reading, and they trust Stet's libraries for HMAC and random numbers. They say what a reply holds, but not that it's sent or arrives.
 
 ## What's only tested
-- That every working handheld does get loaded, whatever happens to the others. The tests run whole mornings with lost packets, crowds of up to 80 faulty handhelds, and ones that die, arrive late, sign off and come back, are wiped and say so, hear only polls, keep losing blocks or report unasked.
+- That every working handheld does get loaded, whatever happens to the others. The tests run whole mornings with lost packets, crowds of up to 80 faulty handhelds, and ones that die, arrive late, sign off and come back, are wiped and say so, hear only polls, keep losing blocks, report unasked, have their times moved or are swapped for spares.
 - That there's no repair to send when PROTOCOL.md has the repeater pause after six polls.
 - That a handheld which answers its polls is never left out of more than 64 repairs in a row that had room for it.
 - Who keeps failing and gives way, which block is picked when several would do, and the order of carriers with the same time. These are compared with a plain model, in src/model.tests.
-- How long loading takes. With 40 carriers, 2,000 blocks and a tenth lost, an empty last handheld is loaded within 2,800 repairs, and the others within 450.
+- How long loading takes. With 40 carriers, 2,000 blocks and a tenth lost, an empty last handheld is loaded within 2,800 repairs, and the others within 450. So are the other 39 if the first carrier is late and drives off with an empty handheld.
 - That the savings are real: on a clear radio, transmissions saved ends as the number of different blocks that were missing, less the repairs sent, or 0 if that's negative.
 - Reading the roster, the file and the key, that the digest is the file's SHA-256, the dispatcher's output and the exit codes.
+- That warnings come within two seconds, with or without requests, and in leaving order. That SIGHUP has the roster read again, and leaves the repeater's ticket and its last reply good.
 - That a good request does get its reply, and what the running server does with forged, repeated, late and simultaneous requests, and restarts.
-- The built server with 1,024 handhelds and an 8 MiB file, against the pretend repeater. It hasn't been tried with a real radio.
+- The built server with 1,024 handhelds and an 8 MiB file, against the pretend repeater, and with real signals. It hasn't been tried with a real radio.
