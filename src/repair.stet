@@ -297,6 +297,7 @@ proof fn adding_is_fair(blocks: [Size], block: Size, audience: [read Handheld], 
     if audience[at].gaps_in(blocks) == 1 { audience[at].gaps_in(blocks + [block]) == 1 }
   }
 
+  // Each block is still there for a handheld that has had its turn.
   prove every other in blocks + [block] {
     is_in_the_way(other, blocks + [block], audience[..turn + 1])
   }
