@@ -19,11 +19,9 @@
 
 ## Other rules
 - Carriers with the same time go in the latest roster's order.
-- A new roster takes effect whole, between two requests, and the repeater's ticket and its last reply stay good. A number that stays keeps its blocks, sign-off, missed polls and setbacks, and takes its new name and time. One that's dropped isn't polled, served or listed, and requests for it are refused with code 2.
-- A number that's added, or comes back, starts as it would at the start of the morning. The next new packet is then a roll call, whatever other poll is due. Savings count what was sent to each number all morning, even before it was dropped.
-- A carrier has gone while the clock has reached their time and their handheld is quiet. No repair is meant for them, and the next in line counts as the first to leave, in every rule. Their handheld is polled just as before. A report gives them their place back, and so does a time that's moved into the future.
-- A carrier is at risk while their handheld isn't loaded, and their time is at most `--warn` minutes away or has passed, even if they're signed off or gone. The warning comes within two seconds, and those that are due together come in leaving order. A handheld is warned of once, and again only if it has stopped being at risk in between, however briefly.
-- The warnings that a new roster brings on come after its list and its totals.
+- A new roster takes effect whole, between two requests. The roll call for a number that it adds goes ahead of any other poll that's due, and isn't called off by a later roster.
+- Behind a carrier who has gone, the next in line counts as the first to leave, in every rule here.
+- A carrier is at risk even if they're signed off or gone. Being out of risk for however short a time, or off the roster, allows a second warning. The warnings that a new roster brings on come after its list and its totals.
 - Everyone who isn't loaded is polled after 64 repairs at most, and a handheld is polled at once when it has been sent all that it's missing. Every poll also asks those that are overdue, haven't reported yet or are signed off, unless they're loaded.
 - A handheld is overdue if it isn't loaded or signed off, and hasn't reported since the last poll that asked it. While any is, a poll goes out once 8 repairs have gone by since the last poll. It asks only those that every poll asks, unless a roll call is due. It counts toward going quiet, and doesn't put off the roll call.
 - A handheld that misses three polls in a row is quiet until it reports. Every poll still asks it, but no repair is sent for it alone, and repairs are meant for it only if its carrier is the first to leave.
