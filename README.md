@@ -19,7 +19,7 @@ Build it with `stet build`, which writes tmp/main. This serves a made-up file to
 - **The roster** is a CSV file with the columns `handheld` (a number from 0 to 1023), `name` and `leaves` (a date and time, such as 2027-01-07T04:30:00-05:00).
 - **The file** can have from 1 byte to 8 MiB. It's read only at the start, so start the server again for each morning. With 8 MiB and 1,024 handhelds, the server takes up to about 90 MB.
 - **The output** has a line with the totals so far as each handheld is loaded. On SIGTERM or Ctrl-C it lists those that aren't, and the final totals.
-- **A warning** is printed within two seconds once a handheld isn't loaded and its carrier's time is at most `--warn MINUTES` away, or has passed. That's from 0 to 1440, and is 10 by default. It's repeated only if the handheld has stopped being at risk in between. The minutes are rounded up, and the last word is the first that fits of `signed off`, `unheard`, `gone`, `quiet` and `answering`.
+- **A warning** is printed within two seconds once a handheld isn't loaded and its carrier's time is at most `--warn MINUTES` away, or has passed. That's from 0 to 1440, and is 10 by default. It's repeated only if the handheld has stopped being at risk in between. So there's no second warning when one that's at risk passes to another carrier, since the dispatcher made that change and sees the new name in the answer to SIGHUP. The minutes are rounded up, and the last word is the first that fits of `signed off`, `unheard`, `gone`, `quiet` and `answering`.
 
       at risk: handheld 7 (Gil) has confirmed 1800 of 2000 blocks, 9 min left, quiet
 
