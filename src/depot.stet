@@ -168,13 +168,43 @@ pub fn Depot.report(edit self, id: HandheldId, held: BitSet) fails Refusal {
   claim every handheld in @handhelds {
     if succeeds and handheld.id() == id {
       handheld.has_just_reported()
+        and handheld.reach == @block_count
         and every block in 0..@block_count { handheld.missing.has(block) != held.has(block) }
     }
   }
 
   at = @position_of(id)
   if held.first_from(@block_count) is not none { fail :no_such_block }
-  @handhelds[at].record_report(held)
+  @handhelds[at].record_report(held, @block_count)
+}
+
+// Records that of the blocks below `reach`, a handheld lacks just these. It confirms none past
+// that.
+pub fn Depot.report_lacking(edit self, id: HandheldId, lacked: BitSet, reach: Size) fails Refusal {
+  claim if not (old self).lists(id) {
+    fails :unknown_handheld
+  } else if any block: Int { lacked.has(block) and block >= @block_count } {
+    fails :no_such_block
+  } else {
+    succeeds
+  }
+
+  claim if fails { identical(self, old self) }
+  claim @differs_only_at(old self, id)
+  claim every handheld in @handhelds {
+    if succeeds and handheld.id() == id {
+      handheld.has_just_reported()
+        and handheld.reach == min(reach, @block_count)
+        and every block in 0..@block_count {
+          handheld.missing.has(block) == (lacked.has(block) or block >= reach)
+        }
+    }
+  }
+
+  at = @position_of(id)
+  if lacked.first_from(@block_count) is not none { fail :no_such_block }
+  end = min(reach, @block_count)
+  @handhelds[at].record_report(lacked.complement(end), end)
 }
 
 // Stops planning for a handheld that has left or been switched off, until it reports again.

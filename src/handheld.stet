@@ -16,8 +16,12 @@ pub type Handheld {
   // The blocks that its latest report didn't confirm.
   pub readonly missing: BitSet,
 
-  // Those of them that haven't been sent to it since. The rest may or may not have arrived. A quiet
-  // handheld wants none, so that no air time is spent on it alone.
+  // Its latest report spoke of the blocks below this, which is all of them unless it was a full
+  // list. It may or may not hold the rest.
+  pub readonly reach: Size,
+
+  // The blocks that it said it lacks, and that haven't been sent to it since. The rest may or may
+  // not have arrived. A quiet handheld wants none, so that no air time is spent on it alone.
   pub readonly wanted: BitSet,
 
   // How many times in a row it has been sent repairs, and then reported no new block.
@@ -31,15 +35,23 @@ pub type Handheld {
   unanswered_polls: Size = 0,
 }
   claim every block: Int {
-    if @wanted.has(block) { @missing.has(block) }
+    if @wanted.has(block) { @missing.has(block) and block < @reach }
   }
+  claim every block in @reach..@block_count { @missing.has(block) }
   claim every block: Int {
     if @missing.has(block) { 0 <= block < @block_count }
   }
 
 pub fn Handheld.new(take carrier: Carrier, block_count: BlockCount) -> Handheld {
   missing = BitSet.new().complement(block_count)
-  Handheld { carrier, block_count, presence: :unheard, missing, wanted: missing }
+  Handheld {
+    carrier,
+    block_count,
+    presence: :unheard,
+    missing,
+    reach: block_count,
+    wanted: missing,
+  }
 }
 
 // The same handheld, under a new roster's name and time.
@@ -130,9 +142,11 @@ pub spec fn Handheld.has_record_of(self, was: Handheld) -> Bool {
   identical(self, Handheld { ..was, carrier: @carrier })
 }
 
-// Whether it wants every block that it's missing.
+// Whether it wants every block that it said it lacks.
 pub spec fn Handheld.is_up_to_date(self) -> Bool {
-  every block: Int { @wanted.has(block) == @missing.has(block) }
+  every block: Int {
+    @wanted.has(block) == (@missing.has(block) and block < @reach)
+  }
 }
 
 pub spec fn Handheld.has_just_reported(self) -> Bool {
@@ -162,7 +176,11 @@ pub spec fn Handheld.was_sent(self, blocks: [Size], was: Handheld) -> Bool {
 }
 
 // A report replaces the one before it, so a handheld that has lost blocks gets them again.
-pub fn Handheld.record_report(edit self, held: BitSet) {
+pub fn Handheld.record_report(edit self, held: BitSet, reach: Size) {
+  proved require reach <= @block_count and every block: Int {
+    if held.has(block) { block < reach }
+  }
+
   missing = held.complement(@block_count)
   if held.has_any(@missing) { @failed_tries = 0 } else if @has_been_tried { @failed_tries += 1 }
   if not @missing.has_all(missing) { @relapses += 1 }
@@ -170,7 +188,8 @@ pub fn Handheld.record_report(edit self, held: BitSet) {
   @has_been_tried = false
   @presence = :checked_in
   @missing = missing
-  @wanted = @missing
+  @reach = reach
+  @wanted = held.complement(reach)
   @unanswered_polls = 0
 }
 

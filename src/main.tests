@@ -650,3 +650,124 @@ test "a request that arrives together with SIGHUP is answered, by one roster or 
     expect morning.since.output().contains("handheld 3 (Cy) has confirmed 0 of 2 blocks, 30 min")
   })
 }
+
+fn Morning.list_of(self, id: u8, lacked: [Size]) -> List<u8> {
+  concat(["L", [0, id], @tag, lacked.flat_map(block => copy u16(block).be_bytes()[..])])
+}
+
+fn Morning.list(self, id: u8, lacked: [Size]) { expect ask(@list_of(id, lacked)) == "k" }
+
+fn run_of(count: Size, from: Size = 0) -> List<Size> {
+  List.filled_by(count, at => Size(from + at))
+}
+
+test "two handhelds are loaded by one repair, whichever kind of report they send" {
+  mixes_kinds = each(false, true)
+  with_morning([ann, bo], morning => {
+    expect next_packet() == "poll [1, 2]"
+    since = checkpoint()
+    morning.list(1, [0])
+    if mixes_kinds { morning.report_missing(2, [1]) } else { morning.list(2, [1]) }
+    expect ask("N") == concat(["x", morning.tag, [2, 0, 0, 0, 1], [u8(0); 1024], [0b110]])
+    expect next_packet() == "poll [1, 2]"
+    if mixes_kinds { morning.report_missing(1, []) } else { morning.list(1, []) }
+    morning.list(2, [])
+    expect ask("S") == status(repairs: 1, saved: 1, loaded: [0b110])
+    expect since.output().lines() == [
+      "handheld 1 (Ann) is loaded; 1 of 2 loaded, repairs sent: 1, transmissions saved: 1",
+      "handheld 2 (Bo) is loaded; 2 of 2 loaded, repairs sent: 1, transmissions saved: 1",
+    ]
+  })
+}
+
+test "a list confirms every block that isn't in it" {
+  with_morning([ann], block_count: 300, morning => {
+    expect next_packet() == "poll [1]"
+    morning.list(1, [7, 256, 299])
+    expect morning.change_roster([ann])[0]
+      == "handheld 1 (Ann) has confirmed 297 of 300 blocks, 60 min left, answering"
+    for block in [7, 256, 299] { expect next_packet() == "[{block}] for [1]" }
+  })
+}
+
+test "a list is refused with the first code that fits, and changes nothing" {
+  with_morning([ann], block_count: 300, morning => {
+    expect next_packet() == "poll [1]"
+    yesterday = Morning { ..morning, tag: "tuesdays" }
+    for malformed in [
+      morning.list_of(1, [5, 3]),
+      morning.list_of(1, [3, 3]),
+      morning.list_of(1, [3]) + [0],
+      morning.list_of(1, run_of(251)),
+      copy morning.list_of(1, [])[..10],
+      yesterday.list_of(9, [300, 3]),
+    ] {
+      expect ask(malformed) == ['e', 1]
+    }
+
+    expect ask(morning.list_of(9, [0])) == ['e', 2]
+    expect ask(yesterday.list_of(1, [0])) == ['e', 3]
+    expect ask(morning.list_of(1, [0, 300])) == ['e', 4]
+    expect ask(morning.list_of(1, run_of(249) + [65535])) == ['e', 4]
+    expect ask(yesterday.list_of(9, [300])) == ['e', 3]
+    expect ask(morning.list_of(9, [300])) == ['e', 2]
+    expect morning.change_roster([ann])[0]
+      == "handheld 1 (Ann) has confirmed 0 of 300 blocks, 60 min left, unheard"
+  })
+}
+
+test "a list may come unasked, and ends a sign-off" {
+  with_morning([ann], morning => {
+    expect next_packet() == "poll [1]"
+    morning.list(1, [])
+    expect ask("S") == status(repairs: 0, saved: 0, loaded: [0b10])
+    morning.list(1, [1])
+    expect ask("S") == status(repairs: 0, saved: 0, loaded: [])
+    expect ask(['O', 0, 1]) == "k"
+    morning.list(1, [1])
+    expect next_packet() == "[1] for [1]"
+  })
+}
+
+test "a list gives a carrier who has gone their place back" {
+  late_ann: Route = (1, "Ann", -1m)
+  with_morning([late_ann], morning => {
+    expect next_packet() == "poll [1]"
+    morning.list(1, [0])
+    expect next_packet() == "[0] for [1]"
+    for _ in 0..3 { expect next_packet() == "poll [1]" }
+
+    expect morning.change_roster([late_ann])[0]
+      == "handheld 1 (Ann) has confirmed 1 of 2 blocks, 0 min left, gone"
+    morning.list(1, [0])
+    expect next_packet() == "[0] for [1]"
+  })
+}
+
+test "a full list confirms no block past its last number, whatever was confirmed before" {
+  (lacked, confirmed) = each(
+    (run_of(249), 51),
+    (run_of(250), 0),
+    (run_of(250, from: 10), 10),
+    (run_of(250, from: 50), 50),
+  )
+  with_morning([ann], block_count: 300, morning => {
+    if each(false, true) { morning.list(1, []) }
+    morning.list(1, lacked)
+    expect morning.change_roster([ann])[0]
+      == "handheld 1 (Ann) has confirmed {confirmed} of 300 blocks, 60 min left, answering"
+  })
+}
+
+test "an empty handheld that lists the lowest 250 is sent only repairs that it can use" {
+  with_morning([ann, bo], block_count: 300, morning => {
+    expect next_packet() == "poll [1, 2]"
+    morning.list(1, run_of(250))
+    morning.list(2, [299])
+    for block in 0..64 { expect next_packet() == "[{block}] for [1]" }
+
+    expect next_packet() == "poll [1, 2]"
+    morning.list(1, run_of(236, from: 64))
+    expect next_packet() == "[299] for [1, 2]"
+  })
+}

@@ -12,7 +12,7 @@ pub spec fn u16_at(message: [u8], at: Int) -> Int {
 
 spec fn rest_from(message: [u8], at: Size) -> [u8] { message[min(at, message.size)..] }
 
-// The handheld that a report or a sign-off names.
+// The handheld that a report, a list or a sign-off names.
 pub spec fn handheld_in(request: [u8]) -> Int { u16_at(request, 1) }
 
 pub spec fn is_sign_off(request: [u8]) -> Bool {
@@ -31,8 +31,30 @@ pub spec fn says_it_holds(report: [u8], block: Int) -> Bool {
   set_has(rest_from(report, 11), block)
 }
 
+pub spec fn list_size(list: [u8]) -> Int { (list.size - 11) / 2 }
+
+pub spec fn number_in(list: [u8], k: Int) -> Int { u16_at(list, 11 + 2 * k) }
+
+pub spec fn is_list(request: [u8]) -> Bool {
+  request.size >= 11
+    and request[0] == 'L'
+    and handheld_in(request) <= 1023
+    and request.size == 11 + 2 * list_size(request)
+    and list_size(request) <= 250
+    and every k in 1..list_size(request) { number_in(request, k - 1) < number_in(request, k) }
+}
+
+pub spec fn says_it_lacks(list: [u8], block: Int) -> Bool {
+  any k in 0..list_size(list) { number_in(list, k) == block }
+}
+
+// A full list says nothing of the blocks past its last number.
+pub spec fn speaks_of(list: [u8], block: Int) -> Bool {
+  list_size(list) < 250 or block <= number_in(list, 249)
+}
+
 pub spec fn is_request(request: [u8]) -> Bool {
-  request == "N" or request == "S" or is_sign_off(request) or is_report(request)
+  request == "N" or request == "S" or is_sign_off(request) or is_report(request) or is_list(request)
 }
 
 pub spec fn is_poll_on(packet: [u8], file: Delivery) -> Bool {

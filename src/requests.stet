@@ -8,10 +8,16 @@ import ./wire
 pub spec fn refusal_for(depot: Depot, file: Delivery, request: [u8]) -> u8? {
   if not protocol.is_request(request) { return 1 }
   if request == "N" or request == "S" { return none }
-  if protocol.is_report(request) and not protocol.is_report_on(request, file) { return 3 }
+  if not protocol.is_sign_off(request) and not protocol.is_report_on(request, file) { return 3 }
   if not depot.lists(protocol.handheld_in(request)) { return 2 }
   if protocol.is_report(request) and any block: Int {
     block >= depot.block_count and protocol.says_it_holds(request, block)
+  } {
+    return 4
+  }
+
+  if protocol.is_list(request) and any block: Int {
+    block >= depot.block_count and protocol.says_it_lacks(request, block)
   } {
     return 4
   }
@@ -23,16 +29,18 @@ pub fn answer(edit depot: Depot, file: Delivery, request: [u8], now: Moment) -> 
   proved require depot.block_count == file.block_count()
   claim result.size <= wire.max_reply_size
 
-  // No request changes the roster, and none but a report changes what any handheld has confirmed.
+  // No request changes the roster, and only a report or a list changes what a handheld has
+  // confirmed.
   claim depot.handhelds.size == old depot.handhelds.size
   claim every i, was in old depot.handhelds { identical(depot.handhelds[i].carrier, was.carrier) }
   claim request.starts_with("R")
+    or request.starts_with("L")
     or every i, was in old depot.handhelds { identical(depot.handhelds[i].missing, was.missing) }
 
   // A request is refused just when it has to be, and then changes nothing.
   spec refused_with = refusal_for(old depot, file, request)
   claim if refused_with is some(code) { result == ['e', code] and identical(depot, old depot) }
-  claim if refused_with is none and (protocol.is_report(request) or protocol.is_sign_off(request)) {
+  claim if refused_with is none and request != "N" and request != "S" {
     result == "k" and depot.differs_only_at(old depot, protocol.handheld_in(request))
   }
 
@@ -43,6 +51,21 @@ pub fn answer(edit depot: Depot, file: Delivery, request: [u8], now: Moment) -> 
         and handheld.id() == protocol.handheld_in(request) {
       handheld.has_just_reported() and every block in 0..depot.block_count {
         handheld.missing.has(block) != protocol.says_it_holds(request, block)
+          and handheld.wanted.has(block) == handheld.missing.has(block)
+      }
+    }
+  }
+
+  // A list confirms just the blocks that it speaks of and leaves out, and asks for just those in
+  // it.
+  claim every handheld in depot.handhelds {
+    if refused_with is none
+        and protocol.is_list(request)
+        and handheld.id() == protocol.handheld_in(request) {
+      handheld.has_just_reported() and every block in 0..depot.block_count {
+        handheld.missing.has(block)
+            == (protocol.says_it_lacks(request, block) or not protocol.speaks_of(request, block))
+          and handheld.wanted.has(block) == protocol.says_it_lacks(request, block)
       }
     }
   }
@@ -58,6 +81,7 @@ pub fn answer(edit depot: Depot, file: Delivery, request: [u8], now: Moment) -> 
     Depot.next.calls.size == 1
       and (any Depot.next returned chosen { wire.carries(result, chosen, file) })
       and Depot.report never called
+      and Depot.report_lacking never called
       and Depot.sign_off never called
   } else {
     Depot.next never called
@@ -110,6 +134,11 @@ fn carry_out(edit depot: Depot, file: Delivery, request: [u8], now: Moment) -> L
     :report(id, tag, held) => {
       if tag != wire.tag_of(file) { fail :other_file }
       depot.report(id, held)
+      wire.encode_accepted()
+    }
+    :list(id, tag, lacked, reach) => {
+      if tag != wire.tag_of(file) { fail :other_file }
+      depot.report_lacking(id, lacked, reach)
       wire.encode_accepted()
     }
   }

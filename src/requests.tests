@@ -436,6 +436,6 @@ test "a depot of twenty saves three packets in four, and the first to leave is l
 test "any bytes at all get a reply, and a refusal changes nothing" (kind: Int, rest: List<u8>) {
   var morning = Morning([Plan { leaves: 0, loss: 0, starts_without: 0 }], 3000, seed: 1)
   before = copy morning.depot
-  request = concat([["NROS?"[kind.floor_mod(5)]], rest])
+  request = concat([["NRLOS?"[kind.floor_mod(6)]], rest])
   if morning.ask(request)[0] == 'e' { expect morning.depot == before }
 }

@@ -6,13 +6,15 @@ test "a report names its handheld, its file and its blocks" {
   expect id == 1023 and tag == "tag-tag!" and held.list() == [0, 7, 65]
 }
 
-test "a report or a sign-off names its handheld by both bytes, and none past 1023" {
+test "a report, a list or a sign-off names its handheld by both bytes, and none past 1023" {
   for number in 0..1 << 16 {
     id = HandheldId.of(number)
     bytes = u16(number).be_bytes()
     expect parse_request(concat(["O", bytes])) == id.map(known => Request.sign_off(known))
     expect parse_request(concat(["R", bytes, "tag-tag!"]))
       == id.map(known => Request.report(known, "tag-tag!", BitSet.new()))
+    expect parse_request(concat(["L", bytes, "tag-tag!"]))
+      == id.map(known => Request.list(known, "tag-tag!", BitSet.new(), delivery.max_blocks))
   }
 }
 
