@@ -541,7 +541,7 @@ fn Depot.audience(self, now: Moment) -> List<read Handheld> {
 fn Depot.owes_turn_to(self, handheld: Handheld) -> Bool {
   @repairs_until_roll_call > repairs_kept_clear
     and not @served_since_roll_call.has(handheld.id())
-    and handheld.wanted.has_all(handheld.missing)
+    and not handheld.has_been_tried
 }
 
 fn Depot.record_repair(edit self, sent: Repair) {

@@ -24,14 +24,20 @@ pub type Handheld {
   // not have arrived. A quiet handheld wants none, so that no air time is spent on it alone.
   pub readonly wanted: BitSet,
 
+  // The blocks that no report has confirmed since it last lost any. Setbacks go by these, so a
+  // block isn't lost by being past the end of a full list, or new when it's confirmed again.
+  outstanding: BitSet,
+
   // How many times in a row it has been sent repairs, and then reported no new block.
   failed_tries: Size = 0,
 
-  // How many of its reports have left out a block that it had confirmed. A new block doesn't clear
-  // these, or a handheld that keeps losing and finding one would never give way.
+  // How many of its reports have said that it lacks a block that it had confirmed. A new block
+  // doesn't clear these, or a handheld that keeps losing and finding one would never give way.
   relapses: Size = 0,
 
-  has_been_tried: Bool = false,
+  // Whether a repair has been meant for it since its latest report.
+  pub readonly has_been_tried: Bool = false,
+
   unanswered_polls: Size = 0,
 }
   claim every block: Int {
@@ -51,6 +57,7 @@ pub fn Handheld.new(take carrier: Carrier, block_count: BlockCount) -> Handheld 
     missing,
     reach: block_count,
     wanted: missing,
+    outstanding: missing,
   }
 }
 
@@ -125,6 +132,7 @@ pub spec fn Handheld.gaps_in(self, blocks: [Size]) -> Int {
 pub spec fn Handheld.stands_as(self, was: Handheld) -> Bool {
   identical(@carrier, was.carrier)
     and identical(@missing, was.missing)
+    and @reach == was.reach
     and @presence == was.presence
 }
 
@@ -142,9 +150,9 @@ pub spec fn Handheld.has_record_of(self, was: Handheld) -> Bool {
   identical(self, Handheld { ..was, carrier: @carrier })
 }
 
-// Whether it wants every block that it said it lacks.
+// Whether it has been sent nothing since its latest report, and wants all that it said it lacks.
 pub spec fn Handheld.is_up_to_date(self) -> Bool {
-  every block: Int {
+  not @has_been_tried and every block: Int {
     @wanted.has(block) == (@missing.has(block) and block < @reach)
   }
 }
@@ -161,6 +169,7 @@ pub spec fn Handheld.is_signed_off_from(self, was: Handheld) -> Bool {
 // Whether it's the handheld that it `was`, after one more poll that it hasn't answered.
 pub spec fn Handheld.was_polled(self, was: Handheld) -> Bool {
   @stands_as(was)
+    and @has_been_tried == was.has_been_tried
     and @unanswered_polls
       == if was.is_quiet() { was.unanswered_polls } else { was.unanswered_polls + 1 }
     and every block: Int {
@@ -182,14 +191,20 @@ pub fn Handheld.record_report(edit self, held: BitSet, reach: Size) {
   }
 
   missing = held.complement(@block_count)
-  if held.has_any(@missing) { @failed_tries = 0 } else if @has_been_tried { @failed_tries += 1 }
-  if not @missing.has_all(missing) { @relapses += 1 }
+  lacked = held.complement(reach)
+  if held.has_any(@outstanding) { @failed_tries = 0 } else if @has_been_tried { @failed_tries += 1 }
+  if @outstanding.has_all(lacked) {
+    @outstanding.remove_all(held)
+  } else {
+    @relapses += 1
+    @outstanding = missing
+  }
 
   @has_been_tried = false
   @presence = :checked_in
   @missing = missing
   @reach = reach
-  @wanted = held.complement(reach)
+  @wanted = lacked
   @unanswered_polls = 0
 }
 

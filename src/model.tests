@@ -10,7 +10,9 @@ type Unit {
   id: Int,
   leaves: Moment,
   missing: List<Int>,
-  sent: List<Int> = [],  // to it, since its last report
+  unlisted: List<Int> = [],   // those of them that are past the end of its list
+  ever_held: List<Int> = [],  // since it last lost any
+  sent: List<Int> = [],       // to it, since its last report
   is_present: Bool = false,
   is_signed_off: Bool = false,
   missed_polls: Int = 0,
@@ -42,18 +44,36 @@ fn Unit.is_overdue(self) -> Bool {
 }
 
 fn Unit.wanted(self) -> List<Int> {
-  @missing.filter(block => @missed_polls < 3 and not @sent.has(block))
+  @missing.filter(block => @missed_polls < 3 and not @sent.has(block) and not @unlisted.has(block))
 }
 
-fn Unit.report(edit self, missing: [Int]) {
-  if @missing.any(block => not missing.has(block)) {
+fn Unit.never_held(self) -> List<Int> { @missing.filter(block => not @ever_held.has(block)) }
+
+fn Unit.report(edit self, lacked: [Int], unlisted: [Int], all_blocks: [Int]) {
+  missing = lacked + unlisted
+  held = all_blocks.filter(block => not missing.has(block))
+  if held.any(block => not @ever_held.has(block)) {
     @failed_tries = 0
   } else if not @sent.is_empty() {
     @failed_tries += 1
   }
 
-  if missing.any(block => not @missing.has(block)) { @relapses += 1 }
-  self = Unit { ..self, missing, sent: [], is_present: true, is_signed_off: false, missed_polls: 0 }
+  if lacked.any(block => @ever_held.has(block)) {
+    @relapses += 1
+    @ever_held = []
+  }
+
+  for block in held { @ever_held.push_unique(block) }
+
+  self = Unit {
+    ..self,
+    missing,
+    unlisted,
+    sent: [],
+    is_present: true,
+    is_signed_off: false,
+    missed_polls: 0,
+  }
 }
 
 fn Model.change_roster(edit self, carriers: [Carrier], all_blocks: [Int]) {
@@ -187,6 +207,8 @@ fn Model.saved(self, all_blocks: [Int]) -> Int {
 
 fn numbers(sizes: [Size]) -> List<Int> { sizes.map(size => Int(size)) }
 
+fn set_of(blocks: [Int]) -> BitSet { BitSet.of(blocks.map(block => Size(block))) }
+
 fn packet_of(transmission: Transmission) -> Packet {
   match transmission {
     :poll(asked) => :poll(numbers(asked.list()))
@@ -204,12 +226,14 @@ fn draw_roster(carrier_count: Size, edit rng: random.Rng) -> List<Carrier> {
 }
 
 // Of every 24 * `calm` packets, about 12 are followed by a report or a sign-off from each handheld.
+// If there's a `full_list`, half of the reports are lists, which are full at that size.
 fn compare(
   carrier_count: Size,
   block_count: BlockCount,
   calm: Int,
   seed: Int,
   roster_changes: Bool = false,
+  full_list: Size? = none,
 ) {
   var rng = random.new(seed)
   all_blocks = List.filled_by(block_count, block => Int(block))
@@ -233,8 +257,8 @@ fn compare(
     // Most reports say what the last one did, so that failures add up.
     for edit unit in model.units {
       missing = match rng.below(24 * calm) {
-        0..=7 => copy unit.missing
-        8 | 9 => unit.missing.filter(_ => rng.below(2) == 0)
+        0..=7 => unit.never_held()
+        8 | 9 => unit.never_held().filter(_ => rng.below(2) == 0)
         10 => all_blocks.filter(_ => rng.below(3) == 0)
         11 => {
           depot.sign_off(unit.id)
@@ -245,8 +269,15 @@ fn compare(
         else => continue
       }
 
-      depot.report(unit.id, BitSet.of(missing.map(block => Size(block))).complement(block_count))
-      unit.report(missing)
+      if full_list is some(limit) and rng.below(2) == 0 {
+        listed = missing.first_items(limit)
+        reach = if listed.size == limit { listed[limit - 1] + 1 } else { block_count }
+        depot.report_lacking(unit.id, set_of(listed), reach)
+        unit.report(listed, all_blocks[reach..], all_blocks)
+      } else {
+        depot.report(unit.id, set_of(missing).complement(block_count))
+        unit.report(missing, [], all_blocks)
+      }
     }
   }
 }
@@ -276,4 +307,15 @@ test "it also does as times are moved, and numbers are dropped and come back" (
 
 test "it also does if the roster changes in a long run of repairs" (seed: Int) {
   compare(carrier_count: 4, block_count: 60, calm: 5, seed, roster_changes: true)
+}
+
+type FullList = Int where 1 <= it <= 4
+
+test "it also does if some reports are lists, which may be full" (
+  carrier_count: CarrierCount,
+  block_count: FewBlocks,
+  full_list: FullList,
+  seed: Int,
+) {
+  compare(carrier_count, block_count, calm: 1, seed, full_list: full_list)
 }
