@@ -21,13 +21,23 @@ type Mishap =
   | is_moved_at(step: u8, leaves: Minute)
   | is_swapped_at(step: u8)  // It's dropped from the roster, and an empty spare is added.
 
-data Plan { leaves: Minute, loss: Percent, starts_without: Share, mishap: Mishap = :nothing }
+type Habit = reports | mixes_kinds | only_lists
+
+data Plan {
+  leaves: Minute,
+  loss: Percent,
+  starts_without: Share,
+  mishap: Mishap = :nothing,
+  habit: Habit = :reports,
+}
+
 type Plans = List<Plan> where 1 <= it.size <= 12
 
 type Device {
   plan: Plan,
   is_dropped: Bool = false,
   blocks: Map<Int, List<u8>> = Map(),
+  last_stock: Set<Int>? = none,
   confirmed: Set<Int>? = none,
   loaded_at: Int? = none,
   is_signed_off: Bool = false,
@@ -76,14 +86,15 @@ fn Device.is_overdue(self) -> Bool { @unanswered_polls > 0 and not @is_signed_of
 
 fn Device.has_gone(self, minute: Int) -> Bool { @plan.leaves <= minute and @unanswered_polls >= 3 }
 
-// The blocks that it names in its next report.
+// The blocks that it holds, as far as its next report goes.
 fn Device.take_stock(edit self, block_count: Int) -> Set<Int> {
   if @plan.mishap is :has_bad_memory and @blocks.size == block_count { @blocks.clear() }
   var held = Set.of(@blocks.keys())
-  if @plan.mishap is :flickers and @confirmed == held and @blocks.keys().first() is some(block) {
+  if @plan.mishap is :flickers and @last_stock == held and @blocks.keys().first() is some(block) {
     held.swap_remove(block)
   }
 
+  @last_stock = held
   held
 }
 
@@ -140,11 +151,26 @@ fn Morning.gets_through(edit self, id: Int) -> Bool {
 }
 
 fn Morning.report(edit self, id: Int) {
-  held = @devices[id].take_stock(@block_count)
-  var set = List.filled(@block_count.ceil_div(8), u8(0))
-  for block in held { set[block / 8] |= u8(1) << (block % 8) }
+  var held = @devices[id].take_stock(@block_count)
+  lacked = List.filled_by(@block_count, block => Int(block)).filter(block => not held.has(block))
+  listed = lacked.first_items(250)
+  sends_list = match @devices[id].plan.habit {
+    :reports => false
+    :mixes_kinds => @rng.below(2) == 0
+    :only_lists => true
+  }
 
-  expect @ask(concat(["R", u16(id).be_bytes(), @file.digest[..8], set])) == "k"
+  if sends_list {
+    numbers = listed.flat_map(block => copy u16(block).be_bytes()[..])
+    expect @ask(concat(["L", u16(id).be_bytes(), @file.digest[..8], numbers])) == "k"
+    if listed.size == 250 { held.retain(block => block < listed[249]) }
+  } else {
+    var set = List.filled(@block_count.ceil_div(8), u8(0))
+    for block in held { set[block / 8] |= u8(1) << (block % 8) }
+
+    expect @ask(concat(["R", u16(id).be_bytes(), @file.digest[..8], set])) == "k"
+  }
+
   @idle_polls = 0
   @devices[id].confirmed = held
   @devices[id].is_signed_off = false
@@ -202,7 +228,8 @@ fn Morning.check_repair(self, blocks: [Int], meant_for: [u8]) {
   expect waiting.min() is some((_, first)) and has_bit(meant_for, first)
 }
 
-fn Morning.transmit(edit self) {
+// Returns the packet that was sent.
+fn Morning.transmit(edit self) -> List<u8> {
   packet = @ask("N")
   if packet[0] == 'p' {
     @check_poll(packet[37..])
@@ -230,6 +257,8 @@ fn Morning.transmit(edit self) {
   for id, device in @devices {
     expect has_bit(status[17..], id) == (device.loaded_at is not none)
   }
+
+  packet
 }
 
 // Runs until every mishap has happened, and every handheld that still works has the exact file.
@@ -256,7 +285,7 @@ fn Morning.run(edit self) {
       }
     }
 
-    @transmit()
+    _ = @transmit()
     @step += 1
   }
 
@@ -438,4 +467,48 @@ test "any bytes at all get a reply, and a refusal changes nothing" (kind: Int, r
   before = copy morning.depot
   request = concat([["NRLOS?"[kind.floor_mod(6)]], rest])
   if morning.ask(request)[0] == 'e' { expect morning.depot == before }
+}
+
+test "a morning of lists has the same polls, repairs and totals as one of reports" {
+  set_time_limit(120s)
+  plans = List.filled_by(40, id => Plan { leaves: id % 4, loss: 10, starts_without: 0 })
+  var of_reports = Morning(plans, 2000 * 1024, seed: 1)
+  for edit device in of_reports.devices {
+    while device.blocks.size > 1800 { device.blocks.swap_remove(of_reports.rng.below(2000)) }
+  }
+
+  var of_lists = copy of_reports
+  for edit device in of_lists.devices { device.plan.habit = :only_lists }
+
+  for _ in 0..1000 {
+    expect of_lists.transmit() == of_reports.transmit()
+    expect of_lists.ask("S") == of_reports.ask("S")
+  }
+
+  expect of_lists.devices.all(device => device.loaded_at is not none)
+}
+
+test "the savings are as real on a clear radio when lists are full" (
+  handhelds: [(Share, Habit); 4],
+  seed: Int,
+) {
+  set_time_limit(120s)
+  plans =
+    handhelds.map(((starts_without, habit)) => Plan { leaves: 0, loss: 0, starts_without, habit })
+  var morning = Morning(plans, 500 * 1024, seed), missing = 0
+  for block in 0..500 {
+    if morning.devices.any(device => not device.blocks.has(block)) { missing += 1 }
+  }
+
+  morning.run()
+  expect morning.saved() == max(missing - morning.repairs, 0)
+}
+
+test "every repair gives a block to a first carrier whose lists are full" {
+  plan = Plan { leaves: 0, loss: 0, starts_without: 40, habit: :only_lists }
+  plans = [plan, Plan { ..plan, habit: :reports }, plan, Plan { ..plan, starts_without: 1 }]
+  var morning = Morning(plans, 1000 * 1024, seed: 1)
+  lacks = 1000 - morning.devices[0].blocks.size
+  morning.run()
+  expect lacks > 300 and morning.devices[0].loaded_at == lacks
 }
