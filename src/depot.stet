@@ -327,6 +327,21 @@ pub fn Depot.next(edit self, now: Moment) -> Transmission {
     }
   }
 
+  // If that one wants a block, it gets one that it wants. Only after three setbacks, and then only
+  // in every other repair, may it get one that's past the end of its list instead.
+  claim if result is :repair(sent) {
+    every at, first in old @handhelds {
+      if first.is_in_line(now)
+          and not first.wanted.is_empty()
+          and every earlier in (old @handhelds)[..at] { not earlier.is_in_line(now) } {
+        any block in sent.blocks {
+          first.wanted.has(block)
+            or (block >= first.reach and first.setbacks() >= 3 and old @repairs_sent % 2 == 1)
+        }
+      }
+    }
+  }
+
   // A later carrier never keeps a handheld out of a repair, unless it's quiet or keeps failing.
   claim if result is :repair(sent) {
     every handheld in old @handhelds {
@@ -415,7 +430,8 @@ pub fn Depot.next(edit self, now: Moment) -> Transmission {
     return @poll(@ids_where(handheld => handheld.belongs_in_every_poll()))
   }
 
-  if @repairs_until_roll_call > 0 and repair.plan(@audience(now), @block_count) is some(planned) {
+  if @repairs_until_roll_call > 0
+      and repair.plan(@audience(now), @block_count, @may_pass_list(now)) is some(planned) {
     proof @blames_earlier(@audience(now), planned)
     @record_repair(planned)
     return :repair(planned)
@@ -437,6 +453,13 @@ fn Depot.is_short_poll_due(self) -> Bool {
   }
 
   @handhelds.any(handheld => handheld.owes_report())
+}
+
+// The first in line never gives way, so if it keeps failing, the blocks past the end of its list
+// would never be sent to anyone. It keeps every other repair, since it may only have been unlucky.
+fn Depot.may_pass_list(self, now: Moment) -> Bool {
+  first = @handhelds.first_where(handheld => handheld.is_in_line(now)) else return false
+  first.setbacks() >= setbacks_until_giving_way and @repairs_sent % 2 == 1
 }
 
 // The planner sees only its audience, in which those who are earlier leave no later.

@@ -667,3 +667,20 @@ test "a handheld that gives way gets its turn after a full list too" {
   expect depot.next_repair() == "[0, 2] for [1, 2]"
   expect depot.next_repair() == "[1, 5] for [1, 3]"
 }
+
+test "after three setbacks, every other repair may be past the end of the first's list" {
+  var depot = depot_missing([blocks_from(0, 8), [5, 6, 7]])
+  for _ in 0..3 {
+    depot.send_full_list(1, [0, 1, 2])
+    expect depot.next_repair() == "[0] for [1]"
+  }
+
+  depot.send_full_list(1, [0, 1, 2])
+  for sent in ["[5] for [1, 2]", "[0] for [1]", "[6] for [1, 2]", "[1] for [1]"] {
+    expect depot.next_repair() == sent
+  }
+
+  // A new block shows that it was only unlucky.
+  depot.send_full_list(1, [2, 3, 4])
+  for block in 2..=4 { expect depot.next_repair() == "[{block}] for [1]" }
+}

@@ -134,8 +134,17 @@ fn favorite(choices: [Int], blocks: [Int], served: [Unit], turn: Int) -> Int? {
   )
 }
 
-fn choose_blocks(served: [Unit]) -> List<Int> {
-  next_in_line = served.first_where(unit => not unit.wanted().is_empty()) else return []
+// Whether the first has three setbacks, and all that the second wants is past the end of its list.
+fn is_stuck_behind_list(served: [Unit]) -> Bool {
+  [first, second, ..] = served else return false
+  first.failed_tries + first.relapses >= 3
+    and second.wanted().all(block => first.unlisted.has(block))
+}
+
+fn choose_blocks(served: [Unit], is_odd_repair: Bool) -> List<Int> {
+  passed_over = if is_odd_repair and is_stuck_behind_list(served) { 1 } else { 0 }
+  next_in_line =
+    served[passed_over..].first_where(unit => not unit.wanted().is_empty()) else return []
   in_common = served[0].missing.filter(block => next_in_line.wanted().has(block))
   opening = favorite(in_common, [], served, 0) else favorite(served[0].missing, [], served, 0)
   var blocks: List<Int> = [opening else panic("the first is waiting")]
@@ -177,7 +186,7 @@ fn Model.next(edit self, now: Moment) -> Packet {
   }
 
   served = @served(now)
-  blocks = choose_blocks(served)
+  blocks = choose_blocks(served, is_odd_repair: @repairs % 2 == 1)
   if blocks.all(block => demand_for(block, served) == 0) or @repairs_since_roll_call == 64 {
     return @roll_call()
   }

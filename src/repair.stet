@@ -183,11 +183,20 @@ spec fn has_room(handheld: Handheld, blocks: [Size], earlier: [read Handheld]) -
 
 // The blocks that would do for the first carrier to leave. If their handheld is quiet and wants
 // nothing, it still gets a block that it's missing, and where possible one for the next in line.
-fn opening_choices(first: Handheld, audience: [read Handheld]) -> BitSet? {
+fn opening_choices(first: Handheld, audience: [read Handheld], may_pass_list: Bool) -> BitSet? {
   proved require audience.size > 0 and identical(audience[0], first)
+  proved require every handheld in audience { handheld.block_count == first.block_count }
   claim if result is some(choices) { first.missing.has_all(choices) }
   claim if not first.wanted.is_empty() {
-    result is some(choices) and not choices.is_empty() and first.wanted.has_all(choices)
+    result is some(choices)
+      and not choices.is_empty()
+      and (first.wanted.has_all(choices)
+        or (may_pass_list
+          and audience.size > 1
+          and audience[1].wanted.has_all(choices)
+          and every block: Int {
+            if choices.has(block) { block >= first.reach }
+          }))
   }
 
   claim if first.is_waiting()
@@ -197,6 +206,13 @@ fn opening_choices(first: Handheld, audience: [read Handheld]) -> BitSet? {
     result is some(choices)
       and not choices.is_empty()
       and (audience[1].wanted.has_all(choices) or not first.missing.has_any(audience[1].wanted))
+  }
+
+  if may_pass_list
+      and audience.get(1) is some(second)
+      and second.wanted.first_from(0) is some(lowest)
+      and lowest >= first.reach {
+    return second.wanted
   }
 
   next_in_line = try audience.first_where(handheld => not handheld.wanted.is_empty())
@@ -305,7 +321,14 @@ proof fn adding_is_fair(blocks: [Size], block: Size, audience: [read Handheld], 
 
 // Plans a repair for the handhelds that are waiting, which are listed in the order that they leave.
 // Returns none if it finds nothing new to send before more reports come in.
-pub fn plan(audience: [read Handheld], block_count: BlockCount) -> Repair? {
+//
+// With `may_pass_list`, the first's block may be past the end of its list, if the second wants no
+// other.
+pub fn plan(
+  audience: [read Handheld],
+  block_count: BlockCount,
+  may_pass_list: Bool = false,
+) -> Repair? {
   proved require every handheld in audience { handheld.block_count == block_count }
   claim if result is some(repair) {
     every block in repair.blocks { block < block_count }
@@ -333,6 +356,13 @@ pub fn plan(audience: [read Handheld], block_count: BlockCount) -> Repair? {
 
   claim if result is some(repair) { has_wanted_block(repair.blocks, audience) }
 
+  // If the first wants anything, it gets one of those blocks, unless its list may be passed.
+  claim if result is some(repair) and not audience[0].wanted.is_empty() {
+    any block in repair.blocks {
+      audience[0].wanted.has(block) or (may_pass_list and block >= audience[0].reach)
+    }
+  }
+
   // There is a repair if the first wants anything, or is waiting ahead of others who are ready.
   claim if audience.size > 0 and not audience[0].wanted.is_empty() { result is not none }
   claim if are_ready_behind_first(audience) { result is not none }
@@ -340,7 +370,8 @@ pub fn plan(audience: [read Handheld], block_count: BlockCount) -> Repair? {
   first = try audience.first()
   demand = count_demand(audience, block_count)
   var draft = Draft { gaps: List.filled(audience.size, Size(0)) }
-  opening = try draft.choose(try opening_choices(first, audience), audience, 0, demand)
+  opening =
+    try draft.choose(try opening_choices(first, audience, may_pass_list), audience, 0, demand)
   draft.add(opening, audience, 0)
 
   for turn in 0..audience.size {

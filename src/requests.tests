@@ -512,3 +512,23 @@ test "every repair gives a block to a first carrier whose lists are full" {
   morning.run()
   expect lacks > 300 and morning.devices[0].loaded_at == lacks
 }
+
+// Of 400 blocks, each handheld lacks just these.
+fn morning_lacking(handhelds: [(Plan, List<Int>)]) -> Morning {
+  var morning = Morning(handhelds.map(((plan, _)) => plan), 400 * 1024, seed: 1)
+  for id, (_, lacked) in handhelds {
+    for block in lacked { morning.devices[id].blocks.swap_remove(block) }
+  }
+
+  morning
+}
+
+const sound = Plan { leaves: 0, loss: 0, starts_without: 0 }
+const empty_lister = Plan { ..sound, starts_without: 100, habit: :only_lists }
+
+test "a faulty first handheld doesn't keep the blocks past the end of its list from the others" {
+  mishap: Mishap = each(:dies_at(1), :hears_only_polls, :chatters)
+  var morning = morning_lacking([(Plan { ..empty_lister, mishap }, []), (sound, [300, 399])])
+  morning.run()
+  expect morning.devices[1].loaded_at is some(repairs) and repairs <= 200
+}
