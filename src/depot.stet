@@ -361,10 +361,12 @@ pub fn Depot.next(edit self, now: Moment) -> Transmission {
     }
   }
 
-  // Each repair has a block that's wanted by a handheld that it's meant for.
+  // Each repair has a block that's wanted by a handheld that it's meant for, or is past the end of
+  // the list of one that has been sent nothing since.
   claim if result is :repair(sent) {
     any handheld in old @handhelds {
-      sent.meant_for.has(handheld.id()) and any block in sent.blocks { handheld.wanted.has(block) }
+      sent.meant_for.has(handheld.id())
+        and any block in sent.blocks { handheld.wanted.has(block) or handheld.may_want(block) }
     }
   }
 

@@ -123,6 +123,13 @@ pub fn Handheld.belongs_in_every_poll(self) -> Bool {
   not @is_loaded() and (not @has_checked_in() or @wanted.is_empty() or @is_overdue())
 }
 
+// The block may be one that it lacks, past the end of its list, and it has been sent nothing since.
+pub fn Handheld.may_want(self, block: Size) -> Bool {
+  claim result == (@reach <= block < @block_count and not @has_been_tried and @unanswered_polls < 3)
+
+  @reach <= block < @block_count and not @has_been_tried and not @is_quiet()
+}
+
 // How many of these blocks it hasn't confirmed.
 pub spec fn Handheld.gaps_in(self, blocks: [Size]) -> Int {
   blocks.count(block => @missing.has(block))

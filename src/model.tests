@@ -187,9 +187,14 @@ fn Model.next(edit self, now: Moment) -> Packet {
 
   served = @served(now)
   blocks = choose_blocks(served, is_odd_repair: @repairs % 2 == 1)
-  if blocks.all(block => demand_for(block, served) == 0) or @repairs_since_roll_call == 64 {
-    return @roll_call()
-  }
+  may_be_of_use = blocks.any(block => {
+    demand_for(block, served) > 0
+      or served.any(
+        unit => unit.is_answering() and unit.sent.is_empty() and unit.unlisted.has(block)
+      )
+  })
+
+  if not may_be_of_use or @repairs_since_roll_call == 64 { return @roll_call() }
 
   helped = served.filter(unit => unit.gaps(blocks) == 1).map(unit => unit.id)
   for edit unit in @units {

@@ -236,17 +236,20 @@ fn Draft.recipients(self, audience: [read Handheld]) -> BitSet {
   ids
 }
 
-// Whether the first is waiting, and has others behind it who want all that they're missing.
+// Whether the first is waiting, and has others behind it who are answering and up to date.
 pub spec fn are_ready_behind_first(audience: [read Handheld]) -> Bool {
-  audience.size > 1
-    and audience[0].is_waiting()
-    and every at in 1..audience.size { audience[at].is_waiting() and audience[at].is_up_to_date() }
+  audience.size > 1 and audience[0].is_waiting() and every at in 1..audience.size {
+    audience[at].is_answering()
+      and audience[at].is_up_to_date()
+      and not audience[at].wanted.is_empty()
+  }
 }
 
-// Whether one of the blocks is wanted by a handheld that they help.
+// Whether one of the blocks is or may be wanted by a handheld that they help.
 pub spec fn has_wanted_block(blocks: [Size], audience: [read Handheld]) -> Bool {
   any handheld in audience {
-    handheld.gaps_in(blocks) == 1 and any block in blocks { handheld.wanted.has(block) }
+    handheld.gaps_in(blocks) == 1
+      and any block in blocks { handheld.wanted.has(block) or handheld.may_want(block) }
   }
 }
 
@@ -392,7 +395,7 @@ pub fn plan(
 
     // Nothing keeps the second in line from adding a block, if the first's is no use to it.
     invariant if turn >= 2 and are_ready_behind_first(audience) and draft.blocks.size == 1 {
-      first.wanted.has(opening) or audience[1].wanted.has(opening)
+      first.wanted.has(opening) or audience[1].missing.has(opening)
     }
 
     spec before = draft.blocks
@@ -408,8 +411,12 @@ pub fn plan(
     }
   }
 
-  // Every later block is wanted by the handheld that added it.
-  if draft.blocks.size == 1 and audience.all(handheld => not handheld.wanted.has(opening)) {
+  // Every later block is wanted by the handheld that added it. One that only may want the first
+  // block is still sent it, or it would keep others out and never have the setbacks to give way.
+  if draft.blocks.size == 1
+      and audience.all(
+        handheld => not handheld.wanted.has(opening) and not handheld.may_want(opening)
+      ) {
     return none
   }
 

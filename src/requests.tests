@@ -532,3 +532,14 @@ test "a faulty first handheld doesn't keep the blocks past the end of its list f
   morning.run()
   expect morning.devices[1].loaded_at is some(repairs) and repairs <= 200
 }
+
+test "behind a dead first handheld, one whose lists are full doesn't hold up the third" {
+  mishap: Mishap = each(:hears_only_polls, :chatters)
+  var morning = morning_lacking([
+    (Plan { ..sound, mishap: :dies_at(1) }, [399]),
+    (Plan { ..empty_lister, mishap }, []),
+    (sound, [5, 300]),
+  ])
+  morning.run()
+  expect morning.devices[2].loaded_at is some(repairs) and repairs <= 10
+}
