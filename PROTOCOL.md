@@ -47,6 +47,7 @@ A refused request changes nothing. The roster can change between any two request
 - **On a poll,** if the SHA-256 isn't that of the file it's loading, it starts again with no blocks. If it's in the set, it reports, by either kind.
 - **On a repair** with its file's tag, if it lacks exactly one of the blocks, it takes the exclusive-or of the payload and the others, which gives that block. It may do so even if it isn't in the set.
 - **Once it has every block,** it checks the SHA-256, and drops them all if that's wrong. Each report replaces the one before, so the server then sends them again.
+- **It must not send the same full list twice.** If its list would be full and the same as the last that it sent, it sends the other kind of report. The repairs may be combining blocks past the end of its list, and none with a block that it listed can be meant for it until it confirms those.
 - **It must report unasked** when it starts again with no blocks, for whatever reason, and when it lacks any block and a poll asks nobody. The server doesn't poll a handheld that it takes to be loaded. It may report unasked at other times too.
 
 ## What the repeater does

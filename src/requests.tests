@@ -21,7 +21,8 @@ type Mishap =
   | is_moved_at(step: u8, leaves: Minute)
   | is_swapped_at(step: u8)  // It's dropped from the roster, and an empty spare is added.
 
-type Habit = reports | mixes_kinds | only_lists
+// One that only lists sends the same full list again, which PROTOCOL.md forbids.
+type Habit = reports | lists | mixes_kinds | only_lists
 
 data Plan {
   leaves: Minute,
@@ -38,6 +39,7 @@ type Device {
   is_dropped: Bool = false,
   blocks: Map<Int, List<u8>> = Map(),
   last_stock: Set<Int>? = none,
+  last_list: List<Int> = [],
   confirmed: Set<Int>? = none,
   loaded_at: Int? = none,
   is_signed_off: Bool = false,
@@ -154,15 +156,18 @@ fn Morning.report(edit self, id: Int) {
   var held = @devices[id].take_stock(@block_count)
   lacked = List.filled_by(@block_count, block => Int(block)).filter(block => not held.has(block))
   listed = lacked.first_items(250)
+  is_repeat = listed.size == 250 and listed == @devices[id].last_list
   sends_list = match @devices[id].plan.habit {
     :reports => false
-    :mixes_kinds => @rng.below(2) == 0
+    :lists => not is_repeat
+    :mixes_kinds => not is_repeat and @rng.below(2) == 0
     :only_lists => true
   }
 
   if sends_list {
     numbers = listed.flat_map(block => copy u16(block).be_bytes()[..])
     expect @ask(concat(["L", u16(id).be_bytes(), @file.digest[..8], numbers])) == "k"
+    @devices[id].last_list = listed
     if listed.size == 250 { held.retain(block => block < listed[249]) }
   } else {
     var set = List.filled(@block_count.ceil_div(8), u8(0))
@@ -542,4 +547,43 @@ test "behind a dead first handheld, one whose lists are full doesn't hold up the
   ])
   morning.run()
   expect morning.devices[2].loaded_at is some(repairs) and repairs <= 10
+}
+
+test "an empty handheld that lists is loaded behind a faulty one that lacks only the last block" {
+  mishap: Mishap = each(:dies_at(1), :hears_only_polls, :chatters)
+  var morning = morning_lacking([
+    (Plan { ..sound, mishap }, [399]),
+    (Plan { ..empty_lister, habit: :lists }, []),
+  ])
+  morning.run()
+  expect morning.devices[1].loaded_at is some(repairs) and repairs <= 800
+}
+
+type FewPlans = List<(Plan, Share)> where 1 <= it.size <= 6
+
+test "every handheld that works gets the exact file, when lists can be full" (
+  drawn: FewPlans,
+  seed: Int,
+) {
+  set_time_limit(120s)
+
+  // One that works follows PROTOCOL.md, but a faulty one needn't.
+  plans = drawn.map(((plan, _)) => {
+    is_faulty = plan.mishap is :dies_at(_) | :hears_only_polls | :flickers | :chatters
+    Plan {
+      ..plan,
+      habit: if plan.habit is :only_lists and not is_faulty { :lists } else { plan.habit },
+    }
+  })
+
+  // Each also starts without a run of blocks at one end of the file.
+  var morning = Morning(plans, 300 * 1024, seed)
+  for id, (_, share) in drawn {
+    from_start = morning.rng.below(2) == 0
+    morning.devices[id].blocks.retain((block, _) => {
+      if from_start { block >= 300 - share } else { block < 300 - share / 10 }
+    })
+  }
+
+  morning.run()
 }
