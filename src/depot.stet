@@ -281,6 +281,13 @@ pub spec fn Depot.is_ready_for_repair(self, now: Moment) -> Bool {
     and (@is_first_answering(now) or @are_others_ready())
 }
 
+// Whether the handheld at this position is the first in line.
+pub spec fn Depot.is_first_at(self, at: Int, now: Moment) -> Bool {
+  0 <= at < @handhelds.size
+    and @handhelds[at].is_in_line(now)
+    and every earlier in @handhelds[..at] { not earlier.is_in_line(now) }
+}
+
 spec fn Depot.is_first_answering(self, now: Moment) -> Bool {
   any at, first in @handhelds {
     first.is_answering() and every earlier in @handhelds[..at] { not earlier.is_in_line(now) }
@@ -331,9 +338,7 @@ pub fn Depot.next(edit self, now: Moment) -> Transmission {
   // in every other repair, may it get one that's past the end of its list instead.
   claim if result is :repair(sent) {
     every at, first in old @handhelds {
-      if first.is_in_line(now)
-          and not first.wanted.is_empty()
-          and every earlier in (old @handhelds)[..at] { not earlier.is_in_line(now) } {
+      if (old self).is_first_at(at, now) and not first.wanted.is_empty() {
         any block in sent.blocks {
           first.wanted.has(block)
             or (block >= first.reach and first.setbacks() >= 3 and old @repairs_sent % 2 == 1)
@@ -460,6 +465,10 @@ fn Depot.is_short_poll_due(self) -> Bool {
 // The first in line never gives way, so if it keeps failing, the blocks past the end of its list
 // would never be sent to anyone. It keeps every other repair, since it may only have been unlucky.
 fn Depot.may_pass_list(self, now: Moment) -> Bool {
+  claim every at, first in @handhelds {
+    if @is_first_at(at, now) { result == (first.setbacks() >= 3 and @repairs_sent % 2 == 1) }
+  }
+
   first = @handhelds.first_where(handheld => handheld.is_in_line(now)) else return false
   first.setbacks() >= setbacks_until_giving_way and @repairs_sent % 2 == 1
 }
@@ -522,6 +531,10 @@ fn Depot.audience(self, now: Moment) -> List<read Handheld> {
     if handheld.is_in_line(now) {
       result.size > 0 and result[0].carrier.leaves <= handheld.carrier.leaves
     }
+  }
+
+  claim every at, first in @handhelds {
+    if @is_first_at(at, now) { result.size > 0 and identical(result[0], first) }
   }
 
   claim if @is_first_answering(now) { result.size > 0 and result[0].is_answering() }

@@ -53,6 +53,17 @@ pub spec fn speaks_of(list: [u8], block: Int) -> Bool {
   list_size(list) < 250 or block <= number_in(list, 249)
 }
 
+// However many blocks a handheld lacks, a list of the lowest 250 confirms none of them.
+pub proof fn list_confirms_nothing_lacked(list: [u8], lacked: [Int]) {
+  require every i in 0..lacked.size {
+    every j in i + 1..lacked.size { lacked[i] < lacked[j] }
+  }
+
+  require list_size(list) == min(lacked.size, 250)
+  require every k in 0..list_size(list) { number_in(list, k) == lacked[k] }
+  claim every block in lacked { says_it_lacks(list, block) or not speaks_of(list, block) }
+}
+
 pub spec fn is_request(request: [u8]) -> Bool {
   request == "N" or request == "S" or is_sign_off(request) or is_report(request) or is_list(request)
 }

@@ -39,6 +39,9 @@ pub fn parse_request(bytes: [u8]) -> Request? {
         and id == protocol.handheld_in(bytes)
         and tag == bytes[3..11]
         and (every block: Int { lacked.has(block) == protocol.says_it_lacks(bytes, block) })
+        and (every block in 0..delivery.max_blocks {
+          if lacked.has(block) { block < reach }
+        })
         and every block in 0..delivery.max_blocks {
           (block < reach) == protocol.speaks_of(bytes, block)
         }
@@ -77,6 +80,8 @@ fn parse_list(bytes: [u8]) -> List<Size>? {
   if bytes.size % 2 != 0 or bytes.size > 2 * max_listed { return none }
   blocks = List.filled_by(bytes.size / 2, k => Size(bytes.load_be16(2 * k)))
   for k in 1..blocks.size {
+    invariant blocks.is_empty() or every earlier in blocks[..k] { earlier <= blocks[k - 1] }
+
     if blocks[k] <= blocks[k - 1] { return none }
   }
 
