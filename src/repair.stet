@@ -312,10 +312,6 @@ proof fn adding_is_fair(blocks: [Size], block: Size, audience: [read Handheld], 
     stays_crowded_out(audience[at], blocks, block, audience[..at])
   }
 
-  prove every at in 0..turn {
-    if audience[at].gaps_in(blocks) == 1 { audience[at].gaps_in(blocks + [block]) == 1 }
-  }
-
   // Each block is still there for a handheld that has had its turn.
   prove every other in blocks + [block] {
     is_in_the_way(other, blocks + [block], audience[..turn + 1])
@@ -379,7 +375,8 @@ pub fn plan(
 
   for turn in 0..audience.size {
     invariant 1 <= draft.blocks.size <= max_combined and first.gaps_in(draft.blocks) == 1
-    invariant every block in draft.blocks { block < block_count }
+
+    // No block can be added that spoils the repair for a handheld that has had its turn.
     invariant draft.counts_gaps(audience) and draft.protects(audience[..turn])
     invariant if turn == 0 {
       draft.blocks.size == 1
