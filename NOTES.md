@@ -29,7 +29,7 @@
 - A new roster takes effect whole, between two requests. The roll call for a number that it adds goes ahead of any other poll that's due, and isn't called off by a later roster.
 - Behind a carrier who has gone, the next in line counts as the first to leave, in every rule here.
 - A carrier is at risk even if they're signed off or gone. Being out of risk for however short a time, or off the roster, allows a second warning. The warnings that a new roster brings on come after its list and its totals.
-- Everyone who isn't loaded is polled after 64 repairs at most, and a handheld is polled at once when it has been sent all that it's missing. Every poll also asks those that are overdue, haven't reported yet or are signed off, unless they're loaded.
+- Everyone who isn't loaded is polled after 64 repairs at most, and a handheld is polled at once when it has been sent all that it said it lacks. Every poll also asks those that are overdue, haven't reported yet or are signed off, unless they're loaded.
 - A handheld is overdue if it isn't loaded or signed off, and hasn't reported since the last poll that asked it. While any is, a poll goes out once 8 repairs have gone by since the last poll. It asks only those that every poll asks, unless a roll call is due. It counts toward going quiet, and doesn't put off the roll call.
 - A handheld that misses three polls in a row is quiet until it reports. Every poll still asks it, but no repair is sent for it alone, and repairs are meant for it only if its carrier is the first to leave.
 - A handheld that keeps failing gives way, unless its carrier is the first to leave. That lasts while it has three more setbacks than another that's answering, apart from the first. Reporting no new block after being sent repairs is a setback, until it does report a new one. Reporting that it has lost blocks is a setback for the rest of the morning.

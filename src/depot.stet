@@ -255,7 +255,7 @@ pub spec fn Depot.finds_failing(self, handheld: Handheld, now: Moment) -> Bool {
   }
 }
 
-// Whether a handheld that's answering has been sent all that it's missing.
+// Whether a handheld that's answering has been sent all that it said it lacks.
 pub spec fn Depot.awaits_report(self) -> Bool {
   any handheld in @handhelds { handheld.is_answering() and handheld.wanted.is_empty() }
 }

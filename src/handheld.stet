@@ -104,7 +104,7 @@ pub fn Handheld.is_in_line(self, now: Moment) -> Bool {
 
 pub fn Handheld.setbacks(self) -> Int { @failed_tries + @relapses }
 
-// It has been sent all that it's missing, so only a report can show what's left to do.
+// It has been sent all that it said it lacks, so only a report can show what's left to do.
 pub fn Handheld.owes_report(self) -> Bool { @is_answering() and @wanted.is_empty() }
 
 // It hasn't reported since the last poll that asked it, and is still expected to.
