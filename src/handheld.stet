@@ -186,9 +186,12 @@ pub spec fn Handheld.was_polled(self, was: Handheld) -> Bool {
 
 // Whether it's the handheld that it `was`, after these blocks were sent to it.
 pub spec fn Handheld.was_sent(self, blocks: [Size], was: Handheld) -> Bool {
-  @stands_as(was) and @unanswered_polls == was.unanswered_polls and every block: Int {
-    @wanted.has(block) == (was.wanted.has(block) and every sent in blocks { sent != block })
-  }
+  @stands_as(was)
+    and @has_been_tried
+    and @unanswered_polls == was.unanswered_polls
+    and every block: Int {
+      @wanted.has(block) == (was.wanted.has(block) and every sent in blocks { sent != block })
+    }
 }
 
 // A report replaces the one before it, so a handheld that has lost blocks gets them again.
