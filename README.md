@@ -53,24 +53,35 @@ The next packet is a poll that asks the spare to report, and handheld 1 is refus
 - **Datagrams are signed and not encrypted, and the repeater is trusted** about which handheld said what. To keep the addresses from listeners, encrypt the file before serving it.
 
 ## What's proved
+These rules use a few words in a set way.
+- A handheld has **confirmed** a block if its last report or list showed that it holds it. A full list, of 250 numbers, confirms nothing past its end.
+- It **wants** a block if it last said that it lacks it, no repair with that block has been meant for it since, and it hasn't gone quiet.
+- It's **answering** if it has reported, and isn't loaded, signed off or quiet.
+- It has a **setback** when it reports losing blocks, or gaining none from its repairs. It **keeps failing** if it has three more than another that's answering, apart from the first to leave. Counting setbacks is only tested.
+- The **first to leave** is chosen among the unfinished carriers whose handhelds have reported and aren't signed off, and who haven't gone.
+
+**A repair that's meant for a handheld doesn't always help it.** The proofs go by what's confirmed. So after a full list, a repair may be meant for a handheld that already holds all of its blocks, and the handheld may be left out of another over blocks that it holds.
+
 **Repairs**
 - Every handheld that a repair is meant for has confirmed holding all but one of its blocks.
-- Each repair is meant for the unfinished carrier who leaves first, among those whose handhelds have reported and aren't signed off, and who haven't gone.
-- If that carrier's handheld wants any block, the repair has one that it wants. The exception is after a full list and three setbacks, when every other repair may have a block past the end of the list instead.
+- Each repair is meant for the first to leave.
+- If that carrier's handheld wants any block, the repair has one that it wants. The exception is after a full list and three setbacks, when every other repair may have a block past the end of the list instead. A quiet handheld wants none, so after a full list every repair may be of no use to it.
 - No repair is meant for a carrier who has gone. While a handheld is answering, the clock never costs its carrier their place.
-- A handheld that's answering, and doesn't keep failing, is left out of a repair only for the sake of carriers who leave no later. Either their blocks fill the repair, or it lacks two of those, or every block that it wants would spoil the repair for one of them. Being left out changes nothing in its record. Later carriers can still sway which blocks the earlier ones pick, as the limits say.
-- However badly it has fared, the same goes for a handheld that answers a roll call (the poll of everyone who isn't loaded), in the next repair.
+- A handheld that's answering, and doesn't keep failing, is left out of a repair only for the sake of carriers who leave no later. Either their blocks fill the repair, or two of those are blocks that it hasn't confirmed, or every block that it wants would spoil the repair for one of them. Later carriers can still sway which blocks the earlier ones pick, as the limits say.
+- Even one that keeps failing has that right in the first repair after a roll call that it answered. A roll call is the poll of everyone who isn't loaded.
+- Being left out of a repair changes nothing in a handheld's record.
 - A repair's payload is the exclusive-or of the blocks that it lists, and the exclusive-or of that with all of them but one gives exactly that one.
-- Transmissions saved is what the blocks are worth, less the repairs sent, or 0 if that's negative. A block is worth the most times that it has been sent to any one number that wanted it, even one that has since been dropped. A handheld wants a block if its last report said that it lacks it, it hasn't been sent it since, and it hasn't gone quiet.
-- Every repair has a block that's wanted by a handheld that it's meant for, or is past the end of the full list of one that has been sent nothing since.
-- A repair is sent whenever no poll is due and the first to leave is answering. If that one is quiet, a repair is still sent if others are answering, and those have all reported since they were last sent one. A poll is due at the start, when a number has been added, after 64 repairs, 8 repairs after the last poll while a handheld is overdue, and when a handheld that's answering has been sent all that it said it lacks.
+- Transmissions saved is what the blocks are worth, less the repairs sent, or 0 if that's negative. A block is worth the most times that it has been sent to any one handheld that wanted it, even one that has since been dropped from the roster.
+- Every repair has a block that one of the handhelds it's meant for wants, or may lack. A handheld may lack a block that's past the end of its full list, until it's sent a repair.
+- A repair is sent whenever no poll is due and the first to leave is answering. If that one is quiet, a repair is still sent if others are answering, and those have all reported since they were last sent one.
+- A poll is due at the start, when a number has been added to the roster, after 64 repairs, 8 repairs after the last poll while a handheld is overdue (see below), and when a handheld that's answering has been sent all that it said it lacks.
 
 **Handhelds**
 - The handhelds are just those of the carriers that were read from the roster, each number once, and no request changes that.
 - Reading the roster again gives just the new one's carriers, in the order of their times. It never changes the totals, or what's known of a handheld that stays on it. A refused roster changes nothing.
 - A number that's added or comes back starts with nothing known of it, and the next new packet is a roll call.
 - A handheld starts with no block confirmed. While it's on the roster, only a report or a list changes that, and for the handheld that it names alone. A sign-off changes only the handheld that it names.
-- A report confirms just the blocks that it names. A list confirms just those that aren't in it, and if it's full, are below its last number. So however many blocks a handheld lacks, a list of the lowest 250 confirms none of them.
+- A report confirms just the blocks that it names. A list confirms just the blocks that it leaves out, but a full one confirms none past its last number. So however many blocks a handheld lacks, a list of the lowest 250 confirms none of them.
 - A status lists a handheld as loaded exactly when it has confirmed every block.
 - Everyone who isn't loaded is polled after 64 repairs at most, and every poll asks those of them that haven't reported, are signed off or are overdue. A poll asks nobody only if everyone is loaded.
 - While a handheld is overdue, no more than 8 repairs go by between polls. It's overdue if it isn't loaded or signed off, and hasn't reported since the last poll that asked it. Those polls count toward going quiet, and don't put off the roll call.
