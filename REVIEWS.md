@@ -25,3 +25,37 @@ README.md or NOTES.md names each of these, apart from 4 and 6. Where a case does
 6. **A roster that's slow to read stops everything.** I replaced it with a named pipe that nothing wrote to, and sent SIGHUP. The server answered no request, and a warning that was due didn't come. A stalled network drive would presumably do the same.
 
 I also tried two gaps that the owner has already accepted. A wiped handheld whose report is lost stays listed as loaded, with no warning, and one dead handheld on the roster keeps it from ever being polled. And a first handheld that hears only polls had 1,999 transmissions counted as saved in 1,999 repairs.
+
+## 2027-01-07, a second look
+I found no serious bug either. One rule in NOTES.md is untrue after a wipe or a swap, and there are six more gaps. Gap 7 matters most.
+
+**What I tried,** on the built server, where the first review hadn't:
+- The count of repairs against sending one block to a packet, with 3 to 1,024 carriers who lack from a tenth of the file to all of it.
+- 9,600 mornings in which the server was killed and restarted twice, sometimes with a new file, among faulty handhelds. Every block that was recovered was the file's. With random loss, every working handheld was loaded. For loss with a fixed period, see gap 9.
+- Two callers at once, a stranger who copies requests, and a million requests with 4,000 SIGHUPs, over which memory stayed at 3 MB.
+- 47 spellings of times, numbers and columns, and 1,024 carriers with tied times in different zones. Each was read rightly or refused.
+- A roster behind a link that's repointed, in a folder that's replaced, or on standard input, and a file that's rewritten, cut short, empty or endless.
+- `nohup`, SIGSTOP, SIGHUP at the start and with SIGTERM, the edges of `--warn`, a port in use, a paused or closed terminal, a paused pipe and a full disk. I kept to the loopback address.
+
+### Bug (minor): rule 8 doesn't hold after a wipe, or a spare with the same number
+- **Input:** 100 blocks and a clear radio. Ann lacks 0 to 49 and Bo 50 to 99, and 50 repairs load both. Ann then reports lacking 0 to 49 again, after a wipe or after README.md's swap for a spare with the same number. 50 more repairs load her.
+- **Right:** 0 saved, by rule 8 and by README.md's last section, since 100 different blocks were missing and 100 repairs were sent. That's the answer if the spare has a new number.
+- **Seen:** 50 saved. Plain packets would really have taken 150, so the owner may prefer to change the rule. Then it's the spare with a new number whose total is too low.
+
+### More gaps for the owner to decide
+7. **Combining can take several times as many packets as not combining, and the dispatcher sees only `transmissions saved: 0`.** README.md says that an empty handheld finishes late and that the figure can fall, but not that the whole depot can be this much slower. Below, there are 1,000 blocks, drawn at random, and working handhelds that send old reports. "Plain" always sends the lowest block that the first unfinished carrier lacks, and knows at once what was lost.
+
+   | Carriers | Each lacks | Radio loses | Plain | Repairs | Loaded only after plain would have ended |
+   |-|-|-|-|-|-|
+   | 200 | half | nothing | 1,000 | 2,365 | 160 |
+   | 1,024 | 30% | nothing | 1,000 | 2,238 | 829 |
+   | 40 | n/40, for the nth to leave | nothing | 1,000 | 2,754 | 14 |
+   | 200 | n/200, for the nth to leave | nothing | 1,000 | 7,084 | 110 |
+   | 200 | n/200, for the nth to leave | a tenth | 2,721 | 7,883 | 64 |
+
+   Where each lacks a tenth, combining wins easily: 266 repairs for 200 carriers.
+8. **A warning that's dropped is never given again,** against rule 12. With 1,024 carriers and the output in a pipe that wasn't read for 12 seconds, SIGHUP's list filled the pipe, and Ann became at risk. Her warning hadn't come 65 seconds after reading resumed. Standard error said only that writes were dropped. And closing the server's terminal leaves it running and answering, with nowhere to print warnings.
+9. **Loss with a fixed period can keep a handheld unloaded behind a faulty one,** against rule 5, though a real radio is unlikely to be so regular. Of 600 blocks, Ann lacks all and hears only polls. Bo lacks block 0, and misses only repairs 1, 65, 129 and so on. Those are the only ones that have his block, so he's unloaded after 20,000. Alone, he takes 2. Of 3,188 random mornings with periods from 2 to 65, 68 stalled, each for a handheld that missed every 2nd or 8th repair.
+10. **A first carrier who drives off early can slow everyone eightfold.** With 2,000 blocks, 39 carriers who lack 200 each are loaded in 242 repairs. If an empty first handheld reports once and leaves an hour early, they take 1,967, unless it's signed off.
+11. **A wrong file goes unnoticed.** One that's cut short at the start is served, and the handhelds are called loaded. If the file is corrected later, SIGHUP still prints `2 of 2 loaded`, for the old one. The output never gives the file's size or digest. The restart that takes the new file forgets who was loaded, so a loaded carrier who has left is warned of as having 0 blocks.
+12. **A request can be carried out twice if someone else gets in between.** A stranger with no key, who copied each of 20 Next requests and sent it first, got all 20 repairs. The repeater got only `t`, and the status had 20 saved. That's against rule 6, but takes someone on the repeater's path. Likewise, if a reply is lost and a second caller with the key asks for the status, the repeater's retry gets `t`, and one repair is counted but never broadcast.
