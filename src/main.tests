@@ -771,3 +771,62 @@ test "an empty handheld that lists the lowest 250 is sent only repairs that it c
     expect next_packet() == "[299] for [1, 2]"
   })
 }
+
+// Loads handhelds 1, 2 and so on, which lack these blocks, on a clear radio. Every repair has to
+// give a block to the first of them that lacks any.
+fn load_all(take gaps: List<List<Size>>, answer_poll: fn(u8, [Size])) {
+  for at, lacked in gaps { answer_poll(u8(at + 1), lacked) }
+
+  loop {
+    packet = ask("N")
+    if packet[0] == 'p' {
+      asked = numbers_in(packet[37..])
+      if asked.is_empty() { return }
+      for id in asked { answer_poll(u8(id), gaps[id - 1]) }
+
+      continue
+    }
+
+    blocks = packet[10..10 + 2 * Int(packet[9])].chunks(2).map(pair => Size(pair.load_be16(0)))
+    first = gaps.first_where(lacked => not lacked.is_empty()) else panic("nobody needs a repair")
+    expect blocks.count(block => first.has(block)) == 1
+    for edit lacked in gaps {
+      [lost] = blocks.filter(block => lacked.has(block))[..] else continue
+      lacked.retain(block => block != lost)
+    }
+  }
+}
+
+test "every repair helps the first to leave, though she has lost a block three times" {
+  set_time_limit(120s)
+  longest_list = each(249, 250)
+  with_morning([ann, bo], block_count: 2000, morning => {
+    expect next_packet() == "poll [1, 2]"
+    for _ in 0..3 {
+      morning.report_missing(1, run_of(1000))
+      morning.report_missing(1, run_of(1001))
+    }
+
+    // A handheld that was made for lists of 250 sends its lowest, and a report if that's refused.
+    load_all([run_of(1000), run_of(1000, from: 1000)], (id, lacked) => {
+      sends_list = lacked.size <= 249 or longest_list == 250
+      if not sends_list or ask(morning.list_of(id, lacked.first_items(250))) != "k" {
+        morning.report_missing(id, lacked)
+      }
+    })
+
+    expect ask("S") == status(repairs: 1000, saved: 1000, loaded: [0b110])
+  })
+}
+
+test "a list has at most 249 numbers" {
+  with_morning([ann], block_count: 600, morning => {
+    expect next_packet() == "poll [1]"
+    expect ask(morning.list_of(1, run_of(250))) == ['e', 1]
+    expect morning.change_roster([ann])[0]
+      == "handheld 1 (Ann) has confirmed 0 of 600 blocks, 60 min left, unheard"
+    morning.list(1, run_of(249))
+    expect morning.change_roster([ann])[0]
+      == "handheld 1 (Ann) has confirmed 351 of 600 blocks, 60 min left, answering"
+  })
+}
