@@ -334,15 +334,11 @@ pub fn Depot.next(edit self, now: Moment) -> Transmission {
     }
   }
 
-  // If that one wants a block, it gets one that it wants. Only after three setbacks, and then only
-  // in every other repair, may it get one that's past the end of its list instead.
+  // If that one wants a block, it gets one that it wants.
   claim if result is :repair(sent) {
     every at, first in old @handhelds {
       if (old self).is_first_at(at, now) and not first.wanted.is_empty() {
-        any block in sent.blocks {
-          first.wanted.has(block)
-            or (block >= first.reach and first.setbacks() >= 3 and old @repairs_sent % 2 == 1)
-        }
+        any block in sent.blocks { first.wanted.has(block) }
       }
     }
   }

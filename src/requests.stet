@@ -56,15 +56,13 @@ pub fn answer(edit depot: Depot, file: Delivery, request: [u8], now: Moment) -> 
     }
   }
 
-  // A list confirms just the blocks that it speaks of and leaves out, and asks for just those in
-  // it.
+  // After a list, a handheld is taken to lack just the blocks that it names.
   claim every handheld in depot.handhelds {
     if refused_with is none
         and protocol.is_list(request)
         and handheld.id() == protocol.handheld_in(request) {
       handheld.has_just_reported() and every block in 0..depot.block_count {
-        handheld.missing.has(block)
-            == (protocol.says_it_lacks(request, block) or not protocol.speaks_of(request, block))
+        handheld.missing.has(block) == protocol.says_it_lacks(request, block)
           and handheld.wanted.has(block) == protocol.says_it_lacks(request, block)
       }
     }
