@@ -1,13 +1,11 @@
 # Notes
 
 ## Open questions
-- **What should a full list, of 250 numbers, say of the blocks past its end?** The ticket takes them as held, but a handheld that lacks more sends just the same list, so that would break rules 1, 2 and 3. Here a full list confirms only the blocks below its last number. The rest are unconfirmed, even if an earlier report had them, since the handheld may have been wiped. Shorter lists are as the ticket says.
-- **May a handheld be required to send an old report in place of the same full list again?** PROTOCOL.md requires it, for rule 5, though the ticket allows either kind at any time. If a stuck first handheld lacks only blocks past the end of my list, every repair has one of those (rule 2), and my list can't confirm it, so none with a block that I listed can be meant for me (rule 1). The alternative is a list that says where it starts and ends.
-- **Does rule 2 allow a repair whose block the first handheld may already hold?** It's read as allowing one that's past the end of a full list, if that handheld is quiet or has three setbacks. Otherwise a faulty one could keep those blocks from everyone, against rule 5.
+None.
 
 ## Rules that must always hold
 1. A repair that's meant for my handheld is one that it can use: it has confirmed holding all but one of the repair's blocks.
-2. If I leave first of those who have reported and aren't loaded, signed off or gone, every repair helps me.
+2. If I leave first of those who have reported and aren't loaded, signed off or gone, every repair helps me: it has exactly one block that I last said I lack.
 3. A block counts as received only when my handheld says so.
 4. What my handheld recovers is exactly the depot's file.
 5. Other people's dead or faulty handhelds never stop mine from being loaded, however many of them leave earlier.
@@ -21,10 +19,6 @@
 
 ## Other rules
 - A list counts as a report in every rule here. Like a report, it's refused with code 1 if its handheld's number is past 1023, and with code 3 ahead of code 2.
-- After a full list, a handheld wants only the blocks that it listed. Those past the end keep it out of a repair as any unconfirmed block does, but sending it one saves nothing.
-- A block that's past the end of a full list hasn't been lost, and isn't new when it's confirmed again.
-- If the first to leave has sent a full list and has three setbacks, and the next handheld that's being served wants only blocks past the end of that list, every other repair starts with one of those.
-- Behind a quiet first handheld, a repair is sent even if its one block is only past the end of a list, so long as that list's handheld hasn't been sent a repair since. So a faulty one comes to give way.
 - Carriers with the same time go in the latest roster's order.
 - A new roster takes effect whole, between two requests. The roll call for a number that it adds goes ahead of any other poll that's due, and isn't called off by a later roster.
 - Behind a carrier who has gone, the next in line counts as the first to leave, in every rule here.

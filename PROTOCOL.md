@@ -23,13 +23,13 @@ Each message begins with an ASCII letter. Sizes are in bytes.
 |-|-|-|
 | Next | `N` | A poll or a repair, to broadcast as it is |
 | Report | `R`, handheld (2), tag (8), the set of all blocks that it holds | Accepted |
-| List | `L`, handheld (2), tag (8), from 0 to 250 numbers of blocks that it lacks (2 each), lowest first | Accepted |
+| List | `L`, handheld (2), tag (8), the numbers of all the blocks that it lacks (2 each, from 0 to 249 of them), lowest first | Accepted |
 | Sign off | `O`, handheld (2). It has left or been switched off, and no repair is meant for it until it reports again | Accepted |
 | Status | `S` | Status |
 
-A list is a shorter kind of report, and all that this page says of reports goes for lists too. It confirms every block that isn't in it, so an empty list means that the handheld is loaded. It's malformed if it's cut short in the middle of a field, has more than 250 numbers, or has a number that isn't above the one before.
+A list is a shorter kind of report, and all that this page says of reports goes for lists too. It confirms every block that isn't in it, so an empty list means that the handheld is loaded. It's malformed if it's cut short in the middle of a field, has more than 249 numbers, or has a number that isn't above the one before.
 
-A handheld that lacks more than 250 blocks lists the lowest 250. So a **full list,** of 250 numbers, confirms only the blocks below its last number that aren't in it. Those past it are unconfirmed, whatever an earlier report said.
+**A list has at most 249 numbers, and names every block that the handheld lacks.** A handheld that lacks more sends the other kind of report.
 
 ## Replies
 | Reply | Layout |
@@ -44,10 +44,9 @@ A handheld that lacks more than 250 blocks lists the lowest 250. So a **full lis
 A refused request changes nothing. The roster can change between any two requests, so even a handheld that was just polled may be refused with code 2. The ticket stays good, and a repeated request still gets the same reply.
 
 ## What a handheld does
-- **On a poll,** if the SHA-256 isn't that of the file it's loading, it starts again with no blocks. If it's in the set, it reports, by either kind.
+- **On a poll,** if the SHA-256 isn't that of the file it's loading, it starts again with no blocks. If it's in the set, it reports, by either kind if it lacks 249 blocks or fewer.
 - **On a repair** with its file's tag, if it lacks exactly one of the blocks, it takes the exclusive-or of the payload and the others, which gives that block. It may do so even if it isn't in the set.
 - **Once it has every block,** it checks the SHA-256, and drops them all if that's wrong. Each report replaces the one before, so the server then sends them again.
-- **It must not send the same full list twice.** If its list would be full and the same as the last that it sent, it sends the other kind of report. The repairs may be combining blocks past the end of its list, and none with a block that it listed can be meant for it until it confirms those.
 - **It must report unasked** when it starts again with no blocks, for whatever reason, and when it lacks any block and a poll asks nobody. The server doesn't poll a handheld that it takes to be loaded. It may report unasked at other times too.
 
 ## What the repeater does

@@ -2,7 +2,7 @@
 
 A UDP server that loads newspaper carriers' handhelds with one file through a shared depot radio. Each handheld misses different blocks, so the server combines blocks by exclusive-or, and several handhelds each recover a different one from the same packet. Carriers who leave soonest come first, and the server reports the transmissions that it saved. It warns of carriers who are about to leave unloaded, and the roster can be changed as it runs.
 
-The depot's repeater calls the server, broadcasts each packet that it's given, and brings back the handhelds' reports. A report either has a bit for every block, or lists up to 250 that the handheld lacks. [PROTOCOL.md](PROTOCOL.md) says how. [NOTES.md](NOTES.md) has the open questions.
+The depot's repeater calls the server, broadcasts each packet that it's given, and brings back the handhelds' reports. A report either has a bit for every block, or lists every block that the handheld lacks, if that's 249 or fewer. [PROTOCOL.md](PROTOCOL.md) says how. [NOTES.md](NOTES.md) has the rules.
 
 ## Running it
 Build it with `stet build`, which writes tmp/main. This serves a made-up file to six pretend handhelds, on a radio that loses a tenth of its packets. The pretend repeater needs Python 3.
@@ -46,33 +46,30 @@ The next packet is a poll that asks the spare to report, and handheld 1 is refus
 - **The roster is read as it stands when SIGHUP comes.** One that's half written may be taken for a shorter one, and what was known of the missing numbers is then lost. So finish saving it first.
 - **A later handheld can steer an earlier one's choice of block,** and so cost a carrier between them a place in that repair. Say Ann lacks block 0, Bo 1 and 2, Cy 1, and Dee 0 and 1. Bo adds 2, since 1 would leave Dee out, and then Cy's block would spoil it for Bo.
 - **An empty handheld finishes late,** unless it's early in line, since it's left out of the repairs that combine blocks for earlier carriers.
-- **A full list, of 250 numbers, confirms nothing past its end,** so fewer blocks can be combined, and the dispatcher's count for that handheld is low. With 200 carriers and 8 MiB, lists cut the air time by 70% if each lacks 2% of the file. If each lacks a tenth, they cut it by 18%, and there are half as many repairs again. An empty handheld that's first in line and lists holds the others up until it's nearly loaded, so one that lacks much does better to send the other kind of report.
-- **A handheld that keeps sending the same full list,** which PROTOCOL.md forbids, may not be loaded while a dead or faulty one is first in line.
+- **A list has at most 249 numbers,** and names every block that the handheld lacks. A longer one is refused with code 1, so a handheld that lacks more sends the other kind of report.
 - **Savings are against one block to a packet, and are counted as sent, not as heard.** Polls and reports aren't counted. A first handheld that answers polls but hears no repairs raises the figure, and a repair counts even if it's never broadcast. The figure falls when a block goes out twice where one plain packet would have reached everyone, and a shortfall is made up before it rises above 0 again.
 - **A loaded handheld isn't polled again.** One that's wiped, or swapped for another with the same number, stays listed as loaded until it reports unasked, as PROTOCOL.md requires. If that report is lost, its next chance is a poll that asks nobody, which comes only once all the others are loaded.
 - **Datagrams are signed and not encrypted, and the repeater is trusted** about which handheld said what. To keep the addresses from listeners, encrypt the file before serving it.
 
 ## What's proved
 These rules use a few words in a set way.
-- A handheld has **confirmed** a block if its last report or list showed that it holds it. A full list, of 250 numbers, confirms nothing past its end.
+- A handheld has **confirmed** a block if its last report or list showed that it holds it.
 - It **wants** a block if it last said that it lacks it, no repair with that block has been meant for it since, and it hasn't gone quiet.
 - It's **answering** if it has reported, and isn't loaded, signed off or quiet.
 - It has a **setback** when it reports losing blocks, or gaining none from its repairs. It **keeps failing** if it has three more than another that's answering, apart from the first to leave. Counting setbacks is only tested.
 - The **first to leave** is chosen among the unfinished carriers whose handhelds have reported and aren't signed off, and who haven't gone.
 
-**A repair that's meant for a handheld doesn't always help it.** The proofs go by what's confirmed. So after a full list, a repair may be meant for a handheld that already holds all of its blocks, and the handheld may be left out of another over blocks that it holds.
-
 **Repairs**
 - Every handheld that a repair is meant for has confirmed holding all but one of its blocks.
-- Each repair is meant for the first to leave.
-- If that carrier's handheld wants any block, the repair has one that it wants. The exception is after a full list and three setbacks, when every other repair may have a block past the end of the list instead. A quiet handheld wants none, so after a full list every repair may be of no use to it.
+- Each repair is meant for the first to leave, and has exactly one block that their handheld last said it lacks.
+- If that carrier's handheld wants any block, the repair has one that it wants.
 - No repair is meant for a carrier who has gone. While a handheld is answering, the clock never costs its carrier their place.
 - A handheld that's answering, and doesn't keep failing, is left out of a repair only for the sake of carriers who leave no later. Either their blocks fill the repair, or two of those are blocks that it hasn't confirmed, or every block that it wants would spoil the repair for one of them. Later carriers can still sway which blocks the earlier ones pick, as the limits say.
 - Even one that keeps failing has that right in the first repair after a roll call that it answered. A roll call is the poll of everyone who isn't loaded.
 - Being left out of a repair changes nothing in a handheld's record.
 - A repair's payload is the exclusive-or of the blocks that it lists, and the exclusive-or of that with all of them but one gives exactly that one.
 - Transmissions saved is what the blocks are worth, less the repairs sent, or 0 if that's negative. A block is worth the most times that it has been sent to any one handheld that wanted it, even one that has since been dropped from the roster.
-- Every repair has a block that one of the handhelds it's meant for wants, or may lack. A handheld may lack a block that's past the end of its full list, until it's sent a repair.
+- Every repair has a block that one of the handhelds it's meant for wants.
 - A repair is sent whenever no poll is due and the first to leave is answering. If that one is quiet, a repair is still sent if others are answering, and those have all reported since they were last sent one.
 - A poll is due at the start, when a number has been added to the roster, after 64 repairs, 8 repairs after the last poll while a handheld is overdue (see below), and when a handheld that's answering has been sent all that it said it lacks.
 
@@ -81,7 +78,7 @@ These rules use a few words in a set way.
 - Reading the roster again gives just the new one's carriers, in the order of their times. It never changes the totals, or what's known of a handheld that stays on it. A refused roster changes nothing.
 - A number that's added or comes back starts with nothing known of it, and the next new packet is a roll call.
 - A handheld starts with no block confirmed. While it's on the roster, only a report or a list changes that, and for the handheld that it names alone. A sign-off changes only the handheld that it names.
-- A report confirms just the blocks that it names. A list confirms just the blocks that it leaves out, but a full one confirms none past its last number. So however many blocks a handheld lacks, a list of the lowest 250 confirms none of them.
+- A report confirms just the blocks that it names. A list confirms just the blocks that it leaves out.
 - A status lists a handheld as loaded exactly when it has confirmed every block.
 - Everyone who isn't loaded is polled after 64 repairs at most, and every poll asks those of them that haven't reported, are signed off or are overdue. A poll asks nobody only if everyone is loaded.
 - While a handheld is overdue, no more than 8 repairs go by between polls. It's overdue if it isn't loaded or signed off, and hasn't reported since the last poll that asked it. Those polls count toward going quiet, and don't put off the roll call.
@@ -99,12 +96,12 @@ These rules use a few words in a set way.
 The proofs start from the carriers that the CSV reader returns, the file's bytes, its digest and the clock's reading, and they trust Stet's libraries for HMAC and random numbers. They say what a reply holds, but not that it's sent or arrives.
 
 ## What's only tested
-- That every working handheld does get loaded, whatever happens to the others. The tests run whole mornings with lost packets, crowds of up to 80 faulty handhelds, and ones that die, arrive late, sign off and come back, are wiped and say so, hear only polls, keep losing blocks, report unasked, have their times moved or are swapped for spares. They send reports, lists or both, and some of the lists are full.
-- That a morning of lists that aren't full has the same packets and totals as one of reports.
+- That every working handheld does get loaded, whatever happens to the others. The tests run whole mornings with lost packets, crowds of up to 80 faulty handhelds, and ones that die, arrive late, sign off and come back, are wiped and say so, hear only polls, keep losing blocks, report unasked, have their times moved or are swapped for spares. They send reports, lists or both.
+- That a morning of lists has the same packets and totals as one of reports.
 - That there's no repair to send when PROTOCOL.md has the repeater pause after six polls.
 - That a handheld which answers its polls is never left out of more than 64 repairs in a row that had room for it.
 - Who keeps failing and gives way, which block is picked when several would do, and the order of carriers with the same time. These are compared with a plain model, in src/model.tests.
-- How long loading takes, when no list is full. With 40 carriers, 2,000 blocks and a tenth lost, an empty last handheld is loaded within 2,800 repairs, and the others within 450. So are the other 39 if the first carrier is late and drives off with an empty handheld.
+- How long loading takes. With 40 carriers, 2,000 blocks and a tenth lost, an empty last handheld is loaded within 2,800 repairs, and the others within 450. So are the other 39 if the first carrier is late and drives off with an empty handheld.
 - That the savings are real: on a clear radio, transmissions saved ends as the number of different blocks that were missing, less the repairs sent, or 0 if that's negative.
 - Reading the roster, the file and the key, that the digest is the file's SHA-256, the dispatcher's output and the exit codes.
 - That warnings come within two seconds, with or without requests, and in leaving order. That SIGHUP has the roster read again, and leaves the repeater's ticket and its last reply good.

@@ -168,19 +168,17 @@ pub fn Depot.report(edit self, id: HandheldId, held: BitSet) fails Refusal {
   claim every handheld in @handhelds {
     if succeeds and handheld.id() == id {
       handheld.has_just_reported()
-        and handheld.reach == @block_count
         and every block in 0..@block_count { handheld.missing.has(block) != held.has(block) }
     }
   }
 
   at = @position_of(id)
   if held.first_from(@block_count) is not none { fail :no_such_block }
-  @handhelds[at].record_report(held, @block_count)
+  @handhelds[at].record_report(held)
 }
 
-// Records that of the blocks below `reach`, a handheld lacks just these. It confirms none past
-// that.
-pub fn Depot.report_lacking(edit self, id: HandheldId, lacked: BitSet, reach: Size) fails Refusal {
+// Records that a handheld lacks just these blocks.
+pub fn Depot.report_lacking(edit self, id: HandheldId, lacked: BitSet) fails Refusal {
   claim if not (old self).lists(id) {
     fails :unknown_handheld
   } else if any block: Int { lacked.has(block) and block >= @block_count } {
@@ -194,17 +192,13 @@ pub fn Depot.report_lacking(edit self, id: HandheldId, lacked: BitSet, reach: Si
   claim every handheld in @handhelds {
     if succeeds and handheld.id() == id {
       handheld.has_just_reported()
-        and handheld.reach == min(reach, @block_count)
-        and every block in 0..@block_count {
-          handheld.missing.has(block) == (lacked.has(block) or block >= reach)
-        }
+        and every block in 0..@block_count { handheld.missing.has(block) == lacked.has(block) }
     }
   }
 
   at = @position_of(id)
   if lacked.first_from(@block_count) is not none { fail :no_such_block }
-  end = min(reach, @block_count)
-  @handhelds[at].record_report(lacked.complement(end), end)
+  @handhelds[at].record_report(lacked.complement(@block_count))
 }
 
 // Stops planning for a handheld that has left or been switched off, until it reports again.
@@ -362,12 +356,10 @@ pub fn Depot.next(edit self, now: Moment) -> Transmission {
     }
   }
 
-  // Each repair has a block that's wanted by a handheld that it's meant for, or is past the end of
-  // the list of one that has been sent nothing since.
+  // Each repair has a block that's wanted by a handheld that it's meant for.
   claim if result is :repair(sent) {
     any handheld in old @handhelds {
-      sent.meant_for.has(handheld.id())
-        and any block in sent.blocks { handheld.wanted.has(block) or handheld.may_want(block) }
+      sent.meant_for.has(handheld.id()) and any block in sent.blocks { handheld.wanted.has(block) }
     }
   }
 
@@ -433,8 +425,7 @@ pub fn Depot.next(edit self, now: Moment) -> Transmission {
     return @poll(@ids_where(handheld => handheld.belongs_in_every_poll()))
   }
 
-  if @repairs_until_roll_call > 0
-      and repair.plan(@audience(now), @block_count, @may_pass_list(now)) is some(planned) {
+  if @repairs_until_roll_call > 0 and repair.plan(@audience(now), @block_count) is some(planned) {
     proof @blames_earlier(@audience(now), planned)
     @record_repair(planned)
     return :repair(planned)
@@ -456,17 +447,6 @@ fn Depot.is_short_poll_due(self) -> Bool {
   }
 
   @handhelds.any(handheld => handheld.owes_report())
-}
-
-// The first in line never gives way, so if it keeps failing, the blocks past the end of its list
-// would never be sent to anyone. It keeps every other repair, since it may only have been unlucky.
-fn Depot.may_pass_list(self, now: Moment) -> Bool {
-  claim every at, first in @handhelds {
-    if @is_first_at(at, now) { result == (first.setbacks() >= 3 and @repairs_sent % 2 == 1) }
-  }
-
-  first = @handhelds.first_where(handheld => handheld.is_in_line(now)) else return false
-  first.setbacks() >= setbacks_until_giving_way and @repairs_sent % 2 == 1
 }
 
 // The planner sees only its audience, in which those who are earlier leave no later.

@@ -626,61 +626,3 @@ test "a spare isn't taken to have been sent what the handheld in its place was" 
   depot.report_missing(2, [2])
   expect depot.next_blocks() == [0, 2] and depot.transmissions_saved() == 1
 }
-
-// A list that's full at this size, and so says nothing of the blocks past its last.
-fn Depot.send_full_list(edit self, id: HandheldId, lacked: [Size]) {
-  @report_lacking(id, BitSet.of(lacked), reach: lacked[lacked.size - 1] + 1)
-}
-
-test "a block past the end of a full list isn't lost, and isn't new when it's confirmed again" {
-  var depot = depot_missing([[0, 1, 2]])
-  for tries in 1..=4 {
-    expect depot.next_blocks() == [0]
-    if tries % 2 == 1 {
-      depot.send_full_list(1, [0, 1])
-    } else {
-      depot.report_missing(1, [0, 1, 2])
-    }
-
-    expect depot.handhelds[0].setbacks() == tries
-  }
-}
-
-test "a handheld that's wiped has one setback, though it takes several lists to say so" {
-  var depot = depot_missing([[]])
-  for first in 0..7 {
-    depot.send_full_list(1, blocks_from(first, 2))
-    expect depot.handhelds[0].setbacks() == 1
-  }
-}
-
-test "a block that's lost past the end of a full list is a setback once it's reported" {
-  var depot = depot_missing([[0, 1, 2]])
-  depot.send_full_list(1, [0, 1])
-  depot.report_missing(1, [0, 1, 2, 7])
-  expect depot.handhelds[0].setbacks() == 1
-}
-
-test "a handheld that gives way gets its turn after a full list too" {
-  var depot = depot_with_setbacks([[0, 1], [2, 3, 4], [5, 6]], block_count: 8)
-  depot.send_full_list(2, [2, 3])
-  expect depot.next_repair() == "[0, 2] for [1, 2]"
-  expect depot.next_repair() == "[1, 5] for [1, 3]"
-}
-
-test "after three setbacks, every other repair may be past the end of the first's list" {
-  var depot = depot_missing([blocks_from(0, 8), [5, 6, 7]])
-  for _ in 0..3 {
-    depot.send_full_list(1, [0, 1, 2])
-    expect depot.next_repair() == "[0] for [1]"
-  }
-
-  depot.send_full_list(1, [0, 1, 2])
-  for sent in ["[5] for [1, 2]", "[0] for [1]", "[6] for [1, 2]", "[1] for [1]"] {
-    expect depot.next_repair() == sent
-  }
-
-  // A new block shows that it was only unlucky.
-  depot.send_full_list(1, [2, 3, 4])
-  for block in 2..=4 { expect depot.next_repair() == "[{block}] for [1]" }
-}

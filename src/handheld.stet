@@ -16,49 +16,30 @@ pub type Handheld {
   // The blocks that its latest report didn't confirm.
   pub readonly missing: BitSet,
 
-  // Its latest report spoke of the blocks below this, which is all of them unless it was a full
-  // list. It may or may not hold the rest.
-  pub readonly reach: Size,
-
-  // The blocks that it said it lacks, and that haven't been sent to it since. The rest may or may
-  // not have arrived. A quiet handheld wants none, so that no air time is spent on it alone.
+  // Those of them that haven't been sent to it since. The rest may or may not have arrived. A quiet
+  // handheld wants none, so that no air time is spent on it alone.
   pub readonly wanted: BitSet,
-
-  // The blocks that no report has confirmed since it last lost any. Setbacks go by these, so a
-  // block isn't lost by being past the end of a full list, or new when it's confirmed again.
-  outstanding: BitSet,
 
   // How many times in a row it has been sent repairs, and then reported no new block.
   failed_tries: Size = 0,
 
-  // How many of its reports have said that it lacks a block that it had confirmed. A new block
-  // doesn't clear these, or a handheld that keeps losing and finding one would never give way.
+  // How many of its reports have left out a block that it had confirmed. A new block doesn't clear
+  // these, or a handheld that keeps losing and finding one would never give way.
   relapses: Size = 0,
 
-  // Whether a repair has been meant for it since its latest report.
   pub readonly has_been_tried: Bool = false,
-
   unanswered_polls: Size = 0,
 }
   claim every block: Int {
-    if @wanted.has(block) { @missing.has(block) and block < @reach }
+    if @wanted.has(block) { @missing.has(block) }
   }
-  claim every block in @reach..@block_count { @missing.has(block) }
   claim every block: Int {
     if @missing.has(block) { 0 <= block < @block_count }
   }
 
 pub fn Handheld.new(take carrier: Carrier, block_count: BlockCount) -> Handheld {
   missing = BitSet.new().complement(block_count)
-  Handheld {
-    carrier,
-    block_count,
-    presence: :unheard,
-    missing,
-    reach: block_count,
-    wanted: missing,
-    outstanding: missing,
-  }
+  Handheld { carrier, block_count, presence: :unheard, missing, wanted: missing }
 }
 
 // The same handheld, under a new roster's name and time.
@@ -104,7 +85,7 @@ pub fn Handheld.is_in_line(self, now: Moment) -> Bool {
 
 pub fn Handheld.setbacks(self) -> Int { @failed_tries + @relapses }
 
-// It has been sent all that it said it lacks, so only a report can show what's left to do.
+// It has been sent all that it's missing, so only a report can show what's left to do.
 pub fn Handheld.owes_report(self) -> Bool { @is_answering() and @wanted.is_empty() }
 
 // It hasn't reported since the last poll that asked it, and is still expected to.
@@ -123,13 +104,6 @@ pub fn Handheld.belongs_in_every_poll(self) -> Bool {
   not @is_loaded() and (not @has_checked_in() or @wanted.is_empty() or @is_overdue())
 }
 
-// The block may be one that it lacks, past the end of its list, and it has been sent nothing since.
-pub fn Handheld.may_want(self, block: Size) -> Bool {
-  claim result == (@reach <= block < @block_count and not @has_been_tried and @unanswered_polls < 3)
-
-  @reach <= block < @block_count and not @has_been_tried and not @is_quiet()
-}
-
 // How many of these blocks it hasn't confirmed.
 pub spec fn Handheld.gaps_in(self, blocks: [Size]) -> Int {
   blocks.count(block => @missing.has(block))
@@ -139,7 +113,6 @@ pub spec fn Handheld.gaps_in(self, blocks: [Size]) -> Int {
 pub spec fn Handheld.stands_as(self, was: Handheld) -> Bool {
   identical(@carrier, was.carrier)
     and identical(@missing, was.missing)
-    and @reach == was.reach
     and @presence == was.presence
 }
 
@@ -157,11 +130,9 @@ pub spec fn Handheld.has_record_of(self, was: Handheld) -> Bool {
   identical(self, Handheld { ..was, carrier: @carrier })
 }
 
-// Whether it has been sent nothing since its latest report, and wants all that it said it lacks.
+// Whether it has been sent nothing since its latest report, and wants all that it's missing.
 pub spec fn Handheld.is_up_to_date(self) -> Bool {
-  not @has_been_tried and every block: Int {
-    @wanted.has(block) == (@missing.has(block) and block < @reach)
-  }
+  not @has_been_tried and every block: Int { @wanted.has(block) == @missing.has(block) }
 }
 
 pub spec fn Handheld.has_just_reported(self) -> Bool {
@@ -195,26 +166,15 @@ pub spec fn Handheld.was_sent(self, blocks: [Size], was: Handheld) -> Bool {
 }
 
 // A report replaces the one before it, so a handheld that has lost blocks gets them again.
-pub fn Handheld.record_report(edit self, held: BitSet, reach: Size) {
-  proved require reach <= @block_count and every block: Int {
-    if held.has(block) { block < reach }
-  }
-
+pub fn Handheld.record_report(edit self, held: BitSet) {
   missing = held.complement(@block_count)
-  lacked = held.complement(reach)
-  if held.has_any(@outstanding) { @failed_tries = 0 } else if @has_been_tried { @failed_tries += 1 }
-  if @outstanding.has_all(lacked) {
-    @outstanding.remove_all(held)
-  } else {
-    @relapses += 1
-    @outstanding = missing
-  }
+  if held.has_any(@missing) { @failed_tries = 0 } else if @has_been_tried { @failed_tries += 1 }
+  if not @missing.has_all(missing) { @relapses += 1 }
 
   @has_been_tried = false
   @presence = :checked_in
   @missing = missing
-  @reach = reach
-  @wanted = lacked
+  @wanted = @missing
   @unanswered_polls = 0
 }
 

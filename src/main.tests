@@ -698,6 +698,7 @@ test "a list is refused with the first code that fits, and changes nothing" {
       morning.list_of(1, [5, 3]),
       morning.list_of(1, [3, 3]),
       morning.list_of(1, [3]) + [0],
+      morning.list_of(1, run_of(250)),
       morning.list_of(1, run_of(251)),
       copy morning.list_of(1, [])[..10],
       yesterday.list_of(9, [300, 3]),
@@ -708,7 +709,7 @@ test "a list is refused with the first code that fits, and changes nothing" {
     expect ask(morning.list_of(9, [0])) == ['e', 2]
     expect ask(yesterday.list_of(1, [0])) == ['e', 3]
     expect ask(morning.list_of(1, [0, 300])) == ['e', 4]
-    expect ask(morning.list_of(1, run_of(249) + [65535])) == ['e', 4]
+    expect ask(morning.list_of(1, run_of(248) + [65535])) == ['e', 4]
     expect ask(yesterday.list_of(9, [300])) == ['e', 3]
     expect ask(morning.list_of(9, [300])) == ['e', 2]
     expect morning.change_roster([ann])[0]
@@ -744,31 +745,28 @@ test "a list gives a carrier who has gone their place back" {
   })
 }
 
-test "a full list confirms no block past its last number, whatever was confirmed before" {
-  (lacked, confirmed) = each(
-    (run_of(249), 51),
-    (run_of(250), 0),
-    (run_of(250, from: 10), 10),
-    (run_of(250, from: 50), 50),
-  )
+test "a list replaces whatever was confirmed before" {
+  lacked = run_of(249, from: each(0, 10, 51))
   with_morning([ann], block_count: 300, morning => {
     if each(false, true) { morning.list(1, []) }
     morning.list(1, lacked)
     expect morning.change_roster([ann])[0]
-      == "handheld 1 (Ann) has confirmed {confirmed} of 300 blocks, 60 min left, answering"
+      == "handheld 1 (Ann) has confirmed 51 of 300 blocks, 60 min left, answering"
   })
 }
 
-test "an empty handheld that lists the lowest 250 is sent only repairs that it can use" {
+test "an empty handheld can list once it lacks few enough" {
   with_morning([ann, bo], block_count: 300, morning => {
     expect next_packet() == "poll [1, 2]"
-    morning.list(1, run_of(250))
+    morning.report_missing(1, run_of(300))
     morning.list(2, [299])
-    for block in 0..64 { expect next_packet() == "[{block}] for [1]" }
+    expect next_packet() == "[299] for [1, 2]" and next_packet() == "poll [2]"
+    morning.list(2, [])
+    for block in 0..63 { expect next_packet() == "[{block}] for [1]" }
 
-    expect next_packet() == "poll [1, 2]"
-    morning.list(1, run_of(236, from: 64))
-    expect next_packet() == "[299] for [1, 2]"
+    expect next_packet() == "poll [1]"
+    morning.list(1, run_of(236, from: 63))
+    expect next_packet() == "[63] for [1]"
   })
 }
 

@@ -10,9 +10,7 @@ type Unit {
   id: Int,
   leaves: Moment,
   missing: List<Int>,
-  unlisted: List<Int> = [],   // those of them that are past the end of its list
-  ever_held: List<Int> = [],  // since it last lost any
-  sent: List<Int> = [],       // to it, since its last report
+  sent: List<Int> = [],  // to it, since its last report
   is_present: Bool = false,
   is_signed_off: Bool = false,
   missed_polls: Int = 0,
@@ -44,36 +42,18 @@ fn Unit.is_overdue(self) -> Bool {
 }
 
 fn Unit.wanted(self) -> List<Int> {
-  @missing.filter(block => @missed_polls < 3 and not @sent.has(block) and not @unlisted.has(block))
+  @missing.filter(block => @missed_polls < 3 and not @sent.has(block))
 }
 
-fn Unit.never_held(self) -> List<Int> { @missing.filter(block => not @ever_held.has(block)) }
-
-fn Unit.report(edit self, lacked: [Int], unlisted: [Int], all_blocks: [Int]) {
-  missing = lacked + unlisted
-  held = all_blocks.filter(block => not missing.has(block))
-  if held.any(block => not @ever_held.has(block)) {
+fn Unit.report(edit self, missing: [Int]) {
+  if @missing.any(block => not missing.has(block)) {
     @failed_tries = 0
   } else if not @sent.is_empty() {
     @failed_tries += 1
   }
 
-  if lacked.any(block => @ever_held.has(block)) {
-    @relapses += 1
-    @ever_held = []
-  }
-
-  for block in held { @ever_held.push_unique(block) }
-
-  self = Unit {
-    ..self,
-    missing,
-    unlisted,
-    sent: [],
-    is_present: true,
-    is_signed_off: false,
-    missed_polls: 0,
-  }
+  if missing.any(block => not @missing.has(block)) { @relapses += 1 }
+  self = Unit { ..self, missing, sent: [], is_present: true, is_signed_off: false, missed_polls: 0 }
 }
 
 fn Model.change_roster(edit self, carriers: [Carrier], all_blocks: [Int]) {
@@ -134,17 +114,8 @@ fn favorite(choices: [Int], blocks: [Int], served: [Unit], turn: Int) -> Int? {
   )
 }
 
-// Whether the first has three setbacks, and all that the second wants is past the end of its list.
-fn is_stuck_behind_list(served: [Unit]) -> Bool {
-  [first, second, ..] = served else return false
-  first.failed_tries + first.relapses >= 3
-    and second.wanted().all(block => first.unlisted.has(block))
-}
-
-fn choose_blocks(served: [Unit], is_odd_repair: Bool) -> List<Int> {
-  passed_over = if is_odd_repair and is_stuck_behind_list(served) { 1 } else { 0 }
-  next_in_line =
-    served[passed_over..].first_where(unit => not unit.wanted().is_empty()) else return []
+fn choose_blocks(served: [Unit]) -> List<Int> {
+  next_in_line = served.first_where(unit => not unit.wanted().is_empty()) else return []
   in_common = served[0].missing.filter(block => next_in_line.wanted().has(block))
   opening = favorite(in_common, [], served, 0) else favorite(served[0].missing, [], served, 0)
   var blocks: List<Int> = [opening else panic("the first is waiting")]
@@ -186,15 +157,10 @@ fn Model.next(edit self, now: Moment) -> Packet {
   }
 
   served = @served(now)
-  blocks = choose_blocks(served, is_odd_repair: @repairs % 2 == 1)
-  may_be_of_use = blocks.any(block => {
-    demand_for(block, served) > 0
-      or served.any(
-        unit => unit.is_answering() and unit.sent.is_empty() and unit.unlisted.has(block)
-      )
-  })
-
-  if not may_be_of_use or @repairs_since_roll_call == 64 { return @roll_call() }
+  blocks = choose_blocks(served)
+  if blocks.all(block => demand_for(block, served) == 0) or @repairs_since_roll_call == 64 {
+    return @roll_call()
+  }
 
   helped = served.filter(unit => unit.gaps(blocks) == 1).map(unit => unit.id)
   for edit unit in @units {
@@ -221,8 +187,6 @@ fn Model.saved(self, all_blocks: [Int]) -> Int {
 
 fn numbers(sizes: [Size]) -> List<Int> { sizes.map(size => Int(size)) }
 
-fn set_of(blocks: [Int]) -> BitSet { BitSet.of(blocks.map(block => Size(block))) }
-
 fn packet_of(transmission: Transmission) -> Packet {
   match transmission {
     :poll(asked) => :poll(numbers(asked.list()))
@@ -240,14 +204,13 @@ fn draw_roster(carrier_count: Size, edit rng: random.Rng) -> List<Carrier> {
 }
 
 // Of every 24 * `calm` packets, about 12 are followed by a report or a sign-off from each handheld.
-// If there's a `full_list`, half of the reports are lists, which are full at that size.
 fn compare(
   carrier_count: Size,
   block_count: BlockCount,
   calm: Int,
   seed: Int,
   roster_changes: Bool = false,
-  full_list: Size? = none,
+  has_lists: Bool = false,
 ) {
   var rng = random.new(seed)
   all_blocks = List.filled_by(block_count, block => Int(block))
@@ -271,8 +234,8 @@ fn compare(
     // Most reports say what the last one did, so that failures add up.
     for edit unit in model.units {
       missing = match rng.below(24 * calm) {
-        0..=7 => unit.never_held()
-        8 | 9 => unit.never_held().filter(_ => rng.below(2) == 0)
+        0..=7 => copy unit.missing
+        8 | 9 => unit.missing.filter(_ => rng.below(2) == 0)
         10 => all_blocks.filter(_ => rng.below(3) == 0)
         11 => {
           depot.sign_off(unit.id)
@@ -283,15 +246,14 @@ fn compare(
         else => continue
       }
 
-      if full_list is some(limit) and rng.below(2) == 0 {
-        listed = missing.first_items(limit)
-        reach = if listed.size == limit { listed[limit - 1] + 1 } else { block_count }
-        depot.report_lacking(unit.id, set_of(listed), reach)
-        unit.report(listed, all_blocks[reach..], all_blocks)
+      lacked = BitSet.of(missing.map(block => Size(block)))
+      if has_lists and rng.below(2) == 0 {
+        depot.report_lacking(unit.id, lacked)
       } else {
-        depot.report(unit.id, set_of(missing).complement(block_count))
-        unit.report(missing, [], all_blocks)
+        depot.report(unit.id, lacked.complement(block_count))
       }
+
+      unit.report(missing)
     }
   }
 }
@@ -323,13 +285,10 @@ test "it also does if the roster changes in a long run of repairs" (seed: Int) {
   compare(carrier_count: 4, block_count: 60, calm: 5, seed, roster_changes: true)
 }
 
-type FullList = Int where 1 <= it <= 4
-
-test "it also does if some reports are lists, which may be full" (
+test "it also does if some reports are lists" (
   carrier_count: CarrierCount,
   block_count: FewBlocks,
-  full_list: FullList,
   seed: Int,
 ) {
-  compare(carrier_count, block_count, calm: 1, seed, full_list: full_list)
+  compare(carrier_count, block_count, calm: 1, seed, has_lists: true)
 }

@@ -40,28 +40,12 @@ pub spec fn is_list(request: [u8]) -> Bool {
     and request[0] == 'L'
     and handheld_in(request) <= 1023
     and request.size == 11 + 2 * list_size(request)
-    and list_size(request) <= 250
+    and list_size(request) <= 249
     and every k in 1..list_size(request) { number_in(request, k - 1) < number_in(request, k) }
 }
 
 pub spec fn says_it_lacks(list: [u8], block: Int) -> Bool {
   any k in 0..list_size(list) { number_in(list, k) == block }
-}
-
-// A full list says nothing of the blocks past its last number.
-pub spec fn speaks_of(list: [u8], block: Int) -> Bool {
-  list_size(list) < 250 or block <= number_in(list, 249)
-}
-
-// However many blocks a handheld lacks, a list of the lowest 250 confirms none of them.
-pub proof fn list_confirms_nothing_lacked(list: [u8], lacked: [Int]) {
-  require every i in 0..lacked.size {
-    every j in i + 1..lacked.size { lacked[i] < lacked[j] }
-  }
-
-  require list_size(list) == min(lacked.size, 250)
-  require every k in 0..list_size(list) { number_in(list, k) == lacked[k] }
-  claim every block in lacked { says_it_lacks(list, block) or not speaks_of(list, block) }
 }
 
 pub spec fn is_request(request: [u8]) -> Bool {

@@ -183,20 +183,11 @@ spec fn has_room(handheld: Handheld, blocks: [Size], earlier: [read Handheld]) -
 
 // The blocks that would do for the first carrier to leave. If their handheld is quiet and wants
 // nothing, it still gets a block that it's missing, and where possible one for the next in line.
-fn opening_choices(first: Handheld, audience: [read Handheld], may_pass_list: Bool) -> BitSet? {
+fn opening_choices(first: Handheld, audience: [read Handheld]) -> BitSet? {
   proved require audience.size > 0 and identical(audience[0], first)
-  proved require every handheld in audience { handheld.block_count == first.block_count }
   claim if result is some(choices) { first.missing.has_all(choices) }
   claim if not first.wanted.is_empty() {
-    result is some(choices)
-      and not choices.is_empty()
-      and (first.wanted.has_all(choices)
-        or (may_pass_list
-          and audience.size > 1
-          and audience[1].wanted.has_all(choices)
-          and every block: Int {
-            if choices.has(block) { block >= first.reach }
-          }))
+    result is some(choices) and not choices.is_empty() and first.wanted.has_all(choices)
   }
 
   claim if first.is_waiting()
@@ -206,13 +197,6 @@ fn opening_choices(first: Handheld, audience: [read Handheld], may_pass_list: Bo
     result is some(choices)
       and not choices.is_empty()
       and (audience[1].wanted.has_all(choices) or not first.missing.has_any(audience[1].wanted))
-  }
-
-  if may_pass_list
-      and audience.get(1) is some(second)
-      and second.wanted.first_from(0) is some(lowest)
-      and lowest >= first.reach {
-    return second.wanted
   }
 
   next_in_line = try audience.first_where(handheld => not handheld.wanted.is_empty())
@@ -236,20 +220,17 @@ fn Draft.recipients(self, audience: [read Handheld]) -> BitSet {
   ids
 }
 
-// Whether the first is waiting, and has others behind it who are answering and up to date.
+// Whether the first is waiting, and has others behind it who want all that they're missing.
 pub spec fn are_ready_behind_first(audience: [read Handheld]) -> Bool {
-  audience.size > 1 and audience[0].is_waiting() and every at in 1..audience.size {
-    audience[at].is_answering()
-      and audience[at].is_up_to_date()
-      and not audience[at].wanted.is_empty()
-  }
+  audience.size > 1
+    and audience[0].is_waiting()
+    and every at in 1..audience.size { audience[at].is_waiting() and audience[at].is_up_to_date() }
 }
 
-// Whether one of the blocks is or may be wanted by a handheld that they help.
+// Whether one of the blocks is wanted by a handheld that they help.
 pub spec fn has_wanted_block(blocks: [Size], audience: [read Handheld]) -> Bool {
   any handheld in audience {
-    handheld.gaps_in(blocks) == 1
-      and any block in blocks { handheld.wanted.has(block) or handheld.may_want(block) }
+    handheld.gaps_in(blocks) == 1 and any block in blocks { handheld.wanted.has(block) }
   }
 }
 
@@ -312,6 +293,10 @@ proof fn adding_is_fair(blocks: [Size], block: Size, audience: [read Handheld], 
     stays_crowded_out(audience[at], blocks, block, audience[..at])
   }
 
+  prove every at in 0..turn {
+    if audience[at].gaps_in(blocks) == 1 { audience[at].gaps_in(blocks + [block]) == 1 }
+  }
+
   // Each block is still there for a handheld that has had its turn.
   prove every other in blocks + [block] {
     is_in_the_way(other, blocks + [block], audience[..turn + 1])
@@ -320,14 +305,7 @@ proof fn adding_is_fair(blocks: [Size], block: Size, audience: [read Handheld], 
 
 // Plans a repair for the handhelds that are waiting, which are listed in the order that they leave.
 // Returns none if it finds nothing new to send before more reports come in.
-//
-// With `may_pass_list`, the first's block may be past the end of its list, if the second wants no
-// other.
-pub fn plan(
-  audience: [read Handheld],
-  block_count: BlockCount,
-  may_pass_list: Bool = false,
-) -> Repair? {
+pub fn plan(audience: [read Handheld], block_count: BlockCount) -> Repair? {
   proved require every handheld in audience { handheld.block_count == block_count }
   claim if result is some(repair) {
     every block in repair.blocks { block < block_count }
@@ -355,11 +333,9 @@ pub fn plan(
 
   claim if result is some(repair) { has_wanted_block(repair.blocks, audience) }
 
-  // If the first wants anything, it gets one of those blocks, unless its list may be passed.
+  // If the first wants anything, it gets one of those blocks.
   claim if result is some(repair) and not audience[0].wanted.is_empty() {
-    any block in repair.blocks {
-      audience[0].wanted.has(block) or (may_pass_list and block >= audience[0].reach)
-    }
+    any block in repair.blocks { audience[0].wanted.has(block) }
   }
 
   // There is a repair if the first wants anything, or is waiting ahead of others who are ready.
@@ -369,14 +345,12 @@ pub fn plan(
   first = try audience.first()
   demand = count_demand(audience, block_count)
   var draft = Draft { gaps: List.filled(audience.size, Size(0)) }
-  opening =
-    try draft.choose(try opening_choices(first, audience, may_pass_list), audience, 0, demand)
+  opening = try draft.choose(try opening_choices(first, audience), audience, 0, demand)
   draft.add(opening, audience, 0)
 
   for turn in 0..audience.size {
     invariant 1 <= draft.blocks.size <= max_combined and first.gaps_in(draft.blocks) == 1
-
-    // No block can be added that spoils the repair for a handheld that has had its turn.
+    invariant every block in draft.blocks { block < block_count }
     invariant draft.counts_gaps(audience) and draft.protects(audience[..turn])
     invariant if turn == 0 {
       draft.blocks.size == 1
@@ -392,7 +366,7 @@ pub fn plan(
 
     // Nothing keeps the second in line from adding a block, if the first's is no use to it.
     invariant if turn >= 2 and are_ready_behind_first(audience) and draft.blocks.size == 1 {
-      first.wanted.has(opening) or audience[1].missing.has(opening)
+      first.wanted.has(opening) or audience[1].wanted.has(opening)
     }
 
     spec before = draft.blocks
@@ -408,12 +382,8 @@ pub fn plan(
     }
   }
 
-  // Every later block is wanted by the handheld that added it. One that only may want the first
-  // block is still sent it, or it would keep others out and never have the setbacks to give way.
-  if draft.blocks.size == 1
-      and audience.all(
-        handheld => not handheld.wanted.has(opening) and not handheld.may_want(opening)
-      ) {
+  // Every later block is wanted by the handheld that added it.
+  if draft.blocks.size == 1 and audience.all(handheld => not handheld.wanted.has(opening)) {
     return none
   }
 

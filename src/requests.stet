@@ -134,9 +134,9 @@ fn carry_out(edit depot: Depot, file: Delivery, request: [u8], now: Moment) -> L
       depot.report(id, held)
       wire.encode_accepted()
     }
-    :list(id, tag, lacked, reach) => {
+    :list(id, tag, lacked) => {
       if tag != wire.tag_of(file) { fail :other_file }
-      depot.report_lacking(id, lacked, reach)
+      depot.report_lacking(id, lacked)
       wire.encode_accepted()
     }
   }

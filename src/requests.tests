@@ -21,8 +21,8 @@ type Mishap =
   | is_moved_at(step: u8, leaves: Minute)
   | is_swapped_at(step: u8)  // It's dropped from the roster, and an empty spare is added.
 
-// One that only lists sends the same full list again, which PROTOCOL.md forbids.
-type Habit = reports | lists | mixes_kinds | only_lists
+// Whatever its habit, one that lacks too much for a list sends a report.
+type Habit = reports | lists | mixes_kinds
 
 data Plan {
   leaves: Minute,
@@ -39,7 +39,6 @@ type Device {
   is_dropped: Bool = false,
   blocks: Map<Int, List<u8>> = Map(),
   last_stock: Set<Int>? = none,
-  last_list: List<Int> = [],
   confirmed: Set<Int>? = none,
   loaded_at: Int? = none,
   is_signed_off: Bool = false,
@@ -153,22 +152,17 @@ fn Morning.gets_through(edit self, id: Int) -> Bool {
 }
 
 fn Morning.report(edit self, id: Int) {
-  var held = @devices[id].take_stock(@block_count)
+  held = @devices[id].take_stock(@block_count)
   lacked = List.filled_by(@block_count, block => Int(block)).filter(block => not held.has(block))
-  listed = lacked.first_items(250)
-  is_repeat = listed.size == 250 and listed == @devices[id].last_list
-  sends_list = match @devices[id].plan.habit {
+  prefers_list = match @devices[id].plan.habit {
     :reports => false
-    :lists => not is_repeat
-    :mixes_kinds => not is_repeat and @rng.below(2) == 0
-    :only_lists => true
+    :lists => true
+    :mixes_kinds => @rng.below(2) == 0
   }
 
-  if sends_list {
-    numbers = listed.flat_map(block => copy u16(block).be_bytes()[..])
+  if prefers_list and lacked.size <= 249 {
+    numbers = lacked.flat_map(block => copy u16(block).be_bytes()[..])
     expect @ask(concat(["L", u16(id).be_bytes(), @file.digest[..8], numbers])) == "k"
-    @devices[id].last_list = listed
-    if listed.size == 250 { held.retain(block => block < listed[249]) }
   } else {
     var set = List.filled(@block_count.ceil_div(8), u8(0))
     for block in held { set[block / 8] |= u8(1) << (block % 8) }
@@ -483,7 +477,7 @@ test "a morning of lists has the same polls, repairs and totals as one of report
   }
 
   var of_lists = copy of_reports
-  for edit device in of_lists.devices { device.plan.habit = :only_lists }
+  for edit device in of_lists.devices { device.plan.habit = :lists }
 
   for _ in 0..1000 {
     expect of_lists.transmit() == of_reports.transmit()
@@ -493,7 +487,7 @@ test "a morning of lists has the same polls, repairs and totals as one of report
   expect of_lists.devices.all(device => device.loaded_at is not none)
 }
 
-test "the savings are as real on a clear radio when lists are full" (
+test "the savings are as real on a clear radio when some lack too much to list" (
   handhelds: [(Share, Habit); 4],
   seed: Int,
 ) {
@@ -509,8 +503,8 @@ test "the savings are as real on a clear radio when lists are full" (
   expect morning.saved() == max(missing - morning.repairs, 0)
 }
 
-test "every repair gives a block to a first carrier whose lists are full" {
-  plan = Plan { leaves: 0, loss: 0, starts_without: 40, habit: :only_lists }
+test "every repair gives a block to a first carrier who lacks too much to list" {
+  plan = Plan { leaves: 0, loss: 0, starts_without: 40, habit: :lists }
   plans = [plan, Plan { ..plan, habit: :reports }, plan, Plan { ..plan, starts_without: 1 }]
   var morning = Morning(plans, 1000 * 1024, seed: 1)
   lacks = 1000 - morning.devices[0].blocks.size
@@ -529,16 +523,16 @@ fn morning_lacking(handhelds: [(Plan, List<Int>)]) -> Morning {
 }
 
 const sound = Plan { leaves: 0, loss: 0, starts_without: 0 }
-const empty_lister = Plan { ..sound, starts_without: 100, habit: :only_lists }
+const empty_lister = Plan { ..sound, starts_without: 100, habit: :lists }
 
-test "a faulty first handheld doesn't keep the blocks past the end of its list from the others" {
+test "a faulty first handheld that's empty doesn't keep the last blocks from the others" {
   mishap: Mishap = each(:dies_at(1), :hears_only_polls, :chatters)
   var morning = morning_lacking([(Plan { ..empty_lister, mishap }, []), (sound, [300, 399])])
   morning.run()
   expect morning.devices[1].loaded_at is some(repairs) and repairs <= 200
 }
 
-test "behind a dead first handheld, one whose lists are full doesn't hold up the third" {
+test "behind a dead first handheld, a faulty one that's empty doesn't hold up the third" {
   mishap: Mishap = each(:hears_only_polls, :chatters)
   var morning = morning_lacking([
     (Plan { ..sound, mishap: :dies_at(1) }, [399]),
@@ -561,20 +555,12 @@ test "an empty handheld that lists is loaded behind a faulty one that lacks only
 
 type FewPlans = List<(Plan, Share)> where 1 <= it.size <= 6
 
-test "every handheld that works gets the exact file, when lists can be full" (
+test "every handheld that works gets the exact file, when some lack too much to list" (
   drawn: FewPlans,
   seed: Int,
 ) {
   set_time_limit(120s)
-
-  // One that works follows PROTOCOL.md, but a faulty one needn't.
-  plans = drawn.map(((plan, _)) => {
-    is_faulty = plan.mishap is :dies_at(_) | :hears_only_polls | :flickers | :chatters
-    Plan {
-      ..plan,
-      habit: if plan.habit is :only_lists and not is_faulty { :lists } else { plan.habit },
-    }
-  })
+  plans = drawn.map(((plan, _)) => plan)
 
   // Each also starts without a run of blocks at one end of the file.
   var morning = Morning(plans, 300 * 1024, seed)

@@ -11,13 +11,13 @@ const tag_size = 8
 // The size of a repair that lists 64 blocks and is meant for handheld 1023.
 pub const max_reply_size = 1290
 
-// A handheld that lacks more blocks than this lists only the lowest.
-const max_listed = 250
+// A handheld that lacks more blocks than this has to send a report.
+const max_listed = 249
 
 pub type Request =
   | next
   | report(id: HandheldId, tag: List<u8>, held: BitSet)
-  | list(id: HandheldId, tag: List<u8>, lacked: BitSet, reach: Size)
+  | list(id: HandheldId, tag: List<u8>, lacked: BitSet)
   | sign_off(id: HandheldId)
   | status
 
@@ -35,16 +35,10 @@ pub fn parse_request(bytes: [u8]) -> Request? {
         and id == protocol.handheld_in(bytes)
         and tag == bytes[3..11]
         and every block: Int { held.has(block) == protocol.says_it_holds(bytes, block) }
-      :list(id, tag, lacked, reach) => protocol.is_list(bytes)
+      :list(id, tag, lacked) => protocol.is_list(bytes)
         and id == protocol.handheld_in(bytes)
         and tag == bytes[3..11]
-        and (every block: Int { lacked.has(block) == protocol.says_it_lacks(bytes, block) })
-        and (every block in 0..delivery.max_blocks {
-          if lacked.has(block) { block < reach }
-        })
-        and every block in 0..delivery.max_blocks {
-          (block < reach) == protocol.speaks_of(bytes, block)
-        }
+        and every block: Int { lacked.has(block) == protocol.says_it_lacks(bytes, block) }
     }
   }
 
@@ -60,22 +54,13 @@ pub fn parse_request(bytes: [u8]) -> Request? {
     ['L', ..] => {
       id = try HandheldId.of(try bytes.be16(1))
       tag = try bytes.slice(3, 3 + tag_size)
-      blocks = try parse_list(bytes[3 + tag_size..])
-
-      // A full list may have been cut off, so it reaches no further than its last number.
-      reach = if blocks.size == max_listed {
-        blocks[max_listed - 1] + 1
-      } else {
-        delivery.max_blocks
-      }
-
-      :list(id, tag, BitSet.of(blocks), reach)
+      :list(id, tag, BitSet.of(try parse_list(bytes[3 + tag_size..])))
     }
     else => none
   }
 }
 
-// Returns none unless it's up to 250 whole numbers, each above the one before.
+// Returns none unless it's up to 249 whole numbers, each above the one before.
 fn parse_list(bytes: [u8]) -> List<Size>? {
   if bytes.size % 2 != 0 or bytes.size > 2 * max_listed { return none }
   blocks = List.filled_by(bytes.size / 2, k => Size(bytes.load_be16(2 * k)))

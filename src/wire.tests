@@ -14,7 +14,7 @@ test "a report, a list or a sign-off names its handheld by both bytes, and none 
     expect parse_request(concat(["R", bytes, "tag-tag!"]))
       == id.map(known => Request.report(known, "tag-tag!", BitSet.new()))
     expect parse_request(concat(["L", bytes, "tag-tag!"]))
-      == id.map(known => Request.list(known, "tag-tag!", BitSet.new(), delivery.max_blocks))
+      == id.map(known => Request.list(known, "tag-tag!", BitSet.new()))
   }
 }
 

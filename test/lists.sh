@@ -1,5 +1,5 @@
 #!/bin/sh
-# Loads the most handhelds with the largest file from the built server, with lists that start full.
+# Loads the most handhelds with the largest file from the built server, with lists where they fit.
 set -e
 export REPEATER_KEY="a secret for this test"
 head -c 8388608 /dev/urandom > addresses
@@ -20,23 +20,21 @@ import repeater
 
 
 class Lister(repeater.Handheld):
-    last_list = None
-    full_lists = 0
+    lists = reports = 0
 
     def report(self, digest, size):
         report = super().report(digest, size)
-        lacked = sorted(self.missing)[:250]
-        if len(lacked) == 250:
-            if lacked == self.last_list:
-                return report
-            Lister.full_lists += 1
-        self.last_list = lacked
+        lacked = sorted(self.missing)
+        if len(lacked) > 249:
+            Lister.reports += 1
+            return report
+        Lister.lists += 1
         return b"L" + report[1:11] + struct.pack(f">{len(lacked)}H", *lacked)
 
 
 repeater.Handheld = Lister
 repeater.main()
-assert Lister.full_lists >= 1000
+assert Lister.reports >= 1000 and Lister.lists >= 1000
 END
 
 trap - EXIT
