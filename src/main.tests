@@ -4,8 +4,8 @@ import sha256
 import tasks
 import time
 import server/scenarios {
-  Checkpoint, checkpoint, move_clock, reload_config, remove_file, run_command, send_sigterm, start,
-  udp_connect_to, wait, write_bytes, write_file,
+  Checkpoint, checkpoint, move_clock, read_file_bytes, reload_config, remove_file, run_command,
+  send_sigterm, start, udp_connect_to, wait, write_bytes, write_file,
 }
 
 with scenarios
@@ -826,5 +826,38 @@ test "a list has at most 249 numbers" {
     morning.list(1, run_of(249))
     expect morning.change_roster([ann])[0]
       == "handheld 1 (Ann) has confirmed 351 of 600 blocks, 60 min left, answering"
+  })
+}
+
+const file_has_changed = "the file has changed: the old one is served until the server is restarted"
+
+test "each SIGHUP says that the file has changed, until its first bytes are saved again" {
+  with_morning([ann, bo], morning => {
+    first_poll = ask("N")
+    for id in [u8(1), 2] { morning.report_missing(id, []) }
+
+    first_bytes = read_file_bytes("addresses") else panic("it's being served")
+    var corrected = copy first_bytes
+    corrected[1500] ^= 1
+    write_file("addresses", corrected)
+    totals = "2 of 2 loaded, repairs sent: 0, transmissions saved: 0"
+    for _ in 0..2 {
+      expect morning.change_roster([ann, bo]) == [file_has_changed, totals]
+    }
+
+    expect ask("N") == first_poll[..37]
+    write_file("addresses", first_bytes)
+    expect morning.change_roster([ann, bo]) == [totals]
+  })
+}
+
+test "a missing file is told of though the roster is refused, and is still served" {
+  with_morning([ann], morning => {
+    expect next_packet() == "poll [1]"
+    remove_file("addresses")
+    expect morning.change_roster([]) == [file_has_changed]
+    expect morning.since.was_logged("--roster: it lists no carriers")
+    morning.report_missing(1, [0])
+    expect ask("N") == concat(["x", morning.tag, [1, 0, 0], [u8(7); 1024], [0b10]])
   })
 }
