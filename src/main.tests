@@ -4,8 +4,8 @@ import sha256
 import tasks
 import time
 import server/scenarios {
-  Checkpoint, checkpoint, move_clock, read_file_bytes, reload_config, remove_file, run_command,
-  send_sigterm, start, udp_connect_to, wait, write_bytes, write_file,
+  Checkpoint, checkpoint, main_host, move_clock, read_file_bytes, reload_config, remove_file,
+  run_command, send_sigterm, start, udp_connect_to, wait, write_bytes, write_file,
 }
 
 with scenarios
@@ -859,5 +859,54 @@ test "a missing file is told of though the roster is refused, and is still serve
     expect morning.since.was_logged("--roster: it lists no carriers")
     morning.report_missing(1, [0])
     expect ask("N") == concat(["x", morning.tag, [1, 0, 0], [u8(7); 1024], [0b10]])
+  })
+}
+
+type FileEdit =
+  | nothing
+  | saves_first_bytes
+  | flips(at: u16, bit: u8)
+  | cuts_to(size: u16)
+  | appends(zeros: u8)
+  | removes
+
+type FileEdits = List<(FileEdit, Bool)> where it.size <= 8
+
+test "whatever is done to the file, SIGHUP says so just when it isn't what's being served" (
+  edits: FileEdits,
+) {
+  with_morning([ann], morning => {
+    poll = ask("N")
+    served = read_file_bytes("addresses") else panic("it's being served")
+    for (file_edit, is_roster_refused) in edits {
+      var bytes = read_file_bytes("addresses") else copy served
+      match file_edit {
+        :nothing | :removes => {}
+        :saves_first_bytes => bytes = copy served
+        :flips(at, bit) => if at < bytes.size { bytes[at] ^= u8(1) << (bit % 8) }
+        :cuts_to(size) => bytes.truncate(size)
+        :appends(zeros) => bytes.grow_by(zeros, 0)
+      }
+
+      if file_edit is not :nothing { write_file("addresses", bytes) }
+      if file_edit is :removes { remove_file("addresses") }
+
+      var expected = List<Text>()
+      if read_file_bytes("addresses") != served { expected.push(file_has_changed) }
+      if not is_roster_refused {
+        expected.push("handheld 1 (Ann) has confirmed 0 of 2 blocks, 60 min left, unheard")
+        expected.push("0 of 1 loaded, repairs sent: 0, transmissions saved: 0")
+      }
+
+      expect morning.change_roster(if is_roster_refused { [] } else { [ann] }) == expected
+      expect ask("N") == poll
+    }
+  })
+}
+
+test "a file that can't be read has changed" {
+  with_morning([ann], morning => {
+    main_host().edit_disk(disk => disk.denied.push("addresses"))
+    expect morning.change_roster([ann])[0] == file_has_changed
   })
 }
