@@ -17,7 +17,7 @@ Build it with `stet build`, which writes tmp/main. This serves a made-up file to
 `--heard` starts each handheld with most of the file, as after a first broadcast. Without it they start empty, and the server sends it all.
 
 - **The roster** is a CSV file with the columns `handheld` (a number from 0 to 1023), `name` and `leaves` (a date and time, such as 2027-01-07T04:30:00-05:00).
-- **The file** can have from 1 byte to 8 MiB. It's read only at the start, so start the server again for each morning. With 8 MiB and 1,024 handhelds, the server takes up to about 90 MB.
+- **The file** can have from 1 byte to 8 MiB. What's served is what was read at the start, so start the server again for each morning, or to correct the file. With 8 MiB and 1,024 handhelds, the server takes up to about 90 MB.
 - **The output** has a line with the totals so far as each handheld is loaded. On SIGTERM or Ctrl-C it lists those that aren't, and the final totals.
 - **A warning** is printed within two seconds once a handheld isn't loaded and its carrier's time is at most `--warn MINUTES` away, or has passed. That's from 0 to 1440, and is 10 by default. It's repeated only if the handheld has stopped being at risk in between. So there's no second warning when one that's at risk passes to another carrier, since the dispatcher made that change and sees the new name in the answer to SIGHUP. The minutes are rounded up, and the last word is the first that fits of `signed off`, `unheard`, `gone`, `quiet` and `answering`.
 
@@ -29,6 +29,10 @@ Build it with `stet build`, which writes tmp/main. This serves a made-up file to
 
 ## Changing the roster
 Edit the roster, and send the server SIGHUP. It prints a line like a warning's for everyone who isn't loaded, in leaving order, and then the totals. So SIGHUP by itself shows how the morning stands. If the roster is refused, the complaint goes to standard error and nothing changes.
+
+If the file now has other bytes, is missing, can't be read or has stopped being a regular file, each SIGHUP first prints this, even if the roster is refused. What wasn't a regular file at the start, such as a pipe, isn't checked.
+
+    the file has changed: the old one is served until the server is restarted
 
 The totals carry on, and so does all that's known of each number that stays. The repeater needn't be told.
 
@@ -105,5 +109,6 @@ The proofs start from the carriers that the CSV reader returns, the file's bytes
 - That the savings are real: on a clear radio, transmissions saved ends as the number of different blocks that were missing, less the repairs sent, or 0 if that's negative.
 - Reading the roster, the file and the key, that the digest is the file's SHA-256, the dispatcher's output and the exit codes.
 - That warnings come within two seconds, with or without requests, and in leaving order. That SIGHUP has the roster read again, and leaves the repeater's ticket and its last reply good.
+- That SIGHUP says when the file has changed, and only then.
 - That a good request does get its reply, and what the running server does with forged, repeated, late and simultaneous requests, and restarts.
 - The built server with 1,024 handhelds and an 8 MiB file, against the pretend repeater, with each kind of report, and with real signals. It hasn't been tried with a real radio.

@@ -1,6 +1,7 @@
 // The file that every handheld needs, cut into blocks.
 import io
 import sha256
+import tasks
 
 pub const block_size = 1024
 
@@ -10,8 +11,13 @@ pub const max_file_size = max_blocks * block_size
 
 pub type BlockCount = Int where 1 <= it <= max_blocks
 
-pub type Delivery { pub readonly bytes: List<u8>, pub readonly digest: [u8; 32] }
-  where 1 <= bytes.size <= max_file_size
+pub type Delivery {
+  pub readonly bytes: List<u8>,
+  pub readonly digest: [u8; 32],
+
+  // The regular file that it was read from. Anything else, such as a pipe, can't be read again.
+  source: Path?,
+} where 1 <= bytes.size <= max_file_size
 
 pub data BadSize {}
 
@@ -19,16 +25,29 @@ BadSize is Shown {
   fn text(self) -> LogLine { "it has to have from 1 to {max_file_size} bytes" }
 }
 
-pub fn Delivery.new(take bytes: List<u8>) -> Delivery {
+pub fn Delivery.new(take bytes: List<u8>, take source: Path? = none) -> Delivery {
   if not 1 <= bytes.size <= max_file_size { fail BadSize {} }
   digest = sha256.sha256(bytes)
-  Delivery { bytes, digest }
+  Delivery { bytes, digest, source }
 }
 
 pub fn load(path: Path) -> Delivery {
-  Delivery(io.read(path, max_file_size) catch io.Error { reason: :too_large, .. } {
-    fail BadSize {}
-  })
+  is_regular = io.stat(path) is some(stat) and stat.kind is :file
+  bytes = io.read(path, max_file_size) catch io.Error { reason: :too_large, .. } { fail BadSize {} }
+  Delivery(bytes, if is_regular { path } else { none })
+}
+
+// Whether the regular file that it came from now has other bytes, isn't one, or can't be read.
+pub fn Delivery.has_changed(self) -> Bool {
+  path = @source else return false
+  {
+    // Opening a pipe doesn't wait for its writer, but reading it would.
+    file = io.open(path)
+    file.stat().kind is not :file or file.read_all(@bytes.size) != @bytes
+  } catch _ {
+    // A stop cuts the reading short, which says nothing of the file.
+    not tasks.is_canceled()
+  }
 }
 
 pub fn Delivery.block_count(self) -> BlockCount {

@@ -2,7 +2,7 @@
 //
 // Loads carriers' handhelds through a depot's repeater. The repeater sends one request at a time
 // and gets one datagram back, so it sets the pace, and one task can own all of the state.
-// SIGHUP has it read the roster again.
+// SIGHUP has it check the file, and read the roster again.
 must only panic explicitly
 
 import cli
@@ -102,6 +102,7 @@ fn serve(socket: net.Socket, key: Key, edit depot: Depot, file: Delivery, option
 
     if hangup is :again(count) {
       hangups_seen = count
+      if file.has_changed() { progress.print_file_changed() }
       reread_roster(edit depot, options.roster.path())
       progress.print_warnings(depot, edit warnings, Clock.now())
     }

@@ -588,10 +588,11 @@ test "a roster that's refused gets the complaint that the start would give, and 
   })
 }
 
-test "the file isn't read again" {
+test "the file that was read at the start is still served after SIGHUP" {
   with_three_waiting(morning => {
     remove_file("addresses")
-    expect morning.change_roster([ann, bo, cy]).size == 4
+    lines = morning.change_roster([ann, bo, cy])
+    expect lines.size == 5 and lines[0] == file_has_changed
     expect ask("N").starts_with(concat(["x", morning.tag]))
   })
 }

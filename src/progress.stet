@@ -21,6 +21,10 @@ pub fn print_warnings(depot: Depot, edit warnings: Warnings, now: Moment) {
   }
 }
 
+pub fn print_file_changed() {
+  Console.line("the file has changed: the old one is served until the server is restarted")
+}
+
 // Prints how everyone who isn't loaded stands, in leaving order, and then the totals.
 pub fn print_outlook(depot: Depot, now: Moment) {
   for handheld in depot.handhelds {
