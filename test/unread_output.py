@@ -1,12 +1,17 @@
 #!/usr/bin/env python3
 """Leaves the built server's output unread while warnings fall due, and then reads it again."""
+import hashlib
+import itertools
 import os
+import re
 import select
 import signal
+import socket
 import subprocess
 import sys
 import tempfile
 import time
+from concurrent.futures import ThreadPoolExecutor
 from datetime import datetime, timezone
 
 sys.dont_write_bytecode = True
@@ -14,6 +19,7 @@ sys.path.insert(0, os.path.join(os.path.dirname(__file__), "..", "demo"))
 import repeater
 
 KEY = "a secret for this test"
+FILE = bytes(5 * 1024)
 
 
 class Morning:
@@ -25,7 +31,7 @@ class Morning:
         self.started = time.time()
         folder = tempfile.mkdtemp(dir=".")
         with open(f"{folder}/addresses", "wb") as file:
-            file.write(bytes(5 * 1024))
+            file.write(FILE)
         with open(f"{folder}/roster.csv", "w") as file:
             print("handheld,name,leaves", file=file)
             for n in range(1024):
@@ -65,17 +71,43 @@ class Morning:
             if select.select([self.reader], [], [], left)[0]:
                 self.output += os.read(self.reader, 65536)
 
+    def report(self, n, held):
+        tag = hashlib.sha256(FILE).digest()[:8]
+        self.server.ask(b"R" + n.to_bytes(2, "big") + tag + bytes([held]))
+
+    def keep_asking_until(self, seconds):
+        """Returns how long the repeater was held up in all."""
+        held_up = 0
+        while (asked := time.time()) < self.started + seconds:
+            self.server.ask(b"S")
+            if time.time() - asked > 0.5:
+                held_up += time.time() - asked
+            time.sleep(0.002)
+        return held_up
+
     def warnings(self):
         return [line for line in self.output.decode().splitlines() if "at risk" in line]
+
+
+def terminal():
+    return os.openpty()
+
+
+def connection():
+    with socket.create_server(("127.0.0.1", 0)) as listener:
+        listener.setsockopt(socket.SOL_SOCKET, socket.SO_RCVBUF, 4096)
+        writer = socket.create_connection(listener.getsockname())
+        writer.setsockopt(socket.SOL_SOCKET, socket.SO_SNDBUF, 4096)
+        return listener.accept()[0].detach(), writer.detach()
 
 
 def name_of(n):
     return "Ann" if n == 1 else f"Carrier-{n}"
 
 
-def warning_for(n):
+def warning_for(n, standing="unheard"):
     who = f"handheld {n} ({name_of(n)})"
-    return f"at risk: {who} has confirmed 0 of 5 blocks, 10 min left, unheard"
+    return f"at risk: {who} has confirmed 0 of 5 blocks, 10 min left, {standing}"
 
 
 def a_warning_comes_after_a_list_has_filled_the_pipe():
@@ -89,4 +121,46 @@ def a_warning_comes_after_a_list_has_filled_the_pipe():
             assert morning.warnings() == [warning_for(1)], morning.warnings()
 
 
-a_warning_comes_after_a_list_has_filled_the_pipe()
+def everyone_at_risk_is_warned_of_once(make_output, hangup_at, is_busy):
+    """A terminal or a connection can fill up partway through a line, which a pipe can't."""
+    with Morning(make_output(), soon=range(1024)) as morning, ThreadPoolExecutor() as pool:
+        morning.wait_until(hangup_at)
+        morning.process.send_signal(signal.SIGHUP)
+        morning.wait_until(12)
+
+        # The last in line keeps being loaded and wiped, and ends up at risk.
+        for held in [0b11111, 0] * 50:
+            morning.report(1023, held)
+        expected = [warning_for(n) for n in range(1023)] + [warning_for(1023, "answering")]
+
+        asking = pool.submit(morning.keep_asking_until, 16 if is_busy else 0)
+        for _ in range(2):
+            morning.read_for(2)
+            assert morning.warnings() == expected
+        asking.result()
+
+        lines = morning.output.decode().splitlines()
+        assert all(re.fullmatch(WHOLE_LINE, line) for line in lines)
+
+
+def unread_output_holds_nothing_up_for_longer(make_output):
+    with Morning(make_output(), soon=range(1024)) as morning:
+        assert morning.keep_asking_until(14) < 6
+        morning.process.terminate()
+        assert morning.process.wait(timeout=8) == 101
+
+
+TOTALS = r"\d+ of 1024 loaded, repairs sent: 0, transmissions saved: 0"
+WHO = r"handheld \d+ \(\S+\) (is loaded|has confirmed 0 of 5 blocks)"
+WHOLE_LINE = rf"{TOTALS}|{WHO}; {TOTALS}|(at risk: )?{WHO}, \d+ min left, (unheard|answering)"
+
+outputs = [os.pipe, terminal, connection]
+checks = [(a_warning_comes_after_a_list_has_filled_the_pipe,)]
+checks += itertools.product([everyone_at_risk_is_warned_of_once], outputs, [0, 6], [False, True])
+checks += itertools.product([unread_output_holds_nothing_up_for_longer], outputs)
+with ThreadPoolExecutor(len(checks)) as pool:
+    runs = [pool.submit(*check) for check in checks]
+for check, run in zip(checks, runs):
+    print("failed" if run.exception() else "passed", *[getattr(x, "__name__", x) for x in check])
+for run in runs:
+    run.result()
