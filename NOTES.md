@@ -15,7 +15,7 @@ None.
 9. A handheld whose carrier leaves after me never keeps mine out of a repair, unless mine is quiet or is giving way. It may steer an earlier handheld's choice of block, though, and that block may keep mine out.
 10. Reading the roster again never changes the totals, or what's known of a handheld that stays on it. A refused roster changes nothing.
 11. While my handheld is answering, the clock never costs me my place.
-12. The dispatcher is warned of every carrier who's at risk, even if the repeater has stopped.
+12. The dispatcher is warned of every carrier who's at risk, even if the repeater has stopped or the output goes unread for a while.
 
 ## Other rules
 - A list counts as a report in every rule here. Like a report, it's refused with code 1 if its handheld's number is past 1023, and with code 3 ahead of code 2.
@@ -23,6 +23,8 @@ None.
 - A new roster takes effect whole, between two requests. The roll call for a number that it adds goes ahead of any other poll that's due, and isn't called off by a later roster.
 - Behind a carrier who has gone, the next in line counts as the first to leave, in every rule here.
 - A carrier is at risk even if they're signed off or gone. Being out of risk for however short a time, or off the roster, allows a second warning. The warnings that a new roster brings on come after its list and its totals.
+- A warning that couldn't be printed comes with the latest figures, and not at all if the carrier is out of risk by then. It comes once, however often they were out of risk meanwhile. At a stop, it gets a last try ahead of the summary.
+- If the output fills up partway through a warning, other lines are dropped until the rest of it is written.
 - Everyone who isn't loaded is polled after 64 repairs at most, and a handheld is polled at once when it has been sent all that it said it lacks. Every poll also asks those that are overdue, haven't reported yet or are signed off, unless they're loaded.
 - A handheld is overdue if it isn't loaded or signed off, and hasn't reported since the last poll that asked it. While any is, a poll goes out once 8 repairs have gone by since the last poll. It asks only those that every poll asks, unless a roll call is due. It counts toward going quiet, and doesn't put off the roll call.
 - A handheld that misses three polls in a row is quiet until it reports. Every poll still asks it, but no repair is sent for it alone, and repairs are meant for it only if its carrier is the first to leave.

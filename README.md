@@ -23,9 +23,10 @@ Build it with `stet build`, which writes tmp/main. This serves a made-up file to
 
       at risk: handheld 7 (Gil) has confirmed 1800 of 2000 blocks, 9 min left, quiet
 
+- **If nothing reads the output,** the server waits up to 5 seconds a minute, and drops lines. A warning isn't dropped: it comes within two seconds of the output being read again, if the carrier is still at risk.
 - **A carrier has gone** while their time has come and their handheld is quiet, which means that it has missed three polls in a row. It's still polled, but no repair is meant for it until it reports or the time is moved into the future.
 - **Nothing is saved.** After a restart the handhelds report again and carry on from there, and the totals start at 0.
-- **The exit code** is 2 if it couldn't start, and 1 if its socket failed. If nothing reads its output, it waits up to 5 seconds a minute, drops lines, and exits with 101 when it's stopped.
+- **The exit code** is 2 if it couldn't start, 1 if its socket failed, and 101 if it's stopped after some of its output was dropped or cut off.
 
 ## Changing the roster
 Edit the roster, and send the server SIGHUP. It prints a line like a warning's for everyone who isn't loaded, in leaving order, and then the totals. So SIGHUP by itself shows how the morning stands. If the roster is refused, the complaint goes to standard error and nothing changes.
@@ -88,7 +89,7 @@ These rules use a few words in a set way.
 - While a handheld is overdue, no more than 8 repairs go by between polls. It's overdue if it isn't loaded or signed off, and hasn't reported since the last poll that asked it. Those polls count toward going quiet, and don't put off the roll call.
 
 **Warnings**
-- Each check picks out just the handhelds that are at risk, and weren't at the check before. That the checks are made in time, and their lines printed, is only tested.
+- After each check, a warning is due for just the handhelds that are at risk, and haven't been warned of since they became so. A warning counts as given only after a write to the output that got at least partway. That the checks are made in time, and that the line is the right one and is finished, is only tested.
 
 **Datagrams**
 - The bytes of requests, polls, repairs and statuses carry all of the above as PROTOCOL.md lays them out. src/protocol.stet is that page in the form that the claims use.
@@ -109,6 +110,7 @@ The proofs start from the carriers that the CSV reader returns, the file's bytes
 - That the savings are real: on a clear radio, transmissions saved ends as the number of different blocks that were missing, less the repairs sent, or 0 if that's negative.
 - Reading the roster, the file and the key, that the digest is the file's SHA-256, the dispatcher's output and the exit codes.
 - That warnings come within two seconds, with or without requests, and in leaving order. That SIGHUP has the roster read again, and leaves the repeater's ticket and its last reply good.
+- That each warning comes once and whole after a pipe, a terminal or a connection has gone unread, and how long that holds up the repeater and a stop.
 - That SIGHUP says when the file has changed, and only then.
 - That a good request does get its reply, and what the running server does with forged, repeated, late and simultaneous requests, and restarts.
 - The built server with 1,024 handhelds and an 8 MiB file, against the pretend repeater, with each kind of report, and with real signals. It hasn't been tried with a real radio.

@@ -14,11 +14,11 @@ import tasks
 import ./delivery { Delivery }
 import ./depot { Depot }
 import ./link { Link }
-import ./progress
+import ./progress { Output }
 import ./requests
 import ./roster
 import ./signing
-import ./warnings { Notice, Warnings }
+import ./warnings { Notice }
 
 const max_datagram_size = 1400
 
@@ -39,6 +39,9 @@ claim never uses Depot.report_lacking except [requests.answer]
 claim never uses Depot.sign_off except [requests.answer]
 claim never uses Depot.change_roster except [Depot.new, reread_roster]
 
+// A warning counts as given only where it's written.
+claim never uses warnings.Warnings.record_given except [Output.print_warnings]
+
 // Loads carriers' handhelds through a depot's repeater.
 data Options {
   listen: net.Address,  // where the repeater calls
@@ -49,7 +52,7 @@ data Options {
 
 Options is cli.Cli { warn as "--warn MINUTES" }
 
-fn reread_roster(edit depot: Depot, path: Path) {
+fn reread_roster(edit depot: Depot, path: Path, output: Output) {
   // A good roster is taken as it was read, and a refused one changes nothing.
   claim roster.load.calls.size == 1
   claim (any roster.load returned listed {
@@ -58,11 +61,25 @@ fn reread_roster(edit depot: Depot, path: Path) {
 
   carriers = roster.load(path) catch e { return Log.line("--roster: {e}") }
   depot.change_roster(carriers)
-  progress.print_outlook(depot, Clock.now())
+  output.print_outlook(depot, Clock.now())
+}
+
+// Waiting for the output's reader is one side of a race, so it holds nothing else up.
+fn warn_until_canceled(take output: Output, depot: Depot, now: Moment) -> Output {
+  output.print_warnings(depot, now)
+  _ = tasks.sleep(forever)
+  output
 }
 
 // Returns when the task is canceled or the socket fails.
-fn serve(socket: net.Socket, key: Key, edit depot: Depot, file: Delivery, options: Options) {
+fn serve(
+  socket: net.Socket,
+  key: Key,
+  edit depot: Depot,
+  file: Delivery,
+  options: Options,
+  edit output: Output,
+) {
   proved require depot.block_count == file.block_count()
 
   // Only a request with a good signature is ever looked at.
@@ -90,21 +107,25 @@ fn serve(socket: net.Socket, key: Key, edit depot: Depot, file: Delivery, option
   claim before Link.new(ticket) { last Random.bytes returned bytes and bytes.be64(0) == ticket }
 
   var link = Link(Random.bytes(8).load_be64(0))
-  var warnings = Warnings(options.warn), hangups_seen = 0
+  var hangups_seen = 0
   loop {
-    progress.print_warnings(depot, edit warnings, Clock.now())
+    checked_at = Clock.now()
+    output.check_risks(depot, checked_at)
 
+    // The last side starts first, so no stream of datagrams can put off a warning.
     var datagram = List<u8>()
-    (received, hangup) = tasks.race(
+    (received, hangup, warned) = tasks.race(
       () => Udp.receive(socket, edit datagram, max_datagram_size),
       () => tasks.limit_waits(max_idle_time, () => Reload.wait(hangups_seen)),
+      () => warn_until_canceled(copy output, depot, checked_at),
     )
 
+    output = warned
     if hangup is :again(count) {
       hangups_seen = count
-      if file.has_changed() { progress.print_file_changed() }
-      reread_roster(edit depot, options.roster.path())
-      progress.print_warnings(depot, edit warnings, Clock.now())
+      if file.has_changed() { output.print_file_changed() }
+      reread_roster(edit depot, options.roster.path(), output)
+      output.check_risks(depot, Clock.now())
     }
 
     sender = match received {
@@ -126,14 +147,14 @@ fn serve(socket: net.Socket, key: Key, edit depot: Depot, file: Delivery, option
 
     // A reply that can't be sent is like one that's lost, and the repeater asks again.
     if signing.sign(key, reply) is some(signed) { _ = Udp.reply(socket, sender, signed) }
-    progress.print_changes(depot, were_loaded)
+    output.print_changes(depot, were_loaded)
   }
 }
 
 // The exit code is 2 if it couldn't start, and 1 if the socket failed.
 fn main() -> u8 {
   // The handhelds that are served are just those of the roster's carriers.
-  claim before serve(_, _, served, _, _) {
+  claim before serve(_, _, served, _, _, _) {
     last roster.load returned listed and served.serves(listed)
   }
 
@@ -145,6 +166,7 @@ fn main() -> u8 {
   carriers = roster.load(options.roster.path()) catch e { return io.report(2, "--roster: {e}") }
   file = delivery.load(options.file.path()) catch e { return io.report(2, "--file: {e}") }
   var depot = Depot(carriers, file.block_count())
+  var output = Output(options.warn)
 
   _serving = serving.begin()
   address = options.listen
@@ -154,11 +176,11 @@ fn main() -> u8 {
 
   was_told_to_stop = tasks.cancel_when(
     () => {
-      serve(socket, key, edit depot, file, options)
+      serve(socket, key, edit depot, file, options, edit output)
       tasks.is_canceled()
     },
     () => { _ = Signal.wait_for_term() },
   )
-  progress.print_summary(depot)
+  output.print_summary(depot, Clock.now())
   if was_told_to_stop { 0 } else { io.report(1, "the socket failed") }
 }

@@ -911,3 +911,35 @@ test "a file that can't be read has changed" {
     expect morning.change_roster([ann])[0] == file_has_changed
   })
 }
+
+test "a warning that couldn't be written is tried again until it is" {
+  with_morning([(1, "Ann", 10m + 1s), (2, "Bo", 10m + 1s)], morning => {
+    is_disk_full = each(false, true)
+    for _ in 0..5 {
+      Stdout.write_unbuffered.answer_next(if is_disk_full { :failed(:full) } else { :timed_out })
+    }
+
+    wait(2s)
+    morning.report_missing(2, [])
+    expect morning.warnings().is_empty()
+    wait(4s)
+
+    // Bo is no longer at risk by then.
+    expect morning.warnings()
+      == ["handheld 1 (Ann) has confirmed 0 of 2 blocks, 10 min left, unheard"]
+  })
+}
+
+test "a warning that's still due at a stop comes before the summary" {
+  with_morning([(1, "Ann", 10m + 1s)], morning => {
+    Stdout.write_unbuffered.answer_next(:timed_out)
+    wait(1500ms)
+    since = checkpoint()
+    send_sigterm()
+    expect since.output().lines() == [
+      "at risk: handheld 1 (Ann) has confirmed 0 of 2 blocks, 10 min left, unheard",
+      "handheld 1 (Ann) has confirmed 0 of 2 blocks",
+      "0 of 1 loaded, repairs sent: 0, transmissions saved: 0",
+    ]
+  })
+}

@@ -2,40 +2,86 @@
 import bitset { BitSet }
 import ./depot { Depot }
 import ./handheld { Handheld }
-import ./warnings { Warnings }
+import ./warnings { Notice, Warnings }
+
+// A terminal or a socket can fill up partway through a warning. The rest gets this long to follow,
+// even if a request is waiting.
+const ms_to_finish_a_line = 50
+
+// Console drops the lines that aren't read in time, and doesn't say which. So a warning is written
+// directly, and stays due until that works.
+pub type Output {
+  warnings: Warnings,
+
+  // The rest of a warning that the output had no room for.
+  unfinished: List<u8> = [],
+}
+
+pub fn Output.new(notice: Notice) -> Output { Output { warnings: Warnings(notice) } }
+
+pub fn Output.check_risks(edit self, depot: Depot, now: Moment) {
+  @warnings.check(depot.handhelds, now)
+}
+
+// Prints the warnings that are due, in leaving order. It waits for the reader until it's canceled,
+// and leaves what it couldn't print for the next call.
+pub fn Output.print_warnings(edit self, depot: Depot, now: Moment) {
+  claim before Warnings.record_given(_, _) {
+    last Stdout.write_unbuffered returned (:done | :torn(_))
+  }
+
+  if not @unfinished.is_empty() { @unfinished = write_some(@unfinished) else return }
+  for handheld in depot.handhelds {
+    if not @warnings.due.has(handheld.id()) { continue }
+    if not @unfinished.is_empty() { return }
+    @unfinished = write_some(concat([warning(handheld, now).unquoted(), "\n"])) else return
+    @warnings.record_given(handheld.id())
+  }
+}
+
+// Returns the bytes that are still to be written, or none if it couldn't write any.
+fn write_some(bytes: [u8]) -> List<u8>? {
+  match Stdout.write_unbuffered(bytes, ms_to_finish_a_line) {
+    :done => []
+    :torn(written) => bytes[written..]
+    :failed(_) | :canceled | :timed_out | :malformed => none
+  }
+}
+
+// A line that would land in the middle of a warning is dropped, as the output isn't being read.
+fn Output.print(self, line: LogLine) {
+  if @unfinished.is_empty() { Console.line(line) }
+}
 
 // Prints a line for each handheld that has become loaded, or stopped being so.
-pub fn print_changes(depot: Depot, were_loaded: BitSet) {
+pub fn Output.print_changes(self, depot: Depot, were_loaded: BitSet) {
   for handheld in depot.handhelds {
     if handheld.is_loaded() != were_loaded.has(handheld.id()) {
-      Console.line("{describe(handheld)}; {totals(depot)}")
+      @print("{describe(handheld)}; {totals(depot)}")
     }
   }
 }
 
-// Prints a line for each carrier who has become at risk, in leaving order.
-pub fn print_warnings(depot: Depot, edit warnings: Warnings, now: Moment) {
-  due = warnings.check(depot.handhelds, now)
-  for handheld in depot.handhelds {
-    if due.has(handheld.id()) { Console.line("at risk: {outlook(handheld, now)}") }
-  }
-}
-
-pub fn print_file_changed() {
-  Console.line("the file has changed: the old one is served until the server is restarted")
+pub fn Output.print_file_changed(self) {
+  @print("the file has changed: the old one is served until the server is restarted")
 }
 
 // Prints how everyone who isn't loaded stands, in leaving order, and then the totals.
-pub fn print_outlook(depot: Depot, now: Moment) {
+pub fn Output.print_outlook(self, depot: Depot, now: Moment) {
   for handheld in depot.handhelds {
-    if not handheld.is_loaded() { Console.line(outlook(handheld, now)) }
+    if not handheld.is_loaded() { @print(outlook(handheld, now)) }
   }
 
-  Console.line(totals(depot))
+  @print(totals(depot))
 }
 
-// Prints who isn't loaded, and then the totals.
-pub fn print_summary(depot: Depot) {
+// Gives the warnings a last try, and prints who isn't loaded, and then the totals.
+pub fn Output.print_summary(take self, depot: Depot, now: Moment) {
+  Stdout.write(@unfinished)
+  for handheld in depot.handhelds {
+    if @warnings.due.has(handheld.id()) { Console.line(warning(handheld, now)) }
+  }
+
   for handheld in depot.handhelds {
     if not handheld.is_loaded() { Console.line(describe(handheld)) }
   }
@@ -53,6 +99,8 @@ fn outlook(handheld: Handheld, now: Moment) -> LogLine {
   minutes = max(handheld.carrier.leaves - now, 0s).round_up(1m) / 1m
   "{describe(handheld)}, {minutes} min left, {standing(handheld, now)}"
 }
+
+fn warning(handheld: Handheld, now: Moment) -> LogLine { "at risk: {outlook(handheld, now)}" }
 
 fn standing(handheld: Handheld, now: Moment) -> LogLine {
   match handheld.presence {

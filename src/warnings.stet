@@ -1,6 +1,7 @@
 // Decides when the dispatcher is warned of a carrier who may leave unloaded.
 import bitset { BitSet }
 import ./handheld { Handheld }
+import ./roster { HandheldId }
 
 // How many minutes before a carrier's time the warning comes.
 pub type Notice = Int where 0 <= it <= 1440
@@ -9,12 +10,15 @@ pub type Warnings {
   pub readonly notice: Notice,
 
   // The handhelds that were at risk at the last check.
-  pub readonly warned: BitSet = BitSet.new(),
+  pub readonly at_risk: BitSet = BitSet.new(),
+
+  // Those of them whose warning hasn't been printed yet.
+  pub readonly due: BitSet = BitSet.new(),
 }
   claim every method { @notice == old @notice }
 
 pub fn Warnings.new(notice: Notice) -> Warnings {
-  claim result.notice == notice and result.warned.is_empty()
+  claim result.notice == notice and result.at_risk.is_empty() and result.due.is_empty()
 
   Warnings { notice }
 }
@@ -27,22 +31,25 @@ fn is_at_risk(handheld: Handheld, notice: Notice, now: Moment) -> Bool {
   handheld.carrier.leaves - now <= 1m * notice and not handheld.is_loaded()
 }
 
-// Returns the handhelds to warn of. Call it after every change, or one that stops being at risk for
+// Whether the dispatcher has been warned of the handheld, and it has been at risk ever since.
+pub spec fn Warnings.has_given(self, id: Int) -> Bool { @at_risk.has(id) and not @due.has(id) }
+
+// Works out whose warnings are due. Call it after every change, or one that stops being at risk for
 // just a moment won't be warned of again.
-pub fn Warnings.check(edit self, handhelds: [Handheld], now: Moment) -> BitSet {
+pub fn Warnings.check(edit self, handhelds: [Handheld], now: Moment) {
   claim every id: Int {
-    @warned.has(id)
+    @at_risk.has(id)
       == any handheld in handhelds { handheld.id() == id and is_at_risk(handheld, @notice, now) }
   }
 
   claim every id: Int {
-    result.has(id) == (@warned.has(id) and not (old @warned).has(id))
+    @due.has(id) == (@at_risk.has(id) and not (old self).has_given(id))
   }
 
-  // Nobody's time comes with their handheld unloaded, and without a warning now or before.
+  // Nobody's time comes with their handheld unloaded, and without a warning that's due or given.
   claim every handheld in handhelds {
     if handheld.carrier.leaves <= now and not handheld.is_loaded() {
-      result.has(handheld.id()) or (old @warned).has(handheld.id())
+      @due.has(handheld.id()) or (old self).has_given(handheld.id())
     }
   }
 
@@ -51,8 +58,16 @@ pub fn Warnings.check(edit self, handhelds: [Handheld], now: Moment) -> BitSet {
     if is_at_risk(handheld, @notice, now) { at_risk.add(handheld.id()) }
   }
 
-  var due = copy at_risk
-  due.remove_all(@warned)
-  @warned = at_risk
-  due
+  var given = copy @at_risk
+  given.remove_all(@due)
+  @due = at_risk
+  @due.remove_all(given)
+  @at_risk = at_risk
+}
+
+pub fn Warnings.record_given(edit self, id: HandheldId) {
+  claim identical(@at_risk, old @at_risk)
+  claim every other: Int { @due.has(other) == ((old @due).has(other) and other != id) }
+
+  @due.remove(id)
 }
