@@ -943,3 +943,21 @@ test "a warning that's still due at a stop comes before the summary" {
     ]
   })
 }
+
+test "the totals end with the extra repairs, just when combining has cost any" {
+  (gaps, repairs, totals): (List<List<Size>>, u64, Text) = each(
+    (
+      [[0], [1], [0, 1]],
+      3,
+      "3 of 3 loaded, repairs sent: 3, transmissions saved: 0, extra repairs: 1",
+    ),
+    ([[0, 1]], 2, "1 of 1 loaded, repairs sent: 2, transmissions saved: 0"),
+  )
+  with_morning([ann, bo, cy][..gaps.size], morning => {
+    _ = next_packet()
+    load_all(gaps, (id, lacked) => morning.report_missing(id, lacked))
+    expect ask("S") == status(repairs, saved: 0, loaded: [(u8(2) << gaps.size) - 2])
+    send_sigterm()
+    expect morning.since.output().lines().last() == totals
+  })
+}
