@@ -1,5 +1,6 @@
 // These tests run the real main on a simulated network and clock.
 import bitset { BitSet }
+import random
 import sha256
 import tasks
 import time
@@ -959,5 +960,28 @@ test "the totals end with the extra repairs, just when combining has cost any" {
     expect ask("S") == status(repairs, saved: 0, loaded: [(u8(2) << gaps.size) - 2])
     send_sigterm()
     expect morning.since.output().lines().last() == totals
+  })
+}
+
+test "on a clear radio, all printed totals tell how the repairs compare with plain packets" (
+  seed: Int,
+) {
+  var rng = random.new(seed)
+  gaps = List.filled_by(4, at => run_of(6).filter(_ => rng.below(4) <= at))
+  plain_packets = run_of(6).count(block => gaps.any(lacked => lacked.has(block)))
+  routes = [ann, bo, cy, (4, "Dee", 4h)]
+  with_morning(routes, block_count: 6, morning => {
+    _ = next_packet()
+    load_all(gaps, (id, lacked) => morning.report_missing(id, lacked))
+    repairs = Int(ask("S").load_be64(1))
+    saved = max(plain_packets - repairs, 0)
+    expect ask("S").be64(9) == u64(saved)
+
+    var totals = "4 of 4 loaded, repairs sent: {repairs}, transmissions saved: {saved}"
+    if repairs > plain_packets { totals.add(", extra repairs: {repairs - plain_packets}") }
+    expect morning.since.output().ends_with(" is loaded; {totals}\n")
+    expect morning.change_roster(routes) == [totals]
+    send_sigterm()
+    expect morning.since.output().ends_with("\n{totals}\n{totals}\n")
   })
 }
