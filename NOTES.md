@@ -11,7 +11,7 @@ None.
 5. Other people's dead or faulty handhelds never stop mine from being loaded, however many of them leave earlier.
 6. Nobody without the repeater's key can ask for the file or speak for a handheld, and a request that's repeated or late changes nothing.
 7. Every transmission that's reported as saved was saved, against sending one block to a packet. Repairs are counted as they're sent, and not as they're heard.
-8. On a clear radio, transmissions saved ends as the number of different blocks that were missing, less the repairs sent, or 0 if that's negative. A block that was never sent, because those who lacked it left or were dropped, doesn't count.
+8. On a clear radio, transmissions saved ends as the number of different blocks that were missing, less the repairs sent, or 0 if that's negative, and then the printed totals end with the shortfall. A block that was never sent, because those who lacked it left or were dropped, doesn't count.
 9. A handheld whose carrier leaves after me never keeps mine out of a repair, unless mine is quiet or is giving way. It may steer an earlier handheld's choice of block, though, and that block may keep mine out.
 10. Reading the roster again never changes the totals, or what's known of a handheld that stays on it. A refused roster changes nothing.
 11. While my handheld is answering, the clock never costs me my place.

@@ -45,6 +45,21 @@ The totals carry on, and so does all that's known of each number that stays. The
 
 The next packet is a poll that asks the spare to report, and handheld 1 is refused from then on. If the spare has the broken one's number, take that line out and send SIGHUP, and once the server has answered, put it back and send another. Otherwise the server takes it to hold the old one's blocks until it reports.
 
+## When combining is slower
+Earlier carriers keep their priority, even if that leaves later ones out of a repair and the same blocks have to go out again. So when many carriers each lack much of the file, loading them all takes more repairs than sending each missing block once would. These figures are for 1,000 blocks, lacked at random, and a clear radio. Plain packets take about 1,000 in each case, and **bold** is slower.
+
+| Carriers | Each lacks a tenth | A fifth | 30% | Half |
+|-|-:|-:|-:|-:|
+| 40 | 146 | 281 | 459 | 933 |
+| 200 | 245 | 612 | **1,111** | **2,302** |
+| 1,024 | 361 | **1,094** | **2,132** | **4,942** |
+
+It's worse still if later carriers lack more. When the nth of 200 to leave lacks 5n blocks, it takes 6,869. So broadcast the whole file first, and let the server repair what's left.
+
+Whenever the savings would be negative, the printed totals end with the shortfall. The status reply has only the 0.
+
+    200 of 200 loaded, repairs sent: 2302, transmissions saved: 0, extra repairs: 1302
+
 ## Limits
 - **A carrier counts only once their handheld has reported.** Until then, repairs are planned without them, and they're asked again every 8 repairs.
 - **A first carrier who drives off early stays first until their time,** by the server's clock. So does one who's late, for as long as their handheld answers. The others still get loaded, but if that handheld lacks much of the file, few blocks can be combined until it's signed off.
@@ -73,7 +88,7 @@ These rules use a few words in a set way.
 - Even one that keeps failing has that right in the first repair after a roll call that it answered. A roll call is the poll of everyone who isn't loaded.
 - Being left out of a repair changes nothing in a handheld's record.
 - A repair's payload is the exclusive-or of the blocks that it lists, and the exclusive-or of that with all of them but one gives exactly that one.
-- Transmissions saved is what the blocks are worth, less the repairs sent, or 0 if that's negative. A block is worth the most times that it has been sent to any one handheld that wanted it, even one that has since been dropped from the roster.
+- Transmissions saved is what the blocks are worth, less the repairs sent, or 0 if that's negative, and then the extra repairs are the shortfall. Printing them is only tested. A block is worth the most times that it has been sent to any one handheld that wanted it, even one that has since been dropped from the roster.
 - Every repair has a block that one of the handhelds it's meant for wants.
 - A repair is sent whenever no poll is due and the first to leave is answering. If that one is quiet, a repair is still sent if others are answering, and those have all reported since they were last sent one.
 - A poll is due at the start, when a number has been added to the roster, after 64 repairs, 8 repairs after the last poll while a handheld is overdue (see below), and when a handheld that's answering has been sent all that it said it lacks.
@@ -107,7 +122,7 @@ The proofs start from the carriers that the CSV reader returns, the file's bytes
 - That a handheld which answers its polls is never left out of more than 64 repairs in a row that had room for it.
 - Who keeps failing and gives way, which block is picked when several would do, and the order of carriers with the same time. These are compared with a plain model, in src/model.tests.
 - How long loading takes. With 40 carriers, 2,000 blocks and a tenth lost, an empty last handheld is loaded within 2,800 repairs, and the others within 450. So are the other 39 if the first carrier is late and drives off with an empty handheld.
-- That the savings are real: on a clear radio, transmissions saved ends as the number of different blocks that were missing, less the repairs sent, or 0 if that's negative.
+- That the savings are real: on a clear radio, transmissions saved ends as the number of different blocks that were missing, less the repairs sent, or 0 if that's negative, and then the printed totals end with the shortfall.
 - Reading the roster, the file and the key, that the digest is the file's SHA-256, the dispatcher's output and the exit codes.
 - That warnings come within two seconds, with or without requests, and in leaving order. That SIGHUP has the roster read again, and leaves the repeater's ticket and its last reply good.
 - That each warning comes once and whole after a pipe, a terminal or a connection has gone unread, and how long that holds up the repeater and a stop.

@@ -130,6 +130,15 @@ pub fn Depot.transmissions_saved(self) -> u64 {
   @ledger.plain_packets.saturating_sub(@repairs_sent)
 }
 
+// How many fewer packets the repairs would have taken, at one block to a packet.
+pub fn Depot.extra_repairs(self) -> u64 {
+  // The two figures hide nothing between them, and one of them is always 0.
+  claim @ledger.plain_packets + result == @repairs_sent + @transmissions_saved()
+  claim result == 0 or @transmissions_saved() == 0
+
+  @repairs_sent.saturating_sub(@ledger.plain_packets)
+}
+
 pub spec fn Depot.lists(self, id: Int) -> Bool {
   any handheld in @handhelds { handheld.id() == id }
 }

@@ -114,5 +114,8 @@ fn standing(handheld: Handheld, now: Moment) -> LogLine {
 
 fn totals(depot: Depot) -> LogLine {
   loaded: LogLine = "{depot.loaded().count()} of {depot.handhelds.size} loaded"
-  "{loaded}, repairs sent: {depot.repairs_sent}, transmissions saved: {depot.transmissions_saved()}"
+  saved: LogLine = "transmissions saved: {depot.transmissions_saved()}"
+  var line: LogLine = "{loaded}, repairs sent: {depot.repairs_sent}, {saved}"
+  if depot.extra_repairs() > 0 { line.add(", extra repairs: {depot.extra_repairs()}") }
+  line
 }
