@@ -24,12 +24,17 @@ type Mishap =
 // Whatever its habit, one that lacks too much for a list sends a report.
 type Habit = reports | lists | mixes_kinds
 
+// It misses one repair in every `period`, the first of them after `offset` others.
+type Period = Int where 2 <= it <= 65
+data Beat { period: Period, offset: u8 = 0 }
+
 data Plan {
   leaves: Minute,
   loss: Percent,
   starts_without: Share,
   mishap: Mishap = :nothing,
   habit: Habit = :reports,
+  beat: Beat? = none,
 }
 
 type Plans = List<Plan> where 1 <= it.size <= 12
@@ -77,6 +82,10 @@ fn Device.is_on(self, step: Int) -> Bool {
 
 fn Device.hears_repairs(self) -> Bool {
   @plan.mishap is not (:hears_only_polls | :flickers | :chatters)
+}
+
+fn Device.misses_repair_after(self, earlier_repairs: Int) -> Bool {
+  @plan.beat is some(beat) and earlier_repairs % beat.period == beat.offset % beat.period
 }
 
 fn Device.can_load(self, step: Int) -> Bool {
@@ -243,11 +252,14 @@ fn Morning.transmit(edit self) -> List<u8> {
     payload_at = 10 + 2 * Int(packet[9])
     blocks = packet[10..payload_at].chunks(2).map(pair => Int(pair.load_be16(0)))
     @check_repair(blocks, packet[payload_at + 1024..])
+    for id in 0..@devices.size {
+      if @gets_through(id) and not @devices[id].misses_repair_after(@repairs) {
+        @devices[id].recover(blocks, packet[payload_at..][..1024])
+      }
+    }
+
     @repairs += 1
     @idle_polls = 0
-    for id in 0..@devices.size {
-      if @gets_through(id) { @devices[id].recover(blocks, packet[payload_at..][..1024]) }
-    }
   }
 
   // Only a handheld's own word makes it loaded.
@@ -512,9 +524,9 @@ test "every repair gives a block to a first carrier who lacks too much to list" 
   expect lacks > 300 and morning.devices[0].loaded_at == lacks
 }
 
-// Of 400 blocks, each handheld lacks just these.
-fn morning_lacking(handhelds: [(Plan, List<Int>)]) -> Morning {
-  var morning = Morning(handhelds.map(((plan, _)) => plan), 400 * 1024, seed: 1)
+// Each handheld lacks just these blocks.
+fn morning_lacking(handhelds: [(Plan, List<Int>)], block_count: Size = 400) -> Morning {
+  var morning = Morning(handhelds.map(((plan, _)) => plan), block_count * 1024, seed: 1)
   for id, (_, lacked) in handhelds {
     for block in lacked { morning.devices[id].blocks.swap_remove(block) }
   }
@@ -572,4 +584,15 @@ test "every handheld that works gets the exact file, when some lack too much to 
   }
 
   morning.run()
+}
+
+test "a handheld that misses every nth repair is loaded behind an empty one that hears none" {
+  set_time_limit(120s)
+  ann = Plan { ..sound, starts_without: 100, mishap: :hears_only_polls }
+  bo = Plan { ..sound, leaves: 1, beat: Beat { period: each(2..=65) } }
+  var morning = morning_lacking([(ann, []), (bo, [0])], block_count: 600)
+  while morning.devices[1].loaded_at is none {
+    expect morning.repairs <= 1000
+    _ = morning.transmit()
+  }
 }
