@@ -353,6 +353,8 @@ test "a handheld that lacks the blocks of all the faulty ones ahead of it is sti
   expect morning.devices[faulty_count].loaded_at is some(repairs) and repairs <= max_repairs
 }
 
+const faults: List<Mishap> = [:dies_at(3), :hears_only_polls, :flickers, :has_bad_memory, :chatters]
+
 type Crowd = Int where 30 <= it <= 80
 
 test "the last to leave is loaded behind a crowd of faulty handhelds of every kind" (
@@ -361,7 +363,6 @@ test "the last to leave is loaded behind a crowd of faulty handhelds of every ki
   seed: Int,
 ) {
   set_time_limit(120s)
-  faults: List<Mishap> = [:dies_at(3), :hears_only_polls, :flickers, :has_bad_memory, :chatters]
   var rng = random.new(seed)
   faulty = List.filled_by(crowd, _ => Plan {
     leaves: 0,
@@ -591,8 +592,81 @@ test "a handheld that misses every nth repair is loaded behind an empty one that
   ann = Plan { ..sound, starts_without: 100, mishap: :hears_only_polls }
   bo = Plan { ..sound, leaves: 1, beat: Beat { period: each(2..=65) } }
   var morning = morning_lacking([(ann, []), (bo, [0])], block_count: 600)
-  while morning.devices[1].loaded_at is none {
-    expect morning.repairs <= 1000
-    _ = morning.transmit()
+  morning.load(1)
+}
+
+// Runs until the handheld is loaded.
+fn Morning.load(edit self, id: Int, max_repairs: Int = 1000) {
+  while @devices[id].loaded_at is none {
+    expect @repairs <= max_repairs and @step < 10 * max_repairs
+    for other in 0..@devices.size {
+      if @devices[other].plan.mishap is :chatters { @report(other) }
+    }
+
+    _ = @transmit()
+    @step += 1
   }
+}
+
+type FewFaulty = Int where 1 <= it <= 4
+type FewBlocks = Int where 1 <= it <= 6
+
+test "no round of repairs that faulty handhelds settle into keeps a working one unloaded" (
+  faulty_count: FewFaulty,
+  block_count: FewBlocks,
+  seed: Int,
+) {
+  set_time_limit(120s)
+  var rng = random.new(seed)
+  blocks = List.filled_by(block_count, block => Int(block))
+  for _ in 0..10 {
+    var handhelds = List.filled_by(faulty_count, _ => {
+      (
+        Plan { ..sound, mishap: faults[rng.below(faults.size)] },
+        blocks.filter(_ => rng.below(2) == 0),
+      )
+    })
+
+    // With so few blocks the rounds are short, so it's short periods that can match them.
+    id = 1 + rng.below(faulty_count)
+    handhelds.insert(id, (sound, blocks.filter(_ => rng.below(2) == 0)))
+    for period in 2..=4 {
+      for offset in 0..period {
+        handhelds[id].0.beat = Beat { period, offset: u8(offset) }
+        var morning = morning_lacking(handhelds, block_count)
+        morning.load(id)
+      }
+    }
+  }
+}
+
+test "nor does any round that's about as long as the time between roll calls" (seed: Int) {
+  set_time_limit(120s)
+  var rng = random.new(seed)
+  period = 2 << rng.below(6)
+  beat = Beat { period, offset: u8(rng.below(3)) }
+  first = Plan { ..sound, starts_without: 100, mishap: faults[rng.below(faults.size)] }
+  var handhelds: List<(Plan, List<Int>)> = [(first, [])]
+  for _ in 0..rng.below(3) {
+    handhelds.push((Plan { ..sound, mishap: :hears_only_polls }, [rng.below(64)]))
+  }
+
+  handhelds.push((Plan { ..sound, beat }, [rng.below(64)]))
+  var morning = morning_lacking(handhelds, block_count: 64 + rng.below(7))
+  morning.load(handhelds.size - 1, max_repairs: 3000)
+}
+
+// Each of these rounds is two repairs long, and the last handheld's block is in just one of them.
+test "a handheld that misses every second repair is loaded, whatever it takes turns with" {
+  deaf = Plan { ..sound, mishap: :hears_only_polls }
+  bo = Plan { ..sound, beat: Beat { period: 2, offset: each(u8(0), 1) } }
+  handhelds: List<(Plan, List<Int>)> = each(
+    [(deaf, [0, 1]), (bo, [0])],
+    [(deaf, [0]), (deaf, [1, 2]), (bo, [1])],
+    [(deaf, [0]), (deaf, [0, 2]), (bo, [2])],
+    [(Plan { ..sound, mishap: :dies_at(1) }, [0]), (deaf, [0, 1, 2]), (bo, [1])],
+    [(deaf, [0]), (deaf, [1, 2]), (Plan { ..sound, mishap: :chatters }, [0, 1]), (bo, [2])],
+  )
+  var morning = morning_lacking(handhelds, block_count: 3)
+  morning.load(handhelds.size - 1)
 }
