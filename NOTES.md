@@ -1,14 +1,14 @@
 # Notes
 
 ## Open questions
-None.
+- **May a handheld give way to a later one that has failed just as often?** Here it may, in some of the repairs, but only while the depot is stuck (see below). Rule 9 is read as allowing that. Otherwise a faulty handheld that fails in step with mine never gives way, and can let mine into just the repairs that it misses, against rule 5.
 
 ## Rules that must always hold
 1. A repair that's meant for my handheld is one that it can use: it has confirmed holding all but one of the repair's blocks.
 2. If I leave first of those who have reported and aren't loaded, signed off or gone, every repair helps me: it has exactly one block that I last said I lack.
 3. A block counts as received only when my handheld says so.
 4. What my handheld recovers is exactly the depot's file.
-5. Other people's dead or faulty handhelds never stop mine from being loaded, however many of them leave earlier.
+5. Other people's dead or faulty handhelds never stop mine from being loaded, however many of them leave earlier, and even if mine misses every nth repair.
 6. Nobody without the repeater's key can ask for the file or speak for a handheld, and a request that's repeated or late changes nothing.
 7. Every transmission that's reported as saved was saved, against sending one block to a packet. Repairs are counted as they're sent, and not as they're heard.
 8. On a clear radio, transmissions saved ends as the number of different blocks that were missing, less the repairs sent, or 0 if that's negative, and then the printed totals end with the shortfall. A block that was never sent, because those who lacked it left or were dropped, doesn't count.
@@ -30,6 +30,8 @@ None.
 - A handheld that misses three polls in a row is quiet until it reports. Every poll still asks it, but no repair is sent for it alone, and repairs are meant for it only if its carrier is the first to leave.
 - A handheld that keeps failing gives way, unless its carrier is the first to leave. That lasts while it has three more setbacks than another that's answering, apart from the first. Reporting no new block after being sent repairs is a setback, until it does report a new one. Reporting that it has lost blocks is a setback for the rest of the morning.
 - A handheld that gives way still gets a turn after each roll call, which is the poll of everyone who isn't loaded. One of the next 32 repairs is meant for it, if it has reported since its last one and the earlier handhelds leave room in any of them.
+- The depot is stuck while every handheld that's answering has three setbacks. A handheld is stalled while it's answering and has reported no new block after repairs three times in a row. While the depot is stuck and one behind the first is stalled, about half of the repairs are planned by lot. The same morning always draws the same lots.
+- In a repair that's planned by lot, one of the stalled handhelds behind the first is drawn. Just those between it and the first give way, unless they're owed their turn after a roll call. Each block is drawn from those that would do.
 - The handhelds that are being served take turns in leaving order, until the repair has 64 blocks. Each that lacks none of its blocks adds one that it wants, if any spoils it for nobody earlier. A later one that's then missing two or more is left out, which is no setback. So an empty handheld gets little until those before it are loaded.
-- Of the blocks that would do, one that leaves nobody out is chosen if there is one. After that comes whichever keeps the sooner of the later handhelds in the repair, then the one that most want, and then the lowest.
+- Of the blocks that would do, unless it's by lot, one that leaves nobody out is chosen if there is one. After that comes whichever keeps the sooner of the later handhelds in the repair, then the one that most want, and then the lowest.
 - The first carrier to leave is helped by every repair, but isn't always the first to be loaded, since others may be missing fewer blocks.

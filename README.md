@@ -2,7 +2,7 @@
 
 A UDP server that loads newspaper carriers' handhelds with one file through a shared depot radio. Each handheld misses different blocks, so the server combines blocks by exclusive-or, and several handhelds each recover a different one from the same packet. Carriers who leave soonest come first, and the server reports the transmissions that it saved. It warns of carriers who are about to leave unloaded, and the roster can be changed as it runs.
 
-The depot's repeater calls the server, broadcasts each packet that it's given, and brings back the handhelds' reports. A report either has a bit for every block, or lists every block that the handheld lacks, if that's 249 or fewer. [PROTOCOL.md](PROTOCOL.md) says how. [NOTES.md](NOTES.md) has the rules.
+The depot's repeater calls the server, broadcasts each packet that it's given, and brings back the handhelds' reports. A report either has a bit for every block, or lists every block that the handheld lacks, if that's 249 or fewer. [PROTOCOL.md](PROTOCOL.md) says how. [NOTES.md](NOTES.md) has the open questions.
 
 ## Running it
 Build it with `stet build`, which writes tmp/main. This serves a made-up file to six pretend handhelds, on a radio that loses a tenth of its packets. The pretend repeater needs Python 3.
@@ -17,7 +17,7 @@ Build it with `stet build`, which writes tmp/main. This serves a made-up file to
 `--heard` starts each handheld with most of the file, as after a first broadcast. Without it they start empty, and the server sends it all.
 
 - **The roster** is a CSV file with the columns `handheld` (a number from 0 to 1023), `name` and `leaves` (a date and time, such as 2027-01-07T04:30:00-05:00).
-- **The file** can have from 1 byte to 8 MiB. What's served is what was read at the start, so start the server again for each morning, or to correct the file. With 8 MiB and 1,024 handhelds, the server takes up to about 90 MB.
+- **The file** can have from 1 byte to 8 MiB. What's served is what was read at the start, so start the server again for each morning, or to correct the file. With 8 MiB and 1,024 handhelds, the server takes up to about 100 MB.
 - **The output** has a line with the totals so far as each handheld is loaded. On SIGTERM or Ctrl-C it lists those that aren't, and the final totals.
 - **A warning** is printed within two seconds once a handheld isn't loaded and its carrier's time is at most `--warn MINUTES` away, or has passed. That's from 0 to 1440, and is 10 by default. It's repeated only if the handheld has stopped being at risk in between. So there's no second warning when one that's at risk passes to another carrier, since the dispatcher made that change and sees the new name in the answer to SIGHUP. The minutes are rounded up, and the last word is the first that fits of `signed off`, `unheard`, `gone`, `quiet` and `answering`.
 
@@ -66,6 +66,7 @@ Whenever the savings would be negative, the printed totals end with the shortfal
 - **The roster is read as it stands when SIGHUP comes.** One that's half written may be taken for a shorter one, and what was known of the missing numbers is then lost. So finish saving it first.
 - **A later handheld can steer an earlier one's choice of block,** and so cost a carrier between them a place in that repair. Say Ann lacks block 0, Bo 1 and 2, Cy 1, and Dee 0 and 1. Bo adds 2, since 1 would leave Dee out, and then Cy's block would spoil it for Bo.
 - **An empty handheld finishes late,** unless it's early in line, since it's left out of the repairs that combine blocks for earlier carriers.
+- **A handheld whose losses keep time with the repairs may have to wait for the others,** if a faulty one is ahead of it. Once only failing handhelds are left, half of the repairs are planned by lot, which breaks the pattern.
 - **A list has at most 249 numbers,** and names every block that the handheld lacks. A longer one is refused with code 1, so a handheld that lacks more sends the other kind of report.
 - **Savings are against one block to a packet, and are counted as sent, not as heard.** Polls and reports aren't counted. A first handheld that answers polls but hears no repairs raises the figure, and a repair counts even if it's never broadcast. The figure falls when a block goes out twice where one plain packet would have reached everyone, and a shortfall is made up before it rises above 0 again.
 - **A loaded handheld isn't polled again.** One that's wiped, or swapped for another with the same number, stays listed as loaded until it reports unasked, as PROTOCOL.md requires. If that report is lost, its next chance is a poll that asks nobody, which comes only once all the others are loaded.
@@ -76,7 +77,7 @@ These rules use a few words in a set way.
 - A handheld has **confirmed** a block if its last report or list showed that it holds it.
 - It **wants** a block if it last said that it lacks it, no repair with that block has been meant for it since, and it hasn't gone quiet.
 - It's **answering** if it has reported, and isn't loaded, signed off or quiet.
-- It has a **setback** when it reports losing blocks, or gaining none from its repairs. It **keeps failing** if it has three more than another that's answering, apart from the first to leave. Counting setbacks is only tested.
+- It has a **setback** when it reports losing blocks, or gaining none from its repairs. It **keeps failing** if it has three more than another that's answering, apart from the first to leave. The depot is **stuck** while every handheld that's answering has three setbacks. Counting setbacks is only tested.
 - The **first to leave** is chosen among the unfinished carriers whose handhelds have reported and aren't signed off, and who haven't gone.
 
 **Repairs**
@@ -84,8 +85,8 @@ These rules use a few words in a set way.
 - Each repair is meant for the first to leave, and has exactly one block that their handheld last said it lacks.
 - If that carrier's handheld wants any block, the repair has one that it wants.
 - No repair is meant for a carrier who has gone. While a handheld is answering, the clock never costs its carrier their place.
-- A handheld that's answering, and doesn't keep failing, is left out of a repair only for the sake of carriers who leave no later. Either their blocks fill the repair, or two of those are blocks that it hasn't confirmed, or every block that it wants would spoil the repair for one of them. Later carriers can still sway which blocks the earlier ones pick, as the limits say.
-- Even one that keeps failing has that right in the first repair after a roll call that it answered. A roll call is the poll of everyone who isn't loaded.
+- A handheld that's answering, and doesn't keep failing, is left out of a repair only for the sake of carriers who leave no later. Either their blocks fill the repair, or two of those are blocks that it hasn't confirmed, or every block that it wants would spoil the repair for one of them. Later carriers can still sway which blocks the earlier ones pick, as the limits say. The exception is while the depot is stuck, when it may give way to a later one that has gained nothing three times in a row.
+- Even one that keeps failing, or is in a stuck depot, has that right in the first repair after a roll call that it answered. A roll call is the poll of everyone who isn't loaded.
 - Being left out of a repair changes nothing in a handheld's record.
 - A repair's payload is the exclusive-or of the blocks that it lists, and the exclusive-or of that with all of them but one gives exactly that one.
 - Transmissions saved is what the blocks are worth, less the repairs sent, or 0 if that's negative, and then the extra repairs are the shortfall. Printing them is only tested. A block is worth the most times that it has been sent to any one handheld that wanted it, even one that has since been dropped from the roster.
@@ -117,10 +118,11 @@ The proofs start from the carriers that the CSV reader returns, the file's bytes
 
 ## What's only tested
 - That every working handheld does get loaded, whatever happens to the others. The tests run whole mornings with lost packets, crowds of up to 80 faulty handhelds, and ones that die, arrive late, sign off and come back, are wiped and say so, hear only polls, keep losing blocks, report unasked, have their times moved or are swapped for spares. They send reports, lists or both.
+- That a handheld which misses every nth repair is loaded behind faulty ones. Behind an empty one that hears no repairs, it gets its one block within 1,000 repairs, for each n from 2 to 65.
 - That a morning of lists has the same packets and totals as one of reports.
 - That there's no repair to send when PROTOCOL.md has the repeater pause after six polls.
 - That a handheld which answers its polls is never left out of more than 64 repairs in a row that had room for it.
-- Who keeps failing and gives way, which block is picked when several would do, and the order of carriers with the same time. These are compared with a plain model, in src/model.tests.
+- Who keeps failing and gives way, which repairs are planned by lot, which block is picked when several would do, and the order of carriers with the same time. These are compared with a plain model, in src/model.tests.
 - How long loading takes. With 40 carriers, 2,000 blocks and a tenth lost, an empty last handheld is loaded within 2,800 repairs, and the others within 450. So are the other 39 if the first carrier is late and drives off with an empty handheld.
 - That the savings are real: on a clear radio, transmissions saved ends as the number of different blocks that were missing, less the repairs sent, or 0 if that's negative, and then the printed totals end with the shortfall.
 - Reading the roster, the file and the key, that the digest is the file's SHA-256, the dispatcher's output and the exit codes.

@@ -1,5 +1,6 @@
 // The state of one morning's loading, and the choice of what to transmit next.
 import bitset { BitSet }
+import random
 import ./delivery { BlockCount }
 import ./handheld { Handheld }
 import ./repair { Repair }
@@ -19,6 +20,9 @@ const setbacks_until_giving_way = 3
 // It still gets one turn among the first repairs after a roll call, since it may only have been
 // unlucky. The rest are kept clear, or a crowd of faulty handhelds could take every one.
 const repairs_kept_clear = 32
+
+// The depot is stuck once every handheld that's answering has had this many setbacks.
+const setbacks_until_stuck = 3
 
 pub type Depot {
   pub readonly block_count: BlockCount,
@@ -258,6 +262,15 @@ pub spec fn Depot.finds_failing(self, handheld: Handheld, now: Moment) -> Bool {
   }
 }
 
+// Whether the depot is stuck, and another handheld that leaves no sooner than this one is stalled.
+pub spec fn Depot.is_stuck_behind(self, handheld: Handheld) -> Bool {
+  @is_stuck() and any later in @handhelds {
+    later.is_stalled()
+      and later.id() != handheld.id()
+      and handheld.carrier.leaves <= later.carrier.leaves
+  }
+}
+
 // Whether a handheld that's answering has been sent all that it said it lacks.
 pub spec fn Depot.awaits_report(self) -> Bool {
   any handheld in @handhelds { handheld.is_answering() and handheld.wanted.is_empty() }
@@ -346,10 +359,13 @@ pub fn Depot.next(edit self, now: Moment) -> Transmission {
     }
   }
 
-  // A later carrier never keeps a handheld out of a repair, unless it's quiet or keeps failing.
+  // A later carrier never keeps a handheld out of a repair, unless it's quiet or keeps failing, or
+  // everyone does.
   claim if result is :repair(sent) {
     every handheld in old @handhelds {
-      if handheld.is_answering() and not (old self).finds_failing(handheld, now) {
+      if handheld.is_answering()
+          and not (old self).finds_failing(handheld, now)
+          and not (old self).is_stuck_behind(handheld) {
         sent.meant_for.has(handheld.id()) or (old self).has_no_room_for(handheld, sent)
       }
     }
@@ -434,7 +450,8 @@ pub fn Depot.next(edit self, now: Moment) -> Transmission {
     return @poll(@ids_where(handheld => handheld.belongs_in_every_poll()))
   }
 
-  if @repairs_until_roll_call > 0 and repair.plan(@audience(now), @block_count) is some(planned) {
+  if @repairs_until_roll_call > 0
+      and repair.plan(@audience(now), @block_count, @lot(now)) is some(planned) {
     proof @blames_earlier(@audience(now), planned)
     @record_repair(planned)
     return :repair(planned)
@@ -456,6 +473,42 @@ fn Depot.is_short_poll_due(self) -> Bool {
   }
 
   @handhelds.any(handheld => handheld.owes_report())
+}
+
+fn Depot.is_stuck(self) -> Bool {
+  claim result == every handheld in @handhelds {
+    if handheld.is_answering() { handheld.setbacks() >= 3 }
+  }
+
+  @handhelds.all(
+    handheld => not handheld.is_answering() or handheld.setbacks() >= setbacks_until_stuck
+  )
+}
+
+// Faulty handhelds never finish, so when only failing ones are left, the repairs settle into a
+// round. A working one's turn in it may fall on just the repair that it always misses, and any
+// fixed change to the round would only make another. So while one behind the first is stalled, half
+// of the repairs are planned by lot. Returns the seed if the next one is.
+fn Depot.lot(self, now: Moment) -> u32? {
+  claim if result is not none { @is_stuck() }
+
+  if not @is_stuck() { return none }
+  first = try @handhelds.find_where(handheld => handheld.is_in_line(now))
+  if not @handhelds[first + 1..].any(other => other.is_stalled()) { return none }
+  var rng = random.new(@repairs_sent)
+  if rng.below(2) == 0 { u32(rng.below(1 << 32)) } else { none }
+}
+
+// The position of the stalled handheld that the lot falls on.
+fn draw_stalled(handhelds: [Handheld], lot: u32) -> Size? {
+  claim if result is some(at) { at < handhelds.size and handhelds[at].is_stalled() }
+
+  var stalled = List<Size>()
+  for at, handheld in handhelds {
+    if handheld.is_stalled() { stalled.push(at) }
+  }
+
+  if stalled.is_empty() { none } else { stalled[Int(lot) % stalled.size] }
 }
 
 // The planner sees only its audience, in which those who are earlier leave no later.
@@ -506,7 +559,8 @@ fn Depot.poll(edit self, take asked: BitSet) -> Transmission {
 
 // The handhelds that the next repair is planned for. The first in line is always there. Others are
 // left out if they're quiet, or keep failing and aren't owed a turn, since gaps that never close
-// could keep the blocks that the rest need out of every repair.
+// could keep the blocks that the rest need out of every repair. In a repair that's planned by lot,
+// those that give way are instead the ones ahead of the handheld that's drawn.
 fn Depot.audience(self, now: Moment) -> List<read Handheld> {
   claim every member in result {
     member.is_in_line(now) and any handheld in @handhelds { identical(handheld, member) }
@@ -529,7 +583,9 @@ fn Depot.audience(self, now: Moment) -> List<read Handheld> {
   }
 
   claim every handheld in @handhelds {
-    if handheld.is_answering() and (not @finds_failing(handheld, now) or @owes_turn_to(handheld)) {
+    if handheld.is_answering()
+        and (not (@finds_failing(handheld, now) or @is_stuck_behind(handheld))
+          or @owes_turn_to(handheld)) {
       any member in result { identical(member, handheld) }
     }
   }
@@ -547,13 +603,35 @@ fn Depot.audience(self, now: Moment) -> List<read Handheld> {
       .filter_map(other => if other.is_answering() { other.setbacks() } else { none })
       .min()
     else return audience
-  for at, other in others {
-    // The one with the fewest setbacks never gives way, so somebody besides the first is served.
-    invariant audience.size > 1
-      or every done in others[..at] { not done.is_answering() or done.setbacks() > fewest_setbacks }
+  drawn = if @lot(now) is some(lot) { draw_stalled(others, lot) } else { none }
+  prove if drawn is some(place) {
+    every passed in others[..place] { @is_stuck_behind(passed) }
+  }
 
-    keeps_failing = other.setbacks() >= fewest_setbacks + setbacks_until_giving_way
-    if other.is_answering() and (not keeps_failing or @owes_turn_to(other)) { audience.push(other) }
+  for at, other in others {
+    invariant every done in others[..at] {
+      if done.is_answering()
+          and (not (@finds_failing(done, now) or @is_stuck_behind(done)) or @owes_turn_to(done)) {
+        any member in audience { identical(member, done) }
+      }
+    }
+
+    // The one that's drawn, or else has the fewest setbacks, never gives way. So somebody besides
+    // the first is served.
+    invariant audience.size > 1
+      or if drawn is some(place) {
+        at <= place
+      } else {
+        every done in others[..at] { not done.is_answering() or done.setbacks() > fewest_setbacks }
+      }
+
+    gives_way = if drawn is some(place) {
+      at < place
+    } else {
+      other.setbacks() >= fewest_setbacks + setbacks_until_giving_way
+    }
+
+    if other.is_answering() and (not gives_way or @owes_turn_to(other)) { audience.push(other) }
   }
 
   audience

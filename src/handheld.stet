@@ -6,6 +6,9 @@ import ./roster { Carrier }
 // The radio loses polls and reports too, so one that goes unanswered doesn't mean much.
 const polls_until_quiet = 3
 
+// One or two failed tries in a row may only be bad luck.
+const tries_until_stalled = 3
+
 pub type Presence = unheard | checked_in | signed_off
 
 pub type Handheld {
@@ -84,6 +87,13 @@ pub fn Handheld.is_in_line(self, now: Moment) -> Bool {
 }
 
 pub fn Handheld.setbacks(self) -> Int { @failed_tries + @relapses }
+
+// It's answering, but keeps gaining nothing from its repairs.
+pub fn Handheld.is_stalled(self) -> Bool {
+  claim result == (@is_answering() and @failed_tries >= 3)
+
+  @is_answering() and @failed_tries >= tries_until_stalled
+}
 
 // It has been sent all that it's missing, so only a report can show what's left to do.
 pub fn Handheld.owes_report(self) -> Bool { @is_answering() and @wanted.is_empty() }

@@ -70,12 +70,29 @@ fn Model.change_roster(edit self, carriers: [Carrier], all_blocks: [Int]) {
   @units = units
 }
 
+// The seed, if the next repair is planned by lot. That's half of them, once all who are answering
+// have three setbacks, and one of them behind the first has three failed tries.
+fn Model.lot(self, now: Moment) -> Int? {
+  first = try @units.first_where(unit => unit.is_waiting() and not unit.has_gone(now))
+  answering = @units.filter(unit => unit.is_answering())
+  if answering.any(unit => unit.failed_tries + unit.relapses < 3) { return none }
+  if answering.all(unit => unit.id == first.id or unit.failed_tries < 3) { return none }
+  var rng = random.new(@repairs)
+  if rng.below(2) == 1 { none } else { rng.below(1 << 32) }
+}
+
 fn Model.served(self, now: Moment) -> List<Unit> {
   waiting = @units.filter(unit => unit.is_waiting() and not unit.has_gone(now))
   first = waiting.first() else return []
   others = waiting[1..].filter(unit => unit.is_answering())
   [first] + others.filter(unit => {
     is_owed_turn = @repairs_since_roll_call < 32 and not unit.has_had_turn and unit.sent.is_empty()
+    if @lot(now) is some(seed) {
+      stalled = others.filter(other => other.failed_tries >= 3)
+      drawn = others.find(stalled[seed % stalled.size]) else panic("it's one of them")
+      return is_owed_turn or others[drawn..].has(unit)
+    }
+
     is_owed_turn or others.all(rival => {
       unit.failed_tries + unit.relapses < rival.failed_tries + rival.relapses + 3
     })
@@ -101,8 +118,13 @@ fn Unit.is_shut_out_by(self, block: Int, blocks: [Int], so_far: [Unit]) -> Bool 
 }
 
 // A block that leaves nobody out comes first, then one that keeps the sooner of the later handhelds
-// in, then the one that most want, and then the lowest.
-fn favorite(choices: [Int], blocks: [Int], served: [Unit], turn: Int) -> Int? {
+// in, then the one that most want, and then the lowest. By lot, any is as good as another.
+fn favorite(choices: [Int], blocks: [Int], served: [Unit], turn: Int, lot: Int?) -> Int? {
+  if lot is some(seed) and not choices.is_empty() {
+    var rng = random.new(seed + turn)
+    return choices[rng.below(choices.size)]
+  }
+
   later = served[turn + 1..]
   choices.min_by(
     block => (
@@ -114,15 +136,16 @@ fn favorite(choices: [Int], blocks: [Int], served: [Unit], turn: Int) -> Int? {
   )
 }
 
-fn choose_blocks(served: [Unit]) -> List<Int> {
+fn choose_blocks(served: [Unit], lot: Int?) -> List<Int> {
   next_in_line = served.first_where(unit => not unit.wanted().is_empty()) else return []
   in_common = served[0].missing.filter(block => next_in_line.wanted().has(block))
-  opening = favorite(in_common, [], served, 0) else favorite(served[0].missing, [], served, 0)
+  opening =
+    favorite(in_common, [], served, 0, lot) else favorite(served[0].missing, [], served, 0, lot)
   var blocks: List<Int> = [opening else panic("the first is waiting")]
   for turn, unit in served {
     if unit.gaps(blocks) > 0 { continue }
     choices = unit.wanted().filter(block => not spoils(block, blocks, served[..turn]))
-    if favorite(choices, blocks, served, turn) is some(block) { blocks.push(block) }
+    if favorite(choices, blocks, served, turn, lot) is some(block) { blocks.push(block) }
   }
 
   blocks
@@ -157,7 +180,7 @@ fn Model.next(edit self, now: Moment) -> Packet {
   }
 
   served = @served(now)
-  blocks = choose_blocks(served)
+  blocks = choose_blocks(served, @lot(now))
   if blocks.all(block => demand_for(block, served) == 0) or @repairs_since_roll_call == 64 {
     return @roll_call()
   }

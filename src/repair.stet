@@ -3,6 +3,7 @@
 // Handhelds take turns in the order that their carriers leave. Each may add a block that spoils the
 // repair for nobody earlier, even if that leaves a later one out.
 import bitset { BitSet }
+import random
 import ./delivery { BlockCount }
 import ./handheld { Handheld }
 
@@ -19,6 +20,9 @@ type Draft {
 
   // Every block that's missing from a handheld that has had its turn, and that the draft helps.
   ruled_out: BitSet = BitSet.new(),
+
+  // The seed for choosing blocks by lot, if they are.
+  lot: u32?,
 }
 
 // Whether a handheld that these blocks help is missing that block too.
@@ -111,6 +115,27 @@ fn Draft.harmless_if_any(self, choices: BitSet, audience: [read Handheld], turn:
 
 // Picks one of the choices for the handheld whose turn it is.
 fn Draft.choose(
+  self,
+  choices: BitSet,
+  audience: [read Handheld],
+  turn: Size,
+  demand: [Int],
+) -> Size? {
+  proved require turn < audience.size and @counts_gaps(audience)
+  proved require every block: Int {
+    if choices.has(block) { block < demand.size }
+  }
+
+  claim if result is some(block) { choices.has(block) } else { choices.is_empty() }
+
+  lot = @lot else return @best_of(choices, audience, turn, demand)
+  var rng = random.new(i128(lot) + turn)
+  blocks = choices.list()
+  if blocks.is_empty() { none } else { blocks[rng.below(blocks.size)] }
+}
+
+// The choice that does the most for the later handhelds.
+fn Draft.best_of(
   self,
   choices: BitSet,
   audience: [read Handheld],
@@ -305,7 +330,9 @@ proof fn adding_is_fair(blocks: [Size], block: Size, audience: [read Handheld], 
 
 // Plans a repair for the handhelds that are waiting, which are listed in the order that they leave.
 // Returns none if it finds nothing new to send before more reports come in.
-pub fn plan(audience: [read Handheld], block_count: BlockCount) -> Repair? {
+//
+// With a `lot`, each handheld's block is drawn from those that would do.
+pub fn plan(audience: [read Handheld], block_count: BlockCount, lot: u32? = none) -> Repair? {
   proved require every handheld in audience { handheld.block_count == block_count }
   claim if result is some(repair) {
     every block in repair.blocks { block < block_count }
@@ -344,7 +371,7 @@ pub fn plan(audience: [read Handheld], block_count: BlockCount) -> Repair? {
 
   first = try audience.first()
   demand = count_demand(audience, block_count)
-  var draft = Draft { gaps: List.filled(audience.size, Size(0)) }
+  var draft = Draft { gaps: List.filled(audience.size, Size(0)), lot }
   opening = try draft.choose(try opening_choices(first, audience), audience, 0, demand)
   draft.add(opening, audience, 0)
 

@@ -670,3 +670,28 @@ test "a handheld that misses every second repair is loaded, whatever it takes tu
   var morning = morning_lacking(handhelds, block_count: 3)
   morning.load(handhelds.size - 1)
 }
+
+test "so is one that a flickering handheld lets into just the first repair after each roll call" {
+  var morning = morning_lacking(
+    [
+      (Plan { ..sound, mishap: :chatters }, [1]),
+      (Plan { ..sound, mishap: :flickers }, [0]),
+      (Plan { ..sound, beat: Beat { period: each(2, 64) } }, [0]),
+    ],
+    block_count: 2,
+  )
+  morning.load(2)
+}
+
+test "so is one behind a handheld that reports after each repair, and lets it into every other" {
+  deaf = Plan { ..sound, mishap: :hears_only_polls }
+  bo = Plan { ..sound, beat: Beat { period: 2 } }
+  var morning = morning_lacking([(deaf, [0]), (deaf, [1]), (bo, [1])], block_count: 2)
+  first_block = copy morning.devices[1].blocks
+  while morning.devices[2].loaded_at is none {
+    expect morning.repairs <= 1000
+    morning.devices[1].blocks = if morning.repairs % 2 == 0 { first_block } else { Map() }
+    morning.report(1)
+    _ = morning.transmit()
+  }
+}
