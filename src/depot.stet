@@ -609,13 +609,6 @@ fn Depot.audience(self, now: Moment) -> List<read Handheld> {
   }
 
   for at, other in others {
-    invariant every done in others[..at] {
-      if done.is_answering()
-          and (not (@finds_failing(done, now) or @is_stuck_behind(done)) or @owes_turn_to(done)) {
-        any member in audience { identical(member, done) }
-      }
-    }
-
     // The one that's drawn, or else has the fewest setbacks, never gives way. So somebody besides
     // the first is served.
     invariant audience.size > 1

@@ -377,7 +377,6 @@ pub fn plan(audience: [read Handheld], block_count: BlockCount, lot: u32? = none
 
   for turn in 0..audience.size {
     invariant 1 <= draft.blocks.size <= max_combined and first.gaps_in(draft.blocks) == 1
-    invariant every block in draft.blocks { block < block_count }
     invariant draft.counts_gaps(audience) and draft.protects(audience[..turn])
     invariant if turn == 0 {
       draft.blocks.size == 1

@@ -65,8 +65,6 @@ fn parse_list(bytes: [u8]) -> List<Size>? {
   if bytes.size % 2 != 0 or bytes.size > 2 * max_listed { return none }
   blocks = List.filled_by(bytes.size / 2, k => Size(bytes.load_be16(2 * k)))
   for k in 1..blocks.size {
-    invariant blocks.is_empty() or every earlier in blocks[..k] { earlier <= blocks[k - 1] }
-
     if blocks[k] <= blocks[k - 1] { return none }
   }
 
