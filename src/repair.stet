@@ -127,6 +127,11 @@ fn Draft.choose(
   }
 
   claim if result is some(block) { choices.has(block) } else { choices.is_empty() }
+  claim if @lot is none and any block: Int {
+    choices.has(block) and @leaves_nobody_out(block, audience, turn)
+  } {
+    result is some(chosen) and @leaves_nobody_out(chosen, audience, turn)
+  }
 
   lot = @lot else return @best_of(choices, audience, turn, demand)
   var rng = random.new(i128(lot) + turn)
