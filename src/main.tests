@@ -1,108 +1,41 @@
 // These tests run the real main on a simulated network and clock.
-import bitset { BitSet }
 import random
 import sha256
 import tasks
-import time
 import server/scenarios {
-  Checkpoint, checkpoint, main_host, move_clock, read_file_bytes, reload_config, remove_file,
-  run_command, send_sigterm, start, udp_connect_to, wait, write_bytes, write_file,
+  checkpoint, main_host, move_clock, read_file_bytes, reload_config, remove_file, send_sigterm,
+  udp_connect_to, wait, write_file,
+}
+import ./helpers { run_of }
+import ./scenes/harness {
+  Morning, Route, ann, ask, ask_with, before_start, bo, current_ticket, cy, describe, file_of,
+  load_all, next_packet, request, run_to_exit, secret, send, signed, start_server, status,
+  with_morning,
 }
 
 with scenarios
-
-const three_carriers = """
-  handheld,name,leaves
-  3,Cy,2027-01-07T05:00:00Z
-  1,Ann,2027-01-07T04:00:00Z
-  2,Bo,2027-01-07T04:30:00Z
-  """
 
 // Three blocks, of which the last is short.
 const addresses: Text = "a".repeat(1024) + "b".repeat(1024) + "dd"
 const digest: [u8; 32] = sha256.sha256(addresses)
 
-const secret = "the depot's own secret"
-
-fn with_server(scenario: fn()) {
-  scenarios.run(
-    main,
-    settings: [
-      "--listen",
-      "127.0.0.1:8090",
-      "--roster",
-      "roster.csv",
-      "--file",
-      "addresses",
-      "REPEATER_KEY={secret}",
-    ],
-    files: [("roster.csv", three_carriers), ("addresses", addresses)],
-    () => {
-      udp_connect_to("repeater", 8090)
-      scenario()
-    },
-  )
-}
-
-data Answer { next_ticket: u64, message: List<u8> }
-
-fn signed(bytes: [u8], key: Str = secret) -> List<u8> {
-  concat([bytes, sha256.hmac_bytes(key, bytes)])
-}
-
-fn request(ticket: u64, message: [u8], key: Str = secret) -> List<u8> {
-  signed(concat(["Q", ticket.be_bytes(), message]), key)
-}
-
-// Returns the datagram that comes back, which is empty if there's none.
-fn send(client: Str, datagram: [u8], patience: Duration = 100ms) -> List<u8> {
-  write_bytes(client, datagram, patience).bytes()
-}
-
-fn ask_with(
-  ticket: u64,
-  message: [u8],
-  client: Str = "repeater",
-  patience: Duration = 100ms,
-) -> Answer {
-  reply = send(client, request(ticket, message), patience)
-  expect reply.starts_with(concat(["A", ticket.be_bytes()]))
-  unsigned = reply[..reply.size - 32]
-  expect reply == signed(unsigned)
-  Answer { next_ticket: reply.load_be64(9), message: unsigned[17..] }
-}
-
-fn current_ticket() -> u64 {
-  answer = ask_with(12345, "S")
-  expect answer.message == "t"
-  answer.next_ticket
-}
-
-fn ask(message: [u8]) -> List<u8> { ask_with(current_ticket(), message).message }
-
-fn report(id: u8, held: u8) -> List<u8> { concat(["R", [0, id], digest[..8], [held]]) }
-
 fn poll(asked: [u8]) -> List<u8> { concat(["p", digest, [0, 0, 8, 2], asked]) }
 
-fn status(repairs: u64, saved: u64, loaded: [u8]) -> List<u8> {
-  concat(["s", repairs.be_bytes(), saved.be_bytes(), loaded])
-}
-
 test "a poll describes the file, and asks those who aren't loaded to report" {
-  with_server(() => {
+  with_morning([cy, ann, bo], addresses, morning => {
     expect ask("N") == poll([0b1110])
-    expect ask(report(2, 0b111)) == "k"
+    morning.report_missing(2, [])
     expect ask("N") == poll([0b1010])
     expect ask("S") == status(repairs: 0, saved: 0, loaded: [0b0100])
   })
 }
 
 test "one packet repairs three handhelds, which are loaded once they say so" {
-  with_server(() => {
+  with_morning([cy, ann, bo], addresses, morning => {
     expect ask("N") == poll([0b1110])
-    expect ask(report(3, 0b101)) == "k"
-    expect ask(report(1, 0b011)) == "k"
-    expect ask(report(2, 0b110)) == "k"
+    morning.report_missing(3, [1])
+    morning.report_missing(1, [2])
+    morning.report_missing(2, [0])
 
     // In its first two bytes that's 'd' ^ 'a' ^ 'b', and after the end of the file it's 'a' ^ 'b'.
     payload = "gg" + "\u{3}".repeat(1022)
@@ -110,7 +43,7 @@ test "one packet repairs three handhelds, which are loaded once they say so" {
     expect ask("S") == status(repairs: 1, saved: 2, loaded: [])
 
     expect ask("N") == poll([0b1110])
-    for id in [u8(1), 2, 3] { expect ask(report(id, 0b111)) == "k" }
+    for id in [1, 2, 3] { morning.report_missing(id, []) }
 
     expect ask("N") == poll([])
     expect ask("S") == status(repairs: 1, saved: 2, loaded: [0b1110])
@@ -118,18 +51,18 @@ test "one packet repairs three handhelds, which are loaded once they say so" {
 }
 
 test "a report that doesn't fit the roster or the file is refused" {
-  with_server(() => {
-    expect ask(report(9, 0b111)) == ['e', 2]
-    expect ask(concat(["R", [0, 1], "tuesdays", [0b111]])) == ['e', 3]
-    expect ask(report(1, 0b1111)) == ['e', 4]
+  with_morning([cy, ann, bo], addresses, morning => {
+    expect ask(morning.report_of(9, [])) == ['e', 2]
+    expect ask(Morning { ..morning, tag: "tuesdays" }.report_of(1, [])) == ['e', 3]
+    expect ask(Morning { ..morning, block_count: 4 }.report_of(1, [])) == ['e', 4]
     expect ask("N") == poll([0b1110])
   })
 }
 
 test "a report is refused if any one byte of its tag is wrong" {
-  with_server(() => {
+  with_morning([cy, ann, bo], addresses, morning => {
     for at in 3..11 {
-      var altered = report(1, 0b111)
+      var altered = morning.report_of(1, [])
       altered[at] ^= 1
       expect ask(altered) == ['e', 3]
     }
@@ -139,18 +72,18 @@ test "a report is refused if any one byte of its tag is wrong" {
 }
 
 test "handheld 257 isn't taken for handheld 1" {
-  with_server(() => {
+  with_morning([cy, ann, bo], addresses, morning => {
     _ = ask("N")
-    expect ask(report(1, 0b011)) == "k"
+    morning.report_missing(1, [2])
     expect ask(['O', 1, 1]) == ['e', 2]
-    expect ask(concat(["R", [1, 1], digest[..8], [0b111]])) == ['e', 2]
+    expect ask(morning.report_of(257, [])) == ['e', 2]
     expect ask("N").starts_with("x")
   })
 }
 
 test "a handheld on the roster can be signed off" {
-  with_server(() => {
-    expect ask(report(1, 0b011)) == "k"
+  with_morning([cy, ann, bo], addresses, morning => {
+    morning.report_missing(1, [2])
     expect ask(['O', 0, 1]) == "k"
     expect ask(['O', 0, 9]) == ['e', 2]
     for _ in 0..2 { expect ask("N") == poll([0b1110]) }
@@ -158,7 +91,7 @@ test "a handheld on the roster can be signed off" {
 }
 
 test "a datagram that isn't a request gets no reply" {
-  with_server(() => {
+  with_morning([cy, ann, bo], addresses, morning => {
     for junk in ["Q", "S", "GET / HTTP/1.1"] {
       expect send("repeater", junk).is_empty() and send("repeater", signed(junk)).is_empty()
     }
@@ -169,11 +102,11 @@ test "a datagram that isn't a request gets no reply" {
 }
 
 test "a request that's forged or altered gets no reply, and changes nothing" {
-  with_server(() => {
+  with_morning([cy, ann, bo], addresses, morning => {
     ticket = current_ticket()
     expect send("repeater", request(ticket, "N", key: "somebody else's secret")).is_empty()
 
-    genuine = request(ticket, report(1, 0b111))
+    genuine = request(ticket, morning.report_of(1, []))
     for at in 0..genuine.size {
       var altered = copy genuine
       altered[at] ^= 2
@@ -185,15 +118,15 @@ test "a request that's forged or altered gets no reply, and changes nothing" {
 }
 
 test "a malformed request is refused" {
-  with_server(() => {
+  with_morning([cy, ann, bo], addresses, morning => {
     for message in ["", "s", "SS"] { expect ask(message) == ['e', 1] }
   })
 }
 
 test "a request that's repeated gets the same repair, which is counted once" {
-  with_server(() => {
+  with_morning([cy, ann, bo], addresses, morning => {
     _ = ask("N")
-    _ = ask(report(1, 0))
+    morning.report_missing(1, [0, 1, 2])
     ticket = current_ticket()
     first = ask_with(ticket, "N")
     expect first.message.starts_with("x") and ask_with(ticket, "N") == first
@@ -206,22 +139,22 @@ test "a request that's repeated gets the same repair, which is counted once" {
 }
 
 test "a late copy of an old report doesn't undo a newer one" {
-  with_server(() => {
+  with_morning([cy, ann, bo], addresses, morning => {
     ticket = current_ticket()
-    expect ask_with(ticket, report(1, 0b111)).message == "k"
-    expect ask(report(1, 0)) == "k"
-    expect ask_with(ticket, report(1, 0b111)).message == "t"
+    expect ask_with(ticket, morning.report_of(1, [])).message == "k"
+    morning.report_missing(1, [0, 1, 2])
+    expect ask_with(ticket, morning.report_of(1, [])).message == "t"
     expect ask("S") == status(repairs: 0, saved: 0, loaded: [])
   })
 }
 
 test "of several requests that arrive together with one ticket, just one is carried out" {
-  with_server(() => {
+  with_morning([cy, ann, bo], addresses, morning => {
     ticket = current_ticket()
     for id in 1..=3 { udp_connect_to("caller-{id}", 8090) }
 
-    replies = simulate(only: [], () => tasks.map([u8(1), 2, 3], id => {
-      ask_with(ticket, report(id, 0b111), client: "caller-{id}").message
+    replies = simulate(only: [], () => tasks.map([1, 2, 3], id => {
+      ask_with(ticket, morning.report_of(id, []), client: "caller-{id}").message
     }))
 
     expect replies.sorted() == ["k", "t", "t"]
@@ -231,48 +164,39 @@ test "of several requests that arrive together with one ticket, just one is carr
 }
 
 test "after a restart, old requests don't count and everyone is polled again" {
-  with_server(() => {
+  with_morning([cy, ann, bo], addresses, morning => {
     ticket = current_ticket()
-    expect ask_with(ticket, report(1, 0b111)).message == "k"
+    expect ask_with(ticket, morning.report_of(1, [])).message == "k"
     send_sigterm()
-    start([])
-    expect ask_with(ticket, report(1, 0b111)).message == "t"
+    start_server()
+    expect ask_with(ticket, morning.report_of(1, [])).message == "t"
     expect ask("N") == poll([0b1110])
   })
 }
 
 test "the server doesn't start with a bad key, roster or file" {
-  (key, carriers, file, complaint) = each(
-    ("", three_carriers, "a", "set REPEATER_KEY"),
-    (secret, "handheld,name,leaves\n", "a", "--roster: it lists no carriers"),
-    (secret, three_carriers, "", "--file: it has to have from 1 to 8388608 bytes"),
+  (key, routes, file, complaint): (Str, List<Route>, Str, Str) = each(
+    ("", [ann], "a", "set REPEATER_KEY"),
+    (secret, [], "a", "--roster: it lists no carriers"),
+    (secret, [ann], "", "--file: it has to have from 1 to 8388608 bytes"),
   )
-  scenarios.run(
-    main,
-    autostart: false,
-    settings: ["REPEATER_KEY={key}"],
-    files: [("roster.csv", carriers), ("addresses", file)],
-    () => {
-      result = run_command("--listen 127.0.0.1:8090 --roster roster.csv --file addresses")
-      expect result.exit_code == 2 and result.stderr.contains(complaint)
-    },
-  )
+  before_start(routes, file, key, _ => {
+    result = run_to_exit()
+    expect result.exit_code == 2 and result.stderr.contains(complaint)
+  })
 }
 
 test "the dispatcher is told who's loaded, and at the end who isn't" {
-  with_server(() => {
-    // It's an hour before Ann leaves, so nobody is at risk.
-    before_dawn = time.parse("2027-01-07T03:00:00Z") else panic("that's a time")
-    move_clock(before_dawn - Moment.from_ms(checkpoint().at))
+  with_morning([cy, ann, bo], addresses, morning => {
     since = checkpoint()
     _ = ask("N")
-    _ = ask(report(1, 0b110))
-    _ = ask(report(2, 0b101))
+    morning.report_missing(1, [0])
+    morning.report_missing(2, [1])
     _ = ask("N")
-    for _ in 0..2 { _ = ask(report(1, 0b111)) }
+    for _ in 0..2 { morning.report_missing(1, []) }
 
-    _ = ask(report(2, 0b111))
-    _ = ask(report(2, 0))
+    morning.report_missing(2, [])
+    morning.report_missing(2, [0, 1, 2])
     send_sigterm()
     expect since.exit_codes() == [0]
     expect since.output().lines() == [
@@ -287,100 +211,24 @@ test "the dispatcher is told who's loaded, and at the end who isn't" {
 }
 
 test "the server exits with 1 if its socket fails, and still prints the totals" {
-  scenarios.run(
-    main,
-    autostart: false,
-    settings: ["REPEATER_KEY={secret}"],
-    files: [("roster.csv", three_carriers), ("addresses", addresses)],
-    () => {
-      Udp.receive.answer_next(:closed)
-      result = run_command("--listen 127.0.0.1:8090 --roster roster.csv --file addresses")
-      expect result.exit_code == 1 and result.stderr.contains("the socket failed")
-      expect result.stdout.ends_with("0 of 3 loaded, repairs sent: 0, transmissions saved: 0\n")
-    },
-  )
+  before_start([(1, "Ann", -1m), bo, cy], _ => {
+    Udp.receive.answer_next(:closed)
+    result = run_to_exit()
+    expect result.exit_code == 1 and result.stderr.contains("the socket failed")
+    expect result.stdout.ends_with("0 of 3 loaded, repairs sent: 0, transmissions saved: 0\n")
+  })
 }
-
-// A handheld's number, its carrier's name, and how long after the start they leave.
-type Route = (Int, Text, Duration)
-
-const ann: Route = (1, "Ann", 1h)
-const bo: Route = (2, "Bo", 2h)
-const cy: Route = (3, "Cy", 3h)
-
-type Morning { start: Moment, block_count: Size, tag: List<u8>, since: Checkpoint }
-
-fn Morning.roster_of(self, routes: [Route]) -> Text {
-  rows = routes.map(((id, name, after)) => "{id},{name},{@start + after}\n")
-  "handheld,name,leaves\n" + rows.join("")
-}
-
-// Starts a server whose carriers' times count from now.
-fn with_morning(
-  routes: [Route],
-  block_count: Size = 2,
-  options: [Text] = [],
-  scenario: fn(Morning),
-) {
-  file = List.filled(1024 * block_count, u8(7))
-  scenarios.run(
-    main,
-    autostart: false,
-    settings: ["REPEATER_KEY={secret}"],
-    files: [("addresses", file)],
-    () => {
-      morning = Morning {
-        start: Moment.from_ms(checkpoint().at),
-        block_count,
-        tag: sha256.sha256(file)[..8],
-        since: checkpoint(),
-      }
-
-      write_file("roster.csv", morning.roster_of(routes))
-      start(
-        ["--listen", "127.0.0.1:8090", "--roster", "roster.csv", "--file", "addresses"] + options
-      )
-      udp_connect_to("repeater", 8090)
-      scenario(morning)
-    },
-  )
-}
-
-fn Morning.report_of(self, id: u8, missing: [Size]) -> List<u8> {
-  held = BitSet.of(missing).complement(@block_count)
-  concat(["R", [0, id], @tag, held.key().flat_map(word => copy word.le_bytes()[..])])
-}
-
-fn Morning.report_missing(self, id: u8, missing: [Size]) {
-  expect ask(@report_of(id, missing)) == "k"
-}
-
-fn numbers_in(set: [u8]) -> List<Size> {
-  BitSet.of_words(set.chunks(8).map(chunk => chunk.load_le64_padded())).list()
-}
-
-// Says who a poll asks, or which blocks a repair has and who it's meant for.
-fn describe(packet: [u8]) -> Text {
-  if packet[0] == 'p' { return "poll {numbers_in(packet[37..])}" }
-  payload_at = 10 + 2 * Int(packet[9])
-  blocks = packet[10..payload_at].chunks(2).map(pair => pair.load_be16(0))
-  "{blocks} for {numbers_in(packet[payload_at + 1024..])}"
-}
-
-fn next_packet() -> Text { describe(ask("N")) }
-
-fn blocks_from(first: Size) -> List<Size> { List.filled_by(100 - first, at => Size(first + at)) }
 
 // Of 100 blocks, Ann and Bo report having none. Then Ann stops answering, and after 80 repairs
 // she has missed three polls.
 fn Morning.let_ann_go_quiet(self) {
   expect next_packet() == "poll [1, 2]"
-  for id in [u8(1), 2] { @report_missing(id, blocks_from(0)) }
+  for id in [1, 2] { @report_missing(id, run_of(100)) }
 
   for block in 0..64 { expect next_packet() == "[{block}] for [1, 2]" }
 
   expect next_packet() == "poll [1, 2]"
-  @report_missing(2, blocks_from(64))
+  @report_missing(2, run_of(36, from: 64))
   for block in 64..80 {
     expect next_packet() == "[{block}] for [1, 2]"
     if block % 8 == 7 { expect next_packet() == "poll [1]" }
@@ -388,18 +236,18 @@ fn Morning.let_ann_go_quiet(self) {
 }
 
 test "a late carrier keeps their place until they're quiet, and has it back when they report" {
-  with_morning([(1, "Ann", -1m), bo], block_count: 100, morning => {
+  with_morning([(1, "Ann", -1m), bo], file_of(100), morning => {
     morning.let_ann_go_quiet()
     for block in 80..88 { expect next_packet() == "[{block}] for [2]" }
 
     expect next_packet() == "poll [1]"
-    morning.report_missing(1, blocks_from(0))
+    morning.report_missing(1, run_of(100))
     expect next_packet() == "[88] for [1, 2]"
   })
 }
 
 test "a quiet carrier keeps their place until the clock reaches their time" {
-  with_morning([ann, bo], block_count: 100, morning => {
+  with_morning([ann, bo], file_of(100), morning => {
     morning.let_ann_go_quiet()
     expect next_packet() == "[80] for [1, 2]"
     move_clock(1h)
@@ -439,17 +287,10 @@ test "the notice is 10 minutes unless it's given, and can be from 0 to 1440" {
 
 test "the server doesn't start with any other notice" {
   minutes = each("1441", "soon", "-1", "1.5", "10m")
-  scenarios.run(
-    main,
-    autostart: false,
-    settings: ["REPEATER_KEY={secret}"],
-    files: [("roster.csv", three_carriers), ("addresses", addresses)],
-    () => {
-      result =
-        run_command("--listen 127.0.0.1:8090 --roster roster.csv --file addresses --warn {minutes}")
-      expect result.exit_code == 2 and result.stderr.contains("--warn")
-    },
-  )
+  before_start([ann], _ => {
+    result = run_to_exit(["--warn", minutes])
+    expect result.exit_code == 2 and result.stderr.contains("--warn")
+  })
 }
 
 test "warnings that are due together come in leaving order, and pass over who's loaded" {
@@ -487,14 +328,6 @@ test "a stream of requests, or of junk, doesn't put a warning off" {
   })
 }
 
-// Rewrites the roster and sends SIGHUP. Returns what the server prints.
-fn Morning.change_roster(self, routes: [Route]) -> List<Text> {
-  since = checkpoint()
-  reload_config([("roster.csv", @roster_of(routes))])
-  wait(10ms)
-  since.output().lines().map(line => copy line)
-}
-
 const early_cy: Route = (3, "Cy", 30m)
 
 // Of two blocks, Ann lacks 0, Bo lacks 1, and Cy lacks both.
@@ -519,7 +352,7 @@ test "a carrier whose route is moved up goes to the front" {
     expect next_packet() == "[0] for [1, 3]" and next_packet() == "poll [1]"
     morning.report_missing(1, [])
     expect next_packet() == "[1] for [2, 3]" and next_packet() == "poll [2, 3]"
-    for id in [u8(2), 3] { morning.report_missing(id, []) }
+    for id in [2, 3] { morning.report_missing(id, []) }
 
     expect ask("S") == status(repairs: 2, saved: 0, loaded: [0b1110])
   })
@@ -535,7 +368,7 @@ test "the repeater's ticket, its last reply and the totals outlast a change of r
     expect ask_with(first.next_ticket, "S").message == status(repairs: 1, saved: 1, loaded: [])
 
     expect next_packet() == "poll [1, 2]"
-    for id in [u8(1), 2] { morning.report_missing(id, []) }
+    for id in [1, 2] { morning.report_missing(id, []) }
 
     for packet in ["[0] for [3]", "[1] for [3]", "poll [3]"] { expect next_packet() == packet }
 
@@ -582,7 +415,7 @@ test "a roster that's refused gets the complaint that the start would give, and 
     expect next_packet() == "[0, 1] for [1, 2]" and since.output().is_empty()
     [logged] = since.log_lines()[..] else panic("there's one complaint")
     expect logged.contains(complaint)
-    at_start = run_command("--listen 127.0.0.1:8091 --roster roster.csv --file addresses")
+    at_start = run_to_exit(port: 8091)
     expect at_start.exit_code == 2 and at_start.stderr.trim() == logged
 
     expect morning.change_roster([ann, bo, early_cy])[0].starts_with("handheld 3 (Cy)")
@@ -599,7 +432,7 @@ test "the file that was read at the start is still served after SIGHUP" {
 }
 
 test "a carrier who has gone has their place back if their time is moved into the future" {
-  with_morning([(1, "Ann", -1m), bo], block_count: 100, morning => {
+  with_morning([(1, "Ann", -1m), bo], file_of(100), morning => {
     morning.let_ann_go_quiet()
     expect morning.change_roster([(1, "Ann", -1m), bo])[0].ends_with("0 min left, gone")
     expect morning.change_roster([ann, bo])[0].ends_with("60 min left, quiet")
@@ -653,16 +486,6 @@ test "a request that arrives together with SIGHUP is answered, by one roster or 
   })
 }
 
-fn Morning.list_of(self, id: u8, lacked: [Size]) -> List<u8> {
-  concat(["L", [0, id], @tag, lacked.flat_map(block => copy u16(block).be_bytes()[..])])
-}
-
-fn Morning.list(self, id: u8, lacked: [Size]) { expect ask(@list_of(id, lacked)) == "k" }
-
-fn run_of(count: Size, from: Size = 0) -> List<Size> {
-  List.filled_by(count, at => Size(from + at))
-}
-
 test "two handhelds are loaded by one repair, whichever kind of report they send" {
   mixes_kinds = each(false, true)
   with_morning([ann, bo], morning => {
@@ -683,7 +506,7 @@ test "two handhelds are loaded by one repair, whichever kind of report they send
 }
 
 test "a list confirms every block that isn't in it" {
-  with_morning([ann], block_count: 300, morning => {
+  with_morning([ann], file_of(300), morning => {
     expect next_packet() == "poll [1]"
     morning.list(1, [7, 256, 299])
     expect morning.change_roster([ann])[0]
@@ -693,7 +516,7 @@ test "a list confirms every block that isn't in it" {
 }
 
 test "a list is refused with the first code that fits, and changes nothing" {
-  with_morning([ann], block_count: 300, morning => {
+  with_morning([ann], file_of(300), morning => {
     expect next_packet() == "poll [1]"
     yesterday = Morning { ..morning, tag: "tuesdays" }
     for malformed in [
@@ -749,7 +572,7 @@ test "a list gives a carrier who has gone their place back" {
 
 test "a list replaces whatever was confirmed before" {
   lacked = run_of(249, from: each(0, 10, 51))
-  with_morning([ann], block_count: 300, morning => {
+  with_morning([ann], file_of(300), morning => {
     if each(false, true) { morning.list(1, []) }
     morning.list(1, lacked)
     expect morning.change_roster([ann])[0]
@@ -758,7 +581,7 @@ test "a list replaces whatever was confirmed before" {
 }
 
 test "an empty handheld can list once it lacks few enough" {
-  with_morning([ann, bo], block_count: 300, morning => {
+  with_morning([ann, bo], file_of(300), morning => {
     expect next_packet() == "poll [1, 2]"
     morning.report_missing(1, run_of(300))
     morning.list(2, [299])
@@ -772,35 +595,10 @@ test "an empty handheld can list once it lacks few enough" {
   })
 }
 
-// Loads handhelds 1, 2 and so on, which lack these blocks, on a clear radio. Every repair has to
-// give a block to the first of them that lacks any.
-fn load_all(take gaps: List<List<Size>>, answer_poll: fn(u8, [Size])) {
-  for at, lacked in gaps { answer_poll(u8(at + 1), lacked) }
-
-  loop {
-    packet = ask("N")
-    if packet[0] == 'p' {
-      asked = numbers_in(packet[37..])
-      if asked.is_empty() { return }
-      for id in asked { answer_poll(u8(id), gaps[id - 1]) }
-
-      continue
-    }
-
-    blocks = packet[10..10 + 2 * Int(packet[9])].chunks(2).map(pair => Size(pair.load_be16(0)))
-    first = gaps.first_where(lacked => not lacked.is_empty()) else panic("nobody needs a repair")
-    expect blocks.count(block => first.has(block)) == 1
-    for edit lacked in gaps {
-      [lost] = blocks.filter(block => lacked.has(block))[..] else continue
-      lacked.retain(block => block != lost)
-    }
-  }
-}
-
 test "every repair helps the first to leave, though she has lost a block three times" {
   set_time_limit(120s)
   longest_list = each(249, 250)
-  with_morning([ann, bo], block_count: 2000, morning => {
+  with_morning([ann, bo], file_of(2000), morning => {
     expect next_packet() == "poll [1, 2]"
     for _ in 0..3 {
       morning.report_missing(1, run_of(1000))
@@ -820,7 +618,7 @@ test "every repair helps the first to leave, though she has lost a block three t
 }
 
 test "a list has at most 249 numbers" {
-  with_morning([ann], block_count: 600, morning => {
+  with_morning([ann], file_of(600), morning => {
     expect next_packet() == "poll [1]"
     expect ask(morning.list_of(1, run_of(250))) == ['e', 1]
     expect morning.change_roster([ann])[0]
@@ -836,7 +634,7 @@ const file_has_changed = "the file has changed: the old one is served until the 
 test "each SIGHUP says that the file has changed, until its first bytes are saved again" {
   with_morning([ann, bo], morning => {
     first_poll = ask("N")
-    for id in [u8(1), 2] { morning.report_missing(id, []) }
+    for id in [1, 2] { morning.report_missing(id, []) }
 
     first_bytes = read_file_bytes("addresses") else panic("it's being served")
     var corrected = copy first_bytes
@@ -878,7 +676,7 @@ test "whatever is done to the file, SIGHUP says so just when it isn't what's bei
   edits: FileEdits,
 ) {
   with_morning([ann], morning => {
-    poll = ask("N")
+    first_poll = ask("N")
     served = read_file_bytes("addresses") else panic("it's being served")
     for (file_edit, is_roster_refused) in edits {
       var bytes = read_file_bytes("addresses") else copy served
@@ -901,7 +699,7 @@ test "whatever is done to the file, SIGHUP says so just when it isn't what's bei
       }
 
       expect morning.change_roster(if is_roster_refused { [] } else { [ann] }) == expected
-      expect ask("N") == poll
+      expect ask("N") == first_poll
     }
   })
 }
@@ -970,7 +768,7 @@ test "on a clear radio, all printed totals tell how the repairs compare with pla
   gaps = List.filled_by(4, at => run_of(6).filter(_ => rng.below(4) <= at))
   plain_packets = run_of(6).count(block => gaps.any(lacked => lacked.has(block)))
   routes = [ann, bo, cy, (4, "Dee", 4h)]
-  with_morning(routes, block_count: 6, morning => {
+  with_morning(routes, file_of(6), morning => {
     _ = next_packet()
     load_all(gaps, (id, lacked) => morning.report_missing(id, lacked))
     repairs = Int(ask("S").load_be64(1))
