@@ -20,6 +20,13 @@ pub const secret = "the depot's own secret"
 // Every byte of it is 7.
 pub fn file_of(block_count: Size) -> List<u8> { List.filled(1024 * block_count, u8(7)) }
 
+// Three blocks, of which the last is short.
+pub const addresses: Text = "a".repeat(1024) + "b".repeat(1024) + "dd"
+pub const digest: [u8; 32] = sha256.sha256(addresses)
+
+// A poll that describes those addresses.
+pub fn poll(asked: [u8]) -> List<u8> { concat(["p", digest, [0, 0, 8, 2], asked]) }
+
 pub data Morning { start: Moment, block_count: Size, tag: List<u8>, since: Checkpoint }
 
 // Saves the file, and a roster whose times count from now, but doesn't start the server.
