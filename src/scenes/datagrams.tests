@@ -2,8 +2,8 @@
 import tasks
 import server/scenarios { send_sigterm, udp_connect_to }
 import ./harness {
-  addresses, ann, ask, ask_with, bo, current_ticket, cy, poll, request, send, signed, start_server,
-  status, with_morning,
+  addresses, ann, ask, ask_with, bo, current_ticket, cy, describe, next_packet, poll, request, send,
+  signed, start_server, status, with_morning,
 }
 
 with scenarios
@@ -16,6 +16,21 @@ test "a datagram that isn't a request gets no reply" {
 
     // Two servers that replied to each other's replies would never stop.
     expect send("repeater", send("repeater", request(1, "S"))).is_empty()
+  })
+}
+
+test "a datagram of 1,401 bytes gets no reply, and one of 1,400 is carried out" {
+  with_morning([ann], morning => {
+    expect next_packet() == "poll [1]"
+    ticket = current_ticket()
+    var report = morning.report_of(1, [])
+    report.grow_to(1360, 0)
+    too_long = request(ticket, report)
+    expect too_long.size == 1401 and send("repeater", too_long).is_empty()
+
+    report.truncate(1359)
+    expect ask_with(ticket, report).message == "k"
+    expect ask("S") == status(repairs: 0, saved: 0, loaded: [0b10])
   })
 }
 
@@ -53,6 +68,24 @@ test "a request that's repeated gets the same repair, which is counted once" {
     expect ask_with(ticket, "N", client: "elsewhere").message == "t"
     expect ask_with(ticket, "S").message == "t"
     expect ask_with(first.next_ticket, "S").message == status(repairs: 1, saved: 0, loaded: [])
+  })
+}
+
+test "a second caller with the key can cost the repeater a reply that was lost" {
+  with_morning([ann], morning => {
+    expect next_packet() == "poll [1]"
+    morning.report_missing(1, [0, 1])
+    ticket = current_ticket()
+    lost = ask_with(ticket, "N")
+    expect describe(lost.message) == "[0] for [1]"
+
+    udp_connect_to("second caller", 8090)
+    expect ask_with(lost.next_ticket, "S", client: "second caller").message
+      == status(repairs: 1, saved: 0, loaded: [])
+
+    retry = ask_with(ticket, "N")
+    expect retry.message == "t"
+    expect describe(ask_with(retry.next_ticket, "N").message) == "[1] for [1]"
   })
 }
 

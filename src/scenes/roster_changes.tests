@@ -2,8 +2,8 @@
 import tasks
 import server/scenarios { checkpoint, reload_config, remove_file, write_file }
 import ./harness {
-  Morning, Route, ann, ask, ask_with, bo, current_ticket, cy, describe, next_packet, run_to_exit,
-  status, with_morning,
+  Morning, Route, ann, ask, ask_with, before_start, bo, current_ticket, cy, describe, hang_up,
+  next_packet, run_to_exit, start_server, status, with_morning,
 }
 
 with scenarios
@@ -69,6 +69,23 @@ test "a spare is swapped in, and a handheld that's swapped back starts afresh" {
     expect morning.change_roster([ann, bo]) == [
       "handheld 1 (Ann) has confirmed 0 of 2 blocks, 60 min left, unheard",
       "1 of 2 loaded, repairs sent: 0, transmissions saved: 0",
+    ]
+  })
+}
+
+test "a roster may have a byte order mark, CRLF and other columns, and a full name is quoted" {
+  before_start([], morning => {
+    rows: List<Text> = [
+      "\u{feff}leaves,route,name,handheld",
+      "{morning.start + 1h},North,Ann Lee,1",
+      "{morning.start + 2h},South,Bo,2",
+    ]
+    write_file("roster.csv", rows.join("\r\n") + "\r\n")
+    start_server()
+    expect hang_up() == [
+      `handheld 1 ("Ann Lee") has confirmed 0 of 2 blocks, 60 min left, unheard`,
+      "handheld 2 (Bo) has confirmed 0 of 2 blocks, 120 min left, unheard",
+      "0 of 2 loaded, repairs sent: 0, transmissions saved: 0",
     ]
   })
 }

@@ -3,7 +3,7 @@ import random
 import server/scenarios { checkpoint, send_sigterm }
 import ../helpers { run_of }
 import ./harness {
-  addresses, ann, ask, bo, cy, file_of, load_all, next_packet, status, with_morning,
+  addresses, ann, ask, bo, cy, file_of, hang_up, load_all, next_packet, status, with_morning,
 }
 
 with scenarios
@@ -70,5 +70,45 @@ test "on a clear radio, all printed totals tell how the repairs compare with pla
     expect morning.change_roster(routes) == [totals]
     send_sigterm()
     expect morning.since.output().ends_with("\n{totals}\n{totals}\n")
+  })
+}
+
+test "the blocks that a wiped handheld is sent again count again, so the savings stand" {
+  with_morning([ann, bo], file_of(100), morning => {
+    expect next_packet() == "poll [1, 2]"
+    load_all([run_of(50), run_of(50, from: 50)], (id, lacked) => morning.report_missing(id, lacked))
+    expect ask("S") == status(repairs: 50, saved: 50, loaded: [0b110])
+
+    load_all([run_of(50)], (id, lacked) => morning.report_missing(id, lacked))
+    send_sigterm()
+    expect morning.since.output().lines().last()
+      == "2 of 2 loaded, repairs sent: 100, transmissions saved: 50"
+  })
+}
+
+test "the extra repairs shrink as later ones save packets, before any saving is printed" {
+  with_morning([ann, bo, cy], file_of(8), morning => {
+    expect next_packet() == "poll [1, 2, 3]"
+    for id in 1..=3 { morning.report_missing(id, []) }
+
+    for id in 1..=3 {
+      morning.report_missing(id, [0])
+      expect next_packet() == "[0] for [{id}]"
+      morning.report_missing(id, [])
+    }
+
+    expect hang_up() == ["3 of 3 loaded, repairs sent: 3, transmissions saved: 0, extra repairs: 2"]
+    for (block, totals) in [
+      (Size(1), "repairs sent: 4, transmissions saved: 0, extra repairs: 1"),
+      (3, "repairs sent: 5, transmissions saved: 0"),
+      (5, "repairs sent: 6, transmissions saved: 1"),
+    ] {
+      morning.report_missing(1, [block])
+      morning.report_missing(2, [block + 1])
+      expect next_packet() == "[{block}, {block + 1}] for [1, 2]"
+      for id in 1..=2 { morning.report_missing(id, []) }
+
+      expect hang_up() == ["3 of 3 loaded, {totals}"]
+    }
   })
 }
