@@ -4,6 +4,7 @@
 It reads the key from REPEATER_KEY, and ends once every handheld has the whole file.
 """
 import argparse
+import collections
 import csv
 import hashlib
 import hmac
@@ -15,6 +16,7 @@ import sys
 
 BLOCK_SIZE = 1024
 MAX_DATAGRAM_SIZE = 1400
+MAX_LISTED = 249
 
 
 class Server:
@@ -25,11 +27,13 @@ class Server:
         self.socket.settimeout(1)
         self.key = key
         self.ticket = os.urandom(8)
+        self.requests = collections.Counter()  # by their first letter
 
     def sign(self, message):
         return message + hmac.digest(self.key, message, "sha256")
 
     def ask(self, request):
+        self.requests[request[:1]] += 1
         for _ in range(20):
             try:
                 self.socket.send(self.sign(b"Q" + self.ticket + request))
@@ -59,8 +63,9 @@ class Handheld:
     # The last blocks to pass the check. Comparing is far quicker than hashing a thousand copies.
     checked_blocks = None
 
-    def __init__(self, number, blocks):
+    def __init__(self, number, blocks, sends_lists):
         self.number = number
+        self.sends_lists = sends_lists
         self.blocks = blocks
         self.missing = {n for n, block in enumerate(blocks) if block is None}
 
@@ -78,9 +83,12 @@ class Handheld:
             if hashlib.sha256(file).digest() != digest:
                 sys.exit(f"handheld {self.number} put together the wrong file")
             Handheld.checked_blocks = self.blocks
+
+        header = struct.pack(">H", self.number) + digest[:8]
+        if self.sends_lists and len(self.missing) <= MAX_LISTED:
+            return b"L" + header + struct.pack(f">{len(self.missing)}H", *sorted(self.missing))
         held = (1 << len(self.blocks)) - 1 - sum(1 << n for n in self.missing)
-        held_set = held.to_bytes((held.bit_length() + 7) // 8, "little")
-        return b"R" + struct.pack(">H", self.number) + digest[:8] + held_set
+        return b"R" + header + held.to_bytes((held.bit_length() + 7) // 8, "little")
 
 
 def run(server, handhelds, gets_through):
@@ -112,6 +120,7 @@ def main():
     parser.add_argument("roster")
     parser.add_argument("--loss", type=float, default=0.1, help="the share of packets that's lost")
     parser.add_argument("--heard", help="start each handheld with this file, less that share")
+    parser.add_argument("--lists", action="store_true", help="send lists where they fit")
     options = parser.parse_args()
 
     rng = random.Random(1)
@@ -131,7 +140,11 @@ def main():
             ]
     with open(options.roster, newline="", encoding="utf-8-sig") as file:
         handhelds = [
-            Handheld(int(row["handheld"]), [block if gets_through() else None for block in blocks])
+            Handheld(
+                int(row["handheld"]),
+                [block if gets_through() else None for block in blocks],
+                options.lists,
+            )
             for row in csv.DictReader(file)
         ]
 
@@ -142,6 +155,8 @@ def main():
     run(server, handhelds, gets_through)
     repairs, saved = struct.unpack_from(">QQ", server.ask(b"S"), 1)
     print(f"{len(handhelds)} handhelds have the file: {repairs} repairs, {saved} transmissions saved")
+    if options.lists:
+        print(f"they sent {server.requests[b'R']} reports and {server.requests[b'L']} lists")
 
 
 if __name__ == "__main__":

@@ -1,10 +1,6 @@
 #!/bin/sh
 # Loads handhelds from the built server over real sockets, up to the largest sizes that it allows.
-set -e
-repeater="$(dirname "$0")/../demo/repeater.py"
-export REPEATER_KEY="a secret for this test"
-server=
-trap '[ -z "$server" ] || kill "$server"' EXIT
+. "$(dirname "$0")/helpers.sh"
 
 # morning CARRIERS BYTES [OPTIONS FOR THE REPEATER]
 morning() {
@@ -16,16 +12,9 @@ morning() {
     echo "$id,Carrier $id,2027-01-07T04:$((59 - id % 50)):00Z" >> roster.csv
   done
 
-  : > output
-  "$PROGRAM" --listen "127.0.0.1:$PORT" --roster roster.csv --file addresses > output &
-  server=$!
-  for _ in $(seq 300); do grep -q listening output && break; sleep 0.1; done
-
-  # The repeater fails if any handheld puts together the wrong file.
-  timeout 300 python3 "$repeater" "127.0.0.1:$PORT" roster.csv "$@"
-  kill "$server"
-  wait "$server"
-  server=
+  start_server
+  run_repeater "$@"
+  stop_server
   tail -n 1 output | grep "^$carriers of $carriers loaded"
 }
 
