@@ -40,3 +40,15 @@ rm addresses; echo other > addresses
 hang_up 0
 run_repeater --heard first
 stop_server
+
+# A stop may cut the check short, which doesn't make it a change. It takes a few milliseconds, so
+# the pauses vary.
+cp first addresses
+for pause in 0 0 0 0.001 0.001 0.002 0.004 0.008; do
+  start_server
+  kill -HUP "$server"
+  [ "$pause" = 0 ] || sleep "$pause"
+  stop_server
+  await 0 "^$changed$"
+  tail -n 1 output | grep -x "0 of 1 loaded, repairs sent: 0, transmissions saved: 0"
+done

@@ -1,5 +1,6 @@
 #!/usr/bin/env python3
 """Leaves the built server's output unread while warnings fall due, and then reads it again."""
+import contextlib
 import hashlib
 import itertools
 import os
@@ -23,9 +24,9 @@ FILE = bytes(5 * 1024)
 
 
 class Morning:
-    """Serves five blocks to 1,024 carriers. Those in `soon` become at risk after 4 seconds."""
+    """Serves five blocks to 1,024 carriers. By default, those `soon` are at risk after 4 s."""
 
-    def __init__(self, ends, soon):
+    def __init__(self, ends, soon, seconds_left=604):
         self.reader, writer = ends
         self.output = b""
         self.started = time.time()
@@ -35,7 +36,7 @@ class Morning:
         with open(f"{folder}/roster.csv", "w") as file:
             print("handheld,name,leaves", file=file)
             for n in range(1024):
-                leaves = self.started + (604 if n in soon else 7200)
+                leaves = self.started + (seconds_left if n in soon else 7200)
                 when = datetime.fromtimestamp(leaves, timezone.utc).isoformat()
                 print(f"{n},{name_of(n)},{when}", file=file)
 
@@ -71,6 +72,14 @@ class Morning:
             if select.select([self.reader], [], [], left)[0]:
                 self.output += os.read(self.reader, 65536)
 
+    def read_to_end(self):
+        # Once the other end of a terminal is closed, reading it fails.
+        with contextlib.suppress(OSError):
+            while select.select([self.reader], [], [], 30)[0]:
+                if not (chunk := os.read(self.reader, 65536)):
+                    return
+                self.output += chunk
+
     def report(self, n, held):
         tag = hashlib.sha256(FILE).digest()[:8]
         self.server.ask(b"R" + n.to_bytes(2, "big") + tag + bytes([held]))
@@ -105,9 +114,12 @@ def name_of(n):
     return "Ann" if n == 1 else f"Carrier-{n}"
 
 
-def warning_for(n, standing="unheard"):
-    who = f"handheld {n} ({name_of(n)})"
-    return f"at risk: {who} has confirmed 0 of 5 blocks, 10 min left, {standing}"
+def line_for(n):
+    return f"handheld {n} ({name_of(n)}) has confirmed 0 of 5 blocks"
+
+
+def warning_for(n, standing="unheard", minutes=10):
+    return f"at risk: {line_for(n)}, {minutes} min left, {standing}"
 
 
 def a_warning_comes_after_a_list_has_filled_the_pipe():
@@ -150,12 +162,26 @@ def unread_output_holds_nothing_up_for_longer(make_output):
         assert morning.process.wait(timeout=8) == 101
 
 
+def a_stop_finishes_the_warnings_that_filled_a_terminal():
+    with Morning(terminal(), soon=range(1024), seconds_left=300) as morning:
+        morning.wait_until(3)
+        morning.process.terminate()
+        time.sleep(0.5)
+        morning.read_to_end()
+        assert morning.output.decode().splitlines() == [
+            *[warning_for(n, minutes=5) for n in range(1024)],
+            *[line_for(n) for n in range(1024)],
+            "0 of 1024 loaded, repairs sent: 0, transmissions saved: 0",
+        ]
+
+
 TOTALS = r"\d+ of 1024 loaded, repairs sent: 0, transmissions saved: 0"
 WHO = r"handheld \d+ \(\S+\) (is loaded|has confirmed 0 of 5 blocks)"
 WHOLE_LINE = rf"{TOTALS}|{WHO}; {TOTALS}|(at risk: )?{WHO}, \d+ min left, (unheard|answering)"
 
 outputs = [os.pipe, terminal, connection]
 checks = [(a_warning_comes_after_a_list_has_filled_the_pipe,)]
+checks += [(a_stop_finishes_the_warnings_that_filled_a_terminal,)]
 checks += itertools.product([everyone_at_risk_is_warned_of_once], outputs, [0, 6], [False, True])
 checks += itertools.product([unread_output_holds_nothing_up_for_longer], outputs)
 with ThreadPoolExecutor(len(checks)) as pool:
