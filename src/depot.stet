@@ -6,13 +6,7 @@ import ./handheld { Handheld }
 import ./repair { Repair }
 import ./roster { Carrier, HandheldId }
 import ./savings { Ledger }
-
-// Everyone who isn't loaded is polled at least this often. Reports take air time, but they show
-// what was lost, and a block can't be combined freely until it's confirmed.
-const repairs_per_roll_call = 64
-
-// While any handheld is overdue, there's a poll this often, as the last may only have been lost.
-const repairs_per_reminder = 8
+import ./schedule { Schedule, awaits_report }
 
 // A handheld gives way when it has had this many more setbacks than another that's waiting.
 const setbacks_until_giving_way = 3
@@ -29,19 +23,10 @@ pub type Depot {
   pub readonly handhelds: List<Handheld>,
   pub readonly repairs_sent: u64 = 0,
   pub readonly ledger: Ledger,
-
-  repairs_since_poll: Size = 0,
-  repairs_until_roll_call: Size = 0,
-  served_since_roll_call: BitSet = BitSet.new(),
-
-  // A number has joined the roster since the last roll call.
-  has_newcomer: Bool = false,
+  schedule: Schedule = Schedule(),
 }
   claim every handheld in @handhelds { handheld.block_count == @block_count }
   claim @ledger.block_count == @block_count
-  claim @repairs_until_roll_call <= 64
-  claim if @repairs_until_roll_call == 64 { @served_since_roll_call.is_empty() }
-  claim if @has_newcomer { @repairs_until_roll_call == 0 }
   claim every method { @block_count == old @block_count }
 
   // A number names one handheld at most.
@@ -85,7 +70,7 @@ pub fn Depot.new(carriers: [Carrier], block_count: BlockCount) -> Depot {
 pub spec fn Depot.carries_on_from(self, before: Depot) -> Bool {
   @repairs_sent == before.repairs_sent
     and identical(@ledger, before.ledger)
-    and identical(@served_since_roll_call, before.served_since_roll_call)
+    and identical(@schedule.served_since_roll_call, before.schedule.served_since_roll_call)
     and every handheld in @handhelds {
       (before.lists(handheld.id()) or handheld.is_new()) and every was in before.handhelds {
         if was.id() == handheld.id() { handheld.has_record_of(was) }
@@ -99,16 +84,15 @@ pub fn Depot.change_roster(edit self, carriers: [Carrier]) {
   claim @serves(carriers) and @carries_on_from(old self)
 
   // A number that's added calls for a roll call. Otherwise the polls come as they would have.
-  claim @repairs_since_poll == old @repairs_since_poll
+  claim @schedule.repairs_since_poll == old @schedule.repairs_since_poll
   claim if every carrier in carriers { (old self).lists(carrier.handheld) } {
-    @has_newcomer == old @has_newcomer and @repairs_until_roll_call == old @repairs_until_roll_call
+    identical(@schedule, old @schedule)
   } else {
-    @has_newcomer
+    @schedule.has_newcomer
   }
 
   if carriers.any(carrier => @handheld_with(carrier.handheld) is none) {
-    @repairs_until_roll_call = 0
-    @has_newcomer = true
+    @schedule.record_newcomer()
   }
 
   var handhelds = carriers.map(carrier => @handheld_for(carrier))
@@ -152,10 +136,7 @@ pub spec fn Depot.differs_only_at(self, was: Depot, id: Int) -> Bool {
   @block_count == was.block_count
     and @repairs_sent == was.repairs_sent
     and identical(@ledger, was.ledger)
-    and @repairs_since_poll == was.repairs_since_poll
-    and @repairs_until_roll_call == was.repairs_until_roll_call
-    and identical(@served_since_roll_call, was.served_since_roll_call)
-    and @has_newcomer == was.has_newcomer
+    and identical(@schedule, was.schedule)
     and @handhelds.size == was.handhelds.size
     and every i, before in was.handhelds {
       identical(@handhelds[i].carrier, before.carrier)
@@ -271,29 +252,12 @@ pub spec fn Depot.is_stuck_behind(self, handheld: Handheld) -> Bool {
   }
 }
 
-// Whether a handheld that's answering has been sent all that it said it lacks.
-pub spec fn Depot.awaits_report(self) -> Bool {
-  any handheld in @handhelds { handheld.is_answering() and handheld.wanted.is_empty() }
-}
-
-// Whether 8 repairs have gone by since the last poll, and a handheld is overdue.
-pub spec fn Depot.owes_reminder(self) -> Bool {
-  @repairs_since_poll >= 8 and any handheld in @handhelds { handheld.is_overdue() }
-}
-
-// Whether a poll is due that isn't a roll call. A reminder becomes the roll call if that's due too,
-// and nothing goes ahead of a newcomer's.
-pub spec fn Depot.needs_short_poll(self) -> Bool {
-  not @has_newcomer
-    and if @owes_reminder() { @repairs_until_roll_call > 0 } else { @awaits_report() }
-}
-
 // Whether no poll is due, and either the first to leave is answering, or somebody else is and none
 // of those has been sent anything since it reported.
 pub spec fn Depot.is_ready_for_repair(self, now: Moment) -> Bool {
-  @repairs_until_roll_call > 0
-    and not @awaits_report()
-    and not @owes_reminder()
+  @schedule.repairs_until_roll_call > 0
+    and not awaits_report(@handhelds)
+    and not @schedule.owes_reminder(@handhelds)
     and (@is_first_answering(now) or @are_others_ready())
 }
 
@@ -373,7 +337,7 @@ pub fn Depot.next(edit self, now: Moment) -> Transmission {
 
   // However it has fared, a handheld that answers a roll call is left out of the next repair only
   // if there's no room for it.
-  claim if result is :repair(sent) and old @repairs_until_roll_call == 64 {
+  claim if result is :repair(sent) and old @schedule.repairs_until_roll_call == 64 {
     every handheld in old @handhelds {
       if handheld.is_answering() and handheld.is_up_to_date() {
         sent.meant_for.has(handheld.id()) or (old self).has_no_room_for(handheld, sent)
@@ -408,6 +372,8 @@ pub fn Depot.next(edit self, now: Moment) -> Transmission {
   // It does send a repair whenever nothing calls for a poll, even if the first to leave is quiet.
   claim if (old self).is_ready_for_repair(now) { result is :repair(_) }
 
+  spec is_short_poll = (old @schedule).needs_short_poll(old @handhelds)
+
   // A poll asks only handhelds that aren't loaded. A roll call asks them all, and any other asks
   // those that are overdue or will get nothing more until they're heard.
   claim if result is :poll(asked) {
@@ -415,7 +381,7 @@ pub fn Depot.next(edit self, now: Moment) -> Transmission {
       asked.has(id) == any handheld in old @handhelds {
         handheld.id() == id
           and not handheld.is_loaded()
-          and (not (old self).needs_short_poll()
+          and (not is_short_poll
             or handheld.is_overdue()
             or not handheld.has_checked_in()
             or handheld.wanted.is_empty())
@@ -429,50 +395,41 @@ pub fn Depot.next(edit self, now: Moment) -> Transmission {
   }
 
   // No more than 8 repairs in a row pass an overdue handheld by.
-  claim if (old self).awaits_report() or (old self).owes_reminder() { result is :poll(_) }
-  claim @repairs_since_poll == if result is :repair(_) { old @repairs_since_poll + 1 } else { 0 }
+  claim if awaits_report(old @handhelds) or (old @schedule).owes_reminder(old @handhelds) {
+    result is :poll(_)
+  }
+
+  claim @schedule.repairs_since_poll
+    == if result is :repair(_) { old @schedule.repairs_since_poll + 1 } else { 0 }
 
   // The first packet after a number has been added is a roll call.
-  claim if old @has_newcomer {
+  claim if old @schedule.has_newcomer {
     result is :poll(asked)
       and every handheld in old @handhelds { asked.has(handheld.id()) != handheld.is_loaded() }
   }
 
-  claim not @has_newcomer
+  claim not @schedule.has_newcomer
 
   // A roll call comes after 64 repairs at most, and nothing but a roll call puts it off.
-  claim @repairs_until_roll_call == match result {
-    :repair(_) => old @repairs_until_roll_call - 1
-    :poll(_) => if (old self).needs_short_poll() { old @repairs_until_roll_call } else { 64 }
+  claim @schedule.repairs_until_roll_call == match result {
+    :repair(_) => old @schedule.repairs_until_roll_call - 1
+    :poll(_) => if is_short_poll { old @schedule.repairs_until_roll_call } else { 64 }
   }
 
-  if @is_short_poll_due() {
+  if @schedule.is_short_poll_due(@handhelds) {
+    @schedule.record_short_poll()
     return @poll(@ids_where(handheld => handheld.belongs_in_every_poll()))
   }
 
-  if @repairs_until_roll_call > 0
+  if not @schedule.is_roll_call_due()
       and repair.plan(@audience(now), @block_count, @lot(now)) is some(planned) {
     proof @blames_earlier(@audience(now), planned)
     @record_repair(planned)
     return :repair(planned)
   }
 
-  @has_newcomer = false
-  @served_since_roll_call.clear()
-  @repairs_until_roll_call = repairs_per_roll_call
+  @schedule.record_roll_call()
   @poll(@ids_where(handheld => not handheld.is_loaded()))
-}
-
-fn Depot.is_short_poll_due(self) -> Bool {
-  claim result == @needs_short_poll()
-
-  if @has_newcomer { return false }
-  if @repairs_since_poll >= repairs_per_reminder
-      and @handhelds.any(handheld => handheld.is_overdue()) {
-    return @repairs_until_roll_call > 0
-  }
-
-  @handhelds.any(handheld => handheld.owes_report())
 }
 
 fn Depot.is_stuck(self) -> Bool {
@@ -544,12 +501,10 @@ proof fn Depot.blames_earlier(self, audience: [read Handheld], sent: Repair) {
 
 fn Depot.poll(edit self, take asked: BitSet) -> Transmission {
   claim result is :poll(polled) and identical(polled, asked)
-  claim @repairs_since_poll == 0
   claim every i, was in old @handhelds {
     if asked.has(was.id()) { @handhelds[i].was_polled(was) } else { identical(@handhelds[i], was) }
   }
 
-  @repairs_since_poll = 0
   for edit handheld in @handhelds {
     if asked.has(handheld.id()) { handheld.record_poll() }
   }
@@ -633,19 +588,19 @@ fn Depot.audience(self, now: Moment) -> List<read Handheld> {
 // It has to have reported since its last repair, or it could keep blocks out of one that it has no
 // use for.
 fn Depot.owes_turn_to(self, handheld: Handheld) -> Bool {
-  @repairs_until_roll_call > repairs_kept_clear
-    and not @served_since_roll_call.has(handheld.id())
+  @schedule.repairs_until_roll_call > repairs_kept_clear
+    and not @schedule.served_since_roll_call.has(handheld.id())
     and not handheld.has_been_tried
 }
 
 fn Depot.record_repair(edit self, sent: Repair) {
-  proved require @repairs_until_roll_call > 0
+  proved require @schedule.repairs_until_roll_call > 0
   proved require every handheld in @handhelds {
     if sent.meant_for.has(handheld.id()) { handheld.gaps_in(sent.blocks) == 1 }
   }
 
-  claim @repairs_until_roll_call == old @repairs_until_roll_call - 1
-  claim @repairs_since_poll == old @repairs_since_poll + 1
+  claim @schedule.repairs_until_roll_call == old @schedule.repairs_until_roll_call - 1
+  claim @schedule.repairs_since_poll == old @schedule.repairs_since_poll + 1
   claim @repairs_sent == old @repairs_sent + 1
   claim @ledger.has_added(sent, old @handhelds, old @ledger)
   claim every i, was in old @handhelds {
@@ -656,9 +611,7 @@ fn Depot.record_repair(edit self, sent: Repair) {
     }
   }
 
-  @repairs_since_poll += 1
-  @repairs_until_roll_call -= 1
-  @served_since_roll_call.add_all(sent.meant_for)
+  @schedule.record_repair(sent.meant_for)
   @repairs_sent += 1
   @ledger.record(sent, @handhelds)
   for edit handheld in @handhelds {
