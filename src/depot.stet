@@ -1,22 +1,12 @@
 // The state of one morning's loading, and the choice of what to transmit next.
 import bitset { BitSet }
-import random
+import ./audience { Audience, is_first_answering, is_first_at, is_stuck_behind, keeps_failing }
 import ./delivery { BlockCount }
-import ./handheld { Handheld }
+import ./handheld { Handheld, is_in_leaving_order }
 import ./repair { Repair }
 import ./roster { Carrier, HandheldId }
 import ./savings { Ledger }
 import ./schedule { Schedule, awaits_report }
-
-// A handheld gives way when it has had this many more setbacks than another that's waiting.
-const setbacks_until_giving_way = 3
-
-// It still gets one turn among the first repairs after a roll call, since it may only have been
-// unlucky. The rest are kept clear, or a crowd of faulty handhelds could take every one.
-const repairs_kept_clear = 32
-
-// The depot is stuck once every handheld that's answering has had this many setbacks.
-const setbacks_until_stuck = 3
 
 pub type Depot {
   pub readonly block_count: BlockCount,
@@ -33,9 +23,7 @@ pub type Depot {
   claim @handhelds.all_distinct(handheld => handheld.id())
 
   // The handhelds are in the order that their carriers leave.
-  claim every i in 0..@handhelds.size {
-    every j in i..@handhelds.size { @handhelds[i].carrier.leaves <= @handhelds[j].carrier.leaves }
-  }
+  claim is_in_leaving_order(@handhelds)
 
 // A poll describes the file, and asks some of the handhelds to report.
 pub type Transmission = poll(asked: BitSet) | repair(Repair)
@@ -234,44 +222,13 @@ pub spec fn Depot.has_no_room_for(self, handheld: Handheld, sent: Repair) -> Boo
     }
 }
 
-// Whether it has three more setbacks than another that's answering, apart from the first to leave.
-pub spec fn Depot.finds_failing(self, handheld: Handheld, now: Moment) -> Bool {
-  any at, other in @handhelds {
-    other.is_answering()
-      and other.setbacks() + 3 <= handheld.setbacks()
-      and any earlier in @handhelds[..at] { earlier.is_in_line(now) }
-  }
-}
-
-// Whether the depot is stuck, and another handheld that leaves no sooner than this one is stalled.
-pub spec fn Depot.is_stuck_behind(self, handheld: Handheld) -> Bool {
-  @is_stuck() and any later in @handhelds {
-    later.is_stalled()
-      and later.id() != handheld.id()
-      and handheld.carrier.leaves <= later.carrier.leaves
-  }
-}
-
 // Whether no poll is due, and either the first to leave is answering, or somebody else is and none
 // of those has been sent anything since it reported.
 pub spec fn Depot.is_ready_for_repair(self, now: Moment) -> Bool {
   @schedule.repairs_until_roll_call > 0
     and not awaits_report(@handhelds)
     and not @schedule.owes_reminder(@handhelds)
-    and (@is_first_answering(now) or @are_others_ready())
-}
-
-// Whether the handheld at this position is the first in line.
-pub spec fn Depot.is_first_at(self, at: Int, now: Moment) -> Bool {
-  0 <= at < @handhelds.size
-    and @handhelds[at].is_in_line(now)
-    and every earlier in @handhelds[..at] { not earlier.is_in_line(now) }
-}
-
-spec fn Depot.is_first_answering(self, now: Moment) -> Bool {
-  any at, first in @handhelds {
-    first.is_answering() and every earlier in @handhelds[..at] { not earlier.is_in_line(now) }
-  }
+    and (is_first_answering(@handhelds, now) or @are_others_ready())
 }
 
 spec fn Depot.are_others_ready(self) -> Bool {
@@ -317,7 +274,7 @@ pub fn Depot.next(edit self, now: Moment) -> Transmission {
   // If that one wants a block, it gets one that it wants.
   claim if result is :repair(sent) {
     every at, first in old @handhelds {
-      if (old self).is_first_at(at, now) and not first.wanted.is_empty() {
+      if is_first_at(old @handhelds, at, now) and not first.wanted.is_empty() {
         any block in sent.blocks { first.wanted.has(block) }
       }
     }
@@ -328,8 +285,8 @@ pub fn Depot.next(edit self, now: Moment) -> Transmission {
   claim if result is :repair(sent) {
     every handheld in old @handhelds {
       if handheld.is_answering()
-          and not (old self).finds_failing(handheld, now)
-          and not (old self).is_stuck_behind(handheld) {
+          and not keeps_failing(handheld, old @handhelds, now)
+          and not is_stuck_behind(handheld, old @handhelds) {
         sent.meant_for.has(handheld.id()) or (old self).has_no_room_for(handheld, sent)
       }
     }
@@ -421,51 +378,17 @@ pub fn Depot.next(edit self, now: Moment) -> Transmission {
     return @poll(@ids_where(handheld => handheld.belongs_in_every_poll()))
   }
 
-  if not @schedule.is_roll_call_due()
-      and repair.plan(@audience(now), @block_count, @lot(now)) is some(planned) {
-    proof @blames_earlier(@audience(now), planned)
-    @record_repair(planned)
-    return :repair(planned)
+  if not @schedule.is_roll_call_due() {
+    audience = Audience(@handhelds, @schedule, @repairs_sent, now)
+    if repair.plan(audience.members, @block_count, audience.lot) is some(planned) {
+      proof @blames_earlier(audience.members, planned)
+      @record_repair(planned)
+      return :repair(planned)
+    }
   }
 
   @schedule.record_roll_call()
   @poll(@ids_where(handheld => not handheld.is_loaded()))
-}
-
-fn Depot.is_stuck(self) -> Bool {
-  claim result == every handheld in @handhelds {
-    if handheld.is_answering() { handheld.setbacks() >= 3 }
-  }
-
-  @handhelds.all(
-    handheld => not handheld.is_answering() or handheld.setbacks() >= setbacks_until_stuck
-  )
-}
-
-// Faulty handhelds never finish, so when only failing ones are left, the repairs settle into a
-// round. A working one's turn in it may fall on just the repair that it always misses, and any
-// fixed change to the round would only make another. So while one behind the first is stalled, half
-// of the repairs are planned by lot. Returns the seed if the next one is.
-fn Depot.lot(self, now: Moment) -> u32? {
-  claim if result is not none { @is_stuck() }
-
-  if not @is_stuck() { return none }
-  first = try @handhelds.find_where(handheld => handheld.is_in_line(now))
-  if not @handhelds[first + 1..].any(other => other.is_stalled()) { return none }
-  var rng = random.new(@repairs_sent)
-  if rng.below(2) == 0 { u32(rng.below(1 << 32)) } else { none }
-}
-
-// The position of the stalled handheld that the lot falls on.
-fn draw_stalled(handhelds: [Handheld], lot: u32) -> Size? {
-  claim if result is some(at) { at < handhelds.size and handhelds[at].is_stalled() }
-
-  var stalled = List<Size>()
-  for at, handheld in handhelds {
-    if handheld.is_stalled() { stalled.push(at) }
-  }
-
-  if stalled.is_empty() { none } else { stalled[Int(lot) % stalled.size] }
 }
 
 // The planner sees only its audience, in which those who are earlier leave no later.
@@ -510,87 +433,6 @@ fn Depot.poll(edit self, take asked: BitSet) -> Transmission {
   }
 
   :poll(asked)
-}
-
-// The handhelds that the next repair is planned for. The first in line is always there. Others are
-// left out if they're quiet, or keep failing and aren't owed a turn, since gaps that never close
-// could keep the blocks that the rest need out of every repair. In a repair that's planned by lot,
-// those that give way are instead the ones ahead of the handheld that's drawn.
-fn Depot.audience(self, now: Moment) -> List<read Handheld> {
-  claim every member in result {
-    member.is_in_line(now) and any handheld in @handhelds { identical(handheld, member) }
-  }
-
-  claim every handheld in @handhelds {
-    if handheld.is_in_line(now) {
-      result.size > 0 and result[0].carrier.leaves <= handheld.carrier.leaves
-    }
-  }
-
-  claim every at, first in @handhelds {
-    if @is_first_at(at, now) { result.size > 0 and identical(result[0], first) }
-  }
-
-  claim if @is_first_answering(now) { result.size > 0 and result[0].is_answering() }
-  claim every at in 1..result.size { result[at].is_answering() }
-  claim every i in 0..result.size {
-    every j in i..result.size { result[i].carrier.leaves <= result[j].carrier.leaves }
-  }
-
-  claim every handheld in @handhelds {
-    if handheld.is_answering()
-        and (not (@finds_failing(handheld, now) or @is_stuck_behind(handheld))
-          or @owes_turn_to(handheld)) {
-      any member in result { identical(member, handheld) }
-    }
-  }
-
-  claim if any handheld in @handhelds { handheld.is_answering() } {
-    result.size > 1 or (result.size == 1 and result[0].is_answering())
-  }
-
-  var audience = List<read Handheld>()
-  first = @handhelds.find_where(handheld => handheld.is_in_line(now)) else return audience
-  audience.push(@handhelds[first])
-
-  others = @handhelds[first + 1..]
-  fewest_setbacks = others
-      .filter_map(other => if other.is_answering() { other.setbacks() } else { none })
-      .min()
-    else return audience
-  drawn = if @lot(now) is some(lot) { draw_stalled(others, lot) } else { none }
-  prove if drawn is some(place) {
-    every passed in others[..place] { @is_stuck_behind(passed) }
-  }
-
-  for at, other in others {
-    // The one that's drawn, or else has the fewest setbacks, never gives way. So somebody besides
-    // the first is served.
-    invariant audience.size > 1
-      or if drawn is some(place) {
-        at <= place
-      } else {
-        every done in others[..at] { not done.is_answering() or done.setbacks() > fewest_setbacks }
-      }
-
-    gives_way = if drawn is some(place) {
-      at < place
-    } else {
-      other.setbacks() >= fewest_setbacks + setbacks_until_giving_way
-    }
-
-    if other.is_answering() and (not gives_way or @owes_turn_to(other)) { audience.push(other) }
-  }
-
-  audience
-}
-
-// It has to have reported since its last repair, or it could keep blocks out of one that it has no
-// use for.
-fn Depot.owes_turn_to(self, handheld: Handheld) -> Bool {
-  @schedule.repairs_until_roll_call > repairs_kept_clear
-    and not @schedule.served_since_roll_call.has(handheld.id())
-    and not handheld.has_been_tried
 }
 
 fn Depot.record_repair(edit self, sent: Repair) {

@@ -114,6 +114,12 @@ pub fn Handheld.belongs_in_every_poll(self) -> Bool {
   not @is_loaded() and (not @has_checked_in() or @wanted.is_empty() or @is_overdue())
 }
 
+pub spec fn is_in_leaving_order(handhelds: [Handheld]) -> Bool {
+  every i in 0..handhelds.size {
+    every j in i..handhelds.size { handhelds[i].carrier.leaves <= handhelds[j].carrier.leaves }
+  }
+}
+
 // How many of these blocks it hasn't confirmed.
 pub spec fn Handheld.gaps_in(self, blocks: [Size]) -> Int {
   blocks.count(block => @missing.has(block))
