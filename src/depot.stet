@@ -1,6 +1,8 @@
 // The state of one morning's loading, and the choice of what to transmit next.
 import bitset { BitSet }
-import ./audience { Audience, is_first_answering, is_first_at, is_stuck_behind, keeps_failing }
+import ./audience {
+  Audience, is_by_lot, is_first_answering, is_first_at, is_stuck_behind, keeps_failing,
+}
 import ./delivery { BlockCount }
 import ./handheld { Handheld, is_in_leaving_order }
 import ./repair { Repair }
@@ -280,13 +282,21 @@ pub fn Depot.next(edit self, now: Moment) -> Transmission {
     }
   }
 
-  // A later carrier never keeps a handheld out of a repair, unless it's quiet or keeps failing, or
-  // everyone does.
+  // The planner gets a lot for just the repairs that the next claim takes to be planned by lot.
+  spec by_lot = is_by_lot(old @handhelds, old @repairs_sent, now)
+  claim before repair.plan(_, _, lot) { (lot is not none) == by_lot }
+
+  // A later carrier never keeps a handheld out of a repair, unless it's quiet or keeps failing. In
+  // one that's planned by lot, it may give way only to a later one that's stalled.
   claim if result is :repair(sent) {
     every handheld in old @handhelds {
-      if handheld.is_answering()
-          and not keeps_failing(handheld, old @handhelds, now)
-          and not is_stuck_behind(handheld, old @handhelds) {
+      may_give_way = if by_lot {
+        is_stuck_behind(handheld, old @handhelds)
+      } else {
+        keeps_failing(handheld, old @handhelds, now)
+      }
+
+      if handheld.is_answering() and not may_give_way {
         sent.meant_for.has(handheld.id()) or (old self).has_no_room_for(handheld, sent)
       }
     }
