@@ -133,52 +133,41 @@ fn Draft.choose(
     result is some(chosen) and @leaves_nobody_out(chosen, audience, turn)
   }
 
-  lot = @lot else return @best_of(choices, audience, turn, demand)
-  var rng = random.new(i128(lot) + turn)
-  blocks = choices.list()
-  if blocks.is_empty() { none } else { blocks[rng.below(blocks.size)] }
-}
-
-// The choice that does the most for the later handhelds.
-fn Draft.best_of(
-  self,
-  choices: BitSet,
-  audience: [read Handheld],
-  turn: Size,
-  demand: [Int],
-) -> Size? {
-  proved require turn < audience.size and @counts_gaps(audience)
-  proved require every block: Int {
-    if choices.has(block) { block < demand.size }
-  }
-
-  claim if result is some(block) { choices.has(block) } else { choices.is_empty() }
-  claim if any block: Int {
-    choices.has(block) and @leaves_nobody_out(block, audience, turn)
-  } {
-    result is some(chosen) and @leaves_nobody_out(chosen, audience, turn)
-  }
-
   if choices.is_empty() { return none }
-  var best = @harmless_if_any(choices, audience, turn)
-  spec at_first = best
-  var taken = copy @ruled_out
-  taken.add_all(audience[turn].missing)
+  if @lot is some(lot) {
+    var rng = random.new(i128(lot) + turn)
+    blocks = choices.list()
+    return blocks[rng.below(blocks.size)]
+  }
 
   // Demand only breaks ties, or a crowd of later handhelds could outvote an earlier one.
-  for at in turn + 1..audience.size {
-    invariant not best.is_empty() and at_first.has_all(best)
+  best = @keeping_sooner_in(@harmless_if_any(choices, audience, turn), audience, turn)
+  best.list().max_by(block => demand[block])
+}
 
+// Narrows the choices to those that keep each later handheld in, as far as the sooner ones allow.
+fn Draft.keeping_sooner_in(
+  self,
+  take choices: BitSet,
+  audience: [read Handheld],
+  turn: Size,
+) -> BitSet {
+  proved require turn < audience.size and @counts_gaps(audience) and not choices.is_empty()
+  claim not result.is_empty() and (old choices).has_all(result)
+
+  var taken = copy @ruled_out
+  taken.add_all(audience[turn].missing)
+  for at in turn + 1..audience.size {
     later = audience[at]
-    if @gaps[at] == 1 and not later.missing.has_all(best) {
-      best.remove_all(later.missing)
-    } else if @gaps[at] == 0 and taken.has_all(later.wanted) and later.wanted.has_any(best) {
+    if @gaps[at] == 1 and not later.missing.has_all(choices) {
+      choices.remove_all(later.missing)
+    } else if @gaps[at] == 0 and taken.has_all(later.wanted) and later.wanted.has_any(choices) {
       // It will have nothing to add, so this block is its only way in.
-      best.retain_all(later.wanted)
+      choices.retain_all(later.wanted)
     }
   }
 
-  best.list().max_by(block => demand[block])
+  choices
 }
 
 // A handheld that lacks none of the draft's blocks adds one that it wants, if there's room for any.
