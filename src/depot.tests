@@ -1,3 +1,5 @@
+import ./helpers { run_of }
+
 // Nobody's time has come yet.
 const start = Moment.epoch()
 
@@ -20,9 +22,12 @@ fn Depot.next_poll(edit self) -> List<Size>? {
   asked.list()
 }
 
-fn Depot.next_blocks(edit self) -> List<Size>? {
-  :repair(sent) = @next(start) else return none
-  sent.blocks
+// A repair's blocks, and the handhelds that it's meant for.
+data Sent { blocks: List<Size>, helped: List<Size> }
+
+fn Depot.next_repair(edit self, now: Moment = start) -> Sent {
+  :repair(sent) = @next(now) else panic("it sent a poll")
+  Sent { blocks: sent.blocks, helped: sent.meant_for.list() }
 }
 
 // Polls a new depot, and has handhelds 1, 2 and so on report that they're missing these blocks.
@@ -58,7 +63,7 @@ test "a handheld that lacks a block when a poll asks nobody reports unasked, and
   var depot = depot_missing([[], []])
   expect depot.next_poll() == []
   depot.report_missing(2, [3])
-  expect depot.next_blocks() == [3]
+  expect depot.next_repair().blocks == [3]
 }
 
 test "a report from an unknown handheld, or of a block past the end, is refused" {
@@ -70,40 +75,40 @@ test "a report from an unknown handheld, or of a block past the end, is refused"
 
 test "a block that was sent isn't counted as received, and is sent again if it was lost" {
   var depot = depot_missing([[5]])
-  expect depot.next_blocks() == [5]
+  expect depot.next_repair().blocks == [5]
   expect depot.loaded().is_empty()
   expect depot.next_poll() == [1]
   depot.report_missing(1, [5])
-  expect depot.next_blocks() == [5]
+  expect depot.next_repair().blocks == [5]
 }
 
 test "a block that was sent isn't relied on until it's confirmed" {
   var depot = depot_missing([[0], [0, 2]])
-  expect depot.next_blocks() == [0]
+  expect depot.next_repair().blocks == [0]
   expect depot.next_poll() == [1]
   depot.report_missing(1, [0])
 
   // Handheld 2 may well have block 0 by now, but it hasn't said so.
-  expect depot.next_blocks() == [0]
+  expect depot.next_repair().blocks == [0]
   expect depot.next_poll() == [1]
   depot.report_missing(1, [0])
   depot.report_missing(2, [2])
-  expect depot.next_blocks() == [0, 2]
+  expect depot.next_repair().blocks == [0, 2]
 }
 
 test "a block that goes to two handhelds in separate repairs is worth one plain packet" {
   var depot = depot_missing([[0], [1], [2], []])
-  expect depot.next_blocks() == [0, 1, 2] and depot.transmissions_saved() == 2
+  expect depot.next_repair().blocks == [0, 1, 2] and depot.transmissions_saved() == 2
   for id in 1..=3 { depot.report_missing(id, []) }
 
   depot.report_missing(4, [0])
-  expect depot.next_blocks() == [0] and depot.transmissions_saved() == 1
+  expect depot.next_repair().blocks == [0] and depot.transmissions_saved() == 1
 }
 
 test "a block is worth another plain packet each time that one handheld needs it again" {
   var depot = depot_missing([[0], [1]])
   for times in 1..=3 {
-    expect depot.next_blocks() == [0, 1] and depot.transmissions_saved() == times
+    expect depot.next_repair().blocks == [0, 1] and depot.transmissions_saved() == times
     depot.report_missing(1, [0])
     depot.report_missing(2, [1])
   }
@@ -113,7 +118,7 @@ test "a shortfall in the savings is made up before they rise above 0" {
   var depot = depot_missing([[0], [], []])
   for id in 1..=3 {
     depot.report_missing(id, [0])
-    expect depot.next_blocks() == [0] and depot.transmissions_saved() == 0
+    expect depot.next_repair().blocks == [0] and depot.transmissions_saved() == 0
     depot.report_missing(id, [])
   }
 
@@ -121,7 +126,7 @@ test "a shortfall in the savings is made up before they rise above 0" {
   for pair, saved in [0, 0, 1] {
     depot.report_missing(1, [2 * pair + 1])
     depot.report_missing(2, [2 * pair + 2])
-    expect depot.next_blocks()?.size == 2 and depot.transmissions_saved() == saved
+    expect depot.next_repair().blocks.size == 2 and depot.transmissions_saved() == saved
   }
 }
 
@@ -129,9 +134,9 @@ test "an earlier carrier who checks in late goes to the front" {
   var depot = depot_of(2, 4)
   _ = depot.next(start)
   depot.report_missing(2, [0, 1, 2, 3])
-  expect depot.next_blocks() == [0]
+  expect depot.next_repair().blocks == [0]
   depot.report_missing(1, [3])
-  expect depot.next_blocks() == [3]
+  expect depot.next_repair().blocks == [3]
 }
 
 test "carriers who leave together go in the roster's order" {
@@ -146,7 +151,7 @@ test "everyone who isn't loaded is polled after 64 repairs" {
   depot.report_missing(2, [])
   for block in 0..64 {
     if block > 0 and block % 8 == 0 { expect depot.next_poll() == [3] }
-    expect depot.next_blocks() == [Size(block)]
+    expect depot.next_repair().blocks == [Size(block)]
   }
 
   expect depot.next_poll() == [1, 3]
@@ -154,13 +159,13 @@ test "everyone who isn't loaded is polled after 64 repairs" {
 
 test "a handheld is polled three times before it's taken to be quiet" {
   var depot = depot_missing([[0], [1, 2, 3]])
-  expect depot.next_blocks() == [0, 1]
+  expect depot.next_repair().blocks == [0, 1]
   for _ in 0..3 { expect depot.next_poll() == [1] }
 
   // Its block is still in every repair, and the other carrier is loaded all the same. A block
   // that's only repeated saves nothing.
-  expect depot.next_blocks() == [0, 2]
-  expect depot.next_blocks() == [0, 3]
+  expect depot.next_repair().blocks == [0, 2]
+  expect depot.next_repair().blocks == [0, 3]
   expect depot.transmissions_saved() == 1
   expect depot.next_poll() == [1, 2]
   depot.report_missing(2, [])
@@ -169,46 +174,45 @@ test "a handheld is polled three times before it's taken to be quiet" {
   for _ in 0..10 { expect depot.next_poll() == [1] }
 
   depot.report_missing(1, [0])
-  expect depot.next_blocks() == [0]
+  expect depot.next_repair().blocks == [0]
 }
 
 test "a block that a quiet first carrier needs has to be confirmed by those who share it" {
   var depot = depot_missing([[0], [0, 1]])
-  expect depot.next_blocks() == [0]
+  expect depot.next_repair().blocks == [0]
   for _ in 0..3 { expect depot.next_poll() == [1] }
 
   expect depot.next_poll() == [1, 2]
   depot.report_missing(2, [1])
-  expect depot.next_blocks() == [0, 1]
+  expect depot.next_repair().blocks == [0, 1]
 }
 
 test "a quiet handheld that isn't first doesn't keep blocks apart" {
   var depot = depot_missing([[], [], [0, 1]])
-  expect depot.next_blocks() == [0]
-  expect depot.next_blocks() == [1]
+  expect depot.next_repair().blocks == [0]
+  expect depot.next_repair().blocks == [1]
   for _ in 0..3 { expect depot.next_poll() == [3] }
 
   depot.report_missing(1, [0])
   depot.report_missing(2, [1])
-  :repair(sent) = depot.next(start) else panic("two handhelds are waiting")
-  expect sent.blocks == [0, 1] and sent.meant_for.list() == [1, 2]
+  expect depot.next_repair() == Sent { blocks: [0, 1], helped: [1, 2] }
 }
 
 test "a handheld that signs off gives up its place until it reports again" {
   var depot = depot_missing([[0, 1, 2, 3], [1, 4], [2, 5]])
   depot.sign_off(1)
-  expect depot.next_blocks() == [1, 2]
+  expect depot.next_repair().blocks == [1, 2]
   expect depot.loaded().is_empty()
 
   depot.report_missing(1, [3])
-  expect depot.next_blocks() == [3, 4, 5]
+  expect depot.next_repair().blocks == [3, 4, 5]
 }
 
 test "a signed-off handheld is asked in every poll, unless it's loaded" {
   var depot = depot_missing([[0], [1, 2], [], [3, 4]])
   depot.sign_off(2)
   depot.sign_off(3)
-  expect depot.next_blocks() == [0, 3]
+  expect depot.next_repair().blocks == [0, 3]
 
   // This isn't a roll call, so it leaves out handheld 4, which has more to come.
   expect depot.next_poll() == [1, 2]
@@ -217,45 +221,38 @@ test "a signed-off handheld is asked in every poll, unless it's loaded" {
 test "a handheld that keeps failing gives way to a later one, and then gets its turn back" {
   var depot = depot_missing([[0], [0, 1], [1]])
   for _ in 0..3 {
-    expect depot.next_blocks() == [0]
+    expect depot.next_repair().blocks == [0]
     depot.report_missing(1, [0])
     depot.report_missing(2, [0, 1])
   }
 
-  :repair(sent) = depot.next(start) else panic("three handhelds are waiting")
-  expect sent.blocks == [0, 1] and sent.meant_for.list() == [1, 3]
+  expect depot.next_repair() == Sent { blocks: [0, 1], helped: [1, 3] }
 
   depot.report_missing(1, [0])
   depot.report_missing(3, [])
-  :repair(again) = depot.next(start) else panic("two handhelds are waiting")
-  expect again.blocks == [0] and again.meant_for.list() == [1, 2]
+  expect depot.next_repair() == Sent { blocks: [0], helped: [1, 2] }
 }
 
 // Handhelds 2 and 3 both need block 1. But handheld 1 never gets block 0, so that's in every
 // repair, and block 1 can't go with it while handheld 2 is being served and is missing both.
 fn depot_with_rivals() -> Depot { depot_missing([[0], [0, 1, 2, 3], [1]]) }
 
-// Sends a repair that handheld 1 doesn't get, and returns the handhelds that it's meant for.
-fn Depot.try_repair(edit self) -> List<Size> {
-  :repair(sent) = @next(start) else panic("handheld 1 is waiting")
-  @report_missing(1, [0])
-  sent.meant_for.list()
-}
-
 test "a new block sets a handheld's failed tries back to none" {
   var depot = depot_with_rivals()
   for _ in 0..2 {
-    expect depot.try_repair() == [1, 2]
+    expect depot.next_repair().helped == [1, 2]
+    depot.report_missing(1, [0])
     depot.report_missing(2, [0, 1, 2, 3])
   }
 
   depot.report_missing(2, [0, 1, 2])
   for _ in 0..3 {
-    expect depot.try_repair() == [1, 2]
+    expect depot.next_repair().helped == [1, 2]
+    depot.report_missing(1, [0])
     depot.report_missing(2, [0, 1, 2])
   }
 
-  expect depot.try_repair() == [1, 3]
+  expect depot.next_repair().helped == [1, 3]
 }
 
 test "a report is a failed try only if a repair was meant for it since the report before" {
@@ -263,42 +260,41 @@ test "a report is a failed try only if a repair was meant for it since the repor
   for _ in 0..3 {
     for _ in 0..5 { depot.report_missing(2, [0, 1, 2, 3]) }
 
-    expect depot.try_repair() == [1, 2]
+    expect depot.next_repair().helped == [1, 2]
+    depot.report_missing(1, [0])
   }
 
   depot.report_missing(2, [0, 1, 2, 3])
-  expect depot.try_repair() == [1, 3]
+  expect depot.next_repair().helped == [1, 3]
 }
 
 test "a handheld that loses a block for the third time gives way, though it found it each time" {
   var depot = depot_with_rivals()
   for _ in 0..3 {
-    expect depot.try_repair() == [1, 2]
+    expect depot.next_repair().helped == [1, 2]
+    depot.report_missing(1, [0])
     depot.report_missing(2, [0, 1, 2, 3, 4])
     depot.report_missing(2, [0, 1, 2, 3])
   }
 
-  expect depot.try_repair() == [1, 3]
+  expect depot.next_repair().helped == [1, 3]
+  depot.report_missing(1, [0])
   depot.report_missing(3, [])
-  expect depot.try_repair() == [1, 2]
-}
-
-fn blocks_from(first: Size, count: Size) -> List<Size> {
-  List.filled_by(count, at => Size(first + at))
+  expect depot.next_repair().helped == [1, 2]
 }
 
 // Sends this many packets, which nobody answers, and counts the repairs that have the block.
 fn Depot.times_sent(edit self, block: Size, packets: Size) -> Int {
   var times = 0
   for _ in 0..packets {
-    if @next_blocks() is some(blocks) and blocks.has(block) { times += 1 }
+    if @next(start) is :repair(sent) and sent.blocks.has(block) { times += 1 }
   }
 
   times
 }
 
 test "a handheld that loses three repairs in a row doesn't wait for later carriers to be loaded" {
-  var depot = depot_missing([blocks_from(1, 200), [0], blocks_from(201, 200)], block_count: 401)
+  var depot = depot_missing([run_of(200, from: 1), [0], run_of(200, from: 201)], block_count: 401)
   for _ in 0..3 {
     expect depot.times_sent(block: 0, packets: 1) == 1
     expect depot.next_poll() == [2]
@@ -321,53 +317,42 @@ fn depot_with_setbacks(gaps: [List<Size>], block_count: BlockCount) -> Depot {
   depot
 }
 
-fn Depot.next_helped(edit self) -> List<Size>? {
-  :repair(sent) = @next(start) else return none
-  sent.meant_for.list()
-}
-
 test "of two handhelds that give way, the earlier can't take the later one's turn" {
-  gaps: List<List<Size>> = [blocks_from(0, 5), [0, 1, 5], [5, 6], blocks_from(7, 5)]
+  gaps: List<List<Size>> = [run_of(5), [0, 1, 5], [5, 6], run_of(5, from: 7)]
   var depot = depot_with_setbacks(gaps, block_count: 12)
   depot.report_missing(3, [5])
-  expect depot.next_helped() == [1, 2, 4]
-  expect depot.next_helped() == [1, 3, 4]
+  expect depot.next_repair().helped == [1, 2, 4]
+  expect depot.next_repair().helped == [1, 3, 4]
 }
 
 test "a crowd of faulty handhelds gets turns in just half of the repairs between roll calls" {
   // Each of them shares a block with the first, and keeps block 100 from going with that.
   faulty: List<List<Size>> = List.filled_by(70, block => [Size(block), 100])
-  var depot = depot_with_setbacks([blocks_from(0, 70)] + faulty + [[100]], block_count: 101)
+  var depot = depot_with_setbacks([run_of(70)] + faulty + [[100]], block_count: 101)
   expect depot.times_sent(block: 100, packets: 32) == 0
-  expect depot.next_helped() == [1, 72]
+  expect depot.next_repair().helped == [1, 72]
 }
 
 test "a handheld that gives way gets no turn until it has reported on its last one" {
-  var depot = depot_with_setbacks([blocks_from(2, 99), [0, 1], blocks_from(101, 99)], 200)
-  expect depot.next_helped() == [1, 2, 3]
-  for _ in 1..64 { expect depot.next_helped() == [1, 3] }
+  var depot = depot_with_setbacks([run_of(99, from: 2), [0, 1], run_of(99, from: 101)], 200)
+  expect depot.next_repair().helped == [1, 2, 3]
+  for _ in 1..64 { expect depot.next_repair().helped == [1, 3] }
 
   expect depot.next_poll() == [1, 2, 3]
-  expect depot.next_helped() == [1, 3]
+  expect depot.next_repair().helped == [1, 3]
   depot.report_missing(2, [1])
-  expect depot.next_helped() == [1, 2, 3]
-}
-
-// Sends a repair, and returns its blocks and the handhelds that it's meant for.
-fn Depot.next_repair(edit self) -> Text {
-  :repair(sent) = @next(start) else return "a poll"
-  "{sent.blocks} for {sent.meant_for.list()}"
+  expect depot.next_repair().helped == [1, 2, 3]
 }
 
 test "a later handheld that lacks both blocks doesn't keep them apart, and is loaded afterwards" {
   var depot = depot_missing([[0], [1], [0, 1]], block_count: 2)
-  expect depot.next_repair() == "[0, 1] for [1, 2]"
+  expect depot.next_repair() == Sent { blocks: [0, 1], helped: [1, 2] }
   expect depot.repairs_sent == 1 and depot.transmissions_saved() == 1
   expect depot.next_poll() == [1, 2]
   for id in 1..=2 { depot.report_missing(id, []) }
 
-  expect depot.next_repair() == "[0] for [3]"
-  expect depot.next_repair() == "[1] for [3]"
+  expect depot.next_repair() == Sent { blocks: [0], helped: [3] }
+  expect depot.next_repair() == Sent { blocks: [1], helped: [3] }
   expect depot.next_poll() == [3]
   depot.report_missing(3, [])
   expect depot.next_poll() == [] and depot.loaded().list() == [1, 2, 3]
@@ -376,29 +361,31 @@ test "a later handheld that lacks both blocks doesn't keep them apart, and is lo
 
 test "the savings fall as a handheld that was left out is sent the same blocks" {
   var depot = depot_missing([[0], [1], [2], [3], [0, 1]], block_count: 4)
-  expect depot.next_repair() == "[0, 1, 2, 3] for [1, 2, 3, 4]"
+  expect depot.next_repair() == Sent { blocks: [0, 1, 2, 3], helped: [1, 2, 3, 4] }
   expect depot.transmissions_saved() == 3
   expect depot.next_poll() == [1, 2, 3, 4]
   for id in 1..=4 { depot.report_missing(id, []) }
 
-  expect depot.next_repair() == "[0] for [5]" and depot.transmissions_saved() == 2
-  expect depot.next_repair() == "[1] for [5]" and depot.transmissions_saved() == 1
+  expect depot.next_repair() == Sent { blocks: [0], helped: [5] }
+    and depot.transmissions_saved() == 2
+  expect depot.next_repair() == Sent { blocks: [1], helped: [5] }
+    and depot.transmissions_saved() == 1
   expect depot.next_poll() == [5]
 }
 
 test "a block that leaves nobody out is chosen where there is one" {
   var depot = depot_missing([[0], [1, 2], [0, 1]], block_count: 3)
-  expect depot.next_repair() == "[0, 2] for [1, 2, 3]"
+  expect depot.next_repair() == Sent { blocks: [0, 2], helped: [1, 2, 3] }
   expect depot.next_poll() == [1]
   depot.report_missing(1, [])
-  expect depot.next_repair() == "[1] for [2, 3]"
+  expect depot.next_repair() == Sent { blocks: [1], helped: [2, 3] }
   expect depot.next_poll() == [2, 3]
   expect depot.repairs_sent == 2 and depot.transmissions_saved() == 1
 }
 
 test "being left out of a repair is no setback" {
   var depot = depot_missing([[0], [1], [0, 1]])
-  expect depot.next_helped() == [1, 2]
+  expect depot.next_repair().helped == [1, 2]
   depot.report_missing(2, [1])
   depot.report_missing(3, [0, 1])
   expect depot.handhelds.map(handheld => handheld.setbacks()) == [0, 1, 0]
@@ -432,7 +419,7 @@ test "a first carrier whose first report was lost is helped after 8 repairs" {
   depot.send_repairs(8)
   expect depot.next_poll() == [1]
   depot.report_missing(1, [50])
-  expect depot.next_repair() == "[50] for [1, 2]"
+  expect depot.next_repair() == Sent { blocks: [50], helped: [1, 2] }
 }
 
 test "no poll is sent for a handheld that's signed off, though it has never reported" {
@@ -456,12 +443,12 @@ fn depot_with_second_overdue() -> Depot {
 test "the polls for an overdue handheld count toward its going quiet" {
   var depot = depot_with_second_overdue()
   for _ in 0..2 {
-    for _ in 0..8 { expect depot.next_helped() == [1, 2, 3] }
+    for _ in 0..8 { expect depot.next_repair().helped == [1, 2, 3] }
 
     expect depot.next_poll() == [2]
   }
 
-  for _ in 0..8 { expect depot.next_helped() == [1, 3] }
+  for _ in 0..8 { expect depot.next_repair().helped == [1, 3] }
 
   expect depot.next_poll() == [2]
 }
@@ -478,7 +465,7 @@ test "any poll asks an overdue handheld, and starts the count of 8 repairs again
 
 test "the poll for an overdue handheld is the roll call if that's due, though a report is owed" {
   var depot = depot_with_second_overdue()
-  depot.report_missing(1, blocks_from(0, 64))
+  depot.report_missing(1, run_of(64))
   for _ in 0..7 {
     depot.send_repairs(8)
     expect depot.next_poll() == [2]
@@ -490,28 +477,19 @@ test "the poll for an overdue handheld is the roll call if that's due, though a 
 
 test "a repair can follow five unanswered polls in a row, so the repeater mustn't pause for those" {
   var depot = depot_missing([[0], [0, 1], [1]])
-  expect depot.next_blocks() == [0]
+  expect depot.next_repair().blocks == [0]
   for _ in 0..3 { expect depot.next_poll() == [1] }
 
   for _ in 0..2 { expect depot.next_poll() == [1, 2, 3] }
 
   depot.sign_off(2)
-  expect depot.next_blocks() == [0, 1]
-}
-
-// Sends packets until there's a repair, and returns the handhelds that it's meant for.
-fn Depot.helped_at(edit self, now: Moment) -> List<Size> {
-  for _ in 0..6 {
-    if @next(now) is :repair(sent) { return sent.meant_for.list() }
-  }
-
-  []
+  expect depot.next_repair().blocks == [0, 1]
 }
 
 // Handheld 1 has been sent its one block, and has missed three polls since.
 fn depot_with_first_quiet() -> Depot {
   var depot = depot_missing([[0], [1, 2, 3]])
-  expect depot.next_blocks() == [0, 1]
+  expect depot.next_repair().blocks == [0, 1]
   for _ in 0..3 { expect depot.next_poll() == [1] }
 
   depot
@@ -519,16 +497,20 @@ fn depot_with_first_quiet() -> Depot {
 
 test "a quiet carrier has gone from the moment that their time comes, until they report" {
   var depot = depot_with_first_quiet()
-  expect depot.helped_at(start + 1m - 1us) == [1, 2]
-  expect depot.helped_at(start + 1m) == [2]
+  expect depot.next_repair(start + 1m - 1us).helped == [1, 2]
+  expect depot.next_repair(start + 1m).helped == [2]
   depot.report_missing(1, [0])
-  expect depot.helped_at(start + 1m) == [1]
+
+  // Handheld 2 has been sent all that it lacks by now, and doesn't answer.
+  for _ in 0..3 { expect depot.next_poll() == [2] }
+
+  expect depot.next_repair(start + 1m).helped == [1]
 }
 
 test "a carrier who had gone has their place back if the clock is set back" {
   var depot = depot_with_first_quiet()
-  expect depot.helped_at(start + 1m) == [2]
-  expect depot.helped_at(start) == [1, 2]
+  expect depot.next_repair(start + 1m).helped == [2]
+  expect depot.next_repair().helped == [1, 2]
 }
 
 test "a carrier who has gone is still polled, though nobody else is left" {
@@ -541,20 +523,20 @@ test "a carrier who has gone is still polled, though nobody else is left" {
 
 test "behind a carrier who has gone, the next in line is helped though they're quiet too" {
   var depot = depot_missing([[0], [1], [2, 3, 4]])
-  expect depot.next_blocks() == [0, 1, 2]
+  expect depot.next_repair().blocks == [0, 1, 2]
   for _ in 0..3 { expect depot.next_poll() == [1, 2] }
 
-  expect depot.helped_at(start + 1m) == [2, 3]
-  expect depot.helped_at(start + 2m) == [3]
+  expect depot.next_repair(start + 1m).helped == [2, 3]
+  expect depot.next_repair(start + 2m).helped == [3]
 }
 
 test "behind a carrier who has gone, the next in line doesn't give way" {
   var depot = depot_with_setbacks([[0], [1, 2, 3], [4, 5, 6]], block_count: 8)
-  expect depot.next_helped() == [1, 2, 3]
+  expect depot.next_repair().helped == [1, 2, 3]
   for _ in 0..3 { expect depot.next_poll() == [1] }
 
-  expect depot.helped_at(start) == [1, 3]
-  expect depot.helped_at(start + 1m) == [2, 3]
+  expect depot.next_repair().helped == [1, 3]
+  expect depot.next_repair(start + 1m).helped == [2, 3]
 }
 
 // The carriers leave in this order, a minute apart.
@@ -586,13 +568,13 @@ test "a number that's dropped isn't polled, served or listed, and its requests a
   expect depot.loaded().is_empty()
   expect depot.report(1, BitSet.new()) fails :unknown_handheld
   expect depot.sign_off(3) fails :unknown_handheld
-  expect depot.next_repair() == "[1] for [2]"
+  expect depot.next_repair() == Sent { blocks: [1], helped: [2] }
   expect depot.next_poll() == [2]
 }
 
 test "a number that's added brings a roll call, even if a repair or a shorter poll was due" {
   var depot = depot_missing([[0], [1, 2]])
-  if each(false, true) { expect depot.next_blocks() == [0, 1] }
+  if each(false, true) { expect depot.next_repair().blocks == [0, 1] }
 
   // A second reading of the roster doesn't call it off.
   for _ in 0..each(1, 2) { depot.line_up([1, 2, 9]) }
@@ -604,7 +586,7 @@ test "a number that's added brings a roll call, even if a repair or a shorter po
 
 test "a number that comes back starts afresh, but what it was sent still counts" {
   var depot = depot_missing([[0], [1]])
-  expect depot.next_blocks() == [0, 1] and depot.transmissions_saved() == 1
+  expect depot.next_repair().blocks == [0, 1] and depot.transmissions_saved() == 1
   depot.sign_off(1)
   depot.line_up([2])
   expect depot.repairs_sent == 1 and depot.transmissions_saved() == 1
@@ -614,15 +596,15 @@ test "a number that comes back starts afresh, but what it was sent still counts"
   expect depot.next_poll() == [1, 2]
   depot.report_missing(1, [0])
   depot.report_missing(2, [1])
-  expect depot.next_blocks() == [1, 0] and depot.transmissions_saved() == 2
+  expect depot.next_repair().blocks == [1, 0] and depot.transmissions_saved() == 2
 }
 
 test "a spare isn't taken to have been sent what the handheld in its place was" {
   var depot = depot_missing([[0], [1]])
-  expect depot.next_blocks() == [0, 1]
+  expect depot.next_repair().blocks == [0, 1]
   depot.line_up([9, 2])
   expect depot.next_poll() == [2, 9]
   depot.report_missing(9, [0])
   depot.report_missing(2, [2])
-  expect depot.next_blocks() == [0, 2] and depot.transmissions_saved() == 1
+  expect depot.next_repair().blocks == [0, 2] and depot.transmissions_saved() == 1
 }
