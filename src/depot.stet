@@ -5,6 +5,7 @@ part transmission
 import bitset { BitSet }
 import ./delivery { BlockCount }
 import ./handheld { Handheld, is_in_leaving_order }
+import ./report { Report }
 import ./roster { Carrier, HandheldId }
 import ./savings { Ledger }
 import ./schedule { Schedule }
@@ -130,12 +131,12 @@ pub spec fn Depot.differs_only_at(self, was: Depot, id: Int) -> Bool {
     }
 }
 
-// Records all that a handheld says it holds.
-pub fn Depot.report(edit self, id: HandheldId, held: BitSet) fails Refusal {
+// Records what a handheld says of its blocks, in place of what it said before.
+pub fn Depot.report(edit self, id: HandheldId, report: Report) fails Refusal {
   // It's accepted unless the handheld or one of the blocks doesn't exist.
   claim if not (old self).lists(id) {
     fails :unknown_handheld
-  } else if any block: Int { held.has(block) and block >= @block_count } {
+  } else if any block: Int { report.names(block) and block >= @block_count } {
     fails :no_such_block
   } else {
     succeeds
@@ -143,42 +144,18 @@ pub fn Depot.report(edit self, id: HandheldId, held: BitSet) fails Refusal {
 
   claim if fails { identical(self, old self) }
 
-  // That handheld's confirmed blocks are just those that it names, and no other's change.
+  // That handheld's confirmed blocks are just those that the report confirms, and no other's
+  // change.
   claim @differs_only_at(old self, id)
   claim every handheld in @handhelds {
     if succeeds and handheld.id() == id {
       handheld.has_just_reported()
-        and every block in 0..@block_count { handheld.missing.has(block) != held.has(block) }
+        and every block in 0..@block_count { handheld.missing.has(block) != report.confirms(block) }
     }
   }
 
   at = @position_of(id)
-  if held.first_from(@block_count) is not none { fail :no_such_block }
-  @handhelds[at].record_report(held)
-}
-
-// Records that a handheld lacks just these blocks.
-pub fn Depot.report_lacking(edit self, id: HandheldId, lacked: BitSet) fails Refusal {
-  claim if not (old self).lists(id) {
-    fails :unknown_handheld
-  } else if any block: Int { lacked.has(block) and block >= @block_count } {
-    fails :no_such_block
-  } else {
-    succeeds
-  }
-
-  claim if fails { identical(self, old self) }
-  claim @differs_only_at(old self, id)
-  claim every handheld in @handhelds {
-    if succeeds and handheld.id() == id {
-      handheld.has_just_reported()
-        and every block in 0..@block_count { handheld.missing.has(block) == lacked.has(block) }
-    }
-  }
-
-  at = @position_of(id)
-  if lacked.first_from(@block_count) is not none { fail :no_such_block }
-  @handhelds[at].record_report(lacked.complement(@block_count))
+  @handhelds[at].record_report(report.missing(@block_count) else fail :no_such_block)
 }
 
 // Stops planning for a handheld that has left or been switched off, until it reports again.

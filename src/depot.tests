@@ -14,7 +14,7 @@ fn depot_of(carrier_count: HandheldId, block_count: BlockCount) -> Depot {
 }
 
 fn Depot.report_missing(edit self, id: HandheldId, missing: [Size]) {
-  @report(id, BitSet.of(missing).complement(@block_count))
+  @report(id, :lacks(BitSet.of(missing)))
 }
 
 fn Depot.next_poll(edit self) -> List<Size>? {
@@ -68,8 +68,8 @@ test "a handheld that lacks a block when a poll asks nobody reports unasked, and
 
 test "a report from an unknown handheld, or of a block past the end, is refused" {
   var depot = depot_of(1, 4)
-  expect depot.report(2, BitSet.of([0])) fails :unknown_handheld
-  expect depot.report(1, BitSet.of([0, 1, 2, 3, 4])) fails :no_such_block
+  expect depot.report(2, :holds(BitSet.of([0]))) fails :unknown_handheld
+  expect depot.report(1, :holds(BitSet.of([0, 1, 2, 3, 4]))) fails :no_such_block
   expect depot.loaded().is_empty()
 }
 
@@ -147,7 +147,7 @@ test "carriers who leave together go in the roster's order" {
 test "everyone who isn't loaded is polled after 64 repairs" {
   var depot = depot_of(3, 100)
   _ = depot.next(start)
-  depot.report(1, BitSet.new())
+  depot.report(1, :holds(BitSet.new()))
   depot.report_missing(2, [])
   for block in 0..64 {
     if block > 0 and block % 8 == 0 { expect depot.next_poll() == [3] }
@@ -395,7 +395,7 @@ test "being left out of a repair is no setback" {
 fn depot_with_first_unheard() -> Depot {
   var depot = depot_of(2, 100)
   expect depot.next_poll() == [1, 2]
-  depot.report(2, BitSet.new())
+  depot.report(2, :holds(BitSet.new()))
   depot
 }
 
@@ -432,10 +432,10 @@ test "no poll is sent for a handheld that's signed off, though it has never repo
 // Three handhelds that lack 100 blocks, of which handheld 2 misses the first roll call.
 fn depot_with_second_overdue() -> Depot {
   var depot = depot_of(3, 100)
-  for id in 1..=3 { depot.report(id, BitSet.new()) }
+  for id in 1..=3 { depot.report(id, :holds(BitSet.new())) }
 
   expect depot.next_poll() == [1, 2, 3]
-  for id in [1, 3] { depot.report(id, BitSet.new()) }
+  for id in [1, 3] { depot.report(id, :holds(BitSet.new())) }
 
   depot
 }
@@ -566,7 +566,7 @@ test "a number that's dropped isn't polled, served or listed, and its requests a
   var depot = depot_missing([[0], [1], []])
   depot.line_up([2])
   expect depot.loaded().is_empty()
-  expect depot.report(1, BitSet.new()) fails :unknown_handheld
+  expect depot.report(1, :holds(BitSet.new())) fails :unknown_handheld
   expect depot.sign_off(3) fails :unknown_handheld
   expect depot.next_repair() == Sent { blocks: [1], helped: [2] }
   expect depot.next_poll() == [2]

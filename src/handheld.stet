@@ -182,9 +182,13 @@ pub spec fn Handheld.was_sent(self, blocks: [Size], was: Handheld) -> Bool {
 }
 
 // A report replaces the one before it, so a handheld that has lost blocks gets them again.
-pub fn Handheld.record_report(edit self, held: BitSet) {
-  missing = held.complement(@block_count)
-  if held.has_any(@missing) { @failed_tries = 0 } else if @has_been_tried { @failed_tries += 1 }
+pub fn Handheld.record_report(edit self, take missing: BitSet) {
+  proved require every block: Int {
+    if missing.has(block) { 0 <= block < @block_count }
+  }
+
+  has_new_block = not missing.has_all(@missing)
+  if has_new_block { @failed_tries = 0 } else if @has_been_tried { @failed_tries += 1 }
   if not @missing.has_all(missing) { @relapses += 1 }
 
   @has_been_tried = false

@@ -35,7 +35,6 @@ claim never uses Link.respond except [serve]
 claim never uses requests.answer except [Link.respond]
 claim never uses Depot.next except [requests.answer]
 claim never uses Depot.report except [requests.answer]
-claim never uses Depot.report_lacking except [requests.answer]
 claim never uses Depot.sign_off except [requests.answer]
 claim never uses Depot.change_roster except [Depot.new, reread_roster]
 

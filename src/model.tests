@@ -270,12 +270,11 @@ fn compare(
       }
 
       lacked = BitSet.of(missing.map(block => Size(block)))
-      if has_lists and rng.below(2) == 0 {
-        depot.report_lacking(unit.id, lacked)
-      } else {
-        depot.report(unit.id, lacked.complement(block_count))
-      }
-
+      is_list = has_lists and rng.below(2) == 0
+      depot.report(
+        unit.id,
+        if is_list { :lacks(lacked) } else { :holds(lacked.complement(block_count)) },
+      )
       unit.report(missing)
     }
   }

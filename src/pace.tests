@@ -28,7 +28,7 @@ fn repairs_until_loaded(
 
   var depot = Depot(carriers, block_count), repairs = List.filled(carrier_count, 0)
   now = if first_drives_off { Moment.epoch() + 1s } else { Moment.epoch() - 1h }
-  if first_drives_off { depot.report(0, gaps[0].complement(block_count)) }
+  if first_drives_off { depot.report(0, :lacks(gaps[0])) }
   for _ in 0..10_000 {
     match depot.next(now) {
       :poll(asked) => {
@@ -39,7 +39,7 @@ fn repairs_until_loaded(
         for id in asked.list() {
           if first_drives_off and id == 0 { continue }
           if rng.below(10) == 0 or rng.below(10) == 0 { continue }
-          depot.report(id, gaps[id].complement(block_count))
+          depot.report(id, :lacks(gaps[id]))
           repairs[id] = Int(depot.repairs_sent)
         }
       }

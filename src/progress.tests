@@ -15,7 +15,7 @@ test "the last word is the first that fits" {
   for _ in 0..3 { handheld.record_poll() }
 
   expect standing(handheld, leaves).unquoted() == "unheard"
-  handheld.record_report(BitSet.new())
+  handheld.record_report(BitSet.new().complement(2000))
   for _ in 0..3 {
     expect standing(handheld, leaves).unquoted() == "answering"
     handheld.record_poll()

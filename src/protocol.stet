@@ -15,16 +15,17 @@ spec fn rest_from(message: [u8], at: Size) -> [u8] { message[min(at, message.siz
 // The handheld that a report, a list or a sign-off names.
 pub spec fn handheld_in(request: [u8]) -> Int { u16_at(request, 1) }
 
+// Whether a report or a list has the file's tag.
+pub spec fn has_tag_of(request: [u8], file: Delivery) -> Bool {
+  request.size >= 11 and request[3..11] == file.digest[..8]
+}
+
 pub spec fn is_sign_off(request: [u8]) -> Bool {
   request.size == 3 and request[0] == 'O' and handheld_in(request) <= 1023
 }
 
 pub spec fn is_report(request: [u8]) -> Bool {
   request.size >= 11 and request[0] == 'R' and handheld_in(request) <= 1023
-}
-
-pub spec fn is_report_on(report: [u8], file: Delivery) -> Bool {
-  report.size >= 11 and report[3..11] == file.digest[..8]
 }
 
 pub spec fn says_it_holds(report: [u8], block: Int) -> Bool {

@@ -6,7 +6,7 @@ fn plan_for(gaps: [List<Size>], block_count: BlockCount = 8) -> Repair? {
   for id, missing in gaps {
     carrier = Carrier { handheld: id, name: "carrier {id}", leaves: Moment.epoch() }
     var handheld = Handheld(carrier, block_count)
-    handheld.record_report(BitSet.of(missing).complement(block_count))
+    handheld.record_report(BitSet.of(missing))
     handhelds.push(handheld)
   }
 

@@ -8,7 +8,7 @@ import ./wire
 pub spec fn refusal_for(depot: Depot, file: Delivery, request: [u8]) -> u8? {
   if not protocol.is_request(request) { return 1 }
   if request == "N" or request == "S" { return none }
-  if not protocol.is_sign_off(request) and not protocol.is_report_on(request, file) { return 3 }
+  if not protocol.is_sign_off(request) and not protocol.has_tag_of(request, file) { return 3 }
   if not depot.lists(protocol.handheld_in(request)) { return 2 }
   if protocol.is_report(request) and any block: Int {
     block >= depot.block_count and protocol.says_it_holds(request, block)
@@ -79,7 +79,6 @@ pub fn answer(edit depot: Depot, file: Delivery, request: [u8], now: Moment) -> 
     Depot.next.calls.size == 1
       and (any Depot.next returned chosen { wire.carries(result, chosen, file) })
       and Depot.report never called
-      and Depot.report_lacking never called
       and Depot.sign_off never called
   } else {
     Depot.next never called
@@ -129,14 +128,9 @@ fn carry_out(edit depot: Depot, file: Delivery, request: [u8], now: Moment) -> L
       depot.sign_off(id)
       wire.encode_accepted()
     }
-    :report(id, tag, held) => {
+    :report(id, tag, report) => {
       if tag != wire.tag_of(file) { fail :other_file }
-      depot.report(id, held)
-      wire.encode_accepted()
-    }
-    :list(id, tag, lacked) => {
-      if tag != wire.tag_of(file) { fail :other_file }
-      depot.report_lacking(id, lacked)
+      depot.report(id, report)
       wire.encode_accepted()
     }
   }

@@ -3,6 +3,7 @@
 import bitset { BitSet }
 import random
 import ./depot { Depot }
+import ./report { Report }
 import ./roster { Carrier }
 
 // Enough for several roll calls.
@@ -24,14 +25,14 @@ type Lucks = List<Luck> where 3 <= it.size <= 6
 
 type Listener { luck: Luck, missing: BitSet, confirmed_missing: BitSet, passed_over: Int = 0 }
 
-fn Listener.report(edit self) -> BitSet {
+fn Listener.report(edit self) -> Report {
   if @luck.lost_blocks > 0 and @missing.complement(block_count).last() is some(block) {
     @luck.lost_blocks -= 1
     @missing.add(block)
   }
 
   @confirmed_missing = @missing
-  @missing.complement(block_count)
+  :lacks(@missing)
 }
 
 fn Listener.hear(edit self, blocks: [Size]) {

@@ -3,6 +3,7 @@ import bitset { BitSet }
 import ./delivery { Delivery }
 import ./depot { Depot, Refusal, Transmission }
 import ./protocol
+import ./report { Report }
 import ./roster { HandheldId }
 
 // The start of a file's digest, which keeps one day's packets from being taken for another's.
@@ -16,12 +17,21 @@ const max_listed = 249
 
 pub type Request =
   | next
-  | report(id: HandheldId, tag: List<u8>, held: BitSet)
-  | list(id: HandheldId, tag: List<u8>, lacked: BitSet)
+  | report(id: HandheldId, tag: List<u8>, report: Report)
   | sign_off(id: HandheldId)
   | status
 
 pub fn tag_of(file: Delivery) -> [u8] { file.digest[..tag_size] }
+
+// Whether the request is that kind of report, and names the same blocks.
+pub spec fn says(request: [u8], report: Report) -> Bool {
+  match report {
+    :holds(held) => protocol.is_report(request)
+      and every block: Int { held.has(block) == protocol.says_it_holds(request, block) }
+    :lacks(lacked) => protocol.is_list(request)
+      and every block: Int { lacked.has(block) == protocol.says_it_lacks(request, block) }
+  }
+}
 
 // Returns none for anything that isn't exactly one request.
 pub fn parse_request(bytes: [u8]) -> Request? {
@@ -31,14 +41,8 @@ pub fn parse_request(bytes: [u8]) -> Request? {
       :next => bytes == "N"
       :status => bytes == "S"
       :sign_off(id) => protocol.is_sign_off(bytes) and id == protocol.handheld_in(bytes)
-      :report(id, tag, held) => protocol.is_report(bytes)
-        and id == protocol.handheld_in(bytes)
-        and tag == bytes[3..11]
-        and every block: Int { held.has(block) == protocol.says_it_holds(bytes, block) }
-      :list(id, tag, lacked) => protocol.is_list(bytes)
-        and id == protocol.handheld_in(bytes)
-        and tag == bytes[3..11]
-        and every block: Int { lacked.has(block) == protocol.says_it_lacks(bytes, block) }
+      :report(id, tag, report) =>
+        id == protocol.handheld_in(bytes) and says(bytes, report) and tag == bytes[3..11]
     }
   }
 
@@ -46,15 +50,17 @@ pub fn parse_request(bytes: [u8]) -> Request? {
     ['N'] => :next
     ['S'] => :status
     ['O', _, _] => :sign_off(try HandheldId.of(try bytes.be16(1)))
-    ['R', ..] => {
+    ['R' | 'L', ..] => {
       id = try HandheldId.of(try bytes.be16(1))
       tag = try bytes.slice(3, 3 + tag_size)
-      :report(id, tag, parse_set(bytes[3 + tag_size..]))
-    }
-    ['L', ..] => {
-      id = try HandheldId.of(try bytes.be16(1))
-      tag = try bytes.slice(3, 3 + tag_size)
-      :list(id, tag, BitSet.of(try parse_list(bytes[3 + tag_size..])))
+      blocks = bytes[3 + tag_size..]
+      report: Report = if bytes[0] == 'R' {
+        :holds(parse_set(blocks))
+      } else {
+        :lacks(BitSet.of(try parse_list(blocks)))
+      }
+
+      :report(id, tag, report)
     }
     else => none
   }

@@ -2,7 +2,7 @@ import ./repair { Repair }
 
 test "a report names its handheld, its file and its blocks" {
   request = parse_request(concat(["R", [3, 255], "tag-tag!", [0x81, 0, 0, 0, 0, 0, 0, 0, 2]]))
-  :report(id, tag, held) = request else panic("that's a report")
+  :report(id, tag, :holds(held)) = request else panic("that's a report")
   expect id == 1023 and tag == "tag-tag!" and held.list() == [0, 7, 65]
 }
 
@@ -12,9 +12,9 @@ test "a report, a list or a sign-off names its handheld by both bytes, and none 
     bytes = u16(number).be_bytes()
     expect parse_request(concat(["O", bytes])) == id.map(known => Request.sign_off(known))
     expect parse_request(concat(["R", bytes, "tag-tag!"]))
-      == id.map(known => Request.report(known, "tag-tag!", BitSet.new()))
+      == id.map(known => Request.report(known, "tag-tag!", :holds(BitSet.new())))
     expect parse_request(concat(["L", bytes, "tag-tag!"]))
-      == id.map(known => Request.list(known, "tag-tag!", BitSet.new()))
+      == id.map(known => Request.report(known, "tag-tag!", :lacks(BitSet.new())))
   }
 }
 
