@@ -51,21 +51,77 @@ data Options {
 
 Options is cli.Cli { warn as "--warn MINUTES" }
 
-fn reread_roster(edit depot: Depot, path: Path, output: Output) {
+fn reread_roster(edit depot: Depot, path: Path) {
   // A good roster is taken as it was read, and a refused one changes nothing.
   claim roster.load.calls.size == 1
   claim (any roster.load returned listed {
     depot.serves(listed) and depot.carries_on_from(old depot)
   }) or (not roster.load returned _ and identical(depot, old depot))
 
-  carriers = roster.load(path) catch e { return Log.line("--roster: {e}") }
-  depot.change_roster(carriers)
+  depot.change_roster(roster.load(path))
+}
+
+fn answer_hangup(edit depot: Depot, file: Delivery, roster_path: Path, output: Output) {
+  if file.has_changed() { output.print_file_changed() }
+  reread_roster(edit depot, roster_path) catch e { return Log.line("--roster: {e}") }
   output.print_outlook(depot, Clock.now())
 }
 
-// Waiting for the output's reader is one side of a race, so it holds nothing else up.
+fn answer_datagram(
+  datagram: [u8],
+  sender: net.Peer,
+  socket: net.Socket,
+  key: Key,
+  edit link: Link,
+  edit depot: Depot,
+  file: Delivery,
+  output: Output,
+) {
+  proved require depot.block_count == file.block_count()
+
+  // A stranger gets no reply at all, and fills no log.
+  verified = signing.verify(key, datagram) catch e {
+    return Log.line("couldn't check a signature: {e}")
+  }
+
+  request = verified else return
+  were_loaded = depot.loaded()
+  reply = link.respond(edit depot, file, sender, request, Clock.now()) else return
+
+  // A reply that can't be sent is like one that's lost, and the repeater asks again.
+  if signing.sign(key, reply) is some(signed) { _ = Udp.reply(socket, sender, signed) }
+  output.print_changes(depot, were_loaded)
+}
+
+// Waits for a datagram or SIGHUP, and meanwhile prints the warnings that are due.
+//
+// A warning may have to wait for the output's reader, so printing is a side of the race, where it
+// holds nothing else up. It's the last side, which starts first, so no stream of datagrams can put
+// it off. Only the first side may edit what it captures, so this one edits a copy of the output,
+// and hands it back with its record of what was written.
+fn warn_while_waiting(
+  socket: net.Socket,
+  edit datagram: List<u8>,
+  hangups_seen: Int,
+  depot: Depot,
+  edit output: Output,
+) -> (Udp.receive, Reload.wait) {
+  now = Clock.now()
+  output.check_risks(depot, now)
+  (received, hangup, warned) = tasks.race(
+    () => Udp.receive(socket, edit datagram, max_datagram_size),
+    () => tasks.limit_waits(max_idle_time, () => Reload.wait(hangups_seen)),
+    () => warn_until_canceled(copy output, depot, now),
+  )
+
+  output = warned
+  (received, hangup)
+}
+
 fn warn_until_canceled(take output: Output, depot: Depot, now: Moment) -> Output {
   output.print_warnings(depot, now)
+
+  // Returning would win the race, and call off the wait for a datagram.
   _ = tasks.sleep(forever)
   output
 }
@@ -108,45 +164,23 @@ fn serve(
   var link = Link(Random.bytes(8).load_be64(0))
   var hangups_seen = 0
   loop {
-    checked_at = Clock.now()
-    output.check_risks(depot, checked_at)
-
-    // The last side starts first, so no stream of datagrams can put off a warning.
     var datagram = List<u8>()
-    (received, hangup, warned) = tasks.race(
-      () => Udp.receive(socket, edit datagram, max_datagram_size),
-      () => tasks.limit_waits(max_idle_time, () => Reload.wait(hangups_seen)),
-      () => warn_until_canceled(copy output, depot, checked_at),
-    )
-
-    output = warned
+    (received, hangup) = warn_while_waiting(socket, edit datagram, hangups_seen, depot, edit output)
     if hangup is :again(count) {
       hangups_seen = count
-      if file.has_changed() { output.print_file_changed() }
-      reread_roster(edit depot, options.roster.path(), output)
+      answer_hangup(edit depot, file, options.roster.path(), output)
+
+      // A datagram may have come too, and each change needs a check of its own.
       output.check_risks(depot, Clock.now())
     }
 
-    sender = match received {
-      :ok(_, peer) => peer
+    match received {
+      :ok(_, sender) =>
+        answer_datagram(datagram, sender, socket, key, edit link, edit depot, file, output)
       :canceled if tasks.is_canceled() => return
-      :refused | :timed_out | :canceled => continue
+      :refused | :timed_out | :canceled => {}
       :closed | :malformed => return
     }
-
-    // A stranger gets no reply at all, and fills no log.
-    verified = signing.verify(key, datagram) catch e {
-      Log.line("couldn't check a signature: {e}")
-      continue
-    }
-
-    request = verified else continue
-    were_loaded = depot.loaded()
-    reply = link.respond(edit depot, file, sender, request, Clock.now()) else continue
-
-    // A reply that can't be sent is like one that's lost, and the repeater asks again.
-    if signing.sign(key, reply) is some(signed) { _ = Udp.reply(socket, sender, signed) }
-    output.print_changes(depot, were_loaded)
   }
 }
 
