@@ -77,16 +77,23 @@ pub fn Output.print_outlook(self, depot: Depot, now: Moment) {
 
 // Gives the warnings a last try, and prints who isn't loaded, and then the totals.
 pub fn Output.print_summary(take self, depot: Depot, now: Moment) {
+  @queue_warnings(depot, now)
+  for handheld in depot.handhelds {
+    if not handheld.is_loaded() { @print(describe(handheld)) }
+  }
+
+  @print(totals(depot))
+}
+
+// A stop can't use print_warnings, which would wait for the reader with nothing to cancel it. And
+// there's no later try to keep a warning for. So they go in Console's queue, whose wait is limited,
+// and the rest of an unfinished one goes first, so that other lines can follow it.
+fn Output.queue_warnings(edit self, depot: Depot, now: Moment) {
   Stdout.write(@unfinished)
+  @unfinished.clear()
   for handheld in depot.handhelds {
-    if @warnings.due.has(handheld.id()) { Console.line(warning(handheld, now)) }
+    if @warnings.due.has(handheld.id()) { @print(warning(handheld, now)) }
   }
-
-  for handheld in depot.handhelds {
-    if not handheld.is_loaded() { Console.line(describe(handheld)) }
-  }
-
-  Console.line(totals(depot))
 }
 
 fn describe(handheld: Handheld) -> LogLine {

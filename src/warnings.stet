@@ -58,10 +58,11 @@ pub fn Warnings.check(edit self, handhelds: [Handheld], now: Moment) {
     if is_at_risk(handheld, @notice, now) { at_risk.add(handheld.id()) }
   }
 
-  var given = copy @at_risk
-  given.remove_all(@due)
-  @due = at_risk
-  @due.remove_all(given)
+  // A warning falls due when the risk begins, and lapses when it ends.
+  var newly_at_risk = copy at_risk
+  newly_at_risk.remove_all(@at_risk)
+  @due.retain_all(at_risk)
+  @due.add_all(newly_at_risk)
   @at_risk = at_risk
 }
 
