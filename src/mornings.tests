@@ -3,6 +3,7 @@
 import random
 import ./delivery { Delivery }
 import ./depot { Depot }
+import ./helpers { run_of }
 import ./requests
 import ./roster { Carrier }
 
@@ -39,6 +40,13 @@ data Plan {
   habit: Habit = :reports,
   beat: Beat? = none,
 }
+
+// It leaves first, has the whole file, and misses nothing.
+const sound = Plan { leaves: 0, loss: 0, starts_without: 0 }
+const deaf = Plan { ..sound, mishap: :hears_only_polls }
+const empty_lister = Plan { ..sound, starts_without: 100, habit: :lists }
+
+const faults: List<Mishap> = [:dies_at(3), :hears_only_polls, :flickers, :has_bad_memory, :chatters]
 
 type Plans = List<Plan> where 1 <= it.size <= 12
 
@@ -153,6 +161,16 @@ fn Morning.new(plans: [Plan], size: Size, seed: Int) -> Morning {
   }
 
   Morning { file, block_count, depot: Depot(roster_of(devices), block_count), devices, rng }
+}
+
+// Each handheld lacks just these blocks.
+fn morning_lacking(handhelds: [(Plan, List<Int>)], block_count: Size = 400) -> Morning {
+  var morning = Morning(handhelds.map(((plan, _)) => plan), block_count * 1024, seed: 1)
+  for id, (_, lacked) in handhelds {
+    for block in lacked { morning.devices[id].blocks.swap_remove(block) }
+  }
+
+  morning
 }
 
 fn Morning.ask(edit self, request: [u8]) -> List<u8> {
@@ -275,32 +293,34 @@ fn Morning.transmit(edit self) -> List<u8> {
   packet
 }
 
-// Runs until every mishap has happened, and every handheld that still works has the exact file.
-fn Morning.run(edit self) {
-  // A handheld that chatters never needs a poll, so the others may be asked only at roll calls.
-  max_steps = if @devices.any(device => device.plan.mishap is :chatters) { 50_000 } else { 5000 }
-  while @step <= 2 * 255
-      or @devices.any(device => device.can_load(@step) and device.loaded_at is none) {
-    expect @step < max_steps
-    for id in 0..@devices.size {
-      match @devices[id].plan.mishap {
-        :is_wiped_at(step) if step == @step => {
-          @devices[id].blocks.clear()
-          @report(id)
-        }
-        :takes_a_break(step, _) if step == @step => @sign_off(id)
-        :is_moved_at(step, leaves) if step == @step => {
-          @devices[id].plan.leaves = leaves
-          @depot.change_roster(roster_of(@devices))
-        }
-        :is_swapped_at(step) if step == @step => @swap_for_spare(id)
-        :chatters => @report(id)
-        else => {}
+// Has this step's mishaps happen, and sends one packet.
+fn Morning.take_step(edit self) {
+  for id in 0..@devices.size {
+    match @devices[id].plan.mishap {
+      :is_wiped_at(step) if step == @step => {
+        @devices[id].blocks.clear()
+        @report(id)
       }
+      :takes_a_break(step, _) if step == @step => @sign_off(id)
+      :is_moved_at(step, leaves) if step == @step => {
+        @devices[id].plan.leaves = leaves
+        @depot.change_roster(roster_of(@devices))
+      }
+      :is_swapped_at(step) if step == @step => @swap_for_spare(id)
+      :chatters => @report(id)
+      else => {}
     }
+  }
 
-    _ = @transmit()
-    @step += 1
+  _ = @transmit()
+  @step += 1
+}
+
+// Every handheld that's loaded by the end has to have the exact file.
+fn Morning.run_until(edit self, max_steps: Int, is_done: fn(Morning) -> Bool) {
+  while not is_done(self) {
+    expect @step < max_steps
+    @take_step()
   }
 
   for device in @devices {
@@ -312,6 +332,23 @@ fn Morning.run(edit self) {
   }
 }
 
+// Runs until every mishap has happened, and every handheld that still works is loaded.
+fn Morning.load_all(edit self) {
+  // A handheld that chatters never needs a poll, so the others may be asked only at roll calls.
+  max_steps = if @devices.any(device => device.plan.mishap is :chatters) { 50_000 } else { 5000 }
+  @run_until(max_steps, morning => {
+    morning.step > 2 * 255
+      and not morning.devices.any(
+        device => device.can_load(morning.step) and device.loaded_at is none
+      )
+  })
+}
+
+fn Morning.load(edit self, id: Int, max_repairs: Int = 1000) {
+  @run_until(10 * max_repairs, morning => morning.devices[id].loaded_at is not none)
+  expect @repairs <= max_repairs
+}
+
 fn Morning.saved(edit self) -> Int { Int(@ask("S").load_be64(9)) }
 
 test "every handheld that works gets the exact file, whatever happens to the others" (
@@ -320,7 +357,7 @@ test "every handheld that works gets the exact file, whatever happens to the oth
   seed: Int,
 ) {
   var morning = Morning(plans, Int(size) + 1, seed)
-  morning.run()
+  morning.load_all()
 }
 
 test "it also does once the time has come for some carriers, or for all" (
@@ -331,7 +368,7 @@ test "it also does once the time has come for some carriers, or for all" (
 ) {
   var morning = Morning(plans, Int(size) + 1, seed)
   morning.minute = minute
-  morning.run()
+  morning.load_all()
 }
 
 test "a handheld that answers polls but gets no repairs doesn't hold up those behind it" {
@@ -342,21 +379,18 @@ test "a handheld that answers polls but gets no repairs doesn't hold up those be
     Plan { leaves: 2, loss: 30, starts_without: 30 },
   ]
   var morning = Morning(plans, 40 * 1024, seed: 1)
-  morning.run()
+  morning.load_all()
 }
 
 test "a handheld that lacks the blocks of all the faulty ones ahead of it is still loaded" {
   (faulty_count, max_repairs) = each((2, 200), (70, 400))
-  faulty = Plan { leaves: 0, loss: 0, starts_without: 0, mishap: :hears_only_polls }
-  plans = List.filled(faulty_count, faulty) + [Plan { leaves: 1, loss: 0, starts_without: 100 }]
+  plans = List.filled(faulty_count, deaf) + [Plan { leaves: 1, loss: 0, starts_without: 100 }]
   var morning = Morning(plans, faulty_count * 1024, seed: 1)
   for id in 0..faulty_count { morning.devices[id].blocks.swap_remove(id) }
 
-  morning.run()
+  morning.load_all()
   expect morning.devices[faulty_count].loaded_at is some(repairs) and repairs <= max_repairs
 }
-
-const faults: List<Mishap> = [:dies_at(3), :hears_only_polls, :flickers, :has_bad_memory, :chatters]
 
 type Crowd = Int where 30 <= it <= 80
 
@@ -376,7 +410,7 @@ test "the last to leave is loaded behind a crowd of faulty handhelds of every ki
 
   last = Plan { leaves: 1, loss: 10, starts_without: last_starts_without }
   var morning = Morning(faulty + [last], 12 * 1024, seed)
-  morning.run()
+  morning.load_all()
 }
 
 test "a handheld that keeps losing and finding a block doesn't hold up those behind it" {
@@ -387,23 +421,22 @@ test "a handheld that keeps losing and finding a block doesn't hold up those beh
     Plan { leaves: 2, loss: 0, starts_without: 30 },
   ]
   var morning = Morning(plans, 40 * 1024, seed: 1)
-  morning.run()
+  morning.load_all()
 }
 
 test "a handheld with a weak signal is loaded, though two ahead of it keep losing a block" {
-  fine = Plan { leaves: 0, loss: 0, starts_without: 0 }
   plans = [
-    Plan { ..fine, starts_without: 1 },
-    Plan { ..fine, starts_without: 19, mishap: :flickers },
-    Plan { ..fine, starts_without: 7, mishap: :flickers },
-    Plan { ..fine, mishap: :hears_only_polls },
-    Plan { ..fine, loss: 57, starts_without: 1 },
-    Plan { ..fine, mishap: :dies_at(0) },
-    Plan { ..fine, mishap: :dies_at(0) },
-    Plan { ..fine, starts_without: 3 },
+    Plan { ..sound, starts_without: 1 },
+    Plan { ..sound, starts_without: 19, mishap: :flickers },
+    Plan { ..sound, starts_without: 7, mishap: :flickers },
+    deaf,
+    Plan { ..sound, loss: 57, starts_without: 1 },
+    Plan { ..sound, mishap: :dies_at(0) },
+    Plan { ..sound, mishap: :dies_at(0) },
+    Plan { ..sound, starts_without: 3 },
   ]
   var morning = Morning(plans, 50_001, seed: 5)
-  morning.run()
+  morning.load_all()
 }
 
 test "handhelds with weak signals are loaded, though chattering ones never call for a poll" {
@@ -414,7 +447,7 @@ test "handhelds with weak signals are loaded, though chattering ones never call 
     Plan { leaves: 0, loss: 60, starts_without: 58, mishap: :arrives_at(141) },
   ]
   var morning = Morning(plans, 19_089, seed: 16)
-  morning.run()
+  morning.load_all()
 }
 
 test "a handheld with a weak signal is heard, though two faulty ones keep the radio busy" {
@@ -422,24 +455,22 @@ test "a handheld with a weak signal is heard, though two faulty ones keep the ra
     Plan { leaves: 0, loss: 54, starts_without: 7, mishap: :hears_only_polls },
     Plan { leaves: 0, loss: 0, starts_without: 5, mishap: :hears_only_polls },
     Plan { leaves: 0, loss: 59, starts_without: 0, mishap: :is_wiped_at(0) },
-  ] + List.filled(4, Plan { leaves: 0, loss: 0, starts_without: 0 })
+  ] + List.filled(4, sound)
   var morning = Morning(plans, 32_337, seed: 0)
-  morning.run()
+  morning.load_all()
 }
 
 test "a handheld with a weak signal gets to check in, though faulty ones keep the radio busy" {
-  fine = Plan { leaves: 0, loss: 0, starts_without: 0 }
-  faulty = Plan { ..fine, mishap: :hears_only_polls }
-  var plans = List.filled(11, fine)
-  plans[1] = Plan { ..faulty, loss: 11, starts_without: 8 }
-  plans[2] = Plan { ..faulty, loss: 59 }
-  plans[6] = faulty
-  plans[7] = Plan { ..faulty, loss: 22, starts_without: 20 }
+  var plans = List.filled(11, sound)
+  plans[1] = Plan { ..deaf, loss: 11, starts_without: 8 }
+  plans[2] = Plan { ..deaf, loss: 59 }
+  plans[6] = deaf
+  plans[7] = Plan { ..deaf, loss: 22, starts_without: 20 }
   plans[8].mishap = :is_wiped_at(0)
   plans[9].loss = 55
-  plans[10] = faulty
+  plans[10] = deaf
   var morning = Morning(plans, 17, seed: 23)
-  morning.run()
+  morning.load_all()
 }
 
 test "a carrier who signs off partly loaded is passed over, and is loaded after coming back" {
@@ -449,22 +480,31 @@ test "a carrier who signs off partly loaded is passed over, and is loaded after 
     Plan { leaves: 2, loss: 0, starts_without: 60 },
   ]
   var morning = Morning(plans, 100 * 1024, seed: 1)
-  morning.run()
+  morning.load_all()
   expect morning.devices[1].loaded_at is some(repairs) and repairs < 30
 }
 
-test "on a clear radio, what's saved is each missing block once, less the repairs sent" (
-  gaps: [Share; 6],
+// On a clear radio, what's saved is each missing block once, less the repairs sent.
+fn expect_real_savings(plans: [Plan], block_count: Size, seed: Int) {
+  var morning = Morning(plans, block_count * 1024, seed)
+  missing =
+    run_of(block_count).count(block => morning.devices.any(device => not device.blocks.has(block)))
+  morning.load_all()
+  expect morning.saved() == max(missing - morning.repairs, 0)
+}
+
+test "the savings on a clear radio are real" (gaps: [Share; 6], seed: Int) {
+  plans = gaps.map(starts_without => Plan { ..sound, starts_without })
+  expect_real_savings(plans, block_count: 100, seed)
+}
+
+test "the savings on a clear radio are real when some lack too much to list" (
+  handhelds: [(Share, Habit); 4],
   seed: Int,
 ) {
-  plans = gaps.map(starts_without => Plan { leaves: 0, loss: 0, starts_without })
-  var morning = Morning(plans, 100 * 1024, seed), missing = 0
-  for block in 0..100 {
-    if morning.devices.any(device => not device.blocks.has(block)) { missing += 1 }
-  }
-
-  morning.run()
-  expect morning.saved() == max(missing - morning.repairs, 0)
+  set_time_limit(120s)
+  plans = handhelds.map(((starts_without, habit)) => Plan { ..sound, starts_without, habit })
+  expect_real_savings(plans, block_count: 500, seed)
 }
 
 test "a depot of twenty saves three packets in four, and the first to leave is loaded early" {
@@ -472,7 +512,7 @@ test "a depot of twenty saves three packets in four, and the first to leave is l
   plans[13].leaves = 0
   var morning = Morning(plans, 500 * 1024, seed: 1)
   first_lacks = 500 - morning.devices[13].blocks.size
-  morning.run()
+  morning.load_all()
   expect morning.saved() >= 3 * morning.repairs
   expect morning.devices[13].loaded_at is some(repairs) and repairs <= first_lacks * 5 / 4
 }
@@ -496,48 +536,19 @@ test "a morning of lists has the same polls, repairs and totals as one of report
   expect of_lists.devices.all(device => device.loaded_at is not none)
 }
 
-test "the savings are as real on a clear radio when some lack too much to list" (
-  handhelds: [(Share, Habit); 4],
-  seed: Int,
-) {
-  set_time_limit(120s)
-  plans =
-    handhelds.map(((starts_without, habit)) => Plan { leaves: 0, loss: 0, starts_without, habit })
-  var morning = Morning(plans, 500 * 1024, seed), missing = 0
-  for block in 0..500 {
-    if morning.devices.any(device => not device.blocks.has(block)) { missing += 1 }
-  }
-
-  morning.run()
-  expect morning.saved() == max(missing - morning.repairs, 0)
-}
-
 test "every repair gives a block to a first carrier who lacks too much to list" {
   plan = Plan { leaves: 0, loss: 0, starts_without: 40, habit: :lists }
   plans = [plan, Plan { ..plan, habit: :reports }, plan, Plan { ..plan, starts_without: 1 }]
   var morning = Morning(plans, 1000 * 1024, seed: 1)
   lacks = 1000 - morning.devices[0].blocks.size
-  morning.run()
+  morning.load_all()
   expect lacks > 300 and morning.devices[0].loaded_at == lacks
 }
-
-// Each handheld lacks just these blocks.
-fn morning_lacking(handhelds: [(Plan, List<Int>)], block_count: Size = 400) -> Morning {
-  var morning = Morning(handhelds.map(((plan, _)) => plan), block_count * 1024, seed: 1)
-  for id, (_, lacked) in handhelds {
-    for block in lacked { morning.devices[id].blocks.swap_remove(block) }
-  }
-
-  morning
-}
-
-const sound = Plan { leaves: 0, loss: 0, starts_without: 0 }
-const empty_lister = Plan { ..sound, starts_without: 100, habit: :lists }
 
 test "a faulty first handheld that's empty doesn't keep the last blocks from the others" {
   mishap: Mishap = each(:dies_at(1), :hears_only_polls, :chatters)
   var morning = morning_lacking([(Plan { ..empty_lister, mishap }, []), (sound, [300, 399])])
-  morning.run()
+  morning.load_all()
   expect morning.devices[1].loaded_at is some(repairs) and repairs <= 200
 }
 
@@ -548,17 +559,14 @@ test "behind a dead first handheld, a faulty one that's empty doesn't hold up th
     (Plan { ..empty_lister, mishap }, []),
     (sound, [5, 300]),
   ])
-  morning.run()
+  morning.load_all()
   expect morning.devices[2].loaded_at is some(repairs) and repairs <= 10
 }
 
 test "an empty handheld that lists is loaded behind a faulty one that lacks only the last block" {
   mishap: Mishap = each(:dies_at(1), :hears_only_polls, :chatters)
-  var morning = morning_lacking([
-    (Plan { ..sound, mishap }, [399]),
-    (Plan { ..empty_lister, habit: :lists }, []),
-  ])
-  morning.run()
+  var morning = morning_lacking([(Plan { ..sound, mishap }, [399]), (empty_lister, [])])
+  morning.load_all()
   expect morning.devices[1].loaded_at is some(repairs) and repairs <= 800
 }
 
@@ -580,28 +588,15 @@ test "every handheld that works gets the exact file, when some lack too much to 
     })
   }
 
-  morning.run()
+  morning.load_all()
 }
 
 test "a handheld that misses every nth repair is loaded behind an empty one that hears none" {
   set_time_limit(120s)
-  ann = Plan { ..sound, starts_without: 100, mishap: :hears_only_polls }
+  ann = Plan { ..deaf, starts_without: 100 }
   bo = Plan { ..sound, leaves: 1, beat: Beat { period: each(2..=65) } }
   var morning = morning_lacking([(ann, []), (bo, [0])], block_count: 600)
   morning.load(1)
-}
-
-// Runs until the handheld is loaded.
-fn Morning.load(edit self, id: Int, max_repairs: Int = 1000) {
-  while @devices[id].loaded_at is none {
-    expect @repairs <= max_repairs and @step < 10 * max_repairs
-    for other in 0..@devices.size {
-      if @devices[other].plan.mishap is :chatters { @report(other) }
-    }
-
-    _ = @transmit()
-    @step += 1
-  }
 }
 
 type FewFaulty = Int where 1 <= it <= 4
@@ -643,9 +638,7 @@ test "nor does any round that's about as long as the time between roll calls" (s
   beat = Beat { period, offset: u8(rng.below(3)) }
   first = Plan { ..sound, starts_without: 100, mishap: faults[rng.below(faults.size)] }
   var handhelds: List<(Plan, List<Int>)> = [(first, [])]
-  for _ in 0..rng.below(3) {
-    handhelds.push((Plan { ..sound, mishap: :hears_only_polls }, [rng.below(64)]))
-  }
+  for _ in 0..rng.below(3) { handhelds.push((deaf, [rng.below(64)])) }
 
   handhelds.push((Plan { ..sound, beat }, [rng.below(64)]))
   var morning = morning_lacking(handhelds, block_count: 64 + rng.below(7))
@@ -654,7 +647,6 @@ test "nor does any round that's about as long as the time between roll calls" (s
 
 // Each of these rounds is two repairs long, and the last handheld's block is in just one of them.
 test "a handheld that misses every second repair is loaded, whatever it takes turns with" {
-  deaf = Plan { ..sound, mishap: :hears_only_polls }
   bo = Plan { ..sound, beat: Beat { period: 2, offset: each(u8(0), 1) } }
   handhelds: List<(Plan, List<Int>)> = each(
     [(deaf, [0, 1]), (bo, [0])],
@@ -680,7 +672,6 @@ test "so is one that a flickering handheld lets into just the first repair after
 }
 
 test "so is one behind a handheld that reports after each repair, and lets it into every other" {
-  deaf = Plan { ..sound, mishap: :hears_only_polls }
   bo = Plan { ..sound, beat: Beat { period: 2 } }
   var morning = morning_lacking([(deaf, [0]), (deaf, [1]), (bo, [1])], block_count: 2)
   first_block = copy morning.devices[1].blocks
@@ -688,6 +679,6 @@ test "so is one behind a handheld that reports after each repair, and lets it in
     expect morning.repairs <= 1000
     morning.devices[1].blocks = if morning.repairs % 2 == 0 { first_block } else { Map() }
     morning.report(1)
-    _ = morning.transmit()
+    morning.take_step()
   }
 }
