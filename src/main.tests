@@ -16,7 +16,7 @@ test "the server doesn't start with a bad key, roster or file" {
   })
 }
 
-test "the server doesn't start with any other notice" {
+test "the server doesn't start with a notice that isn't from 0 to 1440 minutes" {
   minutes = each("1441", "soon", "-1", "1.5", "10m")
   before_start([ann], _ => {
     result = run_to_exit(["--warn", minutes])

@@ -291,11 +291,11 @@ test "the depot sends what a plain model does" (
   compare(carrier_count, block_count, calm: 1, seed)
 }
 
-test "it also does through long runs of repairs, in which handhelds are overdue" (seed: Int) {
+test "the depot matches the model through long runs of repairs with overdue handhelds" (seed: Int) {
   compare(carrier_count: 4, block_count: 60, calm: 10, seed)
 }
 
-test "it also does as times are moved, and numbers are dropped and come back" (
+test "the depot matches the model as times are moved, and numbers are dropped and come back" (
   carrier_count: CarrierCount,
   block_count: FewBlocks,
   seed: Int,
@@ -303,11 +303,11 @@ test "it also does as times are moved, and numbers are dropped and come back" (
   compare(carrier_count, block_count, calm: 1, seed, roster_changes: true)
 }
 
-test "it also does if the roster changes in a long run of repairs" (seed: Int) {
+test "the depot matches the model if the roster changes in a long run of repairs" (seed: Int) {
   compare(carrier_count: 4, block_count: 60, calm: 5, seed, roster_changes: true)
 }
 
-test "it also does if some reports are lists" (
+test "the depot matches the model if some reports are lists" (
   carrier_count: CarrierCount,
   block_count: FewBlocks,
   seed: Int,

@@ -360,7 +360,7 @@ test "every handheld that works gets the exact file, whatever happens to the oth
   morning.load_all()
 }
 
-test "it also does once the time has come for some carriers, or for all" (
+test "every handheld that works gets the exact file, though some or all carriers are late" (
   plans: Plans,
   minute: Minute,
   size: u16,
@@ -631,7 +631,9 @@ test "no round of repairs that faulty handhelds settle into keeps a working one 
   }
 }
 
-test "nor does any round that's about as long as the time between roll calls" (seed: Int) {
+test "no round as long as the time between roll calls keeps a working handheld unloaded" (
+  seed: Int,
+) {
   set_time_limit(120s)
   var rng = random.new(seed)
   period = 2 << rng.below(6)
@@ -659,7 +661,7 @@ test "a handheld that misses every second repair is loaded, whatever it takes tu
   morning.load(handhelds.size - 1)
 }
 
-test "so is one that a flickering handheld lets into just the first repair after each roll call" {
+test "a handheld that misses the repair after each roll call is loaded behind a flickering one" {
   var morning = morning_lacking(
     [
       (Plan { ..sound, mishap: :chatters }, [1]),
@@ -671,7 +673,7 @@ test "so is one that a flickering handheld lets into just the first repair after
   morning.load(2)
 }
 
-test "so is one behind a handheld that reports after each repair, and lets it into every other" {
+test "a handheld that misses every second repair is loaded behind one that lets it into just those" {
   bo = Plan { ..sound, beat: Beat { period: 2 } }
   var morning = morning_lacking([(deaf, [0]), (deaf, [1]), (bo, [1])], block_count: 2)
   first_block = copy morning.devices[1].blocks
