@@ -371,6 +371,8 @@ pub fn plan(audience: [read Handheld], block_count: BlockCount, lot: u32? = none
 
   for turn in 0..audience.size {
     invariant 1 <= draft.blocks.size <= max_combined and first.gaps_in(draft.blocks) == 1
+
+    // The draft's counts are right, and it rules out just what would spoil it for those before.
     invariant draft.counts_gaps(audience) and draft.protects(audience[..turn])
     invariant if turn == 0 {
       draft.blocks.size == 1
